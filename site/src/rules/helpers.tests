@@ -1,0 +1,22 @@
+import ./taps { Code, Millis, Record, Tap }
+
+pub fn tap(seconds: Int, code: Code) -> Tap { Tap { at: Millis(seconds * 1000), code } }
+
+// Reads letters such as "OCRA" as taps at 10, 20, 30 and 40 seconds. A dot is a remark with no tap.
+pub fn record(letters: Str) -> Record {
+  var taps = List<Tap>()
+  for i in 0..letters.size {
+    if Code.all.first_where(code => code.letter == letters[i..i + 1]) is some(code) {
+      taps.push(tap(10 * (i + 1), code))
+    }
+  }
+
+  Record.of(taps)
+}
+
+// Generated taps are crowded into half a minute, so that they compete for partners.
+pub type Second = Int where 0 <= it <= 30
+
+pub fn crowded(taps: [(Second, Code)]) -> Record {
+  Record.of(taps.map(((seconds, code)) => tap(seconds, code)))
+}
