@@ -1,0 +1,74 @@
+// A session is one role play: who observed it, what they tapped, and what they said about it after.
+import json { Json }
+import ./highlights { Span }
+import ./matching { Tolerance }
+import ./taps { Millis, Record }
+
+pub const usual_tolerance = 3000
+
+pub data Observer { key id: Int, name: Text, record: Record }
+
+// The recording itself is never kept. This is enough to ask for it again, and to notice another.
+pub data Recording { name: Text, length: Millis }
+
+// A note belongs to a stretch of the recording, so it outlasts a change of tolerance or of taps.
+pub data Note { span: Span, text: Text = "", is_talked_over: Bool = false }
+
+pub data Session {
+  key id: Text,
+  title: Text,
+  created: Moment,
+  recording: Recording? = none,
+  observers: List<Observer> = [],
+  tolerance: Tolerance = usual_tolerance,
+  notes: List<Note> = [],
+}
+
+pub Session is Json
+
+pub fn Session.observer(self, id: Int) -> read Observer? {
+  @observers.first_where(observer => observer.id == id)
+}
+
+// Returns the new observer's id.
+pub fn Session.add_observer(edit self, name: Str, record: Record = Record()) -> ignorable Int {
+  id = (@observers.map(observer => observer.id).max() else 0) + 1
+  @observers.push(Observer { id, name, record })
+  id
+}
+
+pub fn Session.set_record(edit self, id: Int, record: Record) {
+  for edit observer in @observers {
+    if observer.id == id { observer.record = record }
+  }
+}
+
+// The observers as the page names them. Those who share a name are numbered, as in "Ann (2)".
+pub fn Session.named_observers(self) -> List<Observer> {
+  var named = List<Observer>()
+  for i, observer in @observers {
+    earlier = @observers[..i].count(other => other.name == observer.name)
+    name = if earlier == 0 { observer.name } else { "{observer.name} ({earlier + 1})" }
+    named.push(Observer { ..observer, name })
+  }
+
+  named
+}
+
+// The recording's length, or the last tap's time if that's later or there's no recording.
+pub fn Session.length(self) -> Millis {
+  last_tap = @observers.map(observer => observer.record.end()).max() else 0
+  max(last_tap, @recording?.length else 0)
+}
+
+pub fn Session.note(self, span: Span) -> Note {
+  @notes.first_where(note => note.span == span) else Note { span }
+}
+
+// Keeps the notes in order of time, and leaves out one that says nothing.
+pub fn Session.set_note(edit self, note: Note) {
+  @notes.retain(other => other.span != note.span)
+  if note.text.is_empty() and not note.is_talked_over { return }
+  @notes.push(note)
+  @notes.sort_by(other => (other.span.from, other.span.to))
+}

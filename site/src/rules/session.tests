@@ -1,0 +1,38 @@
+import ./helpers { record, session_of }
+
+test "observers who share a name are told apart" {
+  session = session_of([("Ann", ""), ("Bo", ""), ("Ann", "O")])
+  expect session.named_observers().map(observer => observer.name) == ["Ann", "Bo", "Ann (2)"]
+}
+
+test "a new observer doesn't get the id of one who's still there" {
+  var session = session_of([("Ann", ""), ("Bo", "")])
+  session.observers.remove(0)
+  expect session.add_observer("Cy") == 3
+}
+
+test "a record replaces only its own observer's" {
+  var session = session_of([("Ann", "O"), ("Bo", "C")])
+  session.set_record(2, record("RR"))
+  expect session.observers.map(observer => observer.record) == [record("O"), record("RR")]
+}
+
+test "a session is long enough for its recording and for every tap" {
+  var session = session_of([("Ann", "OOO"), ("Bo", "C")])
+  expect session.length() == 30_000
+  session.recording = Recording { name: "a.mp4", length: 25_000 }
+  expect session.length() == 30_000
+  session.recording = Recording { name: "a.mp4", length: 45_000 }
+  expect session.length() == 45_000
+}
+
+test "a moment has one note, which goes when it's emptied" {
+  (early, late) = (Span { from: 1, to: 2 }, Span { from: 5, to: 5 })
+  var session = session_of([])
+  session.set_note(Note { span: late, text: "Draft" })
+  session.set_note(Note { span: late, text: "Final" })
+  session.set_note(Note { span: early, is_talked_over: true })
+  expect session.notes.map(note => note.text) == ["", "Final"]
+  session.set_note(Note { span: late })
+  expect session.notes == [Note { span: early, is_talked_over: true }]
+}
