@@ -12,7 +12,7 @@
   --on-tint: light-dark(#fff, #15130f);
 }
 
-body { background: var(--paper) }
+html, body { background: var(--paper) }
 h1, h2 { font-weight: 600; letter-spacing: -0.01em }
 
 /* Each label has a color, which whatever shows that label uses as --tint. */
@@ -33,3 +33,7 @@ h1, h2 { font-weight: 600; letter-spacing: -0.01em }
 }
 .panel > header { display: flex; flex-wrap: wrap; align-items: center; justify-content: space-between; gap: 0.5rem 1rem }
 .panel h2 { font-size: 1.35rem }
+
+.screen { display: grid; grid-template-columns: minmax(0, 1fr); gap: 1.25rem; max-width: 76rem; margin-inline: auto; padding: 1rem clamp(0.75rem, 3vw, 2rem) 3rem }
+.brand { display: inline-flex; align-items: center; gap: 0.6rem; color: inherit; font-weight: 600; text-decoration: none }
+.brand img { width: 1.9rem; height: 1.9rem }

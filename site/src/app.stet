@@ -1,22 +1,25 @@
+import router
 import site
-import ./rules/comparison { compare }
-import ./rules/sample
-import ./views/ladder { Ladder, Legend }
+import widgets/dialog
+import widgets/toasts
+import ./state/library
+import ./views/home { Home }
+import ./views/workspace { MissingSession, Workspace }
 
-// The page works in any folder of any static host.
+// The screen is chosen by the address's query, so the page works in any folder of any static host.
 const config = site.Config { base: "./" }
 
 view Page() {
-  live session = sample.session()
+  if router.query("session") is some(id) { <SavedSession id={id}/> } else { <Home/> }
+  <dialog.ConfirmDialog/>
+  <toasts.ToastList/>
+}
 
-  <main class="flow">
-    <h1>"Counseling Practice Coder"</h1>
-    <div class="panel">
-      <Ladder
-        comparison={compare(@session.observers[0], @session.observers[1], @session.tolerance)}
-        length={@session.length()}
-      />
-      <Legend/>
-    </div>
-  </main>
+view SavedSession(id: Str) {
+  if library.is_loading { return }
+  if library.find(id) is some(session) {
+    <Workspace session={session} key={session.id}/>
+  } else {
+    <MissingSession/>
+  }
 }

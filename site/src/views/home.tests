@@ -1,0 +1,53 @@
+import test_tabs { css, open_tab }
+import ./steps { new_session }
+
+with test_tabs
+
+test "a new session opens, is listed first, and is still there after a reload" {
+  tab = new_session("  Week 1 ")
+  expect tab.texts(css("h1")) == ["Week 1"]
+  tab.reload()
+  tab.click("All sessions")
+  expect tab.texts(css(".sessions a")) == ["Week 1", "Sample: Jo can’t sleep"]
+  expect tab.texts(css(".sessions small"))
+    == ["Ann: 0 taps · Bo: 0 taps", "Dana: 19 taps · Marcus: 19 taps · You: 0 taps"]
+}
+
+test "a session needs a title and names, and a form that's canceled leaves nothing behind" {
+  tab = open_tab("/")
+  tab.click("New session")
+  expect tab.is_disabled("Create")
+  tab.type("Title", "Week 1")
+  expect tab.is_enabled("Create")
+  tab.type("Observer 2", " ")
+  expect tab.is_disabled("Create")
+  tab.click("Cancel")
+  expect tab.count(css(".sessions li")) == 1
+  tab.click("New session")
+  expect tab.value("Title") == ""
+}
+
+test "a session and its observers can be renamed" {
+  tab = new_session("Week 1")
+  tab.click("Session menu")
+  tab.click("Rename…")
+  tab.type("Title", "Week 2")
+  tab.type("Observer 2", "Ann")
+  tab.click("Save")
+  tab.click("All sessions")
+  expect tab.texts(css(".sessions a"))[0] == "Week 2"
+  expect tab.texts(css(".sessions small"))[0] == "Ann: 0 taps · Ann (2): 0 taps"
+}
+
+test "deleting a session asks first, and its address then says that it's gone" {
+  tab = new_session("Week 1")
+  for answer in ["Cancel", "Delete"] {
+    tab.click("Session menu")
+    tab.click("Delete session…")
+    tab.click(answer)
+  }
+
+  expect tab.texts(css(".sessions a")) == ["Sample: Jo can’t sleep"]
+  tab.back()
+  expect tab.is_visible("That session isn’t in this browser")
+}

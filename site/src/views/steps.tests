@@ -1,0 +1,13 @@
+// Steps that several page tests take.
+import test_tabs { BrowserTab, open_tab }
+
+// Opens the page, and creates a session that Ann and Bo observe.
+pub fn new_session(title: Str) -> BrowserTab {
+  tab = open_tab("/")
+  tab.click("New session")
+  tab.type("Title", title)
+  tab.type("Observer 1", "Ann")
+  tab.type("Observer 2", "Bo")
+  tab.click("Create")
+  tab
+}

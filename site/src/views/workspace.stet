@@ -1,0 +1,72 @@
+// The frame around an open session.
+import icons { Icon }
+import router
+import widgets/dialog
+import widgets/menus
+import ../rules/sample
+import ../rules/session { Session }
+import ../state/library
+import ./session_form { Details, SessionForm }
+
+pub view Workspace(session: Session) {
+  <main class="screen">
+    <title>"{session.title} · Counseling Practice Coder"</title>
+    <header class="bar">
+      <a class="brand" href="./" aria-label="All sessions"><img src="logo.svg" alt=""/></a>
+      <h1>{session.title}</h1>
+      <SessionMenu session={session}/>
+    </header>
+  </main>
+}
+
+view SessionMenu(session: Session) {
+  var is_renaming = false
+
+  fn rename(details: Details) {
+    library.change(session.id, (edit it) => details.apply(edit it))
+    @is_renaming = false
+  }
+
+  <menus.Menu class="ghost icon" aria-label="Session menu">
+    view label() { <Icon name={icons.ellipsis}/> }
+    <menus.MenuItem on.click={@is_renaming = true}>"Rename…"</menus.MenuItem>
+    <menus.MenuItem on.click={delete(session.id)}>
+      if session.id == sample.id { "Reset the sample…" } else { "Delete session…" }
+    </menus.MenuItem>
+  </menus.Menu>
+  if @is_renaming {
+    <SessionForm
+      session={session}
+      heading="Rename"
+      accept="Save"
+      on.save={rename(value)}
+      on.close={@is_renaming = false}
+    />
+  }
+}
+
+action delete(id: Text) {
+  skip if running
+
+  (question, accept) = if id == sample.id {
+    ("Reset the sample?", "Reset")
+  } else {
+    ("Delete this session?", "Delete")
+  }
+
+  detail = "The taps and notes that were made here will be gone for good."
+  if await dialog.confirm(question, detail: detail, accept: accept, is_destructive: true) {
+    library.delete(id)
+    router.push("./")
+  }
+}
+
+pub view MissingSession() {
+  <main class="screen">
+    <div class="empty">
+      <h1>"That session isn’t in this browser"</h1>
+      <p>"It may have been deleted, or made on another device. A link doesn’t carry any taps."</p>
+      <a class="button primary" href="./">"All sessions"</a>
+    </div>
+  </main>
+}
