@@ -6,6 +6,7 @@ import widgets/menus
 import ../rules/sample
 import ../rules/session { Session }
 import ../state/library
+import ./coding { Coding }
 import ./session_form { Details, SessionForm }
 
 pub view Workspace(session: Session) {
@@ -16,6 +17,7 @@ pub view Workspace(session: Session) {
       <h1>{session.title}</h1>
       <SessionMenu session={session}/>
     </header>
+    <Coding session={session}/>
   </main>
 }
 

@@ -1,0 +1,17 @@
+// Shows whatever there is to watch: the sample's role play, or just a clock.
+import ../rules/sample
+import ../rules/session { Session }
+import ../rules/wording { clock }
+import ../state/player
+import ./role_play { RolePlay }
+
+pub view Stage(session: Session) {
+  if session.id == sample.id { <RolePlay/> } else { <Stopwatch/> }
+}
+
+view Stopwatch() {
+  <div class="stopwatch">
+    <b aria-hidden="true">{clock(player.position)}</b>
+    <p>"Start your recording, and press Play here at the same moment."</p>
+  </div>
+}

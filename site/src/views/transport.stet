@@ -1,0 +1,67 @@
+// The controls for playing a stretch of the recording.
+import icons { Icon }
+import ../rules/highlights { Span }
+import ../rules/taps { longest_recording }
+import ../rules/wording { clock }
+import ../state/player { Speed }
+
+pub const skip_time = 5000
+
+pub fn play_or_pause(span: Span) {
+  if player.is_playing { return player.pause() }
+  if player.position >= span.to { player.seek(span.from) }
+  player.play(span.to)
+}
+
+pub fn skip(span: Span, by: Int) { player.seek((player.now() + by).clamp(span.from, span.to)) }
+
+const ten_minutes = 600_000
+
+// A span that runs to longest_recording has no known end. Its slider covers `known_length`, and
+// grows ten minutes at a time. It never shrinks, since that would move it under the pointer.
+pub view Transport(span: Span, known_length: Int = 0) {
+  var furthest = 1
+
+  live is_endless = span.to == longest_recording
+  live end = if @is_endless {
+    max(@furthest, known_length).ceil_div(ten_minutes) * ten_minutes
+  } else {
+    span.to
+  }
+
+  task note_furthest {
+    restart on player.position
+
+    @furthest = max(@furthest, player.position)
+  }
+
+  <div class="transport">
+    <button class="primary play" on.click={play_or_pause(span)}>
+      if player.is_playing {
+        <Icon name={icons.pause}/> "Pause"
+      } else {
+        <Icon name={icons.play}/> "Play"
+      }
+    </button>
+    <button class="ghost icon" aria-label="Back 5 seconds" on.click={skip(span, -skip_time)}>
+      <Icon name={icons.rotate_ccw}/>
+    </button>
+    <button class="ghost icon" aria-label="Forward 5 seconds" on.click={skip(span, skip_time)}>
+      <Icon name={icons.rotate_cw}/>
+    </button>
+    <input
+      type="range"
+      aria-label="Position"
+      aria-valuetext={clock(player.position)}
+      min={span.from / 1000}
+      max={@end.ceil_div(1000)}
+      value={Int(player.position) / 1000}
+      on.input={player.seek((value * 1000).clamp(span.from, span.to))}
+    />
+    <span class="clock" role="timer">{clock(player.position)}</span>
+    if not @is_endless { <span class="muted total">"/ {clock(span.to)}"</span> }
+    <select aria-label="Speed" value={player.speed} on.change={player.set_speed(value)}>
+      for speed in Speed.all { <option value={speed.name}>{speed.label}</option> }
+    </select>
+  </div>
+}

@@ -1,0 +1,60 @@
+import test_tabs { BrowserTab, css, open_tab, role, wait }
+import ./steps { new_session }
+
+with test_tabs
+
+fn open_sample() -> BrowserTab { open_tab("/?session=sample") }
+
+fn time(tab: BrowserTab) -> Text { tab.texts(role(:timer))[0] }
+
+test "the sample's words appear as they're spoken, and wait while it's paused" {
+  tab = open_sample()
+  tab.click("Play")
+  wait(4500ms)
+  tab.click("Pause")
+  wait(10s)
+  expect time(tab) == "0:04"
+  expect tab.texts(css(".said")) == ["What brings you in today, Jo?", "I’m not sleeping."]
+}
+
+test "skipping and sliding stay inside the recording" {
+  tab = open_sample()
+  tab.click("Back 5 seconds")
+  tab.click("Forward 5 seconds")
+  expect time(tab) == "0:05"
+  tab.type("Position", "149")
+  tab.click("Forward 5 seconds")
+  expect time(tab) == "2:31"
+}
+
+test "it stops at the end, and Play then starts it over" {
+  tab = open_sample()
+  tab.type("Position", "149")
+  tab.click("Play")
+  wait(5s)
+  expect time(tab) == "2:31"
+  tab.click("Play")
+  wait(1500ms)
+  expect time(tab) == "0:01"
+}
+
+test "a change of speed counts only from then on" {
+  tab = open_sample()
+  tab.click("Play")
+  wait(10s)
+  tab.type("Speed", "1.5×")
+  wait(10_500ms)
+  expect time(tab) == "0:25"
+}
+
+test "the clock keeps time in the background, and stops when its screen is left" {
+  tab = new_session("Week 1")
+  tab.click("Play")
+  tab.hide()
+  wait(65_500ms)
+  tab.show()
+  expect time(tab) == "1:05"
+  tab.click("All sessions")
+  tab.back()
+  expect time(tab) == "0:00" and tab.is_visible("Play")
+}
