@@ -28,6 +28,7 @@ view Introduction() {
       "see where your records agree, and which moments to watch again together."
     </p>
     <div class="row">
+      <a class="button primary" href="?session=sample&observer=3">"Try coding the sample"</a>
       <a class="button" href="?session=sample&view=compare">"See the sample compared"</a>
     </div>
   </section>

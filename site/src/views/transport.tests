@@ -3,7 +3,7 @@ import ./steps { new_session }
 
 with test_tabs
 
-fn open_sample() -> BrowserTab { open_tab("/?session=sample") }
+fn open_sample() -> BrowserTab { open_tab("/?session=sample&observer=3") }
 
 fn time(tab: BrowserTab) -> Text { tab.texts(role(:timer))[0] }
 
@@ -49,6 +49,7 @@ test "a change of speed counts only from then on" {
 
 test "the clock keeps time in the background, and stops when its screen is left" {
   tab = new_session("Week 1")
+  tab.click("Code as Ann")
   tab.click("Play")
   tab.hide()
   wait(65_500ms)

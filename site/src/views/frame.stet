@@ -6,18 +6,18 @@ import widgets/menus
 import ../rules/sample
 import ../rules/session { Session }
 import ../state/library
-import ./coding { Coding }
 import ./session_form { Details, SessionForm }
 
-pub view Workspace(session: Session) {
-  <main class="screen">
+// It's the page's outermost element, so a key handler on it hears keys wherever the focus is.
+pub view Frame(session: Session, children: view(), ...main) {
+  <main class="screen" ...>
     <title>"{session.title} · Counseling Practice Coder"</title>
     <header class="bar">
       <a class="brand" href="./" aria-label="All sessions"><img src="logo.svg" alt=""/></a>
       <h1>{session.title}</h1>
       <SessionMenu session={session}/>
     </header>
-    <Coding session={session}/>
+    children()
   </main>
 }
 
@@ -61,14 +61,4 @@ action delete(id: Text) {
     library.delete(id)
     router.push("./")
   }
-}
-
-pub view MissingSession() {
-  <main class="screen">
-    <div class="empty">
-      <h1>"That session isn’t in this browser"</h1>
-      <p>"It may have been deleted, or made on another device. A link doesn’t carry any taps."</p>
-      <a class="button primary" href="./">"All sessions"</a>
-    </div>
-  </main>
 }

@@ -1,0 +1,85 @@
+import test_tabs { BrowserTab, css, open_tab, wait }
+import ./steps { new_session }
+
+with test_tabs
+
+fn coding_as_ann() -> BrowserTab {
+  tab = new_session("Week 1")
+  tab.click("Code as Ann")
+  tab
+}
+
+fn counts(tab: BrowserTab) -> Text { tab.texts(css(".keypad .count")).join(" ") }
+
+test "each label has a number, a letter and a button" {
+  tab = coding_as_ann()
+  tab.press("space")
+  wait(1s)
+  for key in ["1", "o", "2", "c", "c", "3", "r", "r", "r", "4", "a"] { tab.press(key) }
+  expect counts(tab) == "2 3 4 2"
+  tab.click("Open question")
+  tab.click("Advice")
+  tab.click("Advice")
+  tab.click("Advice")
+  tab.reload()
+  expect counts(tab) == "3 3 4 5"
+}
+
+test "the keys work when nothing has the focus" {
+  tab = coding_as_ann()
+  tab.click(css("h1"))
+  tab.press("right")
+  tab.press("r")
+  expect counts(tab) == "0 0 1 0"
+}
+
+test "a tap before the recording has started is refused, with the reason" {
+  tab = coding_as_ann()
+  tab.press("1")
+  expect counts(tab) == "0 0 0 0"
+  expect tab.has_text(css(".toast"), "Press Play first")
+}
+
+test "a key that's held down, or pressed with Ctrl, makes no extra taps" {
+  tab = coding_as_ann()
+  tab.press("right")
+  tab.key_down("r")
+  tab.key_repeat("r")
+  tab.key_up("r")
+  tab.press("ctrl+c")
+  expect counts(tab) == "0 0 1 0"
+}
+
+test "Space pauses, and doesn't press the key that was last clicked" {
+  tab = coding_as_ann()
+  tab.click("Play")
+  wait(1s)
+  tab.click("Advice")
+  tab.press("space")
+  expect counts(tab) == "0 0 0 1" and tab.is_visible("Play")
+}
+
+test "typing a title makes no taps" {
+  tab = coding_as_ann()
+  tab.press("right")
+  tab.click("Session menu")
+  tab.press("r")
+  tab.click("Rename…")
+  tab.type("Title", "a car 1234")
+  tab.click("Save")
+  expect counts(tab) == "0 0 0 0"
+}
+
+test "two tabs can code one session at once, and each sees only its own taps" {
+  ann = coding_as_ann()
+  bo = open_tab(ann.address().replace("observer=1", "observer=2"))
+  for _ in 0..3 {
+    for (tab, key) in [(ann, "o"), (bo, "a")] {
+      tab.press("right")
+      tab.press(key)
+    }
+  }
+
+  ann.reload()
+  expect counts(ann) == "3 0 0 0" and counts(bo) == "0 0 0 3"
+}

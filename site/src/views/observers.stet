@@ -1,0 +1,82 @@
+// Asks who is about to code, so that nobody opens on another observer's taps.
+import icons { Icon }
+import unicode
+import widgets/dialog
+import ../rules/session { Observer, Session }
+import ../state/library
+
+pub view Observers(session: Session) {
+  var name = ""
+
+  live trimmed_name = Text(unicode.trim(@name))
+
+  fn add() {
+    library.change(session.id, (edit it) => it.add_observer(@trimmed_name))
+    @name = ""
+  }
+
+  <section class="panel">
+    <hgroup>
+      <h2>"Who’s coding?"</h2>
+      <p class="muted">
+        "Take turns, and don’t confer. While you code, you see only your own taps."
+      </p>
+    </hgroup>
+    <ul tabindex="-1">
+      for observer in session.named_observers() {
+        <ObserverRow session_id={session.id} observer={observer}/>
+      }
+    </ul>
+    <form on.submit={add()}>
+      <input
+        aria-label="Another observer’s name"
+        placeholder="Another observer’s name"
+        maxlength="40"
+        value={edit @name}
+      />
+      <button disabled={@trimmed_name.is_empty()}><Icon name={icons.plus}/>"Add"</button>
+    </form>
+  </section>
+}
+
+view ObserverRow(session_id: Str, observer: Observer) {
+  live count = observer.record.taps.size
+
+  <li>
+    <div>
+      <b>{observer.name}</b>
+      <small>
+        if @count == 0 { "Not started" } else { {@count.with_noun("tap", "taps")} }
+      </small>
+    </div>
+    <a
+      class="button"
+      class.primary={@count == 0}
+      aria-label="Code as {observer.name}"
+      href="?session={session_id}&observer={observer.id}"
+    >
+      if @count == 0 { "Code" } else { "Continue coding" }
+    </a>
+    <button
+      class="ghost icon"
+      aria-label="Remove {observer.name}"
+      on.click={remove(session_id, observer)}
+    >
+      <Icon name={icons.trash_2}/>
+    </button>
+  </li>
+}
+
+action remove(session_id: Text, observer: Observer) {
+  skip if running
+
+  detail = "Their record, with {observer.record.taps.size.with_noun("tap", "taps")}, will be gone for good."
+  if await dialog.confirm(
+    "Remove {observer.name}?",
+    detail: detail,
+    accept: "Remove",
+    is_destructive: true,
+  ) {
+    library.change(session_id, (edit it) => it.observers.retain(other => other.id != observer.id))
+  }
+}
