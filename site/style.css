@@ -13,6 +13,7 @@
 }
 
 html, body { background: var(--paper) }
+h1, h2, h3, p { margin: 0 }
 h1, h2 { font-weight: 600; letter-spacing: -0.01em }
 
 /* Each label has a color, which whatever shows that label uses as --tint. */
@@ -22,6 +23,7 @@ h1, h2 { font-weight: 600; letter-spacing: -0.01em }
 .label-advice { --tint: light-dark(#b45510, #f3a866) }
 
 .panel {
+  --background: var(--sheet);
   display: grid;
   grid-template-columns: minmax(0, 1fr);
   align-content: start;

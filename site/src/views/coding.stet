@@ -1,17 +1,20 @@
 // The screen on which one observer watches and taps.
-import widgets/shortcuts { Command }
+import icons { Icon }
+import widgets/shortcuts { Command, KeyCaps }
 import widgets/toasts
 import ../rules/highlights { Span }
 import ../rules/session { Observer, Session }
-import ../rules/taps { Code, Record, Tap, longest_recording, max_taps }
-import ../state/library
+import ../rules/taps { Code, Tap, longest_recording, max_taps }
+import ../state/editor { editor }
 import ../state/player
 import ./frame { Frame }
 import ./keypad { Keypad }
 import ./stage { Stage }
+import ./tap_list { TapList }
+import ./tape { Tape }
 import ./transport { Transport, play_or_pause, skip, skip_time }
 
-type Key = tap(Code) | play | back | forward
+type Key = tap(Code) | play | back | forward | undo | redo
 
 const commands: List<Command<Key>> = [
   Command { id: :tap(:open), label: "Open question", keys: "1" },
@@ -25,6 +28,9 @@ const commands: List<Command<Key>> = [
   Command { id: :play, label: "Play or pause", keys: "space" },
   Command { id: :back, label: "Back 5 seconds", keys: "left" },
   Command { id: :forward, label: "Forward 5 seconds", keys: "right" },
+  Command { id: :undo, label: "Undo", keys: "backspace" },
+  Command { id: :undo, label: "Undo", keys: "mod+z" },
+  Command { id: :redo, label: "Redo", keys: "mod+shift+z" },
 ]
 
 pub view Coding(session: Session, observer: Observer) {
@@ -32,6 +38,7 @@ pub view Coding(session: Session, observer: Observer) {
   var latest: Code? = none
   var presses = 0
 
+  live record = editor(session.id, observer.id)
   live whole = Span {
     from: 0,
     to: if session.recording is none { longest_recording } else { session.length() },
@@ -39,24 +46,18 @@ pub view Coding(session: Session, observer: Observer) {
 
   task resume { player.seek(observer.record.end()) }
 
-  fn change(make_change: fn(edit Record)) {
-    var record = copy library.find(session.id)?.observer(observer.id)?.record else return
-    make_change(edit record)
-    library.change(session.id, (edit it) => it.set_record(observer.id, record))
-  }
-
   fn tap(code: Code) {
     at = player.now()
     if at == 0 {
       return toasts.show("Press Play first. A tap is marked with its time in the recording.")
     }
 
-    change((edit record) => record.add(Tap { at, code }) catch _ {
-      toasts.show(
+    @record.add(Tap { at, code }) catch _ {
+      return toasts.show(
         "That tap wasn’t kept. A record has room for {max_taps.with_commas()}.",
         kind: :error,
       )
-    })
+    }
 
     (@latest, @presses) = (code, @presses + 1)
   }
@@ -69,6 +70,8 @@ pub view Coding(session: Session, observer: Observer) {
       _ if event.repeat => {}  // A key that's held down is still just one remark.
       :tap(code) => tap(code)
       :play => play_or_pause(@whole)
+      :undo => @record.undo()
+      :redo => @record.redo()
     }
   }
 
@@ -77,6 +80,8 @@ pub view Coding(session: Session, observer: Observer) {
       <section class="panel" aria-label="Recording">
         <Stage session={session}/>
         <Transport span={@whole} known_length={session.length()}/>
+        <Tape taps={observer.record.taps}/>
+        <KeyHints/>
       </section>
       <section class="panel">
         <hgroup>
@@ -89,7 +94,31 @@ pub view Coding(session: Session, observer: Observer) {
           presses={@presses}
           on.press={tap(value)}
         />
+        <header>
+          <h3>{observer.record.taps.size.with_noun("tap", "taps")}</h3>
+          <div class="row">
+            <button class="ghost small" disabled={not @record.can_undo} on.click={@record.undo()}>
+              <Icon name={icons.undo_2}/>"Undo"
+            </button>
+            <button class="ghost small" disabled={not @record.can_redo} on.click={@record.redo()}>
+              <Icon name={icons.redo_2}/>"Redo"
+            </button>
+          </div>
+        </header>
+        <TapList
+          taps={observer.record.taps}
+          on.relabel={@record.change((edit it) => it.relabel(value.0, value.1))}
+          on.remove={@record.change((edit it) => it.remove(value))}
+        />
       </section>
     </div>
   </Frame>
+}
+
+view KeyHints() {
+  <p class="hints">
+    <span><KeyCaps keys="space"/>"Play or pause"</span>
+    <span><KeyCaps keys="left"/><KeyCaps keys="right"/>"Skip 5 seconds"</span>
+    <span><KeyCaps keys="backspace"/>"Undo"</span>
+  </p>
 }

@@ -60,8 +60,13 @@ pub view Transport(span: Span, known_length: Int = 0) {
     />
     <span class="clock" role="timer">{clock(player.position)}</span>
     if not @is_endless { <span class="muted total">"/ {clock(span.to)}"</span> }
-    <select aria-label="Speed" value={player.speed} on.change={player.set_speed(value)}>
-      for speed in Speed.all { <option value={speed.name}>{speed.label}</option> }
-    </select>
+    // This is a button, since a select would keep the keypad's keys for itself.
+    <button class="ghost speed" aria-label="Speed: {player.speed.label}" on.click={next_speed()}>
+      {player.speed.label}
+    </button>
   </div>
+}
+
+fn next_speed() {
+  player.set_speed(Speed.all[(Int(player.speed) + 1) % Speed.all.size])
 }

@@ -42,7 +42,8 @@ test "a change of speed counts only from then on" {
   tab = open_sample()
   tab.click("Play")
   wait(10s)
-  tab.type("Speed", "1.5×")
+  tab.click("Speed: 1×")
+  tab.click("Speed: 1.25×")
   wait(10_500ms)
   expect time(tab) == "0:25"
 }
