@@ -2,9 +2,10 @@ import router
 import site
 import widgets/dialog
 import widgets/toasts
-import ./rules/session { Observer, Session }
+import ./rules/session { Session }
 import ./state/library
 import ./views/coding { Coding }
+import ./views/comparing { Comparing }
 import ./views/frame { Frame }
 import ./views/home { Home }
 import ./views/observers { Observers }
@@ -28,18 +29,19 @@ view SavedSession(id: Str) {
 }
 
 view OpenSession(session: Session) {
-  if chosen(session, "observer") is some(observer) {
+  live coder = session.named_observers().first_where(observer => observer.id == id_in("observer"))
+
+  if router.query("view") == "compare" {
+    <Comparing session={session} first_id={id_in("first")} second_id={id_in("second")}/>
+  } else if @coder is some(observer) {
     <Coding session={session} observer={observer} key={observer.id}/>
   } else {
-    <Frame session={session}><Observers session={session}/></Frame>
+    <Frame session={session} section={:code(none)}><Observers session={session}/></Frame>
   }
 }
 
-// The observer whose id is in this part of the address.
-fn chosen(session: Session, part: Str) -> Observer? {
-  id = try router.query(part)?.to_int()
-  session.named_observers().first_where(observer => observer.id == id)
-}
+// The observer's id that's in this part of the address.
+fn id_in(part: Str) -> Int? { router.query(part)?.to_int() }
 
 view MissingSession() {
   <main class="screen">

@@ -33,7 +33,7 @@ pub fn session() -> Session {
 
   sample.add_observer("Dana", record: record_of(dana))
   sample.add_observer("Marcus", record: record_of(marcus))
-  sample.add_observer("You")
+  sample.add_observer("Guest")
   sample
 }
 

@@ -75,7 +75,7 @@ pub view Coding(session: Session, observer: Observer) {
     }
   }
 
-  <Frame session={session} on.keydown={press(event)}>
+  <Frame session={session} section={:code(observer.id)} on.keydown={press(event)}>
     <div class="coding">
       <section class="panel" aria-label="Recording">
         <Stage session={session}/>

@@ -8,17 +8,35 @@ import ../rules/session { Session }
 import ../state/library
 import ./session_form { Details, SessionForm }
 
+pub type Section = code(observer: Int?) | compare
+
 // It's the page's outermost element, so a key handler on it hears keys wherever the focus is.
-pub view Frame(session: Session, children: view(), ...main) {
+pub view Frame(session: Session, section: Section, children: view(), ...main) {
   <main class="screen" ...>
     <title>"{session.title} · Counseling Practice Coder"</title>
     <header class="bar">
       <a class="brand" href="./" aria-label="All sessions"><img src="logo.svg" alt=""/></a>
       <h1>{session.title}</h1>
+      <Sections session_id={session.id} current={section}/>
       <SessionMenu session={session}/>
     </header>
     children()
   </main>
+}
+
+view Sections(session_id: Str, current: Section) {
+  <nav aria-label="Session">
+    <a href="?session={session_id}" aria-current={if current is :code(_) { "page" }}>
+      "Code"
+    </a>
+    if current is :code(some(observer)) {
+      <a href="?session={session_id}&view=compare&first={observer}">"Compare"</a>
+    } else {
+      <a href="?session={session_id}&view=compare" aria-current={if current is :compare { "page" }}>
+        "Compare"
+      </a>
+    }
+  </nav>
 }
 
 view SessionMenu(session: Session) {

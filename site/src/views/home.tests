@@ -10,7 +10,7 @@ test "a new session opens, is listed first, and is still there after a reload" {
   tab.click("All sessions")
   expect tab.texts(css(".sessions a")) == ["Week 1", "Sample: Jo can’t sleep"]
   expect tab.texts(css(".sessions small"))
-    == ["Ann: 0 taps · Bo: 0 taps", "Dana: 19 taps · Marcus: 19 taps · You: 0 taps"]
+    == ["Ann: 0 taps · Bo: 0 taps", "Dana: 19 taps · Marcus: 19 taps · Guest: 0 taps"]
 }
 
 test "a session needs a title and names, and a form that's canceled leaves nothing behind" {

@@ -52,10 +52,9 @@ view ObserverRow(session_id: Str, observer: Observer) {
     <a
       class="button"
       class.primary={@count == 0}
-      aria-label="Code as {observer.name}"
       href="?session={session_id}&observer={observer.id}"
     >
-      if @count == 0 { "Code" } else { "Continue coding" }
+      "Code as {observer.name}"
     </a>
     <button
       class="ghost icon"

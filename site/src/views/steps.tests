@@ -11,3 +11,6 @@ pub fn new_session(title: Str) -> BrowserTab {
   tab.click("Create")
   tab
 }
+
+// Dana's and Marcus's records of the sample.
+pub fn compare_sample() -> BrowserTab { open_tab("/?session=sample&view=compare") }

@@ -1,0 +1,18 @@
+import ./helpers { session_of }
+
+fn chosen(first: Int?, second: Int?) -> Text {
+  observers = session_of([("Ann", ""), ("Bo", "O"), ("Cy", "R")]).observers
+  (a, b) = choose_pair(observers, first, second) else return "nobody"
+  "{a.name} and {b.name}"
+}
+
+test chosen {
+  none, none => "Bo and Cy"
+  1, none    => "Ann and Bo"
+  none, 2    => "Cy and Bo"
+  3, 1       => "Cy and Ann"
+  3, 3       => "Cy and Bo"
+  8, 9       => "Bo and Cy"
+}
+
+expect choose_pair(session_of([("Ann", "O")]).observers, none, none) is none

@@ -1,0 +1,35 @@
+// The screen on which two observers' records are compared.
+import ../rules/comparison { choose_pair, compare }
+import ../rules/session { Observer, Session }
+import ./alignment { Alignment }
+import ./frame { Frame }
+
+pub view Comparing(session: Session, first_id: Int?, second_id: Int?) {
+  live pair = choose_pair(session.named_observers(), first_id, second_id)
+
+  <Frame session={session} section={:compare}>
+    if @pair is some((first, second)) {
+      <Report session={session} first={first} second={second}/>
+    } else {
+      <div class="empty">
+        <h2>"It takes two observers to compare"</h2>
+        <a class="button primary" href="?session={session.id}">"Add an observer"</a>
+      </div>
+    }
+  </Frame>
+}
+
+view Report(session: Session, first: Observer, second: Observer) {
+  live tolerance = session.tolerance
+  live comparison = compare(first, second, @tolerance)
+
+  for observer in [first, second] if observer.record.taps.is_empty() {
+    <p class="alert" role="status">
+      <span>
+        "There are no taps from {observer.name} yet, so nothing can match. "
+        <a href="?session={session.id}&observer={observer.id}">"Code as {observer.name}"</a>
+      </span>
+    </p>
+  }
+  <Alignment session={session} comparison={@comparison}/>
+}
