@@ -1,6 +1,7 @@
 // The screen on which two observers' records are compared.
 import ../rules/comparison { choose_pair, compare }
 import ../rules/session { Observer, Session }
+import ./agreement_panel { AgreementPanel }
 import ./alignment { Alignment }
 import ./frame { Frame }
 
@@ -32,4 +33,5 @@ view Report(session: Session, first: Observer, second: Observer) {
     </p>
   }
   <Alignment session={session} comparison={@comparison}/>
+  <AgreementPanel comparison={@comparison}/>
 }

@@ -14,3 +14,20 @@ pub fn new_session(title: Str) -> BrowserTab {
 
 // Dana's and Marcus's records of the sample.
 pub fn compare_sample() -> BrowserTab { open_tab("/?session=sample&view=compare") }
+
+// Has Ann and Bo press a key every five seconds, or none for a dot, and then compares them.
+pub fn compare_letters(ann: Str, bo: Str) -> BrowserTab {
+  tab = new_session("Week 1")
+  for (name, letters) in [("Ann", ann), ("Bo", bo)] {
+    tab.click("Code as {name}")
+    for letter in letters.lower_ascii().chars {
+      tab.press("right")
+      if letter != '.' { tab.press("{letter}") }
+    }
+
+    tab.click("Code")
+  }
+
+  tab.click("Compare")
+  tab
+}
