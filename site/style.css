@@ -23,7 +23,6 @@ h1, h2 { font-weight: 600; letter-spacing: -0.01em }
 .label-advice { --tint: light-dark(#b45510, #f3a866) }
 
 .panel {
-  --background: var(--sheet);
   display: grid;
   grid-template-columns: minmax(0, 1fr);
   align-content: start;
@@ -34,6 +33,7 @@ h1, h2 { font-weight: 600; letter-spacing: -0.01em }
   background: var(--sheet);
 }
 .panel > header { display: flex; flex-wrap: wrap; align-items: center; justify-content: space-between; gap: 0.5rem 1rem }
+.panel :is(tr, th) { --row-background: var(--sheet); background: var(--sheet) }
 .panel h2 { font-size: 1.35rem }
 
 .screen { display: grid; grid-template-columns: minmax(0, 1fr); gap: 1.25rem; max-width: 76rem; margin-inline: auto; padding: 1rem clamp(0.75rem, 3vw, 2rem) 3rem }

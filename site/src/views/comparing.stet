@@ -4,6 +4,7 @@ import ../rules/session { Observer, Session }
 import ./agreement_panel { AgreementPanel }
 import ./alignment { Alignment }
 import ./frame { Frame }
+import ./habits_panels { BalancePanel, RunsPanel }
 
 pub view Comparing(session: Session, first_id: Int?, second_id: Int?) {
   live pair = choose_pair(session.named_observers(), first_id, second_id)
@@ -33,5 +34,13 @@ view Report(session: Session, first: Observer, second: Observer) {
     </p>
   }
   <Alignment session={session} comparison={@comparison}/>
-  <AgreementPanel comparison={@comparison}/>
+  <div class="sides">
+    <div class="side">
+      <BalancePanel comparison={@comparison}/>
+    </div>
+    <div class="side">
+      <AgreementPanel comparison={@comparison}/>
+      <RunsPanel comparison={@comparison}/>
+    </div>
+  </div>
 }
