@@ -28,7 +28,7 @@ pub fn span_of_run(taps: [Tap], run: Run) -> Span {
 
 // The most telling reasons come first.
 pub table Reason        | title: Str                   | prompt: Str {
-  listening_or_advising | "Listening or advising?"     | "Did it restate the client's idea, or bring in the trainee's?"
+  listening_or_advising | "Listening or advising?"     | "Did it restate the client’s idea, or bring in the trainee’s?"
   asking_or_telling     | "A question or a statement?" | "Listen to the end of it. Did the voice go up, and wait for an answer?"
   one_observer          | "Only one of you tapped"     | "Was it a remark of its own, or was the other tap missed or late?"
   open_or_closed        | "Open or closed?"            | "Could the client have answered it in one word?"

@@ -2,7 +2,7 @@
 import json { Json }
 import ./highlights { Span }
 import ./matching { Tolerance }
-import ./taps { Millis, Record }
+import ./taps { Millis, Record, longest_recording }
 
 pub const usual_tolerance = 3000
 
@@ -59,6 +59,17 @@ pub fn Session.named_observers(self) -> List<Observer> {
 pub fn Session.length(self) -> Millis {
   last_tap = @observers.map(observer => observer.record.end()).max() else 0
   max(last_tap, @recording?.length else 0)
+}
+
+// All that can be played. With no recording, there's no telling where that ends.
+pub fn Session.whole(self) -> Span {
+  Span { from: 0, to: if @recording is none { longest_recording } else { @length() } }
+}
+
+// What to play for a moment, which doesn't run past the end.
+pub fn Session.clip(self, moment: Span) -> Span {
+  (clip, end) = (moment.clip(), @whole().to)
+  Span { from: min(clip.from, end), to: min(clip.to, end) }
 }
 
 pub fn Session.note(self, span: Span) -> Note {

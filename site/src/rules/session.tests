@@ -36,3 +36,11 @@ test "a moment has one note, which goes when it's emptied" {
   session.set_note(Note { span: late })
   expect session.notes == [Note { span: early, is_talked_over: true }]
 }
+
+test "a clip stops where the recording does" {
+  var session = session_of([("Ann", "OO")])
+  last_tap = Span { from: 20_000, to: 20_000 }
+  expect session.clip(last_tap) == Span { from: 8000, to: 21_500 }
+  session.recording = Recording { name: "a.mp4", length: 20_400 }
+  expect session.clip(last_tap) == Span { from: 8000, to: 20_400 }
+}

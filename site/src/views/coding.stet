@@ -2,9 +2,8 @@
 import icons { Icon }
 import widgets/shortcuts { Command, KeyCaps }
 import widgets/toasts
-import ../rules/highlights { Span }
 import ../rules/session { Observer, Session }
-import ../rules/taps { Code, Tap, longest_recording, max_taps }
+import ../rules/taps { Code, Tap, max_taps }
 import ../state/editor { editor }
 import ../state/player
 import ./frame { Frame }
@@ -39,10 +38,7 @@ pub view Coding(session: Session, observer: Observer) {
   var presses = 0
 
   live record = editor(session.id, observer.id)
-  live whole = Span {
-    from: 0,
-    to: if session.recording is none { longest_recording } else { session.length() },
-  }
+  live whole = session.whole()
 
   task resume { player.seek(observer.record.end()) }
 

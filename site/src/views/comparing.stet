@@ -5,6 +5,8 @@ import ./agreement_panel { AgreementPanel }
 import ./alignment { Alignment }
 import ./frame { Frame }
 import ./habits_panels { BalancePanel, RunsPanel }
+import ./highlights_panel { HighlightsPanel }
+import ./replay { Playlist, Replay }
 
 pub view Comparing(session: Session, first_id: Int?, second_id: Int?) {
   live pair = choose_pair(session.named_observers(), first_id, second_id)
@@ -22,6 +24,8 @@ pub view Comparing(session: Session, first_id: Int?, second_id: Int?) {
 }
 
 view Report(session: Session, first: Observer, second: Observer) {
+  var playlist: Playlist? = none
+
   live tolerance = session.tolerance
   live comparison = compare(first, second, @tolerance)
 
@@ -36,11 +40,21 @@ view Report(session: Session, first: Observer, second: Observer) {
   <Alignment session={session} comparison={@comparison}/>
   <div class="sides">
     <div class="side">
-      <BalancePanel comparison={@comparison}/>
+      <HighlightsPanel session={session} comparison={@comparison} on.watch={@playlist = value}/>
+      <RunsPanel comparison={@comparison}/>
     </div>
     <div class="side">
       <AgreementPanel comparison={@comparison}/>
-      <RunsPanel comparison={@comparison}/>
+      <BalancePanel comparison={@comparison}/>
     </div>
   </div>
+  if @playlist is some(playlist) {
+    <Replay
+      session={session}
+      comparison={@comparison}
+      playlist={playlist}
+      on.move={@playlist = Playlist { ..playlist, current: value }}
+      on.close={@playlist = none}
+    />
+  }
 }

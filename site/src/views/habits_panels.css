@@ -1,7 +1,7 @@
 h3 { overflow-wrap: anywhere }
-.halves { display: grid; grid-template-columns: repeat(auto-fit, minmax(min(14rem, 100%), 1fr)); gap: 1.5rem 2rem }
+.halves { display: grid; grid-template-columns: repeat(auto-fit, minmax(min(11.5rem, 100%), 1fr)); gap: 1.5rem }
 .weighing { display: grid; align-content: start; gap: 0.6rem; text-align: center }
-.weights b { color: var(--tint) }
+.weights b { white-space: nowrap; color: var(--tint) }
 
 svg { width: min(16rem, 100%); margin-inline: auto; overflow: visible }
 .pivot { fill: var(--muted-foreground); opacity: 0.45 }
@@ -10,7 +10,7 @@ svg { width: min(16rem, 100%); margin-inline: auto; overflow: visible }
 .beam text { fill: var(--on-tint); font-size: 16px; font-weight: 700; text-anchor: middle; dominant-baseline: central }
 
 .mix { display: flex; gap: 2px; overflow: hidden; border-radius: 0.5rem; print-color-adjust: exact }
-.mix span { flex-basis: 0; padding-block: 0.25rem; background: var(--tint); color: var(--on-tint); font-size: 0.8rem; font-weight: 700; white-space: nowrap }
+.mix span { flex-basis: 0; padding: 0.25rem; background: var(--tint); color: var(--on-tint); font-size: 0.8rem; font-weight: 700; white-space: nowrap }
 
 .runs { display: grid; gap: 0.5rem }
 .run { display: flex; flex-wrap: wrap; align-items: center; gap: 0.3rem 0.75rem }

@@ -1,5 +1,5 @@
 .role-play { overflow: hidden; border-radius: var(--radius); background: light-dark(#f1e6d3, #37322b) }
-svg { display: block; width: 100%; stroke-linecap: round; stroke-linejoin: round }
+svg { display: block; margin-bottom: -1px; width: 100%; stroke-linecap: round; stroke-linejoin: round }
 
 .floor { fill: light-dark(#dcc7a6, #2a251f) }
 .rug { fill: light-dark(#c9ad86, #40372c) }

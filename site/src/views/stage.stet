@@ -12,6 +12,6 @@ pub view Stage(session: Session) {
 view Stopwatch() {
   <div class="stopwatch">
     <b aria-hidden="true">{clock(player.position)}</b>
-    <p>"Start your recording, and press Play here at the same moment."</p>
+    <p>"Cue your recording to this time, and press Play on both together."</p>
   </div>
 }

@@ -1,0 +1,101 @@
+// Plays moments again, one at a time, with room for what the observers decide about each.
+import icons { Icon }
+import widgets/dialog
+import ../rules/comparison { Comparison }
+import ../rules/highlights { Evidence, Highlight, Span }
+import ../rules/session { Note, Session }
+import ../rules/wording { clock }
+import ../state/library
+import ../state/player
+import ./evidence { Testimony }
+import ./stage { Stage }
+import ./transport { Transport }
+
+pub data Scene { span: Span, title: Text, prompt: Text = "", evidence: Evidence? = none }
+
+pub fn scene_of(highlight: Highlight) -> Scene {
+  Scene {
+    span: highlight.span,
+    title: highlight.reason.title,
+    prompt: highlight.reason.prompt,
+    evidence: highlight.evidence,
+  }
+}
+
+pub data Playlist { scenes: List<Scene>, current: Int } where 0 <= current < scenes.size
+
+pub view Replay(
+  session: Session,
+  comparison: Comparison,
+  playlist: Playlist,
+  on.move: Int,
+  on.close,
+) {
+  live scene = playlist.scenes[playlist.current]
+  live clip = session.clip(@scene.span)
+
+  task play_scene {
+    restart on playlist.current
+
+    player.seek(@clip.from)
+    player.play(@clip.to)
+  }
+
+  fn close() {
+    player.pause()
+    on.close()
+  }
+
+  <dialog.Dialog class="replay" aria-label="Watch again" on.close={close()}>
+    <header>
+      <h2>"{clock(@scene.span.from)} · {@scene.title}"</h2>
+      if @scene.evidence is some(evidence) {
+        <Testimony comparison={comparison} evidence={evidence}/>
+      }
+    </header>
+    <Stage session={session}/>
+    <Transport span={@clip}/>
+    <NoteFields session={session} scene={@scene} key={playlist.current}/>
+    <footer>
+      <button disabled={playlist.current == 0} on.click={on.move(playlist.current - 1)}>
+        <Icon name={icons.chevron_left}/>"Previous"
+      </button>
+      <span class="place">"{playlist.current + 1} of {playlist.scenes.size}"</span>
+      <button
+        disabled={playlist.current + 1 == playlist.scenes.size}
+        on.click={on.move(playlist.current + 1)}
+      >
+        "Next"<Icon name={icons.chevron_right}/>
+      </button>
+      <button class="end" on.click={close()}>"Close"</button>
+    </footer>
+  </dialog.Dialog>
+}
+
+// Each keystroke is saved, so there's nothing to lose by closing the dialog.
+view NoteFields(session: Session, scene: Scene) {
+  live note = session.note(scene.span)
+
+  fn save(changed: Note) {
+    library.change(session.id, (edit it) => it.set_note(changed))
+  }
+
+  <div class="note">
+    if not scene.prompt.is_empty() { <p>{scene.prompt}</p> }
+    <textarea
+      aria-label="Note"
+      rows="2"
+      placeholder="Write a note for the trainee…"
+      value={@note.text}
+      on.input={save(Note { ..@note, text: value })}
+    ></textarea>
+    <label>
+      <input
+        type="checkbox"
+        checked={@note.is_talked_over}
+        on.change={save(Note { ..@note, is_talked_over: checked })}
+      />
+      "Talked over"
+    </label>
+  </div>
+}
