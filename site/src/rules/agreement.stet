@@ -2,7 +2,12 @@
 import ./lineup { Row }
 import ./taps { Code }
 
-pub type Verdict = same_label | different_labels | only_first | only_second
+pub table Verdict  | label: Str {
+  same_label       | "Same label"
+  different_labels | "Different labels"
+  only_first       | "Unmatched"
+  only_second      | "Unmatched"
+}
 
 pub fn verdict(row: Row) -> Verdict {
   match row {

@@ -40,7 +40,7 @@ pub type Evidence = row(Row) | run(first: Int, second: Int)
 
 pub data Highlight { span: Span, reason: Reason, evidence: Evidence }
 
-fn reason_to_watch(row: Row) -> Reason? {
+pub fn reason_to_watch(row: Row) -> Reason? {
   :matched(first, second) = row else return :one_observer
   if first.code == second.code { return none }
   match (first.code.is_question(), second.code.is_question()) {

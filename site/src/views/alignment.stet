@@ -11,7 +11,7 @@ import ./ladder { Ladder, Legend }
 // A recording that's longer than this doesn't fit the page at the ladder's usual scale.
 const longest_that_fits = 180_000
 
-pub view Alignment(session: Session, comparison: Comparison) {
+pub view Alignment(session: Session, comparison: Comparison, on.pick: Int) {
   var is_zoomed_in = false
 
   live is_long = session.length() > longest_that_fits
@@ -25,6 +25,7 @@ pub view Alignment(session: Session, comparison: Comparison) {
       comparison={comparison}
       length={session.length()}
       is_overview={@is_long and not @is_zoomed_in}
+      on.pick={on.pick(value)}
     />
     <header>
       <Legend/>

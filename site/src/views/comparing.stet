@@ -6,7 +6,8 @@ import ./alignment { Alignment }
 import ./frame { Frame }
 import ./habits_panels { BalancePanel, RunsPanel }
 import ./highlights_panel { HighlightsPanel }
-import ./replay { Playlist, Replay }
+import ./ledger { Ledger }
+import ./replay { Playlist, Replay, scene_of_row }
 
 pub view Comparing(session: Session, first_id: Int?, second_id: Int?) {
   live pair = choose_pair(session.named_observers(), first_id, second_id)
@@ -29,6 +30,10 @@ view Report(session: Session, first: Observer, second: Observer) {
   live tolerance = session.tolerance
   live comparison = compare(first, second, @tolerance)
 
+  fn watch_row(position: Int) {
+    @playlist = Playlist { scenes: @comparison.rows.map(scene_of_row), current: position }
+  }
+
   for observer in [first, second] if observer.record.taps.is_empty() {
     <p class="alert" role="status">
       <span>
@@ -37,7 +42,7 @@ view Report(session: Session, first: Observer, second: Observer) {
       </span>
     </p>
   }
-  <Alignment session={session} comparison={@comparison}/>
+  <Alignment session={session} comparison={@comparison} on.pick={watch_row(value)}/>
   <div class="sides">
     <div class="side">
       <HighlightsPanel session={session} comparison={@comparison} on.watch={@playlist = value}/>
@@ -48,6 +53,7 @@ view Report(session: Session, first: Observer, second: Observer) {
       <BalancePanel comparison={@comparison}/>
     </div>
   </div>
+  <Ledger comparison={@comparison} on.pick={watch_row(value)}/>
   if @playlist is some(playlist) {
     <Replay
       session={session}

@@ -36,6 +36,7 @@ view Introduction() {
     <Ladder
       comparison={compare(@example.observers[0], @example.observers[1], @example.tolerance)}
       length={@example.length()}
+      on.pick={router.push("?session=sample&view=compare")}
     />
     <Legend/>
   </div>

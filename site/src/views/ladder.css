@@ -17,6 +17,11 @@ svg { display: block; width: 100%; height: 176px; overflow: visible }
 [data-verdict^="only"] .link { stroke: var(--foreground); stroke-width: 2; stroke-dasharray: 3 4; opacity: 1 }
 .missing { fill: var(--sheet); stroke: var(--foreground); stroke-width: 2 }
 
+.rung { cursor: pointer }
+.target { stroke: transparent; stroke-width: 34; stroke-linecap: round }
+.rung:hover .target { stroke: color-mix(in oklab, var(--foreground) 9%, transparent) }
+
+.overview .target { stroke-width: 8 }
 .overview .mark { r: 4px; stroke-width: 0.5 }
 .overview .missing { r: 2.5px; stroke-width: 1 }
 .overview .letter { display: none }

@@ -15,7 +15,8 @@ const second_lane = 116
 const pixels_a_second = 6
 
 // An overview fits any recording to the page's width, with marks that are too small for letters.
-pub view Ladder(comparison: Comparison, length: Millis, is_overview: Bool = false) {
+// on.pick gives the position of the row that was clicked.
+pub view Ladder(comparison: Comparison, length: Millis, is_overview: Bool = false, on.pick: Int) {
   live shown = max(length, 10_000)
   live width = if is_overview { 0 } else { @shown / 1000 * pixels_a_second }
   live step = tick_step(if is_overview { @shown / 7 } else { 15_000 })
@@ -35,7 +36,9 @@ pub view Ladder(comparison: Comparison, length: Millis, is_overview: Bool = fals
           }
           <Lane taps={comparison.first.record.taps} y={first_lane} length={@shown}/>
           <Lane taps={comparison.second.record.taps} y={second_lane} length={@shown}/>
-          for i, row in comparison.rows key i { <Rung row={row} length={@shown}/> }
+          for i, row in comparison.rows key i {
+            <Rung row={row} length={@shown} on.click={on.pick(i)}/>
+          }
         </svg>
       </div>
     </div>
@@ -65,8 +68,13 @@ view Lane(taps: [Tap], y: Int, length: Int) {
   }
 }
 
-view Rung(row: Row, length: Int) {
-  <g class="rung" data-verdict={verdict(row)}>
+view Rung(row: Row, length: Int, on.click) {
+  (from, to) = row.times()
+  middle = across((from + to) / 2, length)
+
+  <g class="rung" data-verdict={verdict(row)} on.click={on.click()}>
+    <title>"{clock(from)}: {verdict(row).label}. Click to watch."</title>
+    <line class="target" x1="{middle}%" x2="{middle}%" y1={first_lane} y2={second_lane}/>
     match row {
       :matched(first, second) => {
         <Link top={first.at} bottom={second.at} length={length}/>

@@ -2,7 +2,8 @@
 import icons { Icon }
 import widgets/dialog
 import ../rules/comparison { Comparison }
-import ../rules/highlights { Evidence, Highlight, Span }
+import ../rules/highlights { Evidence, Highlight, Span, reason_to_watch, span_of_row }
+import ../rules/lineup { Row }
 import ../rules/session { Note, Session }
 import ../rules/wording { clock }
 import ../state/library
@@ -20,6 +21,12 @@ pub fn scene_of(highlight: Highlight) -> Scene {
     prompt: highlight.reason.prompt,
     evidence: highlight.evidence,
   }
+}
+
+pub fn scene_of_row(row: Row) -> Scene {
+  span = span_of_row(row)
+  reason = reason_to_watch(row) else return Scene { span, title: "You agreed", evidence: :row(row) }
+  scene_of(Highlight { span, reason, evidence: :row(row) })
 }
 
 pub data Playlist { scenes: List<Scene>, current: Int } where 0 <= current < scenes.size
