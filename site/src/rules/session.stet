@@ -9,7 +9,8 @@ pub const usual_tolerance = 3000
 pub data Observer { key id: Int, name: Text, record: Record }
 
 // The recording itself is never kept. This is enough to ask for it again, and to notice another.
-pub data Recording { name: Text, length: Millis }
+// Some files, such as those that a browser records, don't say how long they are.
+pub data Recording { name: Text, length: Millis? }
 
 // A note belongs to a stretch of the recording, so it outlasts a change of tolerance or of taps.
 pub data Note { span: Span, text: Text = "", is_talked_over: Bool = false }
@@ -61,9 +62,17 @@ pub fn Session.length(self) -> Millis {
   max(last_tap, @recording?.length else 0)
 }
 
-// All that can be played. With no recording, there's no telling where that ends.
+// Whether a file could be the one that the taps were made for. Its name says little, since copies
+// get renamed, and its length may differ a little from one browser to another.
+pub fn Session.fits(self, recording: Recording) -> Bool {
+  if @observers.all(observer => observer.record.taps.is_empty()) { return true }
+  (some(expected), some(found)) = (@recording?.length, recording.length) else return true
+  (found - expected).abs() <= 2000
+}
+
+// All that can be played. Without a recording's length, there's no telling where that ends.
 pub fn Session.whole(self) -> Span {
-  Span { from: 0, to: if @recording is none { longest_recording } else { @length() } }
+  Span { from: 0, to: if @recording?.length is none { longest_recording } else { @length() } }
 }
 
 // What to play for a moment, which doesn't run past the end.

@@ -44,3 +44,13 @@ test "a clip stops where the recording does" {
   session.recording = Recording { name: "a.mp4", length: 20_400 }
   expect session.clip(last_tap) == Span { from: 8000, to: 20_400 }
 }
+
+test "only a file of another length is doubted, and only once there are taps" {
+  var session = session_of([("Ann", "")])
+  session.recording = Recording { name: "a.mp4", length: 60_000 }
+  expect session.fits(Recording { name: "b.mp4", length: 90_000 })
+  session.set_record(1, record("O"))
+  expect not session.fits(Recording { name: "a.mp4", length: 57_999 })
+  expect session.fits(Recording { name: "copy.mp4", length: 62_000 })
+  expect session.fits(Recording { name: "a.webm", length: none })
+}

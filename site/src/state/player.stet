@@ -1,4 +1,6 @@
-// Where the page is in the recording, and whether it's playing.
+// Where the page is in the recording, and whether it's playing. The time comes from the video while
+// there's one on the page, and from the clock otherwise.
+import browser
 import router
 import ../rules/taps { Millis, longest_recording }
 
@@ -15,39 +17,73 @@ pub var is_playing = false
 pub var speed = Speed.normal
 
 var stop_at: Millis = 0
+var attached: HTMLMediaElement? = none
 
 // The time is worked out from where play began, so it stays right in a tab that's in the
 // background.
 var began_from: Millis = 0
 var began_at = Clock.monotonic()
 
+// Makes a video that has just appeared take over from wherever the page had got to.
+pub fn attach(element: HTMLMediaElement) {
+  @attached = element
+  seek(@position)
+  if @is_playing { start(element) }
+}
+
+fn media() -> HTMLMediaElement? {
+  element = try @attached
+  if element.is_connected { element } else { none }
+}
+
 pub fn now() -> Millis {
   if not @is_playing { return @position }
+  if media() is some(element) {
+    return (element.current_time * 1000.0).to_int_clamped(0, @stop_at)
+  }
+
   played = (Clock.monotonic() - @began_at).ms() * @speed.percent / 100
   min(@began_from + played, @stop_at)
 }
 
 // Plays on from where it is, and stops at `end`.
 pub fn play(end: Millis) {
-  seek(now())
+  restart_clock(now())
   @stop_at = max(end, @position)
   @is_playing = true
+  if media() is some(element) { start(element) }
+}
+
+action start(element: HTMLMediaElement) {
+  overlap if running
+
+  element.playback_rate = F64(@speed.percent) / 100.0
+
+  // A video that won't start stays paused, which `follow` notices.
+  await element.play() catch _ {}
 }
 
 pub fn pause() {
   @position = now()
   @is_playing = false
+  if media() is some(element) { element.pause() }
 }
 
 pub fn seek(to: Int) {
-  @position = to.clamp(0, longest_recording)
+  restart_clock(to.clamp(0, longest_recording))
   @stop_at = max(@stop_at, @position)
-  (@began_from, @began_at) = (@position, Clock.monotonic())
+  if media() is some(element) { element.current_time = F64(@position) / 1000.0 }
 }
 
 pub fn set_speed(chosen: Speed) {
-  seek(now())
+  restart_clock(now())
   @speed = chosen
+  if media() is some(element) { element.playback_rate = F64(chosen.percent) / 100.0 }
+}
+
+fn restart_clock(from: Millis) {
+  @position = from
+  (@began_from, @began_at) = (from, Clock.monotonic())
 }
 
 task follow {
@@ -56,7 +92,9 @@ task follow {
   loop {
     await sleep(40ms)
     @position = now()
-    if @position == @stop_at { pause() }
+
+    // A video also pauses by itself, at its end or for a button on a headset.
+    if @position == @stop_at or media()?.paused == true { pause() }
   }
 }
 

@@ -72,7 +72,8 @@ view Rung(row: Row, length: Int, on.click) {
   (from, to) = row.times()
   middle = across((from + to) / 2, length)
 
-  <g class="rung" data-verdict={verdict(row)} on.click={on.click()}>
+  // The table of every tap does the same for the keyboard.
+  <g class="rung" role="presentation" data-verdict={verdict(row)} on.click={on.click()}>
     <title>"{clock(from)}: {verdict(row).label}. Click to watch."</title>
     <line class="target" x1="{middle}%" x2="{middle}%" y1={first_lane} y2={second_lane}/>
     match row {

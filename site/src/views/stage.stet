@@ -1,17 +1,104 @@
-// Shows whatever there is to watch: the sample's role play, or just a clock.
+// Shows whatever there is to watch: the sample's role play, a file, or just a clock.
+import browser
+import icons { Icon }
+import uploads { DropZone, FileButton }
+import widgets/toasts
 import ../rules/sample
-import ../rules/session { Session }
+import ../rules/session { Recording, Session }
+import ../rules/taps { Millis }
 import ../rules/wording { clock }
+import ../state/library
 import ../state/player
+import ../state/recordings { OpenFile }
 import ./role_play { RolePlay }
 
 pub view Stage(session: Session) {
-  if session.id == sample.id { <RolePlay/> } else { <Stopwatch/> }
+  if session.id == sample.id {
+    <RolePlay/>
+  } else if recordings.open_files.get(session.id) is some(open) {
+    <Media session={session} open={open} key={open.number}/>
+  } else {
+    <Stopwatch session={session}/>
+  }
 }
 
-view Stopwatch() {
-  <div class="stopwatch">
+fn open_first(session_id: Str, files: [File]) {
+  if files.first() is some(file) { recordings.open(session_id, file) }
+}
+
+view Stopwatch(session: Session) {
+  <DropZone class="stopwatch" on.files={open_first(session.id, value)}>
     <b aria-hidden="true">{clock(player.position)}</b>
-    <p>"Cue your recording to this time, and press Play on both together."</p>
-  </div>
+    <FileButton accept="video/*,audio/*" multiple={false} on.files={open_first(session.id, value)}>
+      <Icon name={icons.film}/>"Open the recording"
+    </FileButton>
+    if session.recording is some(recording) {
+      <p>"This session’s is “{recording.name}”. It isn’t stored here, so open it again."</p>
+    } else {
+      <p>"Choose or drop a video or sound file. It stays on this device."</p>
+    }
+    <p>"If it plays somewhere else, cue it to this time, and press Play on both together."</p>
+  </DropZone>
+}
+
+fn in_millis(seconds: F64?) -> Millis? { Millis.of(try ((try seconds) * 1000.0).floor().to_int()) }
+
+view Media(session: Session, open: OpenFile) {
+  var loaded: Recording? = none
+  var has_picture = true
+
+  fn accept(recording: Recording?) {
+    library.change(session.id, (edit it) => it.recording = recording)
+  }
+
+  fn measure(seconds: F64?) {
+    recording = Recording { name: open.name, length: in_millis(seconds) }
+    @loaded = recording
+    @has_picture = document.query_selector("video")?.as<HTMLVideoElement>()?.video_width != 0
+    if session.fits(recording) { accept(recording) }
+  }
+
+  fn refuse() {
+    toasts.show("This browser can’t play “{open.name}”. Try an MP4, MP3 or WAV file.", kind: :error)
+    recordings.close(session.id)
+  }
+
+  fn use_the_clock() {
+    accept(none)
+    recordings.close(session.id)
+  }
+
+  <figure>
+    <div class="picture">
+      <video
+        file={open.file}
+        playsinline
+        on.mount={player.attach(element)}
+        on.durationchange={measure(event.duration)}
+        on.error={refuse()}
+        on.play={if not player.is_playing { player.pause() }}
+      ></video>
+      if not @has_picture { <Icon class="sound" name={icons.audio_lines}/> }
+    </div>
+    <figcaption>
+      <span>{open.name}</span>
+      <FileButton
+        class="ghost small"
+        accept="video/*,audio/*"
+        multiple={false}
+        on.files={open_first(session.id, value)}
+      >
+        "Change"
+      </FileButton>
+      <button class="ghost small" on.click={use_the_clock()}>"Use a clock instead"</button>
+    </figcaption>
+  </figure>
+  if @loaded is some(recording) and not session.fits(recording) {
+    <div class="alert warning" role="alert">
+      <p>
+        "This isn’t the same length as “{session.recording?.name else ""}”, which the taps were made for."
+      </p>
+      <button class="small" on.click={accept(recording)}>"Use it anyway"</button>
+    </div>
+  }
 }

@@ -1,0 +1,59 @@
+import test_tabs { BrowserTab, becomes_true, css, role }
+import ./steps { new_session }
+
+with test_tabs
+
+// A file plays in real time, which these tests don't have. So playing one is in test/playback.mjs.
+
+// A WAV file of silence, with 8,000 samples of one byte for each second.
+fn silence(seconds: u32) -> List<u8> {
+  var wav = concat(["RIFF"])
+  wav.put_le32(36 + seconds * 8000)
+  wav.extend("WAVEfmt ")
+  for field in [u32(16), 0x1_0001, 8000, 8000, 0x8_0001] { wav.put_le32(field) }
+  wav.extend("data")
+  wav.put_le32(seconds * 8000)
+  wav.grow_by(Int(seconds) * 8000, 128)
+  wav
+}
+
+fn drop_recording(tab: BrowserTab, name: Str, contents: [u8]) {
+  tab.add_file(name, "audio/wav", contents)
+  tab.drop_files(css(".stopwatch"), [name])
+}
+
+fn coding_a_recording() -> BrowserTab {
+  tab = new_session("Week 1")
+  tab.click("Code as Ann")
+  drop_recording(tab, "week1.wav", silence(12))
+  expect becomes_true(10s, () => tab.texts(css(".total")) == ["/ 0:12"])
+  tab
+}
+
+test "a recording is asked for again by name, and one of another length is questioned" {
+  tab = coding_a_recording()
+  tab.press("right")
+  tab.press("r")
+  tab.reload()
+  expect tab.has_text(css(".stopwatch"), "“week1.wav”")
+  drop_recording(tab, "week2.wav", silence(20))
+  expect becomes_true(10s, () => tab.has_text(role(:alert), "isn’t the same length as “week1.wav”"))
+  expect tab.texts(css(".total")) == ["/ 0:12"]
+  tab.click("Use it anyway")
+  expect tab.texts(css(".total")) == ["/ 0:20"] and tab.count(css(".alert")) == 0
+}
+
+test "a file that can't be played is refused, and the clock comes back" {
+  tab = new_session("Week 1")
+  tab.click("Code as Ann")
+  drop_recording(tab, "notes.txt", "These are only notes.")
+  expect becomes_true(10s, () => tab.has_text(css(".toast"), "can’t play “notes.txt”"))
+  expect tab.is_visible("Open the recording")
+}
+
+test "going back to the clock forgets the recording and its length" {
+  tab = coding_a_recording()
+  tab.click("Use a clock instead")
+  tab.type("Position", "300")
+  expect tab.texts(role(:timer)) == ["5:00"] and tab.has_text(css(".stopwatch"), "Choose or drop")
+}

@@ -1,0 +1,69 @@
+#!/usr/bin/env node
+// Plays a real file in the built page, in real time, which a page test can't do.
+import assert from "node:assert/strict";
+import { writeFileSync } from "node:fs";
+import { join } from "node:path";
+import { withTab } from "./support/chromium.mjs";
+
+// A WAV file of silence, with 8,000 samples of one byte for each second.
+function silence(seconds) {
+  const wav = Buffer.alloc(44 + seconds * 8000, 128);
+  wav.write("RIFF....WAVEfmt ");
+  wav.write("data", 36);
+  const fields = { 4: wav.length - 8, 16: 16, 20: 0x10001, 24: 8000, 28: 8000, 32: 0x80001, 40: wav.length - 44 };
+  for (const [at, value] of Object.entries(fields)) wav.writeUInt32LE(value, Number(at));
+  return wav;
+}
+
+const video = `document.querySelector("video")`;
+const isStopped = `${video}.paused && document.querySelector(".play").textContent.trim() === "Play"`;
+const tapTimes = `[...document.querySelectorAll(".taps button.link")].map((it) => it.textContent)`;
+
+await withTab(async (tab, folder) => {
+  await tab.click("New session");
+  await tab.until(`document.activeElement.matches("dialog input")`);
+  await tab.send("Input.insertText", { text: "Week 1" });
+  await tab.click("Create");
+  await tab.click("Code as Supervisor");
+
+  const file = join(folder, "week1.wav");
+  writeFileSync(file, silence(20));
+  await tab.until(`document.querySelector("input[type=file]")`);
+  const field = await tab.send("Runtime.evaluate", { expression: `document.querySelector("input[type=file]")` });
+  await tab.send("DOM.setFileInputFiles", { objectId: field.result.objectId, files: [file] });
+  await tab.until(`document.querySelector(".total").textContent === "/ 0:20"`);
+
+  // The page's clock follows the file, even when something else moves it or pauses it.
+  await tab.click("Play");
+  await tab.until(`${video}.currentTime > 0.3`);
+  await tab.run(`${video}.pause(), ${video}.currentTime = 2.25`);
+  await tab.until(isStopped);
+  await tab.click("Reflection");
+  await tab.until(`${tapTimes}.length === 1`);
+  assert.deepEqual(await tab.run(tapTimes), ["0:02.2"]);
+
+  // Skipping moves the file, and it stops at its end.
+  for (let skips = 0; skips < 3; skips++) await tab.click("Forward 5 seconds");
+  assert.equal(await tab.run(`${video}.currentTime`), 17.25);
+  await tab.click("Speed: 1×");
+  await tab.click("Play");
+  assert.equal(await tab.run(`${video}.playbackRate`), 1.25);
+  await tab.until(`${video}.currentTime > 19.9 && ${isStopped}`);
+  await tab.click("Advice");
+  await tab.until(`${tapTimes}.length === 2`);
+  assert.deepEqual(await tab.run(tapTimes), ["0:20.0", "0:02.2"]);
+
+  // A replay stops the file at the end of its clip, and the next one starts twelve seconds early.
+  await tab.click("Compare");
+  await tab.click("Watch together");
+  await tab.until(`${video}.currentTime >= 3.75 && ${isStopped}`);
+  assert.equal(await tab.run(`document.querySelector(".clock").textContent`), "0:03");
+  await tab.click("Next");
+  await tab.until(`${video}.currentTime > 8 && !${video}.paused`);
+
+  // A video that has only just appeared starts at the clip too, and not at the top.
+  await tab.click("Close");
+  await tab.click("Watch 0:20, Only one of you tapped");
+  await tab.until(`${video}.readyState >= 2 && ${video}.currentTime > 0 && !${video}.paused`);
+  assert.ok((await tab.run(`${video}.currentTime`)) >= 8);
+});
