@@ -1,0 +1,56 @@
+import ./helpers { session_of }
+import ./highlights { Span }
+import ./session { Recording }
+
+fn merged(ours: [(Str, Str)], theirs: [(Str, Str)]) -> List<Text> {
+  var session = session_of(ours)
+  merge(edit session, session_of(theirs))
+  session.named_observers().map(observer => {
+    "{observer.name}:{observer.record.taps.map(tap => tap.code.letter).join("")}"
+  })
+}
+
+test "the second observer's taps fill their place, and an older copy of ours changes nothing" {
+  expect merged([("Ann", "OCR"), ("Bo", "")], [("Ann", "O"), ("Bo", "AA")]) == ["Ann:OCR", "Bo:AA"]
+}
+
+test "a record that was changed on one device is kept beside the other's" {
+  expect merged([("Ann", "OCR")], [("Ann", "OAR")]) == ["Ann:OCR", "Ann (2):OAR"]
+  expect merged([("Ann", "OCR")], [("Cy", "OCR")]) == ["Ann:OCR", "Cy:OCR"]
+}
+
+type Name = ann | bo
+type Letters = none_yet | started | finished | other
+
+fn generated(observers: [(Name, Letters)]) -> Session {
+  letters: [Str] = ["", "O", "OC", "A"]
+  session_of(observers.map(((name, taps)) => (name.name[..], letters[Int(taps)])))
+}
+
+test "opening a file twice is the same as opening it once" (
+  ours: [(Name, Letters)],
+  theirs: [(Name, Letters)],
+) {
+  var once = generated(ours)
+  merge(edit once, generated(theirs))
+  var twice = copy once
+  merge(edit twice, generated(theirs))
+  expect twice == once
+}
+
+test "two notes on one moment are both kept, and only once" {
+  span = Span { from: 5, to: 6 }
+  var ours = session_of([]), theirs = session_of([])
+  ours.set_note(Note { span, text: "Advice." })
+  theirs.set_note(Note { span, text: "A reflection.", is_talked_over: true })
+  theirs.recording = Recording { name: "a.mp4", length: 9000 }
+  for _ in 0..2 { merge(edit ours, theirs) }
+  expect ours.notes == [Note { span, text: "Advice.\nA reflection.", is_talked_over: true }]
+  expect ours.recording == theirs.recording
+}
+
+test "observers in a file that was edited by hand get ids of their own" {
+  var edited = session_of([("Ann", "O"), ("Bo", "C")])
+  edited.observers[1].id = 1
+  expect adopt(edited) == session_of([("Ann", "O"), ("Bo", "C")])
+}
