@@ -37,5 +37,6 @@ h1, h2 { font-weight: 600; letter-spacing: -0.01em }
 .panel h2 { font-size: 1.35rem }
 
 .screen { display: grid; grid-template-columns: minmax(0, 1fr); gap: 1.25rem; max-width: 76rem; margin-inline: auto; padding: 1rem clamp(0.75rem, 3vw, 2rem) 3rem }
+.narrow-column { display: grid; grid-template-columns: minmax(0, 1fr); gap: 1.25rem; width: min(36rem, 100%); margin: clamp(0px, 3vw, 2rem) auto 0 }
 .brand { display: inline-flex; align-items: center; gap: 0.6rem; color: inherit; font-weight: 600; text-decoration: none }
 .brand img { width: 1.9rem; height: 1.9rem }

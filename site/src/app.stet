@@ -9,6 +9,7 @@ import ./views/comparing { Comparing }
 import ./views/frame { Frame }
 import ./views/home { Home }
 import ./views/observers { Observers }
+import ./views/sharing { Sharing }
 
 // The screen is chosen by the address's query, so the page works in any folder of any static host.
 const config = site.Config { base: "./" }
@@ -36,7 +37,12 @@ view OpenSession(session: Session) {
   } else if @coder is some(observer) {
     <Coding session={session} observer={observer} key={observer.id}/>
   } else {
-    <Frame session={session} section={:code(none)}><Observers session={session}/></Frame>
+    <Frame session={session} section={:code(none)}>
+      <div class="narrow-column">
+        <Observers session={session}/>
+        <Sharing session={session}/>
+      </div>
+    </Frame>
   }
 }
 

@@ -5,7 +5,7 @@ import ./lineup { Row }
 import ./taps { Millis, Tap, longest_recording }
 
 // From the first tap of a moment to its last.
-pub data Span { from: Millis, to: Millis }
+pub data Span { from: Millis, to: Millis } where from <= to
 Span is Json
 
 // A tap comes after its remark, and the remark answers something that the client said before that.

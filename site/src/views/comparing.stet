@@ -53,7 +53,7 @@ view Report(session: Session, first: Observer, second: Observer) {
       <BalancePanel comparison={@comparison}/>
     </div>
   </div>
-  <Ledger comparison={@comparison} on.pick={watch_row(value)}/>
+  <Ledger title={session.title} comparison={@comparison} on.pick={watch_row(value)}/>
   if @playlist is some(playlist) {
     <Replay
       session={session}

@@ -7,6 +7,7 @@ import ../rules/sample
 import ../rules/session { Session }
 import ../state/library
 import ./session_form { Details, SessionForm }
+import ./sharing { download }
 
 pub type Section = code(observer: Int?) | compare
 
@@ -50,6 +51,7 @@ view SessionMenu(session: Session) {
   <menus.Menu class="ghost icon" aria-label="Session menu">
     view label() { <Icon name={icons.ellipsis}/> }
     <menus.MenuItem on.click={@is_renaming = true}>"Rename…"</menus.MenuItem>
+    <menus.MenuItem on.click={download(session)}>"Save a session file"</menus.MenuItem>
     <menus.MenuItem on.click={delete(session.id)}>
       if session.id == sample.id { "Reset the sample…" } else { "Delete session…" }
     </menus.MenuItem>

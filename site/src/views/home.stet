@@ -8,6 +8,7 @@ import ../rules/session { Session }
 import ../state/library
 import ./ladder { Ladder, Legend }
 import ./session_form { Details, SessionForm }
+import ./sharing { OpenFileButton }
 
 pub view Home() {
   <main class="screen">
@@ -63,6 +64,7 @@ view Sessions() {
     <header>
       <h2>"Your sessions"</h2>
       <div class="row">
+        <OpenFileButton/>
         <button on.click={begin_draft()}><Icon name={icons.plus}/>"New session"</button>
       </div>
     </header>

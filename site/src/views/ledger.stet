@@ -1,9 +1,11 @@
 // Every tap of both observers, with the unmatched ones in a list of their own.
 import fields
+import icons { Icon }
 import extra/data_table
 import widgets/tabs
 import ../rules/agreement { verdict }
 import ../rules/comparison { Comparison }
+import ../rules/exports { write_csv }
 import ../rules/lineup { Row }
 import ../rules/taps { Tap }
 import ../rules/wording { exact_clock, seconds }
@@ -24,11 +26,20 @@ fn entries(rows: [Row], part: Part) -> List<Entry> {
     .filter(entry => (rows[entry.position] is :matched(_, _)) == (part == :matched))
 }
 
-pub view Ledger(comparison: Comparison, on.pick: Int) {
+pub view Ledger(title: Str, comparison: Comparison, on.pick: Int) {
   var part = Part.unmatched
 
   <section class="panel ledger">
-    <h2>"Every tap"</h2>
+    <header>
+      <h2>"Every tap"</h2>
+      <button
+        on.click={Files.download(
+          Files.from_bytes("{title}.csv", "text/csv", write_csv(comparison))
+        )}
+      >
+        <Icon name={icons.download}/>"Download as CSV"
+      </button>
+    </header>
     <tabs.Tabs
       id="ledger"
       aria-label="Every tap"

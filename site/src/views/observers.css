@@ -1,4 +1,3 @@
-section { width: min(36rem, 100%); margin: clamp(0px, 4vw, 3rem) auto 0 }
 ul { margin: 0; padding: 0; list-style: none; outline: none }
 li { display: flex; align-items: center; gap: 0.5rem; margin: 0; padding-block: 0.75rem; border-bottom: 1px solid var(--border) }
 li div { display: grid; flex: 1; overflow-wrap: anywhere }

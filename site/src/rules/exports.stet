@@ -1,0 +1,50 @@
+// The files that the page writes and reads.
+import csv
+import json { Json }
+import ./agreement { verdict }
+import ./comparison { Comparison }
+import ./session { Session }
+import ./taps { Tap }
+
+const format_name = "counseling-practice-coder/1"
+
+data SessionFile { format: Text, session: Session }
+SessionFile is Json
+
+pub fn write_session(session: Session) -> Text {
+  json.encode(SessionFile { format: format_name, session })
+}
+
+// A file is taken whole or not at all, so that a damaged one can't lose some of its taps unnoticed.
+pub fn read_session(text: Str) -> Session? {
+  file = try json.try_decode<SessionFile>(text)
+  session = file.session
+  is_named = not session.id.is_blank()
+    and not session.title.is_blank()
+    and session.observers.all(observer => not observer.name.is_blank())
+  if file.format == format_name and is_named { session } else { none }
+}
+
+// A spreadsheet with a line for each matched pair and each unmatched tap.
+pub fn write_csv(comparison: Comparison) -> Text {
+  (first, second) = (comparison.first.name, comparison.second.name)
+  var sheet = csv.Writer.for_people(',')
+  sheet.write_row([
+    "{first} seconds",
+    "{first} label",
+    "{second} seconds",
+    "{second} label",
+    "Result",
+  ])
+  for row in comparison.rows {
+    sheet.write_row(cells(row.first()) + cells(row.second()) + [Text(verdict(row).label)])
+  }
+
+  // Excel needs this mark to read names as UTF-8.
+  "\u{feff}{sheet.take_text()}"
+}
+
+fn cells(tap: Tap?) -> List<Text> {
+  made = tap else return ["", ""]
+  ["{made.at / 1000}.{(made.at % 1000).zero_pad(3)}", made.code.label]
+}

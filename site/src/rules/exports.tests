@@ -1,0 +1,40 @@
+import ./comparison { compare }
+import ./helpers { session_of }
+import ./highlights { Span }
+import ./sample
+import ./session { Note }
+
+fn noted_sample() -> Session {
+  var session = sample.session()
+  session.set_note(Note { span: Span { from: 7, to: 8 }, text: "“Quoted”,\nand \"more\"" })
+  session
+}
+
+expect read_session(write_session(noted_sample())) == noted_sample()
+
+test "a file with anything wrong in it isn't read" {
+  good = write_session(noted_sample())
+  for (part, damaged) in [
+    ("coder/1", "coder/2"),
+    (`"at":3200`, `"at":-1`),
+    (`"at":3200`, `"at":99000`),
+    (`"code":"advice"`, `"code":"praise"`),
+    (`"tolerance":3000`, `"tolerance":99000`),
+    (`"from":7`, `"from":99000`),
+    (`"name":"Dana"`, `"name":" "`),
+    (`"id":"sample"`, `"id":""`),
+  ] {
+    expect read_session(good.replace(part, damaged)) is none
+  }
+}
+
+test "the spreadsheet has unmatched taps too, and a name can't be a formula" {
+  observers = session_of([("=Ann", "OR."), ("Bo, Jr", "C.A")]).observers
+  expect write_csv(compare(observers[0], observers[1], 3000)).split_text("\r\n").list() == [
+    "\u{feff}" + `"'=Ann seconds","'=Ann label","Bo, Jr seconds","Bo, Jr label","Result"`,
+    "10.000,Open question,10.000,Closed question,Different labels",
+    "20.000,Reflection,,,Unmatched",
+    ",,30.000,Advice,Unmatched",
+    "",
+  ]
+}

@@ -1,0 +1,46 @@
+import test_tabs { BrowserTab, css, open_tab }
+import ./steps { compare_sample, new_session }
+
+with test_tabs
+
+fn open_file(tab: BrowserTab, contents: [u8]) {
+  tab.add_file("session.json", "application/json", contents)
+  tab.type(css("input[type=file]"), "session.json")
+}
+
+fn code_and_save(tab: BrowserTab, name: Str, keys: [Str]) -> List<u8> {
+  tab.click("Code as {name}")
+  for key in keys { tab.press(key) }
+  tab.click("Code")
+  tab.click("Save a session file")
+  tab.downloads()[0].body
+}
+
+test "a session goes to another device, and comes back with the second observer's taps" {
+  ann = new_session("Week 1")
+  sent = code_and_save(ann, "Ann", ["right", "o", "right", "r"])
+  expect ann.downloads()[0].name == "Week 1.json"
+  bo = open_tab("/", browser: "laptop")
+  open_file(bo, sent)
+  returned = code_and_save(bo, "Bo", ["right", "o", "right", "a", "right", "c"])
+  open_file(ann, returned)
+  expect ann.has_text(css(".toast"), "Added 3 taps for Bo.")
+  open_file(ann, returned)
+  expect ann.has_text(css(".toast"), "Everything in that file was here already.")
+  ann.click("Compare")
+  expect ann.texts(css(".counts dd")) == ["1", "1", "0", "1"]
+}
+
+test "a file that isn't a session is refused" {
+  tab = open_tab("/")
+  open_file(tab, `{"format":"something else"}`)
+  expect tab.has_text(css(".toast"), "isn’t a session file") and tab.count(css(".sessions li")) == 1
+}
+
+test "the comparison downloads as a spreadsheet" {
+  tab = compare_sample()
+  tab.click("Download as CSV")
+  lines = tab.downloads()[0].text().lines()
+  expect lines.size == 22
+    and lines[3] == "19.500,Open question,21.200,Closed question,Different labels"
+}
