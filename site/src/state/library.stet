@@ -6,6 +6,7 @@ import ../rules/session { Session }
 live saved = storage.records<Session>("sessions")
 
 pub live is_loading = @saved.is_loading
+pub live unreadable_count = @saved.unreadable.size
 
 // The newest comes first. The sample is always there, and is saved only once someone changes it.
 pub live sessions: List<Session> = {

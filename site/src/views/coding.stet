@@ -77,7 +77,11 @@ pub view Coding(session: Session, observer: Observer) {
         <Stage session={session}/>
         <Transport span={@whole} known_length={session.length()}/>
         <Tape taps={observer.record.taps}/>
-        <KeyHints/>
+        if player.position == @whole.to {
+          <Finished session={session} observer_id={observer.id}/>
+        } else {
+          <KeyHints/>
+        }
       </section>
       <section class="panel">
         <hgroup>
@@ -109,6 +113,22 @@ pub view Coding(session: Session, observer: Observer) {
       </section>
     </div>
   </Frame>
+}
+
+view Finished(session: Session, observer_id: Int) {
+  live has_partner =
+    session.observers.any(other => other.id != observer_id and not other.record.taps.is_empty())
+
+  <p class="finished" role="status">
+    "That’s the end of the recording."
+    if @has_partner {
+      <a class="button primary" href="?session={session.id}&view=compare&first={observer_id}">
+        "See how you compare"
+      </a>
+    } else {
+      <a class="button primary" href="?session={session.id}">"Hand over to the next observer"</a>
+    }
+  </p>
 }
 
 view KeyHints() {

@@ -148,3 +148,13 @@ test "the tape shows the last 45 seconds, with the playhead three quarters along
   expect tab.texts(css(".tape text")) == ["C", "R"]
   expect tab.texts(css(`.tape text[x="5.00%"]`)) == ["C"]
 }
+
+test "at the end of the recording, it offers what to do next" {
+  tab = open_tab("/?session=sample&observer=3")
+  tab.type("Position", "150")
+  tab.press("r")
+  expect tab.count(css(".finished")) == 0
+  tab.press("right")
+  tab.click("See how you compare")
+  expect tab.texts(css(".names b")) == ["Guest", "Dana"]
+}

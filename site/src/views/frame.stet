@@ -16,7 +16,10 @@ pub view Frame(session: Session, section: Section, children: view(), ...main) {
   <main class="screen" ...>
     <title>"{session.title} · Counseling Practice Coder"</title>
     <header class="bar">
-      <a class="brand" href="./" aria-label="All sessions"><img src="logo.svg" alt=""/></a>
+      <a class="button ghost icon" href="./" aria-label="All sessions">
+        <Icon name={icons.arrow_left}/>
+      </a>
+      <img class="wide-only" src="logo.svg" alt="" width="28" height="28"/>
       <h1>{session.title}</h1>
       <Sections session_id={session.id} current={section}/>
       <SessionMenu session={session}/>

@@ -68,6 +68,11 @@ view Sessions() {
         <button on.click={begin_draft()}><Icon name={icons.plus}/>"New session"</button>
       </div>
     </header>
+    if library.unreadable_count > 0 {
+      <p class="alert warning" role="alert">
+        "{library.unreadable_count.with_noun("saved session", "saved sessions")} couldn’t be read."
+      </p>
+    }
     <ul class="sessions">
       for session in library.sessions { <SessionCard session={session}/> }
     </ul>

@@ -51,3 +51,21 @@ test "deleting a session asks first, and its address then says that it's gone" {
   tab.back()
   expect tab.is_visible("That session isn’t in this browser")
 }
+
+test "a saved session that's damaged is reported, and the others still open" {
+  tab = new_session("Week 1")
+  tab.click("All sessions")
+  tab.store_file("sessions/broken", "not a session".bytes)
+  tab.reload()
+  expect tab.is_visible("1 saved session couldn’t be read.") and tab.count(css(".sessions li")) == 2
+}
+
+test "resetting the sample brings back its first state" {
+  tab = open_tab("/?session=sample")
+  tab.click("Remove Dana")
+  tab.click("Remove")
+  tab.click("Session menu")
+  tab.click("Reset the sample…")
+  tab.click("Reset")
+  expect tab.texts(css(".sessions small")) == ["Dana: 19 taps · Marcus: 19 taps · Guest: 0 taps"]
+}

@@ -29,6 +29,11 @@ kbd { min-width: 1.6rem; padding: 0.15rem; border: 1px solid currentColor; backg
 .flash { position: absolute; inset: 0; background: #fff; opacity: 0; animation: flash 0.45s ease-out }
 @keyframes flash { from { opacity: 0.65 } }
 
+/* Under the recording, the keypad stays on a screen that's too short for both. */
+@media (width < 58rem) {
+  .keypad { position: sticky; bottom: 0.75rem }
+}
+
 @media (width < 36rem) {
   button { grid-template-columns: auto 1fr; min-height: 4.25rem; align-content: center; gap: 0.6rem }
   b { grid-column: auto; margin: 0; font-size: 1rem }

@@ -57,9 +57,9 @@ pub view Ledger(title: Str, comparison: Comparison, on.pick: Int) {
 
 view Entries(comparison: Comparison, part: Part, on.pick: Int) {
   live columns = [
+    ("result", Text("Result")),
     ("first", comparison.first.name),
     ("second", comparison.second.name),
-    ("result", Text("Result")),
   ].map(((field, label)) => data_table.column(field, label, sortable: false, has_data: false))
     + [data_table.actions_column("Watch", width: 88)]
   live table =

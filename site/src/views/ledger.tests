@@ -6,18 +6,18 @@ with test_tabs
 test "unmatched taps are listed apart from the pairs" {
   tab = compare_sample()
   expect tab.texts(css(".ledger tbody tr")) == [
-    "1:00.8 Reflection No tap Unmatched Watch",
-    "1:58.5 Advice No tap Unmatched Watch",
-    "No tap 2:02.4 Advice Unmatched Watch",
-    "No tap 2:07.8 Reflection Unmatched Watch",
+    "Unmatched 1:00.8 Reflection No tap Watch",
+    "Unmatched 1:58.5 Advice No tap Watch",
+    "Unmatched No tap 2:02.4 Advice Watch",
+    "Unmatched No tap 2:07.8 Reflection Watch",
   ]
   expect tab.is_visible("Unmatched taps (4)")
   tab.click("Matched pairs (17)")
   pairs = tab.texts(css(".ledger tbody tr"))
   expect pairs.size == 17
     and pairs[1..3] == [
-      "0:12.0 Reflection 0:13.4 Reflection Same label, 1.4 s apart Watch",
-      "0:19.5 Open question 0:21.2 Closed question Different labels, 1.7 s apart Watch",
+      "Same label, 1.4 s apart 0:12.0 Reflection 0:13.4 Reflection Watch",
+      "Different labels, 1.7 s apart 0:19.5 Open question 0:21.2 Closed question Watch",
     ]
 }
 

@@ -57,3 +57,13 @@ test "going back to the clock forgets the recording and its length" {
   tab.type("Position", "300")
   expect tab.texts(role(:timer)) == ["5:00"] and tab.has_text(css(".stopwatch"), "Choose or drop")
 }
+
+test "a recording that's shorter than the clock had run brings it back" {
+  tab = new_session("Week 1")
+  tab.click("Code as Ann")
+  tab.type("Position", "300")
+  drop_recording(tab, "week1.wav", silence(12))
+  expect becomes_true(10s, () => tab.texts(role(:timer)) == ["0:12"])
+  tab.click("Hand over to the next observer")
+  expect tab.is_visible("Who’s coding?")
+}

@@ -3,3 +3,7 @@
 .playhead { stroke: var(--foreground); stroke-width: 2; stroke-linecap: round }
 circle { fill: var(--tint); stroke: var(--sheet); stroke-width: 2 }
 text { fill: var(--on-tint); font-size: 13px; font-weight: 700; text-anchor: middle; dominant-baseline: central }
+
+@media (width < 36rem) {
+  .tape { display: none }
+}

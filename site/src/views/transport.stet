@@ -35,6 +35,13 @@ pub view Transport(span: Span, known_length: Int = 0) {
     @furthest = max(@furthest, player.position)
   }
 
+  // The recording that's opened may be shorter than the clock had run.
+  task stay_inside {
+    restart on span.to
+
+    if player.position > span.to { player.seek(span.to) }
+  }
+
   <div class="transport">
     <button class="primary play" on.click={play_or_pause(span)}>
       if player.is_playing {

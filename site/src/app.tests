@@ -1,0 +1,39 @@
+import test_tabs { css, open_tab }
+import ./views/steps { new_session }
+
+with test_tabs
+
+test "every screen fits a small phone, even with long names" {
+  tab = new_session("A very long title for the third week of the second term")
+  tab.resize(360, 640)
+  tab.type("Another observer’s name", "Dr. Wolfeschlegelsteinhausenbergerdorff")
+  tab.click("Add")
+  for step in [
+    "Code as Dr. Wolfeschlegelsteinhausenbergerdorff",
+    "Forward 5 seconds",
+    "Advice",
+    "Compare",
+    "All sessions",
+    "See the sample compared",
+  ] {
+    expect not tab.overflows_horizontally(css("html"))
+    tab.click(step)
+  }
+
+  expect not tab.overflows_horizontally(css("html"))
+}
+
+test "on a small phone, the whole keypad is on the screen with the role play" {
+  tab = open_tab("/?session=sample&observer=3")
+  tab.resize(360, 640)
+  keypad = tab.bounding_box(css(".keypad"))
+  expect keypad.y + keypad.height <= 640.0
+    and not keypad.overlaps(tab.bounding_box(css(".transport")))
+}
+
+test "random use doesn't break the page" {
+  set_time_limit(120s)
+  for address in ["/?session=sample&observer=1", "/?session=sample&view=compare"] {
+    open_tab(address).run_random_steps(40)
+  }
+}
