@@ -28,10 +28,9 @@ await withTab(async (tab, folder) => {
 
   const file = join(folder, "week1.wav");
   writeFileSync(file, silence(20));
-  await tab.until(`document.querySelector("input[type=file]")`);
-  const field = await tab.send("Runtime.evaluate", { expression: `document.querySelector("input[type=file]")` });
-  await tab.send("DOM.setFileInputFiles", { objectId: field.result.objectId, files: [file] });
-  await tab.until(`document.querySelector(".total").textContent === "/ 0:20"`);
+  await tab.until(`document.querySelector(".stopwatch")`);
+  await tab.chooseFile(file);
+  await tab.until(`document.querySelector(".total")?.textContent === "/ 0:20"`);
 
   // The page's clock follows the file, even when something else moves it or pauses it.
   await tab.click("Play");

@@ -61,7 +61,13 @@ function tabFor(send) {
     await until(control);
     await run(`${control}.click()`);
   };
-  return { send, run, until, click };
+  const chooseFile = async (file) => {
+    const expression = `document.querySelector("input[type=file]")`;
+    await until(expression);
+    const { result } = await send("Runtime.evaluate", { expression });
+    await send("DOM.setFileInputFiles", { objectId: result.objectId, files: [file] });
+  };
+  return { send, run, until, click, chooseFile };
 }
 
 // Calls `steps` with a tab that shows the site, and with a folder for its own files.
