@@ -62,12 +62,20 @@ pub fn Session.length(self) -> Millis {
   max(last_tap, @recording?.length else 0)
 }
 
-// Whether a file could be the one that the taps were made for. Its name says little, since copies
-// get renamed, and its length may differ a little from one browser to another.
+// Whether a file could be the one that the taps were made for. Copies get renamed, so its name
+// counts only if a length is missing. A length may differ a little from one browser to another.
 pub fn Session.fits(self, recording: Recording) -> Bool {
   if @observers.all(observer => observer.record.taps.is_empty()) { return true }
-  (some(expected), some(found)) = (@recording?.length, recording.length) else return true
+  known = @recording else return true
+  (some(expected), some(found)) =
+    (known.length, recording.length) else return known.name == recording.name
   (found - expected).abs() <= 2000
+}
+
+// Some files give their length only once they've been played, so one that's known isn't forgotten.
+pub fn Session.set_recording(edit self, recording: Recording) {
+  if recording.length is none and @recording?.name == recording.name { return }
+  @recording = recording
 }
 
 // All that can be played. Without a recording's length, there's no telling where that ends.

@@ -52,5 +52,13 @@ test "only a file of another length is doubted, and only once there are taps" {
   session.set_record(1, record("O"))
   expect not session.fits(Recording { name: "a.mp4", length: 57_999 })
   expect session.fits(Recording { name: "copy.mp4", length: 62_000 })
+}
+
+test "a file that doesn't give its length goes by its name, and leaves a known length alone" {
+  var session = session_of([("Ann", "O")])
+  session.set_recording(Recording { name: "a.webm", length: 60_000 })
+  expect not session.fits(Recording { name: "b.webm", length: none })
   expect session.fits(Recording { name: "a.webm", length: none })
+  session.set_recording(Recording { name: "a.webm", length: none })
+  expect session.length() == 60_000
 }

@@ -47,8 +47,8 @@ view Media(session: Session, open: OpenFile) {
   var loaded: Recording? = none
   var has_picture = true
 
-  fn accept(recording: Recording?) {
-    library.change(session.id, (edit it) => it.recording = recording)
+  fn accept(recording: Recording) {
+    library.change(session.id, (edit it) => it.set_recording(recording))
   }
 
   fn measure(seconds: F64?) {
@@ -64,7 +64,7 @@ view Media(session: Session, open: OpenFile) {
   }
 
   fn use_the_clock() {
-    accept(none)
+    library.change(session.id, (edit it) => it.recording = none)
     recordings.close(session.id)
   }
 
@@ -96,7 +96,7 @@ view Media(session: Session, open: OpenFile) {
   if @loaded is some(recording) and not session.fits(recording) {
     <div class="alert warning" role="alert">
       <p>
-        "This isn’t the same length as “{session.recording?.name else ""}”, which the taps were made for."
+        "This doesn’t seem to be “{session.recording?.name else ""}”, which the taps were made for."
       </p>
       <button class="small" on.click={accept(recording)}>"Use it anyway"</button>
     </div>

@@ -37,7 +37,7 @@ test "a recording is asked for again by name, and one of another length is quest
   tab.reload()
   expect tab.has_text(css(".stopwatch"), "“week1.wav”")
   drop_recording(tab, "week2.wav", silence(20))
-  expect becomes_true(10s, () => tab.has_text(role(:alert), "isn’t the same length as “week1.wav”"))
+  expect becomes_true(10s, () => tab.has_text(role(:alert), "doesn’t seem to be “week1.wav”"))
   expect tab.texts(css(".total")) == ["/ 0:12"]
   tab.click("Use it anyway")
   expect tab.texts(css(".total")) == ["/ 0:20"] and tab.count(css(".alert")) == 0
