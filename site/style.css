@@ -40,3 +40,7 @@ h1, h2 { font-weight: 600; letter-spacing: -0.01em }
 .narrow-column { display: grid; grid-template-columns: minmax(0, 1fr); gap: 1.25rem; width: min(36rem, 100%); margin: clamp(0px, 3vw, 2rem) auto 0 }
 .brand { display: inline-flex; align-items: center; gap: 0.6rem; color: inherit; font-weight: 600; text-decoration: none }
 .brand img { width: 1.9rem; height: 1.9rem }
+
+/* One column for each observer, where there's room for both. */
+.halves { display: grid; grid-template-columns: repeat(auto-fit, minmax(min(11.5rem, 100%), 1fr)); gap: 1.5rem }
+.halves h3 { overflow-wrap: anywhere }

@@ -3,11 +3,12 @@ import ../rules/comparison { choose_pair, compare }
 import ../rules/session { Observer, Session }
 import ./agreement_panel { AgreementPanel }
 import ./alignment { Alignment }
+import ./balance_panel { BalancePanel }
 import ./frame { Frame }
-import ./habits_panels { BalancePanel, RunsPanel }
 import ./highlights_panel { HighlightsPanel }
 import ./ledger { Ledger }
 import ./replay { Playlist, Replay, scene_of_row }
+import ./runs_panel { RunsPanel }
 
 pub view Comparing(session: Session, first_id: Int?, second_id: Int?) {
   live pair = choose_pair(session.named_observers(), first_id, second_id)
@@ -46,7 +47,7 @@ view Report(session: Session, first: Observer, second: Observer) {
   <div class="sides">
     <div class="side">
       <HighlightsPanel session={session} comparison={@comparison} on.watch={@playlist = value}/>
-      <RunsPanel comparison={@comparison}/>
+      <RunsPanel comparison={@comparison} on.watch={@playlist = value}/>
     </div>
     <div class="side">
       <AgreementPanel comparison={@comparison}/>

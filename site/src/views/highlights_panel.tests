@@ -19,7 +19,7 @@ test "the sample's moments are listed with what each observer tapped" {
 test "a moment plays from twelve seconds before it, and stops just after it" {
   tab = compare_sample()
   tab.click("Watch together")
-  expect tab.texts(role(:timer)) == ["1:15"]
+  expect tab.texts(role(:timer)) == ["1:15"] and tab.is_focused("Pause")
   wait(20s)
   expect tab.texts(role(:timer)) == ["1:30"]
   expect tab.texts(css(".said"))[0] == "It sounds like it’s time to have that talk."

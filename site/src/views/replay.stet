@@ -61,7 +61,7 @@ pub view Replay(
       }
     </header>
     <Stage session={session}/>
-    <Transport span={@clip}/>
+    <Transport span={@clip} takes_focus={true}/>
     <NoteFields session={session} scene={@scene} key={playlist.current}/>
     <footer>
       <button disabled={playlist.current == 0} on.click={on.move(playlist.current - 1)}>

@@ -19,7 +19,7 @@ const ten_minutes = 600_000
 
 // A span that runs to longest_recording has no known end. Its slider covers `known_length`, and
 // grows ten minutes at a time. It never shrinks, since that would move it under the pointer.
-pub view Transport(span: Span, known_length: Int = 0) {
+pub view Transport(span: Span, known_length: Int = 0, takes_focus: Bool = false) {
   var furthest = 1
 
   live is_endless = span.to == longest_recording
@@ -43,7 +43,7 @@ pub view Transport(span: Span, known_length: Int = 0) {
   }
 
   <div class="transport">
-    <button class="primary play" on.click={play_or_pause(span)}>
+    <button class="primary play" autofocus={takes_focus} on.click={play_or_pause(span)}>
       if player.is_playing {
         <Icon name={icons.pause}/> "Pause"
       } else {

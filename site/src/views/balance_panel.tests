@@ -18,10 +18,3 @@ test "the scales tip toward the heavier side" {
   expect tab.count(css(`.weighing:last-child .beam[transform="rotate(16.0)"]`)) == 1
   expect tab.texts(css(`.beam text[x="-76"]`)) == ["3"]
 }
-
-test "each observer's runs are listed with their times" {
-  tab = compare_letters("OCORCCCC", "OCRRCCAC")
-  expect tab.texts(css(".runs h3, .run > span:last-child, .runs .muted"))
-    == ["Ann", "3 questions, 0:05 to 0:15", "4 questions, 0:25 to 0:40", "Bo", "No runs."]
-  expect tab.texts(css(".beads i")).join("") == "OCOCCCC"
-}

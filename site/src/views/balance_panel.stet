@@ -1,10 +1,8 @@
-// What each observer's record says about the trainee.
+// The balance of listening to advising, in each observer's record.
 import ../rules/comparison { Comparison }
-import ../rules/habits { Balance, balance, count_of, question_runs, shortest_run }
-import ../rules/highlights { span_of_run }
+import ../rules/habits { Balance, balance, count_of }
 import ../rules/session { Observer }
 import ../rules/taps { Code }
-import ../rules/wording { clock }
 
 // How far the scales tip when everything is on one side, in degrees.
 const full_tilt = 16.0
@@ -81,35 +79,4 @@ view Weight(code: Code, count: Int, total: Int, x: Int) {
 
   <circle class="label-{code.name}" cx={x} cy={-3.0 - radius} r={radius}/>
   if radius > 11.0 { <text x={x} y={-3.0 - radius}>{count}</text> }
-}
-
-pub view RunsPanel(comparison: Comparison) {
-  <section class="panel">
-    <hgroup>
-      <h2>"Runs of questions"</h2>
-      <p class="muted">"{shortest_run} or more in a row, which can feel like an interrogation."</p>
-    </hgroup>
-    for observer in [comparison.first, comparison.second] { <Runs observer={observer}/> }
-  </section>
-}
-
-view Runs(observer: Observer) {
-  live taps = observer.record.taps
-  live runs = question_runs(@taps)
-
-  <article class="runs">
-    <h3>{observer.name}</h3>
-    if @runs.is_empty() { <p class="muted">"No runs."</p> }
-    for run in @runs key run.start {
-      span = span_of_run(@taps, run)
-      <p class="run">
-        <span class="beads">
-          for i in run.start..run.end {
-            <i class="label-{@taps[i].code.name}">{@taps[i].code.letter}</i>
-          }
-        </span>
-        <span>"{run.size()} questions, {clock(span.from)} to {clock(span.to)}"</span>
-      </p>
-    }
-  </article>
 }
