@@ -17,8 +17,8 @@ spec fn are_questions(taps: [Tap], start: Int, end: Int) -> Bool {
 spec fn is_run(taps: [Tap], start: Int, end: Int) -> Bool {
   end - start >= 3
     and are_questions(taps, start, end)
-    and (start == 0 or not taps[start - 1].code.is_question())
-    and (end == taps.size or not taps[end].code.is_question())
+    and (start == 0 or taps[start - 1].code is :reflection | :advice)
+    and (end == taps.size or taps[end].code is :reflection | :advice)
 }
 
 pub fn question_runs(taps: [Tap]) -> List<Run> {

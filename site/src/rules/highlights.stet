@@ -52,6 +52,12 @@ pub fn reason_to_watch(row: Row) -> Reason? {
 
 // Every disagreement and unmatched tap, and then the runs of questions.
 pub fn highlights(rows: [Row]) -> List<Highlight> {
+  claim every row in rows {
+    if row.first()?.code != row.second()?.code {
+      any highlight in result { highlight.evidence == :row(row) }
+    }
+  }
+
   var found = disagreements(rows)
   found.extend(runs(rows))
   found.sort_by(highlight => (Int(highlight.reason), highlight.span.from))

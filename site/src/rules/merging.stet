@@ -9,14 +9,19 @@ fn is_kept_in(part: Observer, whole: Observer) -> Bool {
     and whole.record.taps[..taps.size] == taps
 }
 
+// This says the same as is_kept_in, but apart from it, so that one slip can't change both.
+spec fn survives(before: Observer, after: Observer) -> Bool {
+  after.name == before.name and before.record.taps.is_prefix_of(after.record.taps)
+}
+
 // A record is replaced only by one that carries on from it. If the two differ in any other way,
 // there's no telling which is right, so both are kept.
 pub fn merge(edit ours: Session, theirs: Session) {
   // No tap is lost, from either copy.
   claim ours.observers.size >= old ours.observers.size
-  claim every i, before in old ours.observers { is_kept_in(before, ours.observers[i]) }
+  claim every i, before in old ours.observers { survives(before, ours.observers[i]) }
   claim every arrival in theirs.observers {
-    any observer in ours.observers { is_kept_in(arrival, observer) }
+    any observer in ours.observers { survives(arrival, observer) }
   }
 
   for arrival in theirs.observers { merge_observer(edit ours, arrival) }
