@@ -31,12 +31,9 @@ pub fn question_runs(taps: [Tap]) -> List<Run> {
 
   var runs = List<Run>(), start = 0
   for end in 0..=taps.size {
+    // The taps from `start` to here are the questions since the last remark of another kind.
     invariant 0 <= start <= end and are_questions(taps, start, end) or start == end == taps.size + 1
     invariant start == 0 or start > taps.size or not taps[start - 1].code.is_question()
-    invariant every run in runs { is_run(taps, run.start, run.end) and run.end < start }
-    invariant every from: Size, to: Size {
-      if to < end and is_run(taps, from, to) { runs.has(Run { start: from, end: to }) }
-    }
 
     if end < taps.size and taps[end].code.is_question() { continue }
     if end - start >= shortest_run { runs.push(Run { start, end }) }

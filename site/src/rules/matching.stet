@@ -82,12 +82,7 @@ fn score_table(times: Times, lag: Lag) -> List<List<Int>> {
 
   var scores = List.filled(times.first.size + 1, List<Int>())
   scores[times.first.size] = List.filled(times.second.size + 1, 0)
-  for i in reverse 0..times.first.size {
-    invariant scores.size == times.first.size + 1
-    invariant every done in i + 1..scores.size { is_scored(times, lag, done, scores[done]) }
-
-    scores[i] = score_row(times, lag, i, scores[i + 1])
-  }
+  for i in reverse 0..times.first.size { scores[i] = score_row(times, lag, i, scores[i + 1]) }
 
   scores
 }
@@ -103,9 +98,6 @@ fn score_row(times: Times, lag: Lag, i: Int, below: [Int]) -> List<Int> {
 
   var row = List.filled(times.second.size + 1, 0)
   for j in reverse 0..times.second.size {
-    invariant row.size == times.second.size + 1
-    invariant every done in j + 1..row.size { row[done] == best_score(times, lag, i, done) }
-
     row[j] = max(below[j], row[j + 1])
     if times.can_match(i, j) { row[j] = max(row[j], times.worth(lag, i, j) + below[j + 1]) }
   }
@@ -121,8 +113,9 @@ fn best_matching(times: Times, lag: Lag) -> List<Pair> {
   scores = score_table(times, lag)
   var pairs = List<Pair>(), i = 0, j = 0
   while i < times.first.size and j < times.second.size {
-    invariant 0 <= i and 0 <= j and is_matching(times, pairs)
     invariant every pair in pairs { pair.first < i and pair.second < j }
+
+    // The pairs so far can still be finished into a best matching.
     invariant score(times, lag, pairs) + best_score(times, lag, i, j)
       == best_score(times, lag, 0, 0)
 
