@@ -32,15 +32,45 @@ h1, h2 { font-weight: 600; letter-spacing: -0.01em }
   border-radius: 1rem;
   background: var(--sheet);
 }
-.panel > header { display: flex; flex-wrap: wrap; align-items: center; justify-content: space-between; gap: 0.5rem 1rem }
+.panel > header {
+  display: flex;
+  flex-wrap: wrap;
+  align-items: center;
+  justify-content: space-between;
+  gap: 0.5rem 1rem;
+}
 .panel :is(tr, th) { --row-background: var(--sheet); background: var(--sheet) }
 .panel h2 { font-size: 1.35rem }
 
-.screen { display: grid; grid-template-columns: minmax(0, 1fr); gap: 1.25rem; max-width: 76rem; margin-inline: auto; padding: 1rem clamp(0.75rem, 3vw, 2rem) 3rem }
-.narrow-column { display: grid; grid-template-columns: minmax(0, 1fr); gap: 1.25rem; width: min(36rem, 100%); margin: clamp(0px, 3vw, 2rem) auto 0 }
-.brand { display: inline-flex; align-items: center; gap: 0.6rem; color: inherit; font-weight: 600; text-decoration: none }
+.screen {
+  display: grid;
+  grid-template-columns: minmax(0, 1fr);
+  gap: 1.25rem;
+  max-width: 76rem;
+  margin-inline: auto;
+  padding: 1rem clamp(0.75rem, 3vw, 2rem) 3rem;
+}
+.narrow-column {
+  display: grid;
+  grid-template-columns: minmax(0, 1fr);
+  gap: 1.25rem;
+  width: min(36rem, 100%);
+  margin: clamp(0px, 3vw, 2rem) auto 0;
+}
+.brand {
+  display: inline-flex;
+  align-items: center;
+  gap: 0.6rem;
+  color: inherit;
+  font-weight: 600;
+  text-decoration: none;
+}
 .brand img { width: 1.9rem; height: 1.9rem }
 
 /* One column for each observer, where there's room for both. */
-.halves { display: grid; grid-template-columns: repeat(auto-fit, minmax(min(11.5rem, 100%), 1fr)); gap: 1.5rem }
+.halves {
+  display: grid;
+  grid-template-columns: repeat(auto-fit, minmax(min(11.5rem, 100%), 1fr));
+  gap: 1.5rem;
+}
 .halves h3 { overflow-wrap: anywhere }

@@ -23,10 +23,26 @@ b, small { grid-column: 1 / -1; color: inherit }
 b { margin-top: 0.6rem; font-size: 1.15rem; line-height: 1.2 }
 small { line-height: 1.25 }
 .keys { display: flex; align-items: center; gap: 0.35rem; font-size: 0.8rem }
-kbd { min-width: 1.6rem; padding: 0.15rem; border: 1px solid currentColor; background: none; box-shadow: none; color: inherit; font: inherit; font-weight: 700; text-align: center }
+kbd {
+  min-width: 1.6rem;
+  padding: 0.15rem;
+  border: 1px solid currentColor;
+  background: none;
+  box-shadow: none;
+  color: inherit;
+  font: inherit;
+  font-weight: 700;
+  text-align: center;
+}
 .count { font-size: 1.5rem; font-weight: 600; font-variant-numeric: tabular-nums; line-height: 1 }
 
-.flash { position: absolute; inset: 0; background: #fff; opacity: 0; animation: flash 0.45s ease-out }
+.flash {
+  position: absolute;
+  inset: 0;
+  background: #fff;
+  opacity: 0;
+  animation: flash 0.45s ease-out;
+}
 @keyframes flash { from { opacity: 0.65 } }
 
 /* Under the recording, the keypad stays on a screen that's too short for both. */
@@ -35,7 +51,12 @@ kbd { min-width: 1.6rem; padding: 0.15rem; border: 1px solid currentColor; backg
 }
 
 @media (width < 36rem) {
-  button { grid-template-columns: auto 1fr; min-height: 4.25rem; align-content: center; gap: 0.6rem }
+  button {
+    grid-template-columns: auto 1fr;
+    min-height: 4.25rem;
+    align-content: center;
+    gap: 0.6rem;
+  }
   b { grid-column: auto; margin: 0; font-size: 1rem }
   .keys, small { display: none }
 }

@@ -1,4 +1,12 @@
-.chip { display: inline-flex; align-items: center; gap: 0.4em; vertical-align: middle; color: var(--tint); font-weight: 600; white-space: nowrap }
+.chip {
+  display: inline-flex;
+  align-items: center;
+  gap: 0.4em;
+  vertical-align: middle;
+  color: var(--tint);
+  font-weight: 600;
+  white-space: nowrap;
+}
 .chip::before {
   content: attr(data-letter) / "";
   display: grid;
@@ -13,4 +21,9 @@
   line-height: 1;
 }
 .gap { color: var(--muted-foreground); font-weight: 400 }
-.gap::before { content: ""; box-sizing: border-box; border: 1.5px dashed var(--muted-foreground); background: none }
+.gap::before {
+  content: "";
+  box-sizing: border-box;
+  border: 1.5px dashed var(--muted-foreground);
+  background: none;
+}

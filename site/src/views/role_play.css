@@ -1,5 +1,15 @@
-.role-play { overflow: hidden; border-radius: var(--radius); background: light-dark(#f1e6d3, #37322b) }
-svg { display: block; margin-bottom: -1px; width: 100%; stroke-linecap: round; stroke-linejoin: round }
+.role-play {
+  overflow: hidden;
+  border-radius: var(--radius);
+  background: light-dark(#f1e6d3, #37322b);
+}
+svg {
+  display: block;
+  margin-bottom: -1px;
+  width: 100%;
+  stroke-linecap: round;
+  stroke-linejoin: round;
+}
 
 .floor { fill: light-dark(#dcc7a6, #2a251f) }
 .rug { fill: light-dark(#c9ad86, #40372c) }
@@ -31,8 +41,21 @@ svg { display: block; margin-bottom: -1px; width: 100%; stroke-linecap: round; s
 }
 @keyframes talk { to { transform: scaleY(1) } }
 
-.captions { display: grid; grid-template-columns: 1fr 1fr; gap: 0.6rem; padding: 0 0.6rem 0.6rem; background: light-dark(#dcc7a6, #2a251f) }
-.caption { min-height: 6.9rem; padding: 0.6rem 0.85rem; border: 2px solid transparent; border-radius: var(--radius); background: var(--sheet); color: var(--muted-foreground) }
+.captions {
+  display: grid;
+  grid-template-columns: 1fr 1fr;
+  gap: 0.6rem;
+  padding: 0 0.6rem 0.6rem;
+  background: light-dark(#dcc7a6, #2a251f);
+}
+.caption {
+  min-height: 6.9rem;
+  padding: 0.6rem 0.85rem;
+  border: 2px solid transparent;
+  border-radius: var(--radius);
+  background: var(--sheet);
+  color: var(--muted-foreground);
+}
 .caption.latest { border-color: var(--shirt); color: var(--foreground) }
 .caption small { color: var(--muted-foreground); font-weight: 600 }
 .caption p { font-family: var(--font-heading); font-size: 1.15rem; line-height: 1.25 }
