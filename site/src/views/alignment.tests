@@ -59,3 +59,11 @@ test "a long recording is shown whole until it's zoomed" {
   tab.click("Zoom in")
   expect tab.overflows_horizontally(css(".scroller")) and tab.texts(css(".letter")) == ["R"]
 }
+
+test "either side can be changed to another observer" {
+  tab = compare_sample()
+  tab.type("Second observer", "Guest")
+  expect tab.texts(css(".names b")) == ["Dana", "Guest"] and counts(tab) == "0 0 19 0"
+  tab.type("First observer", "Marcus")
+  expect tab.texts(css(".names b")) == ["Marcus", "Guest"]
+}

@@ -18,3 +18,10 @@ test "the scales tip toward the heavier side" {
   expect tab.count(css(`.weighing:last-child .beam[transform="rotate(16.0)"]`)) == 1
   expect tab.texts(css(`.beam text[x="-76"]`)) == ["3"]
 }
+
+test "each label's part of the bar is in proportion to its count" {
+  parts = compare_letters("ORRR", "").bounding_boxes(css(".mix span"))
+
+  // Each part also has four pixels of padding on either side.
+  expect parts.size == 2 and ((parts[1].width - 8.0) / (parts[0].width - 8.0) - 3.0).abs() < 0.1
+}

@@ -60,3 +60,12 @@ test "a long list is cut short until it's asked for, and an empty one says so" {
   expect tab.count(css(".highlights li")) == 9
   expect compare_letters("OR", "OR").has_text(css(".highlights"), "There are no disagreements")
 }
+
+test "a run that only one observer heard says so, and Previous goes back a moment" {
+  tab = compare_letters("OOO", "OOR")
+  tab.click("Watch 0:05, A run of questions")
+  expect tab.texts(css("dialog .testimony")) == ["Ann 3 in a row Bo No run"]
+  expect tab.is_disabled("Next")
+  tab.click("Previous")
+  expect tab.texts(css("dialog .testimony")) == ["Ann Open question Bo Reflection"]
+}

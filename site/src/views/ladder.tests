@@ -20,6 +20,7 @@ test "rungs, runs and times are drawn at their places in the recording" {
   tab = open_tab("/")
   expect tab.count(css(`.link[x1="2.116%"][y1="36"][x2="2.844%"][y2="116"]`)) == 1
   expect tab.count(css(`.run[x1="12.897%"][x2="25.926%"][y1="36"]`)) == 1
+  expect tab.count(css(`.run[x1="14.021%"][x2="26.720%"][y1="116"]`)) == 1
   expect tab.count(css(".run")) == 2
   expect tab.texts(css(`.time[x="39.683%"]`)) == ["1:00"]
 }
