@@ -33,7 +33,11 @@ view Runs(observer: Observer, on.watch: Playlist) {
     <h3>{observer.name}</h3>
     if @runs.map(run => run.size()).max() is some(longest) {
       <p class="muted">
-        "{@runs.size.with_noun("run", "runs")}. The longest has {longest} questions."
+        if @runs.size == 1 {
+          "1 run, of {longest} questions."
+        } else {
+          "{@runs.size} runs. The longest has {longest} questions."
+        }
       </p>
     } else {
       <p class="muted">"No runs."</p>

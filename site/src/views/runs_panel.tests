@@ -1,5 +1,5 @@
 import test_tabs { css }
-import ./steps { compare_letters }
+import ./steps { compare_letters, compare_sample }
 
 with test_tabs
 
@@ -22,4 +22,9 @@ test "a long list of runs scrolls, and its rows don't overlap" {
   set_time_limit(60s)
   beads = compare_letters("OOOR".repeat(9), "").bounding_boxes(css(".beads"))
   expect beads.size == 9 and not beads[0].overlaps(beads[1])
+}
+
+test "a single run isn't called the longest" {
+  expect compare_sample().texts(css(".runs .muted"))
+    == ["1 run, of 4 questions.", "1 run, of 4 questions."]
 }
