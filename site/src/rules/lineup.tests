@@ -46,6 +46,33 @@ test "changing the labels never changes the rows" (
   expect shape(crowded(a), crowded(b), tolerance) == shape(all_advice(a), all_advice(b), tolerance)
 }
 
+test "of two taps at one instant, the one that was made first is matched, from either side" {
+  ann = Record.of([tap(6, :closed), tap(6, :open)])
+  bo = Record.of([tap(1, :closed), tap(7, :open)])
+  expect line_up(ann, bo, 3000).rows == [
+    :only_second(tap(1, :closed)),
+    :matched(tap(6, :closed), tap(7, :open)),
+    :only_first(tap(6, :open)),
+  ]
+  expect line_up(bo, ann, 3000).rows == [
+    :only_first(tap(1, :closed)),
+    :matched(tap(7, :open), tap(6, :closed)),
+    :only_second(tap(6, :open)),
+  ]
+}
+
+test "swapping the observers swaps the sides of each row, and nothing else" (
+  a: [(Second, Code)],
+  b: [(Second, Code)],
+  tolerance: Tolerance,
+) {
+  forward = line_up(crowded(a), crowded(b), tolerance)
+  backward = line_up(crowded(b), crowded(a), tolerance)
+  expect forward.rows.map(row => (row.first(), row.second()))
+    == backward.rows.map(row => (row.second(), row.first()))
+  expect forward.lag == -backward.lag
+}
+
 test "two full records line up" {
   full = Record.of(List.filled_by(2000, i => tap(i * 5, :open)))
   late = Record.of(List.filled_by(2000, i => tap(i * 5 + 2, :closed)))

@@ -17,6 +17,7 @@ pub data Pair { first: Size, second: Size }
 
 pub data Times { first: List<Millis>, second: List<Millis>, tolerance: Tolerance }
   where first.size <= max_taps and second.size <= max_taps
+    and first.is_sorted() and second.is_sorted()
 
 // Every pair is within the tolerance, and comes after the pair before it in both records. So no tap
 // is used twice, and no two pairs cross.
@@ -55,6 +56,9 @@ pub fn median_lag(times: Times, pairs: [Pair]) -> Lag {
 fn Times.gap(self, i: Int, j: Int) -> Int { @second[j] - @first[i] }
 
 fn Times.can_match(self, i: Int, j: Int) -> Bool { @gap(i, j).abs() <= @tolerance }
+
+// The gap that fits the lag best, of those that the tolerance allows.
+fn Times.ideal_gap(self, lag: Lag) -> Int { lag.clamp(-@tolerance, @tolerance) }
 
 // One more pair is worth more than the misfit of all the others together.
 const pair_worth = 2 * max_tolerance * (max_taps + 1)
@@ -105,7 +109,9 @@ fn score_row(times: Times, lag: Lag, i: Int, below: [Int]) -> List<Int> {
   row
 }
 
-// Follows the best scores through the table. A tie goes to the earlier taps.
+// Follows the best scores through the table. A tie goes to the earlier taps. If two taps don't match,
+// it passes over the one that's earlier once the lag is allowed for, since every later partner would
+// suit that one even less. So it makes no difference which observer is first.
 fn best_matching(times: Times, lag: Lag) -> List<Pair> {
   claim is_matching(times, result)
   claim score(times, lag, result) == best_score(times, lag, 0, 0)
@@ -119,11 +125,12 @@ fn best_matching(times: Times, lag: Lag) -> List<Pair> {
     invariant score(times, lag, pairs) + best_score(times, lag, i, j)
       == best_score(times, lag, 0, 0)
 
+    proof passing_is_free(times, lag, i, j)
     if times.can_match(i, j) and scores[i][j] == times.worth(lag, i, j) + scores[i + 1][j + 1] {
       pairs.push(Pair { first: i, second: j })
       i += 1
       j += 1
-    } else if scores[i][j] == scores[i + 1][j] {
+    } else if times.gap(i, j) > times.ideal_gap(lag) {
       i += 1
     } else {
       j += 1
@@ -143,6 +150,20 @@ pub proof fn matches_the_most(times: Times, other: [Pair]) {
   none_scores_higher(times, lag, other, 0, 0)
   score_is_near_count(times, lag, other)
   score_is_near_count(times, lag, best_matching(times, lag))
+}
+
+// A tap that's passed over is in no best matching, so passing it over costs nothing.
+proof fn passing_is_free(times: Times, lag: Lag, i: Int, j: Int) {
+  require 0 <= i < times.first.size and 0 <= j < times.second.size
+  spec best = best_score(times, lag, i, j)
+  spec is_best = times.can_match(i, j)
+    and best == times.worth(lag, i, j) + best_score(times, lag, i + 1, j + 1)
+  claim if times.gap(i, j) >= times.ideal_gap(lag) { is_best or best == best_score(times, lag, i + 1, j) }
+  claim if times.gap(i, j) <= times.ideal_gap(lag) { is_best or best == best_score(times, lag, i, j + 1) }
+  decreases times.first.size - i + times.second.size - j
+
+  if j + 1 < times.second.size { passing_is_free(times, lag, i, j + 1) }
+  if i + 1 < times.first.size { passing_is_free(times, lag, i + 1, j) }
 }
 
 proof fn none_scores_higher(times: Times, lag: Lag, pairs: [Pair], i: Int, j: Int) {

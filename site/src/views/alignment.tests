@@ -28,6 +28,24 @@ test "choosing the observer on the other side swaps the two" {
   expect tab.has_text(css(".lag"), "Marcus typically tapped 1.2 s after Dana.")
 }
 
+test "a tap with two equally near partners is counted the same way after a swap" {
+  tab = new_session("Week 1")
+  for (name, taps) in [("Ann", [("6", "c"), ("6", "o")]), ("Bo", [("1", "c"), ("7", "o")])] {
+    tab.click("Code as {name}")
+    for (second, key) in taps {
+      tab.type("Position", second)
+      tab.press(key)
+    }
+
+    tab.click("Code")
+  }
+
+  tab.click("Compare")
+  expect counts(tab) == "0 1 1 1"
+  tab.type("First observer", "Bo")
+  expect tab.texts(css(".names b")) == ["Bo", "Ann"] and counts(tab) == "0 1 1 1"
+}
+
 test "someone who has coded the sample is compared with Dana" {
   tab = open_tab("/")
   tab.click("Try coding the sample")
