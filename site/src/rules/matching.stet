@@ -4,6 +4,8 @@
 // because it never sees one.
 import ./taps { Millis, max_taps }
 
+part proofs/matching
+
 pub const max_tolerance = 10_000
 
 // How far apart two taps may be and still match, in milliseconds.
@@ -16,8 +18,10 @@ pub type Lag = Int where -max_tolerance <= it <= max_tolerance
 pub data Pair { first: Size, second: Size }
 
 pub data Times { first: List<Millis>, second: List<Millis>, tolerance: Tolerance }
-  where first.size <= max_taps and second.size <= max_taps
-    and first.is_sorted() and second.is_sorted()
+  where first.size <= max_taps
+    and second.size <= max_taps
+    and first.is_sorted()
+    and second.is_sorted()
 
 // Every pair is within the tolerance, and comes after the pair before it in both records. So no tap
 // is used twice, and no two pairs cross.
@@ -40,14 +44,30 @@ pub spec fn is_matching(times: Times, pairs: [Pair]) -> Bool {
 // second prefers the pairs that fit it. The lag never stretches the tolerance.
 pub fn pair_up(times: Times) -> List<Pair> {
   claim is_matching(times, result)
+  claim never panics
+  claim terminates
 
   nearest = best_matching(times, 0)
   best_matching(times, median_lag(times, nearest))
 }
 
+spec fn gaps_of(times: Times, pairs: [Pair]) -> [Int] {
+  pairs.map(pair => times.second[pair.second] - times.first[pair.first])
+}
+
+spec fn median(sorted: [Int]) -> Int {
+  middle = sorted.size / 2
+  if sorted.is_empty() { return 0 }
+  if sorted.size % 2 == 1 { sorted[middle] } else { (sorted[middle - 1] + sorted[middle]) / 2 }
+}
+
 pub fn median_lag(times: Times, pairs: [Pair]) -> Lag {
   proved require is_matching(times, pairs)
+  claim never panics
+  claim result.abs() <= times.tolerance
+  claim result == median(gaps_of(times, pairs).sorted())
 
+  proof none_scores_higher(times, 0, pairs, 0, 0)
   if pairs.is_empty() { return 0 }
   gaps = pairs.map(pair => times.gap(pair.first, pair.second)).sorted()
   (gaps[(gaps.size - 1) / 2] + gaps[gaps.size / 2]) / 2
@@ -67,6 +87,7 @@ fn Times.worth(self, lag: Lag, i: Int, j: Int) -> Int { pair_worth - (@gap(i, j)
 
 // The best score that the taps from `i` and from `j` onward can make.
 spec fn best_score(times: Times, lag: Lag, i: Int, j: Int) -> Int {
+  claim 0 <= result <= max(0, times.first.size - i) * pair_worth
   decreases max(0, times.first.size - i) + max(0, times.second.size - j)
 
   if not (0 <= i < times.first.size and 0 <= j < times.second.size) { return 0 }
@@ -109,12 +130,13 @@ fn score_row(times: Times, lag: Lag, i: Int, below: [Int]) -> List<Int> {
   row
 }
 
-// Follows the best scores through the table. A tie goes to the earlier taps. If two taps don't match,
-// it passes over the one that's earlier once the lag is allowed for, since every later partner would
-// suit that one even less. So it makes no difference which observer is first.
+// Follows the best scores through the table. A tie goes to the earlier taps. If two taps don't
+// match, it passes over the one that's earlier once the lag is allowed for, since every later
+// partner would suit that one even less. So it makes no difference which observer is first.
 fn best_matching(times: Times, lag: Lag) -> List<Pair> {
   claim is_matching(times, result)
   claim score(times, lag, result) == best_score(times, lag, 0, 0)
+  claim result == best_pairs(times, lag, 0, 0)
 
   scores = score_table(times, lag)
   var pairs = List<Pair>(), i = 0, j = 0
@@ -124,6 +146,8 @@ fn best_matching(times: Times, lag: Lag) -> List<Pair> {
     // The pairs so far can still be finished into a best matching.
     invariant score(times, lag, pairs) + best_score(times, lag, i, j)
       == best_score(times, lag, 0, 0)
+
+    invariant pairs + best_pairs(times, lag, i, j) == best_pairs(times, lag, 0, 0)
 
     proof passing_is_free(times, lag, i, j)
     if times.can_match(i, j) and scores[i][j] == times.worth(lag, i, j) + scores[i + 1][j + 1] {
@@ -152,41 +176,55 @@ pub proof fn matches_the_most(times: Times, other: [Pair]) {
   score_is_near_count(times, lag, best_matching(times, lag))
 }
 
-// A tap that's passed over is in no best matching, so passing it over costs nothing.
-proof fn passing_is_free(times: Times, lag: Lag, i: Int, j: Int) {
-  require 0 <= i < times.first.size and 0 <= j < times.second.size
-  spec best = best_score(times, lag, i, j)
-  spec is_best = times.can_match(i, j)
-    and best == times.worth(lag, i, j) + best_score(times, lag, i + 1, j + 1)
-  claim if times.gap(i, j) >= times.ideal_gap(lag) { is_best or best == best_score(times, lag, i + 1, j) }
-  claim if times.gap(i, j) <= times.ideal_gap(lag) { is_best or best == best_score(times, lag, i, j + 1) }
-  decreases times.first.size - i + times.second.size - j
-
-  if j + 1 < times.second.size { passing_is_free(times, lag, i, j + 1) }
-  if i + 1 < times.first.size { passing_is_free(times, lag, i + 1, j) }
+// How far the pairs' gaps are from the lag, in all.
+spec fn misfit(times: Times, lag: Lag, pairs: [Pair]) -> Int {
+  pairs.sum(pair => (times.second[pair.second] - times.first[pair.first] - lag).abs())
 }
 
-proof fn none_scores_higher(times: Times, lag: Lag, pairs: [Pair], i: Int, j: Int) {
-  require is_matching(times, pairs) and 0 <= i <= times.first.size and 0 <= j <= times.second.size
-  require pairs.is_empty() or (i <= pairs[0].first and j <= pairs[0].second)
-  claim score(times, lag, pairs) <= best_score(times, lag, i, j)
-  claim pairs.size <= times.first.size - i
-  decreases times.first.size - i + times.second.size - j
+// Where two matchings first differ, neither of our taps comes after theirs.
+spec fn is_earlier(ours: [Pair], theirs: [Pair]) -> Bool {
+  if ours.is_empty() or theirs.is_empty() { return true }
+  if ours[0] == theirs[0] { return is_earlier(ours[1..], theirs[1..]) }
+  ours[0].first <= theirs[0].first and ours[0].second <= theirs[0].second
+}
 
-  if i == times.first.size or j == times.second.size { return }
-  if pairs.is_empty() or i < pairs[0].first {
-    none_scores_higher(times, lag, pairs, i + 1, j)
-  } else if j < pairs[0].second {
-    none_scores_higher(times, lag, pairs, i, j + 1)
-  } else {
-    none_scores_higher(times, lag, pairs[1..], i + 1, j + 1)
+// Of the largest matchings, none fits the lag better, and a tie goes to the earlier taps.
+pub proof fn fits_best_and_earliest(times: Times, other: [Pair]) {
+  require is_matching(times, other)
+
+  spec lag = median_lag(times, best_matching(times, 0))
+  claim if pair_up(times) returns pairs and other.size == pairs.size {
+    misfit(times, lag, pairs) < misfit(times, lag, other)
+      or (misfit(times, lag, pairs) == misfit(times, lag, other) and is_earlier(pairs, other))
+  }
+
+  none_scores_higher(times, lag, other, 0, 0)
+  score_is_count_less_misfit(times, lag, other)
+  score_is_count_less_misfit(times, lag, best_matching(times, lag))
+  if score(times, lag, other) == best_score(times, lag, 0, 0) {
+    none_is_earlier(times, lag, other, 0, 0)
   }
 }
 
-proof fn score_is_near_count(times: Times, lag: Lag, pairs: [Pair]) {
-  require is_matching(times, pairs)
-  claim pairs.size * (pair_worth - 2 * max_tolerance) <= score(times, lag, pairs)
-  claim score(times, lag, pairs) <= pairs.size * pair_worth
+pub spec fn is_swap(a: Times, b: Times) -> Bool {
+  a.first == b.second and a.second == b.first and a.tolerance == b.tolerance
+}
 
-  if not pairs.is_empty() { score_is_near_count(times, lag, pairs[1..]) }
+pub spec fn mirrored(pairs: [Pair]) -> [Pair] {
+  pairs.map(pair => Pair { first: pair.second, second: pair.first })
+}
+
+// The same taps match whichever observer is first.
+pub proof fn swapping_mirrors_pairs(times: Times, swapped: Times) {
+  require is_swap(times, swapped)
+  claim if pair_up(times) returns pairs and pair_up(swapped) returns others {
+    others == mirrored(pairs) and median_lag(swapped, others) == -median_lag(times, pairs)
+  }
+
+  nearest = best_matching(times, 0)
+  lag = median_lag(times, nearest)
+  best_pairs_mirror(times, swapped, 0, 0, 0)
+  lag_mirrors(times, swapped, nearest, best_matching(swapped, 0))
+  best_pairs_mirror(times, swapped, lag, 0, 0)
+  lag_mirrors(times, swapped, best_matching(times, lag), best_matching(swapped, -lag))
 }
