@@ -1,13 +1,89 @@
 // Two observers of one session, lined up.
-import ./lineup { Row, line_up }
-import ./matching { Lag, Tolerance }
+import ./lineup { Row, line_up, taps_at, times_of }
+import ./matching { Lag, Pair, Tolerance, is_matching, mirrored, pair_up }
 import ./session { Observer }
+import ./taps { Record, Tap }
 
-pub data Comparison { first: Observer, second: Observer, rows: List<Row>, lag: Lag }
+// Only this file can make one, so no view can be handed rows that have lost a tap.
+pub type Comparison {
+  pub readonly first: Observer,
+  pub readonly second: Observer,
+  pub readonly rows: List<Row>,
+  pub readonly lag: Lag,
+}
+  // Reading down either side gives back that observer's whole record, in order.
+  claim @rows.filter_map(row => row.first()) == @first.record.taps
+  claim @rows.filter_map(row => row.second()) == @second.record.taps
+
+pub spec fn Comparison.pairs(self) -> [(Tap, Tap)] { @rows.filter_map(row => row.pair()) }
 
 pub fn compare(first: Observer, second: Observer, tolerance: Tolerance) -> Comparison {
+  claim identical(result.first, first) and identical(result.second, second)
+  claim every row in result.rows {
+    if row is :matched(a, b) { (a.at - b.at).abs() <= tolerance }
+  }
+
+  // The pairs are the ones that matching.stet chose, so all of its claims hold for them.
+  claim result.pairs() == taps_at(
+    first.record.taps,
+    second.record.taps,
+    pair_up(times_of(first.record, second.record, tolerance)),
+  )
+  claim never panics
+  claim terminates
+
   lineup = line_up(first.record, second.record, tolerance)
   Comparison { first, second, rows: lineup.rows, lag: lineup.lag }
+}
+
+// No other way of matching the two records, one to one, in order and within the tolerance, leaves
+// fewer taps unmatched.
+pub proof fn shows_the_most_pairs(
+  first: Observer,
+  second: Observer,
+  tolerance: Tolerance,
+  other: [Pair],
+) {
+  require is_matching(times_of(first.record, second.record, tolerance), other)
+  claim other.size <= compare(first, second, tolerance).pairs().size
+
+  matching.matches_the_most(times_of(first.record, second.record, tolerance), other)
+}
+
+spec fn is_relabeling(a: Record, b: Record) -> Bool {
+  a.taps.size == b.taps.size and every i, tap in a.taps { tap.at == b.taps[i].at }
+}
+
+// However either observer's taps are relabeled, the taps at the very same positions are matched.
+pub proof fn labels_never_matter(
+  first: Observer,
+  second: Observer,
+  new_first: Observer,
+  new_second: Observer,
+  tolerance: Tolerance,
+) {
+  require is_relabeling(first.record, new_first.record)
+    and is_relabeling(second.record, new_second.record)
+
+  spec times = times_of(first.record, second.record, tolerance)
+  claim identical(times, times_of(new_first.record, new_second.record, tolerance))
+  claim compare(first, second, tolerance).pairs()
+    == taps_at(first.record.taps, second.record.taps, pair_up(times))
+  claim compare(new_first, new_second, tolerance).pairs()
+    == taps_at(new_first.record.taps, new_second.record.taps, pair_up(times))
+}
+
+// "Bo and Ann" has the same pairs as "Ann and Bo", and the opposite lag.
+pub proof fn swapping_keeps_the_pairs(first: Observer, second: Observer, tolerance: Tolerance) {
+  spec forward = compare(first, second, tolerance)
+  spec backward = compare(second, first, tolerance)
+  claim backward.pairs() == forward.pairs().map(((a, b)) => (b, a))
+  claim backward.lag == -forward.lag
+
+  matching.swapping_mirrors_pairs(
+    times_of(first.record, second.record, tolerance),
+    times_of(second.record, first.record, tolerance),
+  )
 }
 
 // Picks two different observers. Those who were asked for come first, and then those who have taps.
@@ -17,6 +93,14 @@ pub fn choose_pair(
   second_id: Int?,
 ) -> (Observer, Observer)? {
   claim if result is some((first, second)) { first.id != second.id }
+  claim if result is some((first, second)) { observers.has(first) and observers.has(second) }
+  claim (result is none) == every observer in observers { observer.id == observers[0].id }
+  claim if result is some((first, second)) {
+    every observer in observers {
+      (observer.id != first_id or first.id == first_id)
+        and (observer.id != second_id or first.id == second_id or second.id == second_id)
+    }
+  }
 
   ranked =
     observers.sorted_by(observer => (observer.id == second_id, observer.record.taps.is_empty()))

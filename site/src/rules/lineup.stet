@@ -33,7 +33,7 @@ pub fn Row.times(self) -> (Millis, Millis) {
 
 pub data Lineup { rows: List<Row>, lag: Lag }
 
-fn times_of(first: Record, second: Record, tolerance: Tolerance) -> Times {
+pub fn times_of(first: Record, second: Record, tolerance: Tolerance) -> Times {
   claim result.first.size == first.taps.size and result.second.size == second.taps.size
   claim every i, tap in first.taps { result.first[i] == tap.at }
   claim every j, tap in second.taps { result.second[j] == tap.at }
@@ -55,28 +55,15 @@ pub fn line_up(first: Record, second: Record, tolerance: Tolerance) -> Lineup {
   claim result.rows.filter_map(row => row.pair())
     == taps_at(first.taps, second.taps, pair_up(times_of(first, second, tolerance)))
 
+  claim result.lag
+    == median_lag(times_of(first, second, tolerance), pair_up(times_of(first, second, tolerance)))
+
   times = times_of(first, second, tolerance)
   pairs = pair_up(times)
   Lineup { rows: rows_for(first.taps, second.taps, pairs), lag: median_lag(times, pairs) }
 }
 
-spec fn is_relabeling(a: Record, b: Record) -> Bool {
-  a.taps.size == b.taps.size and every i, tap in a.taps { tap.at == b.taps[i].at }
-}
-
-// However either observer's taps are relabeled, the matching is given the very same problem.
-pub proof fn labels_never_matter(
-  first: Record,
-  second: Record,
-  new_first: Record,
-  new_second: Record,
-  tolerance: Tolerance,
-) {
-  require is_relabeling(first, new_first) and is_relabeling(second, new_second)
-  claim identical(times_of(first, second, tolerance), times_of(new_first, new_second, tolerance))
-}
-
-spec fn taps_at(first: [Tap], second: [Tap], pairs: [Pair]) -> [(Tap, Tap)] {
+pub spec fn taps_at(first: [Tap], second: [Tap], pairs: [Pair]) -> [(Tap, Tap)] {
   pairs.map(pair => (first[pair.first], second[pair.second]))
 }
 
