@@ -1,5 +1,5 @@
 // Takes in a copy of a session that has come back from another observer's device.
-import ./session { Note, Observer, Session }
+import ./session { Note, Observer, Session, has_distinct_ids, number_of }
 
 // Whether `whole` has this observer's name and begins with all of their taps.
 fn is_kept_in(part: Observer, whole: Observer) -> Bool {
@@ -15,27 +15,109 @@ spec fn survives(before: Observer, after: Observer) -> Bool {
 }
 
 // A record is replaced only by one that carries on from it. If the two differ in any other way,
-// there's no telling which is right, so both are kept.
-pub fn merge(edit ours: Session, theirs: Session) {
+// there's no telling which is right, so both are kept. Returns where each of the file's observers
+// now is among ours.
+pub fn merge(edit ours: Session, theirs: Session) -> ignorable List<Int> {
   // No tap is lost, from either copy.
   claim ours.observers.size >= old ours.observers.size
-  claim every i, before in old ours.observers { survives(before, ours.observers[i]) }
-  claim every arrival in theirs.observers {
-    any observer in ours.observers { survives(arrival, observer) }
+  claim every i, before in old ours.observers {
+    survives(before, ours.observers[i]) and ours.observers[i].id == before.id
   }
 
-  for arrival in theirs.observers { merge_observer(edit ours, arrival) }
-  for note in theirs.notes { ours.set_note(joined(ours.note(note.span), note)) }
+  claim result.size == theirs.observers.size
+  claim every k, i in result {
+    0 <= i < ours.observers.size and survives(theirs.observers[k], ours.observers[i])
+  }
+
+  // No two observers become one.
+  claim every k in 0..result.size {
+    every earlier in 0..k { result[earlier] != result[k] }
+  }
+
+  claim if has_distinct_ids(old ours.observers) { has_distinct_ids(ours.observers) }
+
+  // No tap is made up. Each record is as it was, or is that of the observer who arrived there.
+  claim every i, observer in ours.observers {
+    (i < old ours.observers.size and observer.record == old ours.observers[i].record)
+      or any k in 0..result.size {
+        result[k] == i and observer.record == theirs.observers[k].record
+      }
+  }
+
+  found = counterparts(ours.observers, theirs.observers)
+  var places = List<Int>()
+  for k, counterpart in found {
+    invariant places.size == k and ours.observers.size >= old ours.observers.size
+    invariant every done, i in places {
+      0 <= i < ours.observers.size
+        and survives(theirs.observers[done], ours.observers[i])
+        and (i >= old ours.observers.size or found[done] == i)
+    }
+
+    // Those who have yet to be found are as they were.
+    invariant every later in k..found.size {
+      if found[later] is some(i) { identical(ours.observers[i], old ours.observers[i]) }
+    }
+
+    arrival = theirs.observers[k]
+    if counterpart is some(i) {
+      if is_kept_in(ours.observers[i], arrival) { ours.observers[i].record = arrival.record }
+      places.push(i)
+    } else {
+      places.push(ours.observers.size)
+      ours.add_observer(arrival.name, record: arrival.record)
+    }
+  }
+
+  merge_notes(edit ours, theirs.notes)
   if ours.recording is none { ours.recording = theirs.recording }
+  places
 }
 
-fn merge_observer(edit ours: Session, arrival: Observer) {
-  if ours.observers.any(observer => is_kept_in(arrival, observer)) { return }
-  if ours.observers.find_where(observer => is_kept_in(observer, arrival)) is some(i) {
-    ours.observers[i].record = arrival.record
-  } else {
-    ours.add_observer(arrival.name, record: arrival.record)
+// Finds which of our observers each of theirs is, if any. Names can repeat, so each of ours is
+// found at most once. The longest records choose first, since a short one is the start of many.
+fn counterparts(ours: [Observer], theirs: [Observer]) -> List<Int?> {
+  claim result.size == theirs.size
+  claim every k, counterpart in result {
+    if counterpart is some(i) {
+      0 <= i < ours.size
+        and (survives(ours[i], theirs[k]) or survives(theirs[k], ours[i]))
+        and every other in 0..result.size { other == k or result[other] != counterpart }
+    }
   }
+
+  our_numbers = List.filled_by(ours.size, i => number_of(ours, i))
+  var free = List.filled_by(ours.size, i => i)
+  var found: List<Int?> = List.filled(theirs.size, none)
+  for k in List.filled_by(theirs.size, i => i).sorted_by(i => -theirs[i].record.taps.size) {
+    invariant found.size == theirs.size and every i in free { 0 <= i < ours.size }
+    invariant every counterpart in found {
+      if counterpart is some(i) { not free.has(i) }
+    }
+
+    (arrival, number) = (theirs[k], number_of(theirs, k))
+    nearest = free
+      .filter(i => could_be_same(ours[i], arrival, our_numbers[i] == number))
+      .min_by(
+        i => (max(0, arrival.record.taps.size - ours[i].record.taps.size), our_numbers[i] != number)
+      )
+    chosen = nearest else continue
+    found[k] = chosen
+    free.retain(i => i != chosen)
+  }
+
+  found
+}
+
+// A record that hasn't been started could become anyone's, so it waits for the observer who has the
+// same number too, as in "Ann (2)".
+fn could_be_same(ours: Observer, arrival: Observer, has_same_number: Bool) -> Bool {
+  is_kept_in(arrival, ours)
+    or (is_kept_in(ours, arrival) and (has_same_number or not ours.record.taps.is_empty()))
+}
+
+fn merge_notes(edit ours: Session, notes: [Note]) {
+  for note in notes { ours.set_note(joined(ours.note(note.span), note)) }
 }
 
 fn joined(ours: Note, theirs: Note) -> Note {
@@ -50,10 +132,20 @@ fn joined(ours: Note, theirs: Note) -> Note {
   Note { span: ours.span, text, is_talked_over: ours.is_talked_over or theirs.is_talked_over }
 }
 
-// A session that's new to this browser is merged into an empty one, which gives its observers ids
-// that differ, whatever the file said.
+// Takes in a session that's new to this browser.
 pub fn adopt(theirs: Session) -> Session {
+  // Every observer arrives, in order, with their own name and exactly their own taps.
+  claim result.observers.size == theirs.observers.size
+  claim every i, arrival in theirs.observers {
+    result.observers[i].name == arrival.name and result.observers[i].record == arrival.record
+  }
+
+  // Their ids differ, whatever the file said.
+  claim has_distinct_ids(result.observers)
+  claim identical(result, Session { ..theirs, observers: result.observers, notes: result.notes })
+
   var adopted = Session { ..theirs, observers: [], notes: [] }
-  merge(edit adopted, theirs)
+  for arrival in theirs.observers { adopted.add_observer(arrival.name, record: arrival.record) }
+  merge_notes(edit adopted, theirs.notes)
   adopted
 }

@@ -1,10 +1,14 @@
-import ./helpers { session_of }
+import ./helpers { session_of, tap }
 import ./highlights { Span }
 import ./session { Recording }
 
 fn merged(ours: [(Str, Str)], theirs: [(Str, Str)]) -> List<Text> {
   var session = session_of(ours)
   merge(edit session, session_of(theirs))
+  listed(session)
+}
+
+fn listed(session: Session) -> List<Text> {
   session.named_observers().map(observer => {
     "{observer.name}:{observer.record.taps.map(tap => tap.code.letter).join("")}"
   })
@@ -17,6 +21,31 @@ test "the second observer's taps fill their place, and an older copy of ours cha
 test "a record that was changed on one device is kept beside the other's" {
   expect merged([("Ann", "OCR")], [("Ann", "OAR")]) == ["Ann:OCR", "Ann (2):OAR"]
   expect merged([("Ann", "OCR")], [("Cy", "OCR")]) == ["Ann:OCR", "Cy:OCR"]
+}
+
+test "two observers of one file stay two, even with one name" {
+  for sams in [
+    [("Sam", "OCR"), ("Sam", "")],
+    [("Sam", ""), ("Sam", "OCR")],
+    [("Sam", "O"), ("Sam", "O")],
+  ] {
+    expect adopt(session_of(sams)) == session_of(sams)
+    expect merged([], sams) == listed(session_of(sams))
+  }
+
+  expect merged([("Sam", "OC")], [("Sam", "OCR"), ("Sam", "")]) == ["Sam:OCR", "Sam (2):"]
+  expect merged([("Sam", "OC")], [("Sam", ""), ("Sam", "OC")]) == ["Sam:OC", "Sam (2):"]
+}
+
+test "one Sam's taps don't fill the place that's kept for another" {
+  expect merged([("Sam", ""), ("Sam", "")], [("Sam", ""), ("Sam", "AA")]) == ["Sam:", "Sam (2):AA"]
+  expect merged([("Sam", "OCR"), ("Sam", "")], [("Sam", "OAR"), ("Sam", "AA")])
+    == ["Sam:OCR", "Sam (2):AA", "Sam (3):OAR"]
+}
+
+test "namesakes are found by their taps when the two copies list them in different orders" {
+  expect merged([("Sam", "OC"), ("Sam", "A")], [("Sam", "AA"), ("Sam", "O")])
+    == ["Sam:OC", "Sam (2):AA"]
 }
 
 type Name = ann | bo
@@ -36,6 +65,19 @@ test "opening a file twice is the same as opening it once" (
   var twice = copy once
   merge(edit twice, generated(theirs))
   expect twice == once
+}
+
+test "a copy that has only been coded further comes back as it is" (
+  observers: [(Name, Letters, Bool)],
+) {
+  var ours = generated(observers.map(((name, taps, _)) => (name, taps)))
+  var theirs = copy ours
+  for i, (_, _, is_coded) in observers {
+    if is_coded { theirs.observers[i].record.add(tap(100 + i, :reflection)) }
+  }
+
+  merge(edit ours, theirs)
+  expect ours == theirs
 }
 
 test "two notes on one moment are both kept, and only once" {

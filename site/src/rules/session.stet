@@ -8,6 +8,20 @@ pub const usual_tolerance = 3000
 
 pub data Observer { key id: Int, name: Text, record: Record }
 
+// A tap is saved under its observer's id, so two who shared one would overwrite each other's taps.
+pub spec fn has_distinct_ids(observers: [Observer]) -> Bool {
+  every i in 0..observers.size {
+    every earlier in 0..i { observers[earlier].id != observers[i].id }
+  }
+}
+
+// Which of the observers with their name this one is, counting from 1.
+pub fn number_of(observers: [Observer], position: Int) -> Int {
+  require 0 <= position < observers.size
+
+  1 + observers[..position].count(other => other.name == observers[position].name)
+}
+
 // The recording itself is never kept. This is enough to ask for it again, and to notice another.
 // Some files, such as those that a browser records, don't say how long they are.
 pub data Recording { name: Text, length: Millis? }
@@ -48,8 +62,8 @@ pub fn Session.set_record(edit self, id: Int, record: Record) {
 pub fn Session.named_observers(self) -> List<Observer> {
   var named = List<Observer>()
   for i, observer in @observers {
-    earlier = @observers[..i].count(other => other.name == observer.name)
-    name = if earlier == 0 { observer.name } else { "{observer.name} ({earlier + 1})" }
+    number = number_of(@observers, i)
+    name = if number == 1 { observer.name } else { "{observer.name} ({number})" }
     named.push(Observer { ..observer, name })
   }
 

@@ -31,6 +31,21 @@ test "a session goes to another device, and comes back with the second observer'
   expect ann.texts(css(".counts dd")) == ["1", "1", "0", "1"]
 }
 
+test "two observers with one name both arrive on another device, and their taps come back" {
+  here = new_session("Week 1")
+  here.type("Another observer’s name", "Ann")
+  here.click("Add")
+  sent = code_and_save(here, "Ann", ["right", "o", "right", "c", "right", "r"])
+  there = open_tab("/", browser: "laptop")
+  open_file(there, sent)
+  expect there.texts(css("li b, li small"))
+    == ["Ann", "3 taps", "Bo", "Not started", "Ann (2)", "Not started"]
+  open_file(here, code_and_save(there, "Ann (2)", ["right", "a"]))
+  expect here.has_text(css(".toast"), "Added 1 tap for Ann (2).")
+  expect here.texts(css("li b, li small"))
+    == ["Ann", "3 taps", "Bo", "Not started", "Ann (2)", "1 tap"]
+}
+
 test "a file that isn't a session is refused" {
   tab = open_tab("/")
   open_file(tab, `{"format":"something else"}`)
