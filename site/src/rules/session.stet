@@ -47,12 +47,21 @@ pub fn Session.observer(self, id: Int) -> read Observer? {
 
 // Returns the new observer's id.
 pub fn Session.add_observer(edit self, name: Str, record: Record = Record()) -> ignorable Int {
+  claim every observer in old @observers { observer.id != result }
+  claim @observers == old @observers + [Observer { id: result, name, record }]
+  claim identical(self, Session { ..old self, observers: @observers })
+
   id = (@observers.map(observer => observer.id).max() else 0) + 1
   @observers.push(Observer { id, name, record })
   id
 }
 
 pub fn Session.set_record(edit self, id: Int, record: Record) {
+  // Nobody else's taps change.
+  claim @observers
+    == (old @observers).map(it => if it.id == id { Observer { ..it, record } } else { it })
+  claim identical(self, Session { ..old self, observers: @observers })
+
   for edit observer in @observers {
     if observer.id == id { observer.record = record }
   }
@@ -60,10 +69,27 @@ pub fn Session.set_record(edit self, id: Int, record: Record) {
 
 // The observers as the page names them. Those who share a name are numbered, as in "Ann (2)".
 pub fn Session.named_observers(self) -> List<Observer> {
+  // The page compares these, so each has to have its own observer's taps.
+  claim result.size == @observers.size
+  claim every i, observer in @observers {
+    result[i].id == observer.id and result[i].record == observer.record
+  }
+
+  claim every i in 0..result.size {
+    every earlier in 0..i { result[earlier].name != result[i].name }
+  }
+
   var named = List<Observer>()
   for i, observer in @observers {
-    number = number_of(@observers, i)
-    name = if number == 1 { observer.name } else { "{observer.name} ({number})" }
+    var number = number_of(@observers, i)
+    var name = if number == 1 { observer.name } else { "{observer.name} ({number})" }
+
+    // Someone may really have been given a name such as "Ann (2)".
+    while named.any(other => other.name == name) {
+      number += 1
+      name = "{observer.name} ({number})"
+    }
+
     named.push(Observer { ..observer, name })
   }
 

@@ -5,6 +5,12 @@ test "observers who share a name are told apart" {
   expect session.named_observers().map(observer => observer.name) == ["Ann", "Bo", "Ann (2)"]
 }
 
+test "a number isn't given if someone already has that name" {
+  session = session_of([("Ann", ""), ("Ann (2)", ""), ("Ann", ""), ("Ann (3)", "")])
+  expect session.named_observers().map(observer => observer.name)
+    == ["Ann", "Ann (2)", "Ann (3)", "Ann (3) (2)"]
+}
+
 test "a new observer doesn't get the id of one who's still there" {
   var session = session_of([("Ann", ""), ("Bo", "")])
   session.observers.remove(0)
