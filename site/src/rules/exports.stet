@@ -16,13 +16,21 @@ pub fn write_session(session: Session) -> Text {
 }
 
 // A file is taken whole or not at all, so that a damaged one can't lose some of its taps unnoticed.
+// The reader is strict, since it would otherwise skip a damaged field and take its default.
 pub fn read_session(text: Str) -> Session? {
-  file = try json.try_decode<SessionFile>(text)
+  file = json.decode_strict<SessionFile>(text) catch _ { return none }
   session = file.session
   is_named = not session.id.is_blank()
     and not session.title.is_blank()
     and session.observers.all(observer => not observer.name.is_blank())
   if file.format == format_name and is_named { session } else { none }
+}
+
+// A file that the page wrote gives back the whole session, unless something in it has no name.
+pub proof fn files_read_back(session: Session) {
+  require not session.id.is_blank() and not session.title.is_blank()
+  require every observer in session.observers { not observer.name.is_blank() }
+  claim read_session(write_session(session)) == session
 }
 
 // A spreadsheet with a line for each matched pair and each unmatched tap.

@@ -23,6 +23,8 @@ test "a file with anything wrong in it isn't read" {
     (`"from":7`, `"from":99000`),
     (`"name":"Dana"`, `"name":" "`),
     (`"id":"sample"`, `"id":""`),
+    (`"observers"`, `"observerz"`),
+    (`"notes"`, `"nodes"`),
   ] {
     expect read_session(good.replace(part, damaged)) is none
   }
