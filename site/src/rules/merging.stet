@@ -44,6 +44,12 @@ pub fn merge(edit ours: Session, theirs: Session) -> ignorable List<Int> {
       }
   }
 
+  // No note loses a word, from either copy.
+  claim every note in theirs.notes { is_noted(ours, note) }
+  claim every note: Note {
+    if is_noted(old ours, note) { is_noted(ours, note) }
+  }
+
   found = counterparts(ours.observers, theirs.observers)
   var places = List<Int>()
   for k, counterpart in found {
@@ -116,11 +122,27 @@ fn could_be_same(ours: Observer, arrival: Observer, has_same_number: Bool) -> Bo
     or (is_kept_in(ours, arrival) and (has_same_number or not ours.record.taps.is_empty()))
 }
 
+// The moment's note has all of this one's words, and is still marked as talked over if this one
+// was.
+spec fn is_noted(session: Session, note: Note) -> Bool {
+  kept = session.note(note.span)
+  kept.text.contains(note.text) and (kept.is_talked_over or not note.is_talked_over)
+}
+
 fn merge_notes(edit ours: Session, notes: [Note]) {
+  claim every note in notes { is_noted(ours, note) }
+  claim every note: Note {
+    if is_noted(old ours, note) { is_noted(ours, note) }
+  }
+
+  claim identical(ours, Session { ..old ours, notes: ours.notes })
+
   for note in notes { ours.set_note(joined(ours.note(note.span), note)) }
 }
 
 fn joined(ours: Note, theirs: Note) -> Note {
+  claim result.text.contains(ours.text) and result.text.contains(theirs.text)
+
   text = if ours.text.contains(theirs.text) {
     ours.text
   } else if theirs.text.contains(ours.text) {
@@ -142,6 +164,7 @@ pub fn adopt(theirs: Session) -> Session {
 
   // Their ids differ, whatever the file said.
   claim has_distinct_ids(result.observers)
+  claim every note in theirs.notes { is_noted(result, note) }
   claim identical(result, Session { ..theirs, observers: result.observers, notes: result.notes })
 
   var adopted = Session { ..theirs, observers: [], notes: [] }

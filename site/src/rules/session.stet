@@ -135,6 +135,10 @@ pub fn Session.note(self, span: Span) -> Note {
 
 // Keeps the notes in order of time, and leaves out one that says nothing.
 pub fn Session.set_note(edit self, note: Note) {
+  claim @note(note.span) == note
+  claim every span: Span { span == note.span or @note(span) == old @note(span) }
+  claim identical(self, Session { ..old self, notes: @notes })
+
   @notes.retain(other => other.span != note.span)
   if note.text.is_empty() and not note.is_talked_over { return }
   @notes.push(note)
