@@ -6,24 +6,18 @@ import widgets/tabs
 import ../rules/agreement { verdict }
 import ../rules/comparison { Comparison }
 import ../rules/exports { write_csv }
+import ../rules/ledger { Part, listed_in }
 import ../rules/lineup { Row }
 import ../rules/taps { Tap }
 import ../rules/wording { exact_clock, seconds }
 import ./labels { LabelOrGap }
-
-table Part  | title: Str       | when_empty: Str {
-  unmatched | "Unmatched taps" | "No tap is unmatched."
-  matched   | "Matched pairs"  | "No taps match."
-}
 
 // `position` is the row's place in the comparison.
 data Entry { position: Int }
 Entry is fields.Fields
 
 fn entries(rows: [Row], part: Part) -> List<Entry> {
-  List
-    .filled_by(rows.size, position => Entry { position })
-    .filter(entry => (rows[entry.position] is :matched(_, _)) == (part == :matched))
+  listed_in(part, rows).map(position => Entry { position })
 }
 
 pub view Ledger(title: Str, comparison: Comparison, on.pick: Int) {
