@@ -43,11 +43,6 @@ pub fn tally(rows: [Row]) -> Tally {
   counts
 }
 
-// How many rows have these two labels. None stands for an observer who didn't tap.
-pub fn count_labeled(rows: [Row], first: Code?, second: Code?) -> Int {
-  rows.count(row => row.first()?.code == first and row.second()?.code == second)
-}
-
 // Cohen's kappa, in hundredths, with the two percentages that it compares.
 pub data Kappa { hundredths: Int, observed_percent: Int, chance_percent: Int }
 

@@ -1,4 +1,5 @@
 import ./helpers { Second, crowded, record }
+import ./label_table { count_labeled }
 import ./lineup { line_up }
 
 fn rows(first: Str, second: Str) -> List<Row> { line_up(record(first), record(second), 3000).rows }

@@ -1,8 +1,9 @@
 // Agreement beyond chance, and a table of which labels were taken for which.
 import fields
 import extra/data_table
-import ../rules/agreement { Kappa, count_labeled, kappa, percent, strength, tally }
+import ../rules/agreement { Kappa, kappa, percent, strength, tally }
 import ../rules/comparison { Comparison }
+import ../rules/label_table { count_labeled, headings }
 import ../rules/taps { Code }
 import ../rules/wording { hundredths }
 import ./labels { LabelOrGap }
@@ -61,10 +62,9 @@ data MatrixRow { first: Code? }
 MatrixRow is fields.Fields
 
 view Matrix(comparison: Comparison) {
-  live rows = Code.all.map(code => MatrixRow { first: code }) + [MatrixRow { first: none }]
+  live rows = headings.map(first => MatrixRow { first })
   live columns = [heading("first", "{comparison.first.name} ↓ {comparison.second.name} →")]
-    + Code.all.map(code => heading(code.name, code.letter))
-    + [heading("gap", "No tap")]
+    + headings.map(second => heading(second?.name else "gap", second?.letter else "No tap"))
   live table = data_table.table(@rows, row => row.first?.name else "gap", @columns)
 
   <data_table.Table
