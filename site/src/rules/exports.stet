@@ -3,6 +3,7 @@ import csv
 import json { Json }
 import ./agreement { verdict }
 import ./comparison { Comparison }
+import ./lineup { Row }
 import ./session { Session }
 import ./taps { Tap }
 
@@ -35,24 +36,69 @@ pub proof fn files_read_back(session: Session) {
 
 // A spreadsheet with a line for each matched pair and each unmatched tap.
 pub fn write_csv(comparison: Comparison) -> Text {
-  (first, second) = (comparison.first.name, comparison.second.name)
-  var sheet = csv.Writer.for_people(',')
-  sheet.write_row([
-    "{first} seconds",
-    "{first} label",
-    "{second} seconds",
-    "{second} label",
-    "Result",
-  ])
-  for row in comparison.rows {
-    sheet.write_row(cells(row.first()) + cells(row.second()) + [Text(verdict(row).label)])
+  // A CSV reader finds just those lines, each with the cells that were meant.
+  spec meant = lines_of(comparison)
+  spec found = csv.rows(result, ',')
+  claim found.size == meant.size and every k, line in meant {
+    found[k].size == line.size
+      and every j, cell in line { csv.reads_back_as(found[k][j], cell, true) }
   }
 
+  lines = lines_of(comparison)
+  var sheet = csv.Writer.for_people(',')
+  for k, line in lines {
+    invariant sheet.escapes_formulas() and sheet.separator_byte() == ','
+    invariant csv.is_written_table(sheet.pending_text(), lines[..k], ',', true)
+
+    spec before = sheet.pending_text()
+    sheet.write_row(line)
+    proof csv.written_table_grows(sheet.pending_text(), before, lines, k, sheet)
+  }
+
+  text = sheet.take_text()
+  proof csv.written_table_reads_back(text, lines, ',', true)
+
   // Excel needs this mark to read names as UTF-8.
-  "\u{feff}{sheet.take_text()}"
+  "\u{feff}{text}"
+}
+
+// A tap's two cells are its time, in seconds to three places, and its label. No tap leaves both
+// empty.
+spec fn shows_tap(seconds: Str, label: Str, tap: Tap?) -> Bool {
+  made = tap else return seconds == "" and label == ""
+  seconds == "{made.at / 1000}.{made.at / 100 % 10}{made.at / 10 % 10}{made.at % 10}"
+    and label == made.code.label
+}
+
+spec fn shows_row(line: [Text], row: Row) -> Bool {
+  line.size == 5
+    and shows_tap(line[0], line[1], row.first())
+    and shows_tap(line[2], line[3], row.second())
+    and line[4] == match row {
+      :matched(a, b) => if a.code == b.code { "Same label" } else { "Different labels" }
+      else => "Unmatched"
+    }
+}
+
+fn lines_of(comparison: Comparison) -> List<List<Text>> {
+  // After the headings, every row has its own line, in order.
+  claim result.size == 1 + comparison.rows.size and result[0].size == 5
+  claim every k, row in comparison.rows { shows_row(result[k + 1], row) }
+
+  (first, second) = (comparison.first.name, comparison.second.name)
+  var lines: List<List<Text>> = [
+    ["{first} seconds", "{first} label", "{second} seconds", "{second} label", "Result"],
+  ]
+  for row in comparison.rows {
+    lines.push(cells(row.first()) + cells(row.second()) + [Text(verdict(row).label)])
+  }
+
+  lines
 }
 
 fn cells(tap: Tap?) -> List<Text> {
+  claim result.size == 2 and shows_tap(result[0], result[1], tap)
+
   made = tap else return ["", ""]
   ["{made.at / 1000}.{(made.at % 1000).zero_pad(3)}", made.code.label]
 }
