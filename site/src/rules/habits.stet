@@ -1,5 +1,5 @@
 // What one observer's record says about the trainee: runs of questions, and listening or advising.
-import ./taps { Code, Tap }
+import ./taps { Code, Tap, max_taps }
 
 // Trainees are commonly taught not to ask three questions in a row.
 pub const shortest_run = 3
@@ -49,6 +49,9 @@ pub fn count_of(taps: [Tap], code: Code) -> Int { taps.count(tap => tap.code == 
 pub data Balance { listening: Int, advising: Int, questions: Int }
 
 pub fn balance(taps: [Tap]) -> Balance {
+  claim result.listening == taps.count(tap => tap.code is :reflection)
+  claim result.advising == taps.count(tap => tap.code is :advice)
+  claim result.questions == taps.count(tap => tap.code is :open | :closed)
   claim result.listening + result.advising + result.questions == taps.size
 
   Balance {
@@ -60,6 +63,10 @@ pub fn balance(taps: [Tap]) -> Balance {
 
 // From -1, for all advice, to 1, for all listening. It's 0 if there's neither.
 pub fn Balance.lean(self) -> F64 {
+  // The scales never tip toward the side that has less.
+  claim if 0 <= @advising <= @listening <= max_taps { result >= 0.0 }
+  claim if 0 <= @listening <= @advising <= max_taps { result <= 0.0 }
+
   total = @listening + @advising
   if total == 0 { 0.0 } else { F64(@listening - @advising) / F64(total) }
 }
