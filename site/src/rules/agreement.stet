@@ -1,6 +1,11 @@
 // How well two observers agree, and how much of that is more than chance.
+import ./comparison { compare }
 import ./lineup { Row }
-import ./taps { Code }
+import ./matching { Tolerance }
+import ./session { Observer }
+import ./taps { Code, Tap }
+
+part proofs/agreement
 
 pub table Verdict  | label: Str {
   same_label       | "Same label"
@@ -29,6 +34,7 @@ pub fn tally(rows: [Row]) -> Tally {
   claim result.matched() + result.only_second == rows.filter_map(row => row.second()).size
   claim result.matched() == rows.filter_map(row => row.pair()).size
   claim result.same_label == rows.count(row => row is :matched(a, b) and a.code == b.code)
+  claim result.same_label == agreements(rows.filter_map(row => row.pair()))
 
   var counts = Tally { same_label: 0, different_labels: 0, only_first: 0, only_second: 0 }
   for row in rows {
@@ -46,9 +52,47 @@ pub fn tally(rows: [Row]) -> Tally {
 // Cohen's kappa, in hundredths, with the two percentages that it compares.
 pub data Kappa { hundredths: Int, observed_percent: Int, chance_percent: Int }
 
+spec fn agreements(pairs: [(Tap, Tap)]) -> Int { pairs.count(pair => pair.0.code == pair.1.code) }
+
+// How many agreements there would be if each of the first observer's taps were paired with each of
+// the second's.
+spec fn chance_agreements(pairs: [(Tap, Tap)]) -> Int {
+  pairs.sum(one => pairs.count(other => other.1.code == one.0.code))
+}
+
+// Whether `rounded` is the nearest whole number to 100 × part / whole, with a half going upward.
+spec fn is_percent(rounded: Int, part: Int, whole: Int) -> Bool {
+  whole > 0 and (2 * rounded - 1) * whole <= 200 * part < (2 * rounded + 1) * whole
+}
+
 // Only matched pairs count, since nobody knows how many remarks both observers missed. There's no
 // kappa if there are no pairs, or if every tap has the same label, so that chance explains it all.
 pub fn kappa(rows: [Row]) -> Kappa? {
+  spec matched = rows.filter_map(row => row.pair())
+  spec n = matched.size
+  claim (result is none) == every pair in matched {
+    pair.0.code == matched[0].0.code and pair.1.code == matched[0].0.code
+  }
+
+  // Kappa is (observed - chance) / (1 - chance). Here both halves are multiplied by n × n.
+  claim if result is some(found) {
+    is_percent(found.observed_percent, agreements(matched), n)
+      and is_percent(found.chance_percent, chance_agreements(matched), n * n)
+      and is_percent(
+        found.hundredths,
+        agreements(matched) * n - chance_agreements(matched),
+        n * n - chance_agreements(matched),
+      )
+  }
+
+  // Observers are never told that they beat chance when they didn't, or that they fell short when
+  // they agreed on every pair.
+  claim if result is some(found) {
+    found.hundredths <= 100
+      and (found.hundredths <= 0 or agreements(matched) * n > chance_agreements(matched))
+      and (found.hundredths == 100 or agreements(matched) < n)
+  }
+
   pairs = rows.filter_map(row => row.pair())
   agreed = pairs.count(((a, b)) => a.code == b.code)
 
@@ -58,6 +102,10 @@ pub fn kappa(rows: [Row]) -> Kappa? {
     pairs.count(((a, _)) => a.code == code) * pairs.count(((_, b)) => b.code == code)
   })
 
+  proof chance_by_label(pairs, pairs)
+  proof chance_explains_all(pairs)
+  prove agreed == agreements(pairs)
+  prove by_chance == chance_agreements(pairs)
   if by_chance == combinations { return none }
 
   Kappa {
@@ -67,9 +115,24 @@ pub fn kappa(rows: [Row]) -> Kappa? {
   }
 }
 
+// "Bo and Ann" has the same counts and the same kappa as "Ann and Bo".
+pub proof fn swapping_keeps_the_figures(first: Observer, second: Observer, tolerance: Tolerance) {
+  spec forward = compare(first, second, tolerance).rows
+  spec backward = compare(second, first, tolerance).rows
+  spec counts = tally(forward)
+  claim tally(backward)
+    == Tally { ..counts, only_first: counts.only_second, only_second: counts.only_first }
+  claim kappa(backward) == kappa(forward)
+
+  comparison.swapping_keeps_the_pairs(first, second, tolerance)
+  figures_mirror(forward.filter_map(row => row.pair()), backward.filter_map(row => row.pair()))
+  kappa_depends_on_figures(forward, backward)
+}
+
 // Rounds to the nearest whole percent, and a half upward.
 pub fn percent(part: Int, whole: Int) -> Int {
   require whole > 0
+  claim is_percent(result, part, whole)
 
   (200 * part + whole).floor_div(2 * whole)
 }
