@@ -1,7 +1,9 @@
 // Two observers of one session, lined up.
+import ./habits { Run, question_runs }
+import ./highlights { Span, highlights, span_of_row, span_of_run }
 import ./lineup { Row, line_up, taps_at, times_of }
 import ./matching { Lag, Pair, Tolerance, is_matching, mirrored, pair_up }
-import ./session { Observer }
+import ./session { Observer, Session }
 import ./taps { Record, Tap }
 
 // Only this file can make one, so no view can be handed rows that have lost a tap.
@@ -84,6 +86,60 @@ pub proof fn swapping_keeps_the_pairs(first: Observer, second: Observer, toleran
     times_of(first.record, second.record, tolerance),
     times_of(second.record, first.record, tolerance),
   )
+}
+
+spec fn is_from(session: Session, observer: Observer) -> Bool {
+  any own in session.observers { own.record == observer.record }
+}
+
+// Whether a row is picked from the list of every tap or from the moments, its clip has its taps.
+pub proof fn rows_are_played_whole(session: Session, comparison: Comparison) {
+  require is_from(session, comparison.first) and is_from(session, comparison.second)
+  claim every row in comparison.rows { session.clip(span_of_row(row)).covers_row(row) }
+  claim every moment in highlights(comparison.rows) {
+    if moment.evidence is :row(row) { session.clip(moment.span).covers_row(row) }
+  }
+}
+
+// Each run that either observer heard is among the moments, and its clip has all of its questions.
+pub proof fn runs_are_played_whole(session: Session, comparison: Comparison, observer: Observer) {
+  require is_from(session, observer)
+    and (observer == comparison.first or observer == comparison.second)
+
+  spec taps = observer.record.taps
+  claim every run in question_runs(taps) {
+    session.clip(span_of_run(taps, run)).covers_run(taps, run)
+  }
+
+  claim every run in question_runs(taps) {
+    any moment in highlights(comparison.rows) {
+      moment.reason == :run_of_questions and session.clip(moment.span).covers_run(taps, run)
+    }
+  }
+
+  prove every run in question_runs(taps) {
+    every span: Span {
+      if span.from <= taps[run.start].at and taps[run.end - 1].at <= span.to {
+        session.clip(span).covers_run(taps, run)
+      }
+    }
+  } by {
+    clips_keep_run(session, observer, run)
+  }
+}
+
+proof fn clips_keep_run(session: Session, observer: Observer, run: Run) {
+  spec taps = observer.record.taps
+
+  require is_from(session, observer) and run.end <= taps.size
+
+  claim every span: Span {
+    if span.from <= taps[run.start].at and taps[run.end - 1].at <= span.to {
+      session.clip(span).covers_run(taps, run)
+    }
+  }
+
+  prove every i in run.start..run.end { taps[run.start].at <= taps[i].at <= taps[run.end - 1].at }
 }
 
 // Picks two different observers. Those who were asked for come first, and then those who have taps.

@@ -2,11 +2,24 @@
 import json { Json }
 import ./habits { Run, question_runs }
 import ./lineup { Row }
-import ./taps { Millis, Tap, longest_recording }
+import ./taps { Millis, Tap, is_in_order, longest_recording }
 
 // From the first tap of a moment to its last.
 pub data Span { from: Millis, to: Millis } where from <= to
 Span is Json
+
+pub spec fn Span.covers(self, tap: Tap) -> Bool { @from <= tap.at <= @to }
+
+pub spec fn Span.covers_row(self, row: Row) -> Bool {
+  match row {
+    :matched(first, second) => @covers(first) and @covers(second)
+    :only_first(tap) | :only_second(tap) => @covers(tap)
+  }
+}
+
+pub spec fn Span.covers_run(self, taps: [Tap], run: Run) -> Bool {
+  run.end <= taps.size and every i in run.start..run.end { @covers(taps[i]) }
+}
 
 // A tap comes after its remark, and the remark answers something that the client said before that.
 const lead_in = 12_000
@@ -18,11 +31,15 @@ pub fn Span.clip(self) -> Span {
 }
 
 pub fn span_of_row(row: Row) -> Span {
+  claim result.covers_row(row)
+
   (from, to) = row.times()
   Span { from, to }
 }
 
 pub fn span_of_run(taps: [Tap], run: Run) -> Span {
+  claim if is_in_order(taps) { result.covers_run(taps, run) }
+
   Span { from: taps[run.start].at, to: taps[run.end - 1].at }
 }
 
@@ -50,12 +67,45 @@ pub fn reason_to_watch(row: Row) -> Reason? {
   }
 }
 
+// Whether this moment is a run of questions that lasts from the first of these to the last.
+pub spec fn takes_in(highlight: Highlight, taps: [Tap], run: Run) -> Bool {
+  highlight.reason == :run_of_questions
+    and run.end <= taps.size
+    and highlight.span.from <= taps[run.start].at
+    and taps[run.end - 1].at <= highlight.span.to
+}
+
+spec fn has_every_run(moments: [Highlight], taps: [Tap]) -> Bool {
+  every run in question_runs(taps) {
+    any highlight in moments { takes_in(highlight, taps, run) }
+  }
+}
+
 // Every disagreement and unmatched tap, and then the runs of questions.
 pub fn highlights(rows: [Row]) -> List<Highlight> {
+  require is_in_order(rows.filter_map(row => row.first()))
+  require is_in_order(rows.filter_map(row => row.second()))
+  claim never panics
   claim every row in rows {
     if row.first()?.code != row.second()?.code {
       any highlight in result { highlight.evidence == :row(row) }
     }
+  }
+
+  // A row is offered only if there's something to settle, and its moment has its taps.
+  claim every highlight in result {
+    if highlight.evidence is :row(row) {
+      rows.has(row) and row.first()?.code != row.second()?.code and highlight.span.covers_row(row)
+    }
+  }
+
+  claim has_every_run(result, rows.filter_map(row => row.first()))
+  claim has_every_run(result, rows.filter_map(row => row.second()))
+
+  // The most telling come first, and then the earliest.
+  claim every k in 1..result.size {
+    (Int(result[k - 1].reason), result[k - 1].span.from)
+      <= (Int(result[k].reason), result[k].span.from)
   }
 
   var found = disagreements(rows)
@@ -67,6 +117,10 @@ pub fn highlights(rows: [Row]) -> List<Highlight> {
 fn disagreements(rows: [Row]) -> List<Highlight> {
   claim result.map(highlight => highlight.evidence)
     == rows.filter(row => row.first()?.code != row.second()?.code).map(row => Evidence.row(row))
+
+  claim every highlight in result {
+    if highlight.evidence is :row(row) { highlight.span.covers_row(row) }
+  }
 
   var found = List<Highlight>()
   for row in rows {
@@ -81,15 +135,65 @@ data HeardRun { span: Span, first: Int = 0, second: Int = 0 }
 
 // Where both observers heard a run at the same time, it's one moment.
 fn runs(rows: [Row]) -> List<Highlight> {
-  first = rows.filter_map(row => row.first())
-  second = rows.filter_map(row => row.second())
-  heard = question_runs(first)
-      .map(run => HeardRun { span: span_of_run(first, run), first: run.size() })
-    + question_runs(second)
-      .map(run => HeardRun { span: span_of_run(second, run), second: run.size() })
+  proved require is_in_order(rows.filter_map(row => row.first()))
+  proved require is_in_order(rows.filter_map(row => row.second()))
+  claim has_every_run(result, rows.filter_map(row => row.first()))
+  claim has_every_run(result, rows.filter_map(row => row.second()))
+  claim every highlight in result { highlight.evidence is :run(_, _) }
 
+  heard = heard_in(rows.filter_map(row => row.first()), is_first: true)
+    + heard_in(rows.filter_map(row => row.second()), is_first: false)
+
+  join_overlaps(heard).map(run => Highlight {
+    span: run.span,
+    reason: :run_of_questions,
+    evidence: :run(run.first, run.second),
+  })
+}
+
+fn heard_in(taps: [Tap], is_first: Bool) -> List<HeardRun> {
+  proved require is_in_order(taps)
+  claim every run in question_runs(taps) {
+    any heard in result {
+      heard.span.from == taps[run.start].at and heard.span.to == taps[run.end - 1].at
+    }
+  }
+
+  question_runs(taps).map(run => {
+    span = span_of_run(taps, run)
+    if is_first {
+      HeardRun { span, first: run.size() }
+    } else {
+      HeardRun { span, second: run.size() }
+    }
+  })
+}
+
+spec fn is_within(run: HeardRun, whole: HeardRun) -> Bool {
+  whole.span.from <= run.span.from
+    and run.span.to <= whole.span.to
+    and run.first <= whole.first
+    and run.second <= whole.second
+}
+
+fn join_overlaps(heard: [HeardRun]) -> List<HeardRun> {
+  claim every run in heard {
+    any whole in result { is_within(run, whole) }
+  }
+
+  // No stretch is offered twice.
+  claim every k in 1..result.size { result[k - 1].span.to < result[k].span.from }
+
+  in_order = heard.sorted_by(run => run.span.from)
   var joined = List<HeardRun>()
-  for run in heard.sorted_by(run => run.span.from) {
+  for k, run in in_order {
+    invariant every done in in_order[..k] {
+      any whole in joined { is_within(done, whole) }
+    }
+
+    invariant joined.is_empty()
+      or (k > 0 and joined[joined.size - 1].span.from <= in_order[k - 1].span.from)
+
     if edit joined.last() is some(last) and run.span.from <= last.span.to {
       last.span.to = max(last.span.to, run.span.to)
       last.first = max(last.first, run.first)
@@ -99,9 +203,5 @@ fn runs(rows: [Row]) -> List<Highlight> {
     }
   }
 
-  joined.map(run => Highlight {
-    span: run.span,
-    reason: :run_of_questions,
-    evidence: :run(run.first, run.second),
-  })
+  joined
 }

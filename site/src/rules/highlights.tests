@@ -1,5 +1,6 @@
-import ./helpers { record }
+import ./helpers { Second, crowded, record }
 import ./lineup { line_up }
+import ./taps { Code }
 
 fn found(first: Str, second: Str) -> List<Highlight> {
   highlights(line_up(record(first), record(second), 3000).rows)
@@ -30,6 +31,19 @@ test "a run that both heard is one moment, and a run that one heard is still a m
 
 test "a long run takes in the shorter ones that the other observer heard" {
   expect runs_in("CCCCCCCCC", "CCCCRCCCR") == [(10, 90, :run(9, 4))]
+}
+
+test "a run's length is given for the observer who heard it" {
+  expect runs_in("RRRR", "OOOO") == [(10, 40, :run(0, 4))]
+}
+
+test "swapping the observers leaves the same moments, in the same order" (
+  a: [(Second, Code)],
+  b: [(Second, Code)],
+) {
+  forward = highlights(line_up(crowded(a), crowded(b), 3000).rows)
+  backward = highlights(line_up(crowded(b), crowded(a), 3000).rows)
+  expect forward.map(it => (it.span, it.reason)) == backward.map(it => (it.span, it.reason))
 }
 
 test "a clip starts before its moment, but not before the recording" {

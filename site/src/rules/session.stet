@@ -98,6 +98,10 @@ pub fn Session.named_observers(self) -> List<Observer> {
 
 // The recording's length, or the last tap's time if that's later or there's no recording.
 pub fn Session.length(self) -> Millis {
+  claim every observer in @observers {
+    every tap in observer.record.taps { tap.at <= result }
+  }
+
   last_tap = @observers.map(observer => observer.record.end()).max() else 0
   max(last_tap, @recording?.length else 0)
 }
@@ -125,6 +129,18 @@ pub fn Session.whole(self) -> Span {
 
 // What to play for a moment, which doesn't run past the end.
 pub fn Session.clip(self, moment: Span) -> Span {
+  // None of the moment's taps is cut off, even one that's later than the recording's length.
+  claim every observer in @observers {
+    every tap in observer.record.taps {
+      if moment.covers(tap) { result.covers(tap) }
+    }
+  }
+
+  claim result.to <= @whole().to
+  claim if moment.to <= @whole().to {
+    result.from == max(0, moment.from - 12_000) and result.to == min(moment.to + 1500, @whole().to)
+  }
+
   (clip, end) = (moment.clip(), @whole().to)
   Span { from: min(clip.from, end), to: min(clip.to, end) }
 }

@@ -51,6 +51,12 @@ test "a clip stops where the recording does" {
   expect session.clip(last_tap) == Span { from: 8000, to: 20_400 }
 }
 
+test "a clip reaches a tap that's later than the recording's length" {
+  var session = session_of([("Ann", "O"), ("Bo", "OO")])
+  session.recording = Recording { name: "a.mp4", length: 19_000 }
+  expect session.clip(Span { from: 20_000, to: 20_000 }) == Span { from: 8000, to: 20_000 }
+}
+
 test "only a file of another length is doubted, and only once there are taps" {
   var session = session_of([("Ann", "")])
   session.recording = Recording { name: "a.mp4", length: 60_000 }

@@ -22,6 +22,12 @@ pub fn Code.is_question(self) -> Bool { self is :open | :closed }
 pub data Tap { at: Millis, code: Code }
 Tap is Json
 
+pub fn is_in_order(taps: [Tap]) -> Bool {
+  claim result == every i in 1..taps.size { taps[i - 1].at <= taps[i].at }
+
+  taps.is_sorted_by(tap => tap.at)
+}
+
 // One observer's taps, in order of time. Taps at the same instant stay in the order that they were
 // made in, so a label never decides a tap's place.
 pub type Record { pub readonly taps: List<Tap> } where taps.size <= max_taps, "has too many taps"

@@ -1,4 +1,4 @@
-import test_tabs { css }
+import test_tabs { css, role, wait }
 import ./steps { compare_letters, compare_sample }
 
 with test_tabs
@@ -16,6 +16,17 @@ test "each observer's runs are listed with their times, and can be watched" {
   expect tab.texts(css(".beads i")).join("") == "OCOCCCC"
   tab.click(css(".when", text: "0:25 to 0:40"))
   expect tab.texts(css("dialog h2")) == ["0:25 · 4 questions in a row"]
+}
+
+test "a run plays from before its first question to after its last, from either list" {
+  tab = compare_letters("RRROOOOR", "RRROOOOR")
+  for button in [css(".runs:first-child .run"), css(".highlights li button")] {
+    tab.click(button)
+    expect tab.texts(role(:timer)) == ["0:08"]
+    wait(40s)
+    expect tab.texts(role(:timer)) == ["0:36"]
+    tab.click("Close")
+  }
 }
 
 test "a long list of runs scrolls, and its rows don't overlap" {
