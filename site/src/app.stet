@@ -14,6 +14,9 @@ import ./views/sharing { Sharing }
 // The screen is chosen by the address's query, so the page works in any folder of any static host.
 const config = site.Config { base: "./" }
 
+// A session is deleted only after the person has said yes.
+claim before library.delete(_) { dialog.confirm returned true }
+
 view Page() {
   if router.query("session") is some(id) { <SavedSession id={id}/> } else { <Home/> }
   <dialog.ConfirmDialog/>
