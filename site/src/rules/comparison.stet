@@ -139,6 +139,7 @@ proof fn clips_keep_run(session: Session, observer: Observer, run: Run) {
     }
   }
 
+  // A record is in order, so the run's other taps lie between its first and its last.
   prove every i in run.start..run.end { taps[run.start].at <= taps[i].at <= taps[run.end - 1].at }
 }
 

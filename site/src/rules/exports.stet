@@ -47,7 +47,6 @@ pub fn write_csv(comparison: Comparison) -> Text {
   lines = lines_of(comparison)
   var sheet = csv.Writer.for_people(',')
   for k, line in lines {
-    invariant sheet.escapes_formulas() and sheet.separator_byte() == ','
     invariant csv.is_written_table(sheet.pending_text(), lines[..k], ',', true)
 
     spec before = sheet.pending_text()

@@ -67,7 +67,6 @@ pub fn median_lag(times: Times, pairs: [Pair]) -> Lag {
   claim result.abs() <= times.tolerance
   claim result == median(gaps_of(times, pairs).sorted())
 
-  proof none_scores_higher(times, 0, pairs, 0, 0)
   if pairs.is_empty() { return 0 }
   gaps = pairs.map(pair => times.gap(pair.first, pair.second)).sorted()
   (gaps[(gaps.size - 1) / 2] + gaps[gaps.size / 2]) / 2
@@ -173,6 +172,8 @@ pub proof fn matches_the_most(times: Times, other: [Pair]) {
   lag = median_lag(times, best_matching(times, 0))
   none_scores_higher(times, lag, other, 0, 0)
   score_is_near_count(times, lag, other)
+
+  // Both scores are near their counts, so the higher score has at least as many pairs.
   score_is_near_count(times, lag, best_matching(times, lag))
 }
 
@@ -200,6 +201,8 @@ pub proof fn fits_best_and_earliest(times: Times, other: [Pair]) {
 
   none_scores_higher(times, lag, other, 0, 0)
   score_is_count_less_misfit(times, lag, other)
+
+  // With as many pairs in each, the two scores differ only by their misfit.
   score_is_count_less_misfit(times, lag, best_matching(times, lag))
   if score(times, lag, other) == best_score(times, lag, 0, 0) {
     none_is_earlier(times, lag, other, 0, 0)
@@ -225,6 +228,8 @@ pub proof fn swapping_mirrors_pairs(times: Times, swapped: Times) {
   lag = median_lag(times, nearest)
   best_pairs_mirror(times, swapped, 0, 0, 0)
   lag_mirrors(times, swapped, nearest, best_matching(swapped, 0))
+
+  // The first pass gave opposite lags, so the second is mirrored too.
   best_pairs_mirror(times, swapped, lag, 0, 0)
   lag_mirrors(times, swapped, best_matching(times, lag), best_matching(swapped, -lag))
 }

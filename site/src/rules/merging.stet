@@ -96,7 +96,6 @@ fn counterparts(ours: [Observer], theirs: [Observer]) -> List<Int?> {
   var free = List.filled_by(ours.size, i => i)
   var found: List<Int?> = List.filled(theirs.size, none)
   for k in List.filled_by(theirs.size, i => i).sorted_by(i => -theirs[i].record.taps.size) {
-    invariant found.size == theirs.size and every i in free { 0 <= i < ours.size }
     invariant every counterpart in found {
       if counterpart is some(i) { not free.has(i) }
     }

@@ -66,8 +66,12 @@ proof fn kappa_depends_on_figures(rows: [Row], others: [Row]) {
   if kappa(rows) is some(one) and kappa(others) is some(other) {
     spec n = a.size
     spec chance = chance_agreements(a)
-    percent_is_unique(one.observed_percent, other.observed_percent, agreements(a), n)
     percent_is_unique(one.chance_percent, other.chance_percent, chance, n * n)
+
+    // The observed agreement rounds only one way too.
+    percent_is_unique(one.observed_percent, other.observed_percent, agreements(a), n)
+
+    // So does kappa itself.
     percent_is_unique(one.hundredths, other.hundredths, agreements(a) * n - chance, n * n - chance)
   }
 }

@@ -87,16 +87,16 @@ proof fn none_is_earlier(times: Times, lag: Lag, pairs: [Pair], i: Int, j: Int) 
   if pairs.is_empty() { return }
   passing_is_free(times, lag, i, j)
   none_scores_higher(times, lag, pairs[1..], i + 1, j + 1)
-  prove score(times, lag, pairs)
-    == times.worth(lag, pairs[0].first, pairs[0].second) + score(times, lag, pairs[1..])
   if is_best_start(times, lag, i, j) {
     if pairs[0].first == i and pairs[0].second == j {
       none_is_earlier(times, lag, pairs[1..], i + 1, j + 1)
     }
   } else if times.gap(i, j) > times.ideal_gap(lag) {
+    // No best matching uses the tap that's passed over.
     prove i < pairs[0].first
     none_is_earlier(times, lag, pairs, i + 1, j)
   } else {
+    // The same goes for the second observer's.
     prove j < pairs[0].second
     none_is_earlier(times, lag, pairs, i, j + 1)
   }
@@ -149,9 +149,7 @@ proof fn best_pairs_mirror(times: Times, swapped: Times, lag: Lag, i: Int, j: In
 
   if not (0 <= i < times.first.size and 0 <= j < times.second.size) { return }
   best_score_mirrors(times, swapped, lag, i, j)
-  best_score_mirrors(times, swapped, lag, i + 1, j + 1)
   if times.gap(i, j) == times.ideal_gap(lag) { ideal_gap_is_best(times, lag, i, j, i, j) }
-  prove is_best_start(swapped, -lag, j, i) == is_best_start(times, lag, i, j)
   if is_best_start(times, lag, i, j) {
     best_pairs_mirror(times, swapped, lag, i + 1, j + 1)
   } else if times.gap(i, j) > times.ideal_gap(lag) {
@@ -168,11 +166,6 @@ proof fn lag_mirrors(times: Times, swapped: Times, pairs: [Pair], others: [Pair]
 
   gaps = gaps_of(times, pairs)
   prove gaps_of(swapped, others) == gaps.map(gap => -gap)
-  permutation_map(gaps.sorted(), gaps, gap => -gap)
   flipped = gaps.sorted().map(gap => -gap).reversed()
-  prove is_permutation(flipped, gaps.sorted().map(gap => -gap))
-  prove is_permutation(gaps_of(swapped, others).sorted(), flipped)
-  prove every k in 1..flipped.size { flipped[k - 1] <= flipped[k] }
   permutation_sorted(gaps_of(swapped, others).sorted(), flipped, (a, b) => a < b)
-  prove gaps_of(swapped, others).sorted() == gaps.sorted().map(gap => -gap).reversed()
 }
