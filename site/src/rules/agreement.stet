@@ -34,6 +34,8 @@ pub fn tally(rows: [Row]) -> Tally {
   claim result.matched() + result.only_second == rows.filter_map(row => row.second()).size
   claim result.matched() == rows.filter_map(row => row.pair()).size
   claim result.same_label == rows.count(row => row is :matched(a, b) and a.code == b.code)
+  claim result.different_labels == rows.count(row => row is :matched(a, b) and a.code != b.code)
+  claim result.unmatched() == rows.count(row => row is not :matched(_, _))
   claim result.same_label == agreements(rows.filter_map(row => row.pair()))
 
   var counts = Tally { same_label: 0, different_labels: 0, only_first: 0, only_second: 0 }

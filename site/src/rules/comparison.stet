@@ -2,7 +2,7 @@
 import ./habits { Run, question_runs }
 import ./highlights { Span, highlights, span_of_row, span_of_run }
 import ./lineup { Row, line_up, taps_at, times_of }
-import ./matching { Lag, Pair, Tolerance, is_matching, mirrored, pair_up }
+import ./matching { Lag, Pair, Tolerance, is_matching, median_lag, pair_up }
 import ./session { Observer, Session }
 import ./taps { Record, Tap }
 
@@ -25,12 +25,11 @@ pub fn compare(first: Observer, second: Observer, tolerance: Tolerance) -> Compa
     if row is :matched(a, b) { (a.at - b.at).abs() <= tolerance }
   }
 
-  // The pairs are the ones that matching.stet chose, so all of its claims hold for them.
-  claim result.pairs() == taps_at(
-    first.record.taps,
-    second.record.taps,
-    pair_up(times_of(first.record, second.record, tolerance)),
-  )
+  // The pairs and the lag are the ones that matching.stet found, so all of its claims hold for
+  // them.
+  spec times = times_of(first.record, second.record, tolerance)
+  claim result.pairs() == taps_at(first.record.taps, second.record.taps, pair_up(times))
+  claim result.lag == median_lag(times, pair_up(times))
   claim never panics
   claim terminates
 

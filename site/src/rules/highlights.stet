@@ -68,7 +68,7 @@ pub fn reason_to_watch(row: Row) -> Reason? {
 }
 
 // Whether this moment is a run of questions that lasts from the first of these to the last.
-pub spec fn takes_in(highlight: Highlight, taps: [Tap], run: Run) -> Bool {
+spec fn takes_in(highlight: Highlight, taps: [Tap], run: Run) -> Bool {
   highlight.reason == :run_of_questions
     and run.end <= taps.size
     and highlight.span.from <= taps[run.start].at

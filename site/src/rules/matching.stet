@@ -209,11 +209,11 @@ pub proof fn fits_best_and_earliest(times: Times, other: [Pair]) {
   }
 }
 
-pub spec fn is_swap(a: Times, b: Times) -> Bool {
+spec fn is_swap(a: Times, b: Times) -> Bool {
   a.first == b.second and a.second == b.first and a.tolerance == b.tolerance
 }
 
-pub spec fn mirrored(pairs: [Pair]) -> [Pair] {
+spec fn mirrored(pairs: [Pair]) -> [Pair] {
   pairs.map(pair => Pair { first: pair.second, second: pair.first })
 }
 
