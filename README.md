@@ -24,34 +24,60 @@ Nothing is uploaded. A recording is never stored, so it has to be opened again o
 
 ## The rules, and how each is checked
 
-These are **proved** for every input. The claims are in `site/src/rules/`, and most of them speak of
-calls that return, so they don't rule out a panic.
+These are **proved** for every input. The files are in `site/src/rules/`. No claim says what a view
+draws, so each proof stops at the value that a view is given.
 
 | Rule | Where |
 |-|-|
-| Each tap matches at most one of the other observer's, within the time tolerance and in order. | `matching.stet`, `lineup.stet` |
-| Matching never favors taps for having the same label. It's given only the times, and no relabeling changes those. | `lineup.stet` |
-| No tap is dropped. Reading down either side of the lined-up rows gives back that observer's whole record, and each tap is counted as matched or as theirs alone. | `lineup.stet`, `agreement.stet` |
-| No other matching that keeps the first rule has more pairs. | `matching.stet` |
-| Every pair with different labels, and every unmatched tap, is among the moments to watch again. | `highlights.stet` |
+| Each tap matches at most one of the other observer's, within the time tolerance and in order. | `matching.stet`, `comparison.stet` |
+| Matching never favors taps for having the same label. However the taps are relabeled, the same ones are matched. | `comparison.stet` |
+| No other matching that keeps the first rule has more pairs. Of those with as many, none fits the lag better, and a tie goes to the earlier taps. The lag that's shown is the pairs' median gap. | `matching.stet`, `comparison.stet` |
+| Swapping the two observers gives the same pairs, counts and kappa, and the opposite lag. | `comparison.stet`, `agreement.stet` |
+| No tap is dropped. Reading down either side of a comparison gives back that observer's whole record, and each tap is counted as matched or as theirs alone. | `comparison.stet`, `agreement.stet` |
+| The list of unmatched taps has just the unmatched ones, the list of pairs has just the pairs, and each is listed once. | `ledger.stet` |
+| Each cell of the label table counts the pairs or unmatched taps with its labels. Its lines and columns add up to each observer's own counts. | `label_table.stet` |
+| The CSV reads back with a line for each pair and each unmatched tap, with its times, labels and result. | `exports.stet` |
+| Kappa and its two percentages follow Cohen's formula, to the nearest hundredth. It's missing only if there are no pairs, or all their taps have one label. | `agreement.stet` |
+| Listening is the number of reflections, and advising the number of pieces of advice. The balance never leans to the side that has fewer. | `habits.stet` |
 | The runs of questions are exactly the unbroken stretches of three or more. | `habits.stet` |
-| Merging a session file keeps every tap of both copies, under its observer's name. | `merging.stet` |
+| Every pair with different labels, every unmatched tap and every run of questions is among the moments to watch again. No pair that agrees is. They're in order of reason, and then of time. | `highlights.stet` |
+| The clip for a pair, an unmatched tap or a run contains all of its taps. | `session.stet`, `comparison.stet` |
+| Adding, relabeling or deleting a tap changes no other, and saving a record changes only the observer with that id. No two observers are shown with the same name. | `taps.stet`, `session.stet` |
+| A session file reads back as the session that was saved, if its id, title and names aren't blank. | `exports.stet` |
+| A file that's new to a browser opens with every observer, in order, with exactly their taps and with ids that differ. | `merging.stet` |
+| Merging a file keeps every tap of both copies under its observer's name, and makes up none. Two observers of one copy never become one. No note loses a word. | `merging.stet` |
+| A session is deleted only after a yes. This relies on Stet's experimental model of a page. | `../app.stet` |
+
+Comparing two records is also proved to end without a panic. Most of the other claims speak of calls
+that return, so they don't rule one out.
+
+A file or a saved session is **checked as it's read,** and refused whole if a record is out of order
+or too long, or a time or a label is impossible. The build refuses code that sends a request
+(`package.stet`).
 
 The rest is **only tested:**
 
-- Which of the largest matchings is chosen. That's compared with a search of all matchings, on small
-  generated records, and the lag is tested with examples.
-- Kappa, the percentages, the balance, the order of the moments, and the merging of notes.
-- Reading and writing files, saving, Undo, and all that the page draws. Page tests read the figures,
-  lists and drawings back, and compare them with answers that were worked out by hand.
-- A tap's time. `test/playback.mjs` plays a sound file in real time. A video was only tried once, outside the tests.
+- All that the page draws, and that each view passes the right values to the rules, such as the moment
+  whose clip it plays. Page tests read the figures, lists and drawings back, and compare them with
+  answers that were worked out by hand.
+- The order of unmatched taps among the other rows, and that a swap leaves that order and the moments
+  alone.
+- The reason that a disagreement is given, the lengths that are shown for a run among the moments, how
+  far the scales tip, kappa's words, the stricter percentage beside it, and the CSV's headings.
+- That a merge recognizes an observer who's already here, tells namesakes apart, and adds nothing
+  when a file is opened twice.
+- Refusing a damaged file, saving in the browser, Undo, and asking before an observer is removed.
+- Playing a clip, and a tap's time. `test/playback.mjs` plays a sound file in real time. A video was
+  only tried once, outside the tests.
 
 ## What the brief left open
 
 - **Reaction times.** As many taps are matched as the tolerance allows. It starts at 3 seconds, and
   can be set from 0.5 to 10. Where a tap has a choice of partners, it takes the one that best fits the
-  median lag between the two observers. The lag never stretches the tolerance. A tolerance that's
-  longer than the gaps between remarks can pair taps that were for different ones.
+  median lag between the two observers, as measured on a first pass that prefers the nearest. If that's
+  a tie, it takes the earlier, or of two at one instant, the one that was made first. The lag never
+  stretches the tolerance. A tolerance that's longer than the gaps between remarks can pair taps that
+  were for different ones.
 - **Kappa** is for the matched pairs, since nobody knows how many remarks both observers missed.
   Beside it is the plain agreement if every unmatched tap counts as a disagreement. Its words, such as
   "substantial", are Landis and Koch's.
@@ -60,6 +86,10 @@ The rest is **only tested:**
   question taken for a statement, an unmatched tap, open against closed, and a run of questions.
 - **Merging** replaces a record only with one that has the same name and carries on from it. Otherwise
   both are kept, as "Ann" and "Ann (2)". So a file can bring back a last tap that was deleted here.
+  Observers who share a name are told apart by their taps. One who hasn't started only gets the taps
+  of the observer with the same number, so "Ann (2)" waits for the file's "Ann (2)".
+- **A file with a field that the page doesn't know** is refused, since that field may be a damaged one
+  that held taps.
 - **Limits.** A record holds 2,000 taps, and the page says so if it refuses one. If two tabs save the
   same session at the same instant, the later save wins.
 
@@ -71,7 +101,8 @@ The rest is **only tested:**
     stet release                        # writes site/dist, which works in any folder of a static host
 
 In `site/src/`, `rules/` has plain functions and their claims, `state/` has what the page remembers,
-and `views/` has what it draws. Each file's tests and styles are beside it.
+and `views/` has what it draws. Each file's tests and styles are beside it, and the longer proofs are
+in `rules/proofs/`. Commit whatever `stet prove` saves in the top-level `proofs/`.
 
 The page uses Stet's look, data tables, dialogs, menus, tabs, toasts, shortcuts, file pickers, icons
 and undo. It leaves out two parts that might seem to fit:
