@@ -88,8 +88,8 @@ The rest is **only tested:**
   both are kept, as "Ann" and "Ann (2)". So a file can bring back a last tap that was deleted here.
   Observers who share a name are told apart by their taps. One who hasn't started only gets the taps
   of the observer with the same number, so "Ann (2)" waits for the file's "Ann (2)".
-- **A file with a field that the page doesn't know** is refused, since that field may be a damaged one
-  that held taps.
+- **A file without its list of observers or of notes** is refused as damaged. The page always writes
+  both, even when they're empty.
 - **Limits.** A record holds 2,000 taps, and the page says so if it refuses one. If two tabs save the
   same session at the same instant, the later save wins.
 

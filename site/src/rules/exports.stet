@@ -4,23 +4,37 @@ import json { Json }
 import ./agreement { verdict }
 import ./comparison { Comparison }
 import ./lineup { Row }
-import ./session { Session }
+import ./matching { Tolerance }
+import ./session { Note, Observer, Recording, Session, usual_tolerance }
 import ./taps { Tap }
 
 const format_name = "counseling-practice-coder/1"
 
-data SessionFile { format: Text, session: Session }
+// This is a Session whose lists have no defaults, so that a damaged one isn't read as empty.
+data Contents {
+  id: Text,
+  title: Text,
+  created: Moment,
+  recording: Recording? = none,
+  observers: List<Observer>,
+  tolerance: Tolerance = usual_tolerance,
+  notes: List<Note>,
+}
+
+data SessionFile { format: Text, session: Contents }
 SessionFile is Json
 
 pub fn write_session(session: Session) -> Text {
-  json.encode(SessionFile { format: format_name, session })
+  Session { id, title, created, recording, observers, tolerance, notes } = session
+  contents = Contents { id, title, created, recording, observers, tolerance, notes }
+  json.encode(SessionFile { format: format_name, session: contents })
 }
 
 // A file is taken whole or not at all, so that a damaged one can't lose some of its taps unnoticed.
-// The reader is strict, since it would otherwise skip a damaged field and take its default.
 pub fn read_session(text: Str) -> Session? {
-  file = json.decode_strict<SessionFile>(text) catch _ { return none }
-  session = file.session
+  file = try json.try_decode<SessionFile>(text)
+  Contents { id, title, created, recording, observers, tolerance, notes } = file.session
+  session = Session { id, title, created, recording, observers, tolerance, notes }
   is_named = not session.id.is_blank()
     and not session.title.is_blank()
     and session.observers.all(observer => not observer.name.is_blank())

@@ -12,6 +12,16 @@ fn noted_sample() -> Session {
 
 expect read_session(write_session(noted_sample())) == noted_sample()
 
+test "a file's layout stays as it is, so that earlier files still open" {
+  var session = session_of([("Ann", "O")])
+  session.recording = Recording { name: "a.mp4", length: 20_000 }
+  file = `{"format":"counseling-practice-coder/1","session":{"id":"week-1","title":"Week 1",`
+    + `"created":"1970-01-01T00:00:00.000Z","recording":{"name":"a.mp4","length":20000},`
+    + `"observers":[{"id":1,"name":"Ann","record":{"taps":[{"at":10000,"code":"open"}]}}],`
+    + `"tolerance":3000,"notes":[]}}`
+  expect write_session(session) == file and read_session(file) == session
+}
+
 test "a file with anything wrong in it isn't read" {
   good = write_session(noted_sample())
   for (part, damaged) in [
