@@ -91,6 +91,27 @@ test "two notes on one moment are both kept, and only once" {
   expect ours.recording == theirs.recording
 }
 
+fn merged_note(our_text: Str, their_text: Str) -> Text {
+  span = Span { from: 5, to: 6 }
+  var ours = session_of([]), theirs = session_of([])
+  ours.set_note(Note { span, text: our_text })
+  theirs.set_note(Note { span, text: their_text })
+  for _ in 0..2 { merge(edit ours, theirs) }
+  ours.note(span).text
+}
+
+test "a note isn't swallowed by another that happens to have its letters" {
+  expect merged_note("helpful", "unhelpful") == "helpful\nunhelpful"
+  expect merged_note("not advice", "advice") == "not advice\nadvice"
+  expect merged_note("No", "Nothing to add") == "No\nNothing to add"
+}
+
+test "a note that was carried on in one copy isn't repeated" {
+  expect merged_note("Advice.", "Advice. Too soon.") == "Advice. Too soon."
+  expect merged_note("Ask more.\nAdvice.\nToo soon.", "Advice.") == "Ask more.\nAdvice.\nToo soon."
+  expect merged_note("", "Advice.") == "Advice." and merged_note("Advice.", "") == "Advice."
+}
+
 test "observers in a file that was edited by hand get ids of their own" {
   var edited = session_of([("Ann", "O"), ("Bo", "C")])
   edited.observers[1].id = 1
