@@ -121,11 +121,21 @@ fn could_be_same(ours: Observer, arrival: Observer, has_same_number: Bool) -> Bo
     or (is_kept_in(ours, arrival) and (has_same_number or not ours.record.taps.is_empty()))
 }
 
+// Each line of `text` still starts a line, and still ends where a word does. So "helpful" isn't
+// kept by "unhelpful" or by "not helpful".
+spec fn keeps_lines(kept: Str, text: Str) -> Bool {
+  text.is_empty() or every line in text.bytes.parts('\n') {
+    any whole in kept.bytes.parts('\n') { (line + [' ']).is_prefix_of(whole + [' ']) }
+  }
+}
+
 // The moment's note has all of this one's words, and is still marked as talked over if this one
 // was.
 spec fn is_noted(session: Session, note: Note) -> Bool {
   kept = session.note(note.span)
-  kept.text.contains(note.text) and (kept.is_talked_over or not note.is_talked_over)
+  kept.text.contains(note.text)
+    and keeps_lines(kept.text, note.text)
+    and (kept.is_talked_over or not note.is_talked_over)
 }
 
 fn merge_notes(edit ours: Session, notes: [Note]) {
@@ -141,6 +151,7 @@ fn merge_notes(edit ours: Session, notes: [Note]) {
 
 fn joined(ours: Note, theirs: Note) -> Note {
   claim result.text.contains(ours.text) and result.text.contains(theirs.text)
+  claim keeps_lines(result.text, ours.text) and keeps_lines(result.text, theirs.text)
 
   text = if ours.text.contains(theirs.text) {
     ours.text
