@@ -146,18 +146,37 @@ fn merge_notes(edit ours: Session, notes: [Note]) {
 
   claim identical(ours, Session { ..old ours, notes: ours.notes })
 
-  for note in notes { ours.set_note(joined(ours.note(note.span), note)) }
+  for k, note in notes {
+    invariant every done in notes[..k] { is_noted(ours, done) }
+
+    spec before = ours
+    ours.set_note(joined(ours.note(note.span), note))
+    prove is_noted(ours, note)
+    prove every other: Note {
+      if is_noted(before, other) { is_noted(ours, other) }
+    }
+  }
+}
+
+// Whether `whole` has each line of `part` as it is, or carried on after a space.
+fn already_says(whole: Str, part: Str) -> Bool {
+  if part.is_empty() { return true }
+  lines = whole.bytes.split('\n').list()
+  whole.contains(part) and part.bytes.split('\n').list().all(line => {
+    lines.any(other => concat([other, " "]).starts_with(concat([line, " "])))
+  })
 }
 
 fn joined(ours: Note, theirs: Note) -> Note {
   claim result.text.contains(ours.text) and result.text.contains(theirs.text)
   claim keeps_lines(result.text, ours.text) and keeps_lines(result.text, theirs.text)
 
-  text = if ours.text.contains(theirs.text) {
+  text = if already_says(ours.text, theirs.text) {
     ours.text
-  } else if theirs.text.contains(ours.text) {
+  } else if already_says(theirs.text, ours.text) {
     theirs.text
   } else {
+    proof parts_join(ours.text.bytes, '\n', theirs.text.bytes)
     "{ours.text}\n{theirs.text}"
   }
 
