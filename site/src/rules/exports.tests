@@ -40,6 +40,12 @@ test "a file with anything wrong in it isn't read" {
   }
 }
 
+test "a file isn't opened with a damaged note left blank" {
+  good = write_session(noted_sample())
+  expect read_session(good.replace(`"text"`, `"txet"`)) is none
+  expect read_session(good.replace(`"text":`, `"text":null,"was":`)) is none
+}
+
 test "the spreadsheet has unmatched taps too, and a name can't be a formula" {
   observers = session_of([("=Ann", "OR."), ("Bo, Jr", "C.A")]).observers
   expect write_csv(compare(observers[0], observers[1], 3000)).split_text("\r\n").list() == [
