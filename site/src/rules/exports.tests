@@ -46,6 +46,23 @@ test "a file isn't opened with a damaged note left blank" {
   expect read_session(good.replace(`"text":`, `"text":null,"was":`)) is none
 }
 
+// This has no recording, since a good file may lack one. It's measured again when it's next opened.
+test "whichever field's name is damaged, the file is never read as a different session" {
+  var session = session_of([("Ann", "O")])
+  session.tolerance = 1500
+  session.set_note(Note { span: Span { from: 7, to: 8 }, text: "Advice.", is_talked_over: true })
+  good = write_session(session)
+  var misread = List<Text>()
+  for end in 1..good.size {
+    if not good[end..].starts_with(`":`) { continue }
+    if read_session("{good[..end]}x{good[end..]}") is some(found) and found != session {
+      misread.push(good[..end].cut_last('"').1 else "")
+    }
+  }
+
+  expect misread == []
+}
+
 test "the spreadsheet has unmatched taps too, and a name can't be a formula" {
   observers = session_of([("=Ann", "OR."), ("Bo, Jr", "C.A")]).observers
   expect write_csv(compare(observers[0], observers[1], 3000)).split_text("\r\n").list() == [
