@@ -18,6 +18,7 @@ const session = {
     { id: 1, name: "Ann", record: ann },
     { id: 2, name: "Bo", record: bo },
   ],
+  tolerance: 3000,
   notes: [],
 };
 

@@ -3,37 +3,44 @@ import csv
 import json { Json }
 import ./agreement { verdict }
 import ./comparison { Comparison }
+import ./highlights { Span }
 import ./lineup { Row }
 import ./matching { Tolerance }
-import ./session { Note, Observer, Recording, Session, usual_tolerance }
+import ./session { Note, Observer, Recording, Session }
 import ./taps { Tap }
 
 const format_name = "counseling-practice-coder/1"
 
-// This is a Session whose lists have no defaults, so that a damaged one isn't read as empty.
+// These are a Session and a Note without their defaults, so that a damaged field isn't read as one.
 data Contents {
   id: Text,
   title: Text,
   created: Moment,
   recording: Recording? = none,
   observers: List<Observer>,
-  tolerance: Tolerance = usual_tolerance,
-  notes: List<Note>,
+  tolerance: Tolerance,
+  notes: List<FileNote>,
 }
+
+data FileNote { span: Span, text: Text, is_talked_over: Bool }
 
 data SessionFile { format: Text, session: Contents }
 SessionFile is Json
 
 pub fn write_session(session: Session) -> Text {
   Session { id, title, created, recording, observers, tolerance, notes } = session
-  contents = Contents { id, title, created, recording, observers, tolerance, notes }
+  written =
+    notes.map(it => FileNote { span: it.span, text: it.text, is_talked_over: it.is_talked_over })
+  contents = Contents { id, title, created, recording, observers, tolerance, notes: written }
   json.encode(SessionFile { format: format_name, session: contents })
 }
 
 // A file is taken whole or not at all, so that a damaged one can't lose some of its taps unnoticed.
 pub fn read_session(text: Str) -> Session? {
   file = try json.try_decode<SessionFile>(text)
-  Contents { id, title, created, recording, observers, tolerance, notes } = file.session
+  Contents { id, title, created, recording, observers, tolerance, notes: written } = file.session
+  notes =
+    written.map(it => Note { span: it.span, text: it.text, is_talked_over: it.is_talked_over })
   session = Session { id, title, created, recording, observers, tolerance, notes }
   is_named = not session.id.is_blank()
     and not session.title.is_blank()

@@ -1,6 +1,5 @@
 import ./comparison { compare }
 import ./helpers { session_of }
-import ./highlights { Span }
 import ./sample
 import ./session { Note }
 
