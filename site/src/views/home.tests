@@ -69,3 +69,15 @@ test "resetting the sample brings back its first state" {
   tab.click("Reset")
   expect tab.texts(css(".sessions small")) == ["Dana: 19 taps · Marcus: 19 taps · Guest: 0 taps"]
 }
+
+test "a saved sample that can't be read is replaced only by resetting it" {
+  tab = open_tab("/")
+  tab.store_file("sessions/sample", "from a later version".bytes)
+  tab.reload()
+  tab.click("Try coding the sample")
+  for key in ["right", "o"] { tab.press(key) }
+  expect tab.stored_file("sessions/sample")?.text() == "from a later version"
+  tab.click("Reset the sample…")
+  tab.click("Reset")
+  expect tab.is_visible("Coding as Guest") and tab.is_visible("0 taps")
+}

@@ -46,6 +46,23 @@ test "two observers with one name both arrive on another device, and their taps 
     == ["Ann", "3 taps", "Bo", "Not started", "Ann (2)", "1 tap"]
 }
 
+test "a file replaces a saved session that can't be read only after a yes" {
+  tab = new_session("Week 1")
+  key = "sessions/{tab.address().cut('=').1 else ""}"
+  file = code_and_save(tab, "Ann", ["right", "o"])
+  tab.store_file(key, "from a later version".bytes)
+  tab.reload()
+  expect tab.is_visible("That session couldn’t be read")
+  tab.click("All sessions")
+  open_file(tab, file)
+  tab.click("Cancel")
+  expect tab.stored_file(key)?.text() == "from a later version"
+  open_file(tab, file)
+  tab.click("Open anyway")
+  tab.reload()
+  expect tab.texts(css("li small")) == ["1 tap", "Not started"]
+}
+
 test "a file that isn't a session is refused" {
   tab = open_tab("/")
   open_file(tab, `{"format":"something else"}`)
