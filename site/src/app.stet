@@ -1,3 +1,4 @@
+import page
 import router
 import site
 import widgets/dialog
@@ -16,6 +17,13 @@ const config = site.Config { base: "./" }
 
 // A session is deleted only after the person has said yes.
 claim before library.delete(_) { dialog.confirm returned true }
+
+// Nor is one that couldn't be read saved over without a yes. A new id can't be that of one.
+claim before library.save(session) {
+  library.may_be_unread(session.id) returned false
+    or dialog.confirm returned true
+    or any page.uuid() returned id { id == session.id }
+}
 
 view Page() {
   if router.query("session") is some(id) { <SavedSession id={id}/> } else { <Home/> }

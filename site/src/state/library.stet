@@ -17,13 +17,19 @@ pub live sessions: List<Session> = {
 
 pub fn find(id: Str) -> Session? { @sessions.first_where(session => session.id == id) }
 
+// Whether the browser may be keeping a session with this id that the page couldn't read.
+pub fn may_be_unread(id: Str) -> Bool {
+  not @saved.all.has(id)
+    and (@saved.is_loading or @saved.is_unavailable or @saved.unreadable.has(id))
+}
+
 pub fn save(session: Session) { @saved.set(session.id, session) }
 
 // Does nothing if the session has been deleted meanwhile, as it may have been in another tab.
 pub fn change(id: Str, make_change: fn(edit Session)) {
   var session = find(id) else return
   make_change(edit session)
-  save(session)
+  @saved.set(id, session)
 }
 
 // Deleting the sample puts it back as it first was.
