@@ -31,9 +31,16 @@ await withTab(async (tab, folder) => {
     await tab.until(`!window.isOld && document.querySelector("h1")`);
   };
 
-  await tab.chooseFile(writeSession(join(folder, "new.json"), [{ at: 5000, code: "open" }]));
-  await tab.click("All sessions");
+  // Stet withdraws a question unless a real key or pointer led to it, as one always does in use.
+  const openFile = async (file) => {
+    await tab.until(`document.querySelector("input[type=file]")`);
+    for (const type of ["keyDown", "keyUp"]) await tab.send("Input.dispatchKeyEvent", { type, key: "Tab" });
+    await tab.chooseFile(file);
+  };
+
   await tab.send("Page.enable");
+  await openFile(writeSession(join(folder, "new.json"), [{ at: 5000, code: "open" }]));
+  await tab.click("All sessions");
   await tab.send("Page.addScriptToEvaluateOnNewDocument", { source: refuseWhenTold });
   await tab.run(`sessionStorage.refuse = "yes"`);
   await reload();
@@ -41,7 +48,7 @@ await withTab(async (tab, folder) => {
   // Saving works again by the time that an older file of the same session is opened.
   await tab.until(`document.querySelector(".alert")?.textContent.includes("couldn’t be read")`);
   await tab.run(`delete sessionStorage.refuse`);
-  await tab.chooseFile(writeSession(join(folder, "old.json"), []));
+  await openFile(writeSession(join(folder, "old.json"), []));
   await tab.click("Cancel");
   await reload();
   await tab.until(`${cards}.length === 2`);
@@ -50,7 +57,7 @@ await withTab(async (tab, folder) => {
   // A browser that never allows storage can still be used to code a file and send it back.
   await tab.run(`sessionStorage.refuse = "yes"`);
   await reload();
-  await tab.chooseFile(join(folder, "old.json"));
+  await openFile(join(folder, "old.json"));
   await tab.click("Open anyway");
   await tab.click("Code as Ann");
   await tab.click("Forward 5 seconds");

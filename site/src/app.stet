@@ -3,6 +3,7 @@ import router
 import site
 import widgets/dialog
 import widgets/toasts
+import ./rules/sample
 import ./rules/session { Session }
 import ./state/library
 import ./views/coding { Coding }
@@ -35,6 +36,8 @@ view SavedSession(id: Str) {
   if library.is_loading { return }
   if library.find(id) is some(session) {
     <OpenSession session={session} key={session.id}/>
+  } else if library.may_be_unread(id) {
+    <UnreadSession id={id}/>
   } else {
     <MissingSession/>
   }
@@ -59,6 +62,33 @@ view OpenSession(session: Session) {
 
 // The observer's id that's in this part of the address.
 fn id_in(part: Str) -> Int? { router.query(part)?.to_int() }
+
+view UnreadSession(id: Str) {
+  <main class="screen">
+    <div class="empty">
+      <h1>"That session couldn’t be read"</h1>
+      <p>"Whatever this browser has of it has been left as it was. Try reloading."</p>
+      <a class="button primary" href="./">"All sessions"</a>
+      if id == sample.id {
+        <button on.click={replace_sample()}>"Reset the sample…"</button>
+      }
+    </div>
+  </main>
+}
+
+action replace_sample() {
+  skip if running
+
+  detail = "Any taps and notes that were made on it here will be gone for good."
+  if await dialog.confirm(
+    "Reset the sample?",
+    detail: detail,
+    accept: "Reset",
+    is_destructive: true,
+  ) {
+    library.save(sample.session())
+  }
+}
 
 view MissingSession() {
   <main class="screen">

@@ -6,22 +6,26 @@ import ../rules/session { Session }
 live saved = storage.records<Session>("sessions")
 
 pub live is_loading = @saved.is_loading
+pub live is_unavailable = @saved.is_unavailable
 pub live unreadable_count = @saved.unreadable.size
 
-// The newest comes first. The sample is always there, and is saved only once someone changes it.
+// The newest comes first. The sample is saved only once someone changes it. Until then it's made
+// afresh, unless that would stand in for a saved one that couldn't be read.
 pub live sessions: List<Session> = {
   var all = @saved.all.values()
-  if not @saved.all.has(sample.id) { all.push(sample.session()) }
+  if is_surely_absent(sample.id) { all.push(sample.session()) }
   all.sorted_by(session => -session.created.ms())
 }
 
 pub fn find(id: Str) -> Session? { @sessions.first_where(session => session.id == id) }
 
-// Whether the browser may be keeping a session with this id that the page couldn't read.
-pub fn may_be_unread(id: Str) -> Bool {
-  not @saved.all.has(id)
-    and (@saved.is_loading or @saved.is_unavailable or @saved.unreadable.has(id))
+fn is_surely_absent(id: Str) -> Bool {
+  is_listed = @saved.all.has(id) or @saved.unreadable.has(id)
+  not (is_listed or @saved.is_loading or @saved.is_unavailable)
 }
+
+// Whether the browser may be keeping a session with this id that the page couldn't read.
+pub fn may_be_unread(id: Str) -> Bool { not @saved.all.has(id) and not is_surely_absent(id) }
 
 pub fn save(session: Session) { @saved.set(session.id, session) }
 

@@ -47,7 +47,7 @@ view Sessions() {
   var draft: Session? = none
 
   fn begin_draft() {
-    var session = Session { id: page.uuid(), title: "", created: Clock.now() }
+    var session = Session { id: "", title: "", created: Clock.now() }
     session.add_observer("Supervisor")
     session.add_observer("Second observer")
     @draft = session
@@ -55,6 +55,7 @@ view Sessions() {
 
   fn create(details: Details) {
     var session = @draft.take() else return
+    session.id = page.uuid()
     details.apply(edit session)
     library.save(session)
     router.push("?session={session.id}")
@@ -68,6 +69,11 @@ view Sessions() {
         <button on.click={begin_draft()}><Icon name={icons.plus}/>"New session"</button>
       </div>
     </header>
+    if library.is_unavailable {
+      <p class="alert warning" role="alert">
+        "This browser’s storage couldn’t be read, so some sessions may be missing. Try reloading."
+      </p>
+    }
     if library.unreadable_count > 0 {
       <p class="alert warning" role="alert">
         "{library.unreadable_count.with_noun("saved session", "saved sessions")} couldn’t be read."
@@ -83,7 +89,7 @@ view Sessions() {
     </p>
     if @draft is some(draft) {
       <SessionForm
-        key={draft.id}
+        key={draft.created.ms()}
         session={draft}
         heading="New session"
         accept="Create"

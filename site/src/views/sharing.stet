@@ -2,6 +2,7 @@
 import icons { Icon }
 import router
 import uploads { FileButton }
+import widgets/dialog
 import widgets/toasts
 import ../rules/exports { read_session, write_session }
 import ../rules/merging { adopt, merge }
@@ -33,6 +34,15 @@ action open(file: File) {
   )
 
   await until not library.is_loading
+  if library.may_be_unread(theirs.id) {
+    question = "Open “{theirs.title}” in place of any saved copy?"
+    detail = "This browser may have a copy that couldn’t be read. Any taps and notes that are only "
+      + "in that copy will be gone for good."
+    is_sure =
+      await dialog.confirm(question, detail: detail, accept: "Open anyway", is_destructive: true)
+    if not is_sure { return }
+  }
+
   toasts.show(take_in(theirs))
   router.push("?session={theirs.id}")
 }
