@@ -1,5 +1,5 @@
 // The screen on which two observers' records are compared.
-import ../rules/comparison { choose_pair, compare }
+import ../rules/comparison { Comparison, choose_pair, compare }
 import ../rules/session { Observer, Session }
 import ./agreement_panel { AgreementPanel }
 import ./alignment { Alignment }
@@ -25,14 +25,20 @@ pub view Comparing(session: Session, first_id: Int?, second_id: Int?) {
   </Frame>
 }
 
+// A playlist is kept with the comparison that it came from, since who is compared can change while
+// it's open.
+data Viewing { playlist: Playlist, comparison: Comparison }
+
 view Report(session: Session, first: Observer, second: Observer) {
-  var playlist: Playlist? = none
+  var viewing: Viewing? = none
 
   live tolerance = session.tolerance
   live comparison = compare(first, second, @tolerance)
 
+  fn watch(playlist: Playlist) { @viewing = Viewing { playlist, comparison: @comparison } }
+
   fn watch_row(position: Int) {
-    @playlist = Playlist { scenes: @comparison.rows.map(scene_of_row), current: position }
+    watch(Playlist { scenes: @comparison.rows.map(scene_of_row), current: position })
   }
 
   for observer in [first, second] if observer.record.taps.is_empty() {
@@ -46,8 +52,8 @@ view Report(session: Session, first: Observer, second: Observer) {
   <Alignment session={session} comparison={@comparison} on.pick={watch_row(value)}/>
   <div class="sides">
     <div class="side">
-      <HighlightsPanel session={session} comparison={@comparison} on.watch={@playlist = value}/>
-      <RunsPanel comparison={@comparison} on.watch={@playlist = value}/>
+      <HighlightsPanel session={session} comparison={@comparison} on.watch={watch(value)}/>
+      <RunsPanel comparison={@comparison} on.watch={watch(value)}/>
     </div>
     <div class="side">
       <AgreementPanel comparison={@comparison}/>
@@ -55,13 +61,16 @@ view Report(session: Session, first: Observer, second: Observer) {
     </div>
   </div>
   <Ledger title={session.title} comparison={@comparison} on.pick={watch_row(value)}/>
-  if @playlist is some(playlist) {
+  if @viewing is some(viewing) {
     <Replay
       session={session}
-      comparison={@comparison}
-      playlist={playlist}
-      on.move={@playlist = Playlist { ..playlist, current: value }}
-      on.close={@playlist = none}
+      comparison={viewing.comparison}
+      playlist={viewing.playlist}
+      on.move={@viewing = Viewing {
+        ..viewing,
+        playlist: Playlist { ..viewing.playlist, current: value },
+      }}
+      on.close={@viewing = none}
     />
   }
 }
