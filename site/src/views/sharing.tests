@@ -46,6 +46,22 @@ test "two observers with one name both arrive on another device, and their taps 
     == ["Ann", "3 taps", "Bo", "Not started", "Ann (2)", "1 tap"]
 }
 
+test "an observer who corrected a tap meanwhile is compared with their partner, and not their copy" {
+  ann = new_session("Week 1")
+  sent = code_and_save(ann, "Ann", ["right", "o", "right", "r"])
+  ann.click("Code as Ann")
+  ann.click("Advice at 0:10.0")
+  ann.click("Code")
+  cy = open_tab("/", browser: "laptop")
+  open_file(cy, sent)
+  cy.type("Another observer’s name", "Cy")
+  cy.click("Add")
+  open_file(ann, code_and_save(cy, "Cy", ["right", "right", "c", "right", "c"]))
+  expect ann.texts(css("li b")) == ["Ann", "Bo", "Ann (2)", "Cy"]
+  ann.click("Compare")
+  expect ann.texts(css(".names b")) == ["Ann", "Cy"]
+}
+
 test "a file replaces a saved session that can't be read only after a yes" {
   tab = new_session("Week 1")
   key = "sessions/{tab.address().cut('=').1 else ""}"
