@@ -142,6 +142,25 @@ proof fn clips_keep_run(session: Session, observer: Observer, run: Run) {
   prove every i in run.start..run.end { taps[run.start].at <= taps[i].at <= taps[run.end - 1].at }
 }
 
+// A merge can leave two copies of one person's record, which agree for that reason alone. Two
+// people seldom tap in the same millisecond, so a record that shares most of its times is taken for
+// one.
+fn is_copy(one: Record, other: Record) -> Bool {
+  times = Set.of(other.taps.map(tap => tap.at))
+  2 * one.taps.count(tap => times.has(tap.at)) > one.taps.size
+}
+
+spec fn is_second_opinion(observer: Observer, chosen: Observer) -> Bool {
+  observer.id != chosen.id
+    and not observer.record.taps.is_empty()
+    and not is_copy(observer.record, chosen.record)
+}
+
+spec fn is_best_partner(partner: Observer, chosen: Observer, observers: [Observer]) -> Bool {
+  is_second_opinion(partner, chosen)
+    or every observer in observers { not is_second_opinion(observer, chosen) }
+}
+
 // Picks two different observers. Those who were asked for come first, and then those who have taps.
 pub fn choose_pair(
   observers: [Observer],
@@ -155,6 +174,16 @@ pub fn choose_pair(
     every observer in observers {
       (observer.id != first_id or first.id == first_id)
         and (observer.id != second_id or first.id == second_id or second.id == second_id)
+    }
+  }
+
+  // Unless they're asked for, nobody is compared with an empty record or a copy of their own while
+  // there's a real second opinion.
+  claim if result is some((first, second)) {
+    if second.id != second_id {
+      is_best_partner(second, first, observers)
+    } else {
+      first.id == first_id or is_best_partner(first, second, observers)
     }
   }
 
