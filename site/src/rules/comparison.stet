@@ -187,10 +187,20 @@ pub fn choose_pair(
     }
   }
 
-  ranked =
-    observers.sorted_by(observer => (observer.id == second_id, observer.record.taps.is_empty()))
-  first = try (ranked.first_where(observer => observer.id == first_id) else ranked.first())
-  others = ranked.filter(observer => observer.id != first.id)
-  second = try (others.first_where(observer => observer.id == second_id) else others.first())
-  (first, second)
+  asked: read Observer? = observers.first_where(observer => observer.id == first_id)
+  if observers.first_where(observer => observer.id == second_id and observer.id != first_id)
+      is some(second) {
+    return (try (asked else partner_for(second, observers)), second)
+  }
+
+  first = try (asked else observers.min_by(observer => observer.record.taps.is_empty()))
+  (first, try partner_for(first, observers))
+}
+
+fn partner_for(chosen: Observer, observers: [Observer]) -> Observer? {
+  others = observers.filter(other => other.id != chosen.id)
+  started = others.filter(other => not other.record.taps.is_empty())
+  started.first_where(other => not is_copy(other.record, chosen.record))
+    else started.first()
+    else others.first()
 }

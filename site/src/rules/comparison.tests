@@ -16,3 +16,13 @@ test chosen {
 }
 
 expect choose_pair(session_of([("Ann", "O")]).observers, none, none) is none
+
+fn partner_of_ann(letters: Str) -> Text {
+  observers = session_of([("Ann", "OCRA"), ("Bo", letters), ("Cy", "....O")]).observers
+  choose_pair(observers, none, none)?.1.name else "nobody"
+}
+
+test "a record is passed over as a copy only if most of its taps are at the other's very times" {
+  expect ["OCRA", "OCR", "AAAAA", "OC..RR", "....R"].map(letters => partner_of_ann(letters))
+    == ["Cy", "Cy", "Cy", "Bo", "Bo"]
+}
