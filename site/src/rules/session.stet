@@ -67,6 +67,37 @@ pub fn Session.set_record(edit self, id: Int, record: Record) {
   }
 }
 
+// Removes an observer who's as named_observers gave them. Another tab may have changed them since,
+// or given their id to someone else, and then it returns false.
+pub fn Session.remove_observer(edit self, shown: Observer) -> Bool {
+  claim result == (old self).named_observers().has(shown)
+
+  // No record goes but the one that was shown.
+  claim every observer in old @observers {
+    @observers.has(observer)
+      or (result and observer.id == shown.id and observer.record == shown.record)
+  }
+
+  claim @observers.size == old @observers.size - if result { 1 } else { 0 }
+  claim identical(self, Session { ..old self, observers: @observers })
+
+  @observers.retain(other => other.id != shown.id)
+  true
+}
+
+// Renames the observer who has this id and still has this name.
+pub fn Session.rename_observer(edit self, shown: Observer, name: Str) {
+  claim @observers == (old @observers).map(it => {
+    if it.id == shown.id and it.name == shown.name { Observer { ..it, name } } else { it }
+  })
+
+  claim identical(self, Session { ..old self, observers: @observers })
+
+  for edit observer in @observers {
+    if observer.id == shown.id { observer.name = name }
+  }
+}
+
 // The observers as the page names them. Those who share a name are numbered, as in "Ann (2)".
 pub fn Session.named_observers(self) -> List<Observer> {
   // The page compares these, so each has to have its own observer's taps.

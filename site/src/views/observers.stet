@@ -76,6 +76,6 @@ action remove(session_id: Text, observer: Observer) {
     accept: "Remove",
     is_destructive: true,
   ) {
-    library.change(session_id, (edit it) => it.observers.retain(other => other.id != observer.id))
+    library.change(session_id, (edit it) => { _ = it.remove_observer(observer) })
   }
 }
