@@ -81,7 +81,8 @@ pub fn Session.remove_observer(edit self, shown: Observer) -> Bool {
   claim @observers.size == old @observers.size - if result { 1 } else { 0 }
   claim identical(self, Session { ..old self, observers: @observers })
 
-  @observers.retain(other => other.id != shown.id)
+  position = @named_observers().find(shown) else return false
+  @observers.remove(position)
   true
 }
 
@@ -94,7 +95,7 @@ pub fn Session.rename_observer(edit self, shown: Observer, name: Str) {
   claim identical(self, Session { ..old self, observers: @observers })
 
   for edit observer in @observers {
-    if observer.id == shown.id { observer.name = name }
+    if observer.id == shown.id and observer.name == shown.name { observer.name = name }
   }
 }
 

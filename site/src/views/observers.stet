@@ -2,6 +2,7 @@
 import icons { Icon }
 import unicode
 import widgets/dialog
+import widgets/toasts
 import ../rules/session { Observer, Session }
 import ../state/library
 
@@ -76,6 +77,10 @@ action remove(session_id: Text, observer: Observer) {
     accept: "Remove",
     is_destructive: true,
   ) {
-    library.change(session_id, (edit it) => { _ = it.remove_observer(observer) })
+    var is_removed = false
+    library.change(session_id, (edit it) => is_removed = it.remove_observer(observer))
+    if not is_removed {
+      toasts.show("Nobody was removed, since that record has just changed.")
+    }
   }
 }
