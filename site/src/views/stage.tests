@@ -67,3 +67,17 @@ test "a recording that's shorter than the clock had run brings it back" {
   tab.click("Hand over to the next observer")
   expect tab.is_visible("Who’s coding?")
 }
+
+test "a file that ends long before taps that were made by the clock is questioned" {
+  tab = new_session("Week 1")
+  tab.click("Code as Ann")
+  tab.type("Position", "60")
+  tab.press("r")
+  drop_recording(tab, "other.wav", silence(12))
+  expect becomes_true(10s, () => tab.has_text(role(:alert), "ends well before the last tap"))
+  tab.reload()
+  expect tab.has_text(css(".stopwatch"), "Choose or drop")
+  drop_recording(tab, "week1.wav", silence(58))
+  expect becomes_true(10s, () => tab.texts(css(".total")) == ["/ 1:00"])
+  expect tab.count(css(".alert")) == 0
+}
