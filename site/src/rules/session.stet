@@ -141,6 +141,13 @@ pub fn Session.length(self) -> Millis {
 // Whether a file could be the one that the taps were made for. Copies get renamed, so its name
 // counts only if a length is missing. A length may differ a little from one browser to another.
 pub fn Session.fits(self, recording: Recording) -> Bool {
+  // With no earlier file to go by, it fits just if it reaches to within ten seconds of every tap.
+  claim if @recording is none and recording.length is some(length) {
+    result == every observer in @observers {
+      every tap in observer.record.taps { tap.at <= length + 10_000 }
+    }
+  }
+
   if @observers.all(observer => observer.record.taps.is_empty()) { return true }
   known = @recording else return true
   (some(expected), some(found)) =
