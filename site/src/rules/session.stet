@@ -149,7 +149,9 @@ pub fn Session.fits(self, recording: Recording) -> Bool {
   }
 
   if @observers.all(observer => observer.record.taps.is_empty()) { return true }
-  known = @recording else return true
+
+  // A clock runs on after its recording, so the last tap may be a little past the end.
+  known = @recording else return @length() <= (recording.length else longest_recording) + 10_000
   (some(expected), some(found)) =
     (known.length, recording.length) else return known.name == recording.name
   (found - expected).abs() <= 2000

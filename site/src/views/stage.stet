@@ -95,9 +95,13 @@ view Media(session: Session, open: OpenFile) {
   </figure>
   if @loaded is some(recording) and not session.fits(recording) {
     <div class="alert warning" role="alert">
-      <p>
-        "This doesn’t seem to be “{session.recording?.name else ""}”, which the taps were made for."
-      </p>
+      if session.recording is some(known) {
+        <p>"This doesn’t seem to be “{known.name}”, which the taps were made for."</p>
+      } else {
+        <p>
+          "This ends well before the last tap, so the taps may have been made for another file."
+        </p>
+      }
       <button class="small" on.click={accept(recording)}>"Use it anyway"</button>
     </div>
   }
