@@ -17,6 +17,10 @@ function silence(seconds) {
 
 const video = `document.querySelector("video")`;
 const isStopped = `${video}.paused && document.querySelector(".play").textContent.trim() === "Play"`;
+const moveTo = (seconds) => `new Promise((resolve) => {
+  ${video}.addEventListener("seeked", () => ${video}.currentTime === ${seconds} && resolve());
+  ${video}.currentTime = ${seconds};
+})`;
 const tapTimes = `[...document.querySelectorAll(".taps button.link")].map((it) => it.textContent)`;
 
 await withTab(async (tab, folder) => {
@@ -65,4 +69,15 @@ await withTab(async (tab, folder) => {
   await tab.click("Watch 0:20, Only one of you tapped");
   await tab.until(`${video}.readyState >= 2 && ${video}.currentTime > 0 && !${video}.paused`);
   assert.ok((await tab.run(`${video}.currentTime`)) >= 8);
+
+  // A paused file can be moved from outside too, as by the browser's own media controls.
+  await tab.click("Close");
+  await tab.click("Code");
+  await tab.click("Code as Second observer");
+  await tab.until(`${video}?.readyState >= 2`);
+  await tab.click("Forward 5 seconds");
+  await tab.run(moveTo(15.25));
+  await tab.click("Advice");
+  await tab.until(`${tapTimes}.length === 1`);
+  assert.deepEqual(await tab.run(tapTimes), ["0:15.2"]);
 });
