@@ -80,4 +80,31 @@ await withTab(async (tab, folder) => {
   await tab.click("Advice");
   await tab.until(`${tapTimes}.length === 1`);
   assert.deepEqual(await tab.run(tapTimes), ["0:15.2"]);
+
+  // Playing or paused, and however the file got where it is, a tap has the file's own time.
+  const movers = {
+    "outside, back": () => tab.run(moveTo(1.25)),
+    "outside, forward": () => tab.run(moveTo(3.75)),
+    "the page, forward": () => tab.click("Forward 5 seconds"),
+    "the page, back": () => tab.click("Back 5 seconds"),
+  };
+  const mistimed = [];
+  for (const state of ["paused", "playing"]) {
+    if (state === "playing") await tab.click("Play");
+    for (const [mover, move] of Object.entries(movers)) {
+      await tab.click("Undo");
+      await tab.until(`${tapTimes}.length === 0`);
+      await move();
+      const before = await tab.run(`${video}.currentTime`);
+      await tab.click("Advice");
+      const after = await tab.run(`${video}.currentTime`);
+      await tab.until(`${tapTimes}.length === 1`);
+
+      // The list cuts a time down to a tenth of a second.
+      const seconds = Number((await tab.run(tapTimes))[0].slice(2));
+      if (seconds < before - 0.101 || seconds > after) mistimed.push(`${state}: ${mover}`);
+    }
+  }
+
+  assert.deepEqual(mistimed, []);
 });
