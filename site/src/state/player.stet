@@ -75,6 +75,16 @@ pub fn seek(to: Int) {
   if media() is some(element) { element.current_time = F64(@position) / 1000.0 }
 }
 
+// The browser's own controls can move a video too. While it plays, `follow` notices that.
+pub fn catch_up() {
+  element = media() else return
+  reached = (element.current_time * 1000.0).to_int_clamped(0, longest_recording)
+
+  // A video may land a little off the place that was asked for, or end before it.
+  is_where_asked = (reached - @position).abs() < 100 or (element.ended and reached < @position)
+  if not @is_playing and not is_where_asked { restart_clock(reached) }
+}
+
 pub fn set_speed(chosen: Speed) {
   restart_clock(now())
   @speed = chosen

@@ -75,6 +75,7 @@ view Media(session: Session, open: OpenFile) {
         playsinline
         on.mount={player.attach(element)}
         on.durationchange={measure(event.duration)}
+        on.seeked={player.catch_up()}
         on.error={refuse()}
         on.play={if not player.is_playing { player.pause() }}
       ></video>
