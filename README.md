@@ -6,6 +6,20 @@ with a short scripted role play to try it on.
 
 It's written in Stet, whose pages are experimental. It has only been tried in Chromium.
 
+## Open questions for the owner
+
+1. **Should a correction travel with a file?** A file has no history, so a merge can't tell a newer
+   record from an older one. A deleted last tap comes back from any copy that still has it. Any other
+   correction, or a new name, leaves two records, as "Bo" and "Bo (2)", and Compare starts with the
+   first. The alternative is a revision number on each record, which changes the file's format.
+2. **Should a close fit ever beat one more pair?** Today the most pairs win. Say that three remarks come
+   2.5 seconds apart, and one observer misses the first and the other the last. That shows as two pairs
+   for different remarks, and not as one true pair and two unmatched taps, which can lower kappa. The
+   alternative is to leave a pair unmatched if it's far from the usual lag.
+3. **Will two people tap at once in two tabs of one browser?** A session is saved whole, so of two
+   saves within about a twentieth of a second, the earlier is lost without a word. The alternative is
+   to save each observer's record apart, which means converting what's already saved.
+
 ## Using it
 
 1. **Make a session,** choose who's coding, and open the video or sound file. If the recording plays
@@ -43,10 +57,13 @@ draws, so each proof stops at the value that a view is given.
 | Every pair with different labels, every unmatched tap and every run of questions is among the moments to watch again. No pair that agrees is. They're in order of reason, and then of time. | `highlights.stet` |
 | The clip for a pair, an unmatched tap or a run contains all of its taps. | `session.stet`, `comparison.stet` |
 | Adding, relabeling or deleting a tap changes no other, and saving a record changes only the observer with that id. No two observers are shown with the same name. | `taps.stet`, `session.stet` |
+| Removing an observer takes only a record that's still as it was shown. Renaming changes only the name of one who still has the id and name that were shown. | `session.stet` |
+| Unless it's asked to, Compare doesn't pair an observer with an empty record or a likely copy of their own, if there's any other. What counts as a copy is only tested. | `comparison.stet` |
+| A session's first file, if it gives its length, fits just if it reaches to within ten seconds of every tap. | `session.stet` |
 | A session file reads back as the session that was saved, if its id, title and names aren't blank. | `exports.stet` |
 | A file that's new to a browser opens with every observer, in order, with exactly their taps and with ids that differ. | `merging.stet` |
-| Merging a file keeps every tap of both copies under its observer's name, and makes up none. Two observers of one copy never become one. No note loses a word. | `merging.stet` |
-| A session is deleted only after a yes. This relies on Stet's experimental model of a page. | `../app.stet` |
+| Merging a file keeps every tap of both copies under its observer's name, and makes up none. Two observers of one copy never become one. Each line of each note still starts a line, with its words whole. | `merging.stet` |
+| A session is deleted only after a yes. A new session or a file is saved only under a new id, after a yes, or after a check that nothing unread has its id. The check itself is only tested. This relies on Stet's experimental model of a page. | `../app.stet` |
 
 Comparing two records is also proved to end without a panic. Most of the other claims speak of calls
 that return, so they don't rule one out.
@@ -67,6 +84,7 @@ The rest is **only tested:**
 - That a merge recognizes an observer who's already here, tells namesakes apart, and adds nothing
   when a file is opened twice.
 - Refusing a damaged file, saving in the browser, Undo, and asking before an observer is removed.
+- That a saved sample which can't be read is left alone until it's reset.
 - Playing a clip, and a tap's time. `test/playback.mjs` plays a sound file in real time. A video was
   only tried once, outside the tests.
 
@@ -88,10 +106,17 @@ The rest is **only tested:**
   both are kept, as "Ann" and "Ann (2)". So a file can bring back a last tap that was deleted here.
   Observers who share a name are told apart by their taps. One who hasn't started only gets the taps
   of the observer with the same number, so "Ann (2)" waits for the file's "Ann (2)".
-- **A file without its list of observers or of notes** is refused as damaged. The page always writes
-  both, even when they're empty.
-- **Limits.** A record holds 2,000 taps, and the page says so if it refuses one. If two tabs save the
-  same session at the same instant, the later save wins.
+- **Two notes on one moment** are both kept, unless one already has each line of the other, as it is or
+  carried on after a space.
+- **Who is compared first.** Compare passes over a record that has most of its taps in the very same
+  milliseconds as the other's, since a merge probably copied it. It can still be chosen by hand.
+- **A file that lacks any field** is refused as damaged, apart from the recording and its length. The
+  page always writes the rest, even when they're empty.
+- **A session that can't be read** from the browser's storage is left as it is. Opening a file that
+  might replace it asks first.
+- **A file that may be the wrong recording** gets a warning, and can still be played. If a moment lies
+  past its end, Play starts it from the top.
+- **Limits.** A record holds 2,000 taps, and the page says so if it refuses one.
 
 ## Working on it
 
