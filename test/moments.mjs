@@ -1,0 +1,77 @@
+#!/usr/bin/env node
+// Replays moments from a real file that's too short for some of them, and listens to what's played.
+import assert from "node:assert/strict";
+import { writeFileSync } from "node:fs";
+import { join } from "node:path";
+import { setTimeout as sleep } from "node:timers/promises";
+import { withTab } from "./support/chromium.mjs";
+import { silence } from "./support/silence.mjs";
+
+const video = `document.querySelector("video")`;
+const isStopped = `${video}.paused && document.querySelector(".play")?.textContent.trim() !== "Pause"`;
+const isPastTheEnd = `document.querySelector("dialog").textContent.includes("recording ends before this moment")`;
+
+// Notes each second that the file plays at. It's hurried along, to keep the script short.
+const listen = `window.heard = [], setInterval(() => {
+  const media = ${video};
+  if (!media || media.paused || media.seeking || media.readyState < 2) return;
+  media.playbackRate = 4;
+  heard.push(media.currentTime);
+}, 5)`;
+
+function writeSession(folder, id, seconds) {
+  const record = (code) => ({ taps: seconds.map((second) => ({ at: second * 1000, code })) });
+  const observers = [
+    { id: 1, name: "Ann", record: record("reflection") },
+    { id: 2, name: "Bo", record: record("advice") },
+  ];
+  const session = { id, title: id, created: "2027-01-08T09:00:00Z", observers, tolerance: 3000, notes: [] };
+  const file = join(folder, `${id}.json`);
+  writeFileSync(file, JSON.stringify({ format: "counseling-practice-coder/1", session }));
+  return file;
+}
+
+await withTab(async (tab, folder) => {
+  const openRecording = async (seconds) => {
+    const file = join(folder, `${seconds}.wav`);
+    writeFileSync(file, silence(seconds));
+    await tab.chooseFile(file);
+    await tab.until(`${video}?.duration === ${seconds}`);
+  };
+
+  // Gives the seconds at which the file played after this step, until it stopped.
+  const heardAfter = async (step) => {
+    await tab.run(`heard.length = 0`);
+    await step();
+    await sleep(300);
+    await tab.until(isStopped);
+    return tab.run(`heard`);
+  };
+
+  // A busy machine may miss a little at either end.
+  const assertPlayed = (heard, from, to) => {
+    const [first, last] = [Math.min(...heard), Math.max(...heard)];
+    assert.ok(from <= first && first < from + 2 && to - 2 < last && last <= to, `played ${first} to ${last}`);
+  };
+
+  await tab.chooseFile(writeSession(folder, "week-1", [25, 60]));
+  await tab.click("Code as Ann");
+  await tab.run(listen);
+  await tab.until(`document.querySelector(".stopwatch")`);
+  await openRecording(20);
+  await tab.click("Use it anyway");
+  await tab.click("Compare");
+
+  // The file has only a part of the moment at 0:25, and none of the one at 1:00.
+  assertPlayed(await heardAfter(() => tab.click("Watch together")), 13, 20);
+  assertPlayed(await heardAfter(() => tab.click("Play")), 13, 20);
+  assert.equal(await tab.run(isPastTheEnd), false);
+  assert.deepEqual(await heardAfter(() => tab.click("Next")), []);
+  assert.equal(await tab.run(isPastTheEnd), true);
+
+  await tab.run(`document.querySelector("textarea").focus()`);
+  await tab.send("Input.insertText", { text: "Find the whole file." });
+  await tab.run(`document.querySelector("dialog [type=checkbox]").click()`);
+  await tab.click("Close");
+  await tab.until(`document.querySelector(".settled .written")?.textContent === "Find the whole file."`);
+});
