@@ -74,4 +74,49 @@ await withTab(async (tab, folder) => {
   await tab.run(`document.querySelector("dialog [type=checkbox]").click()`);
   await tab.click("Close");
   await tab.until(`document.querySelector(".settled .written")?.textContent === "Find the whole file."`);
+
+  // Wherever a moment lies, and whatever is done to the player, only its own clip is heard. This
+  // file is never accepted, so the session doesn't know its length.
+  const clips = { 14: [2, 15.5], 28: [16, 29.5], 32: [20, 33.5], 60: [48, 61.5] };
+  await tab.click("All sessions");
+  await tab.until(`document.querySelector(".sessions")`);
+  await tab.chooseFile(writeSession(folder, "week-2", Object.keys(clips).map(Number)));
+  await tab.click("Code as Ann");
+  await tab.until(`document.querySelector(".stopwatch")`);
+  await openRecording(20);
+  await tab.click("Compare");
+
+  const press = (selector) => tab.run(`document.querySelector(${JSON.stringify(selector)})?.click()`);
+  const rewindFromOutside = () => tab.run(`${video}.currentTime = 0`).then(() => sleep(200));
+  const ways = {
+    "Play at the end": async () => {
+      for (let skips = 0; skips < 3; skips++) await press(`[aria-label="Forward 5 seconds"]`);
+      await sleep(200);
+      await press(".play");
+    },
+    "Play after a rewind from outside": () => rewindFromOutside().then(() => press(".play")),
+    "a rewind from outside while playing": () => press(".play").then(rewindFromOutside),
+  };
+  const strayed = [];
+  for (const [second, [from, to]] of Object.entries(clips)) {
+    const watch = () => tab.click(second === "14" ? "Watch together" : "Next");
+    for (const [way, step] of Object.entries({ arriving: watch, ...ways })) {
+      const heard = await heardAfter(step);
+
+      // The page looks at the time now and then, so a hurried file runs on a little.
+      if (heard.some((at) => at < from || at > to + 2 || from >= 20)) strayed.push(`${second}: ${way}`);
+      if (from < 20 && way.startsWith("Play") && heard.length === 0) strayed.push(`${second}: ${way} is silent`);
+    }
+  }
+
+  assert.deepEqual(strayed, []);
+
+  // A longer file has the last moment, and a shorter one takes it away again.
+  await openRecording(52);
+  assert.equal(await tab.run(isPastTheEnd), false);
+  assertPlayed(await heardAfter(() => tab.click("Play")), 48, 52);
+  assert.deepEqual(await heardAfter(() => openRecording(20)), []);
+  assert.equal(await tab.run(isPastTheEnd), true);
+  assert.deepEqual(await heardAfter(() => tab.click("Previous")), []);
+  assertPlayed(await heardAfter(() => tab.click("Previous")), 16, 20);
 });
