@@ -56,6 +56,7 @@ draws, so each proof stops at the value that a view is given.
 | The runs of questions are exactly the unbroken stretches of three or more. | `habits.stet` |
 | Every pair with different labels, every unmatched tap and every run of questions is among the moments to watch again. No pair that agrees is. They're in order of reason, and then of time. | `highlights.stet` |
 | The clip for a pair, an unmatched tap or a run contains all of its taps. | `session.stet`, `comparison.stet` |
+| A clip is cut short just at the file's end, and nothing is left of it just if it's empty or starts at or after that. | `highlights.stet` |
 | Adding, relabeling or deleting a tap changes no other, and saving a record changes only the observer with that id. No two observers are shown with the same name. | `taps.stet`, `session.stet` |
 | Removing an observer takes only a record that's still as it was shown. Renaming changes only the name of one who still has the id and name that were shown. | `session.stet` |
 | Unless it's asked to, Compare doesn't pair an observer with an empty record or a likely copy of their own, if there's any other. What counts as a copy is only tested. | `comparison.stet` |
@@ -85,8 +86,9 @@ The rest is **only tested:**
   when a file is opened twice.
 - Refusing a damaged file, saving in the browser, Undo, and asking before an observer is removed.
 - That a saved sample which can't be read is left alone until it's reset.
-- Playing a clip, and a tap's time. `test/playback.mjs` plays a sound file in real time. A video was
-  only tried once, outside the tests.
+- Playing a clip, and a tap's time. `test/playback.mjs` plays a sound file in real time, and
+  `test/moments.mjs` checks that a moment plays nothing outside its clip. A video was only tried once,
+  outside the tests.
 
 ## What the brief left open
 
@@ -114,8 +116,11 @@ The rest is **only tested:**
   page always writes the rest, even when they're empty.
 - **A session that can't be read** from the browser's storage is left as it is. Opening a file that
   might replace it asks first.
-- **A file that may be the wrong recording** gets a warning, and can still be played. If a moment lies
-  past its end, Play starts it from the top.
+- **A file that may be the wrong recording** gets a warning, and can still be played.
+- **A moment plays only its own clip,** or the part of it that the open file has. If the clip starts at
+  or after the file's end, the page says so and plays nothing. If the browser's own controls move the
+  file out of the clip, it pauses, and Play starts the clip again. The page looks for a clip's end 25
+  times a second, so the sound may run on for that long.
 - **Limits.** A record holds 2,000 taps, and the page says so if it refuses one.
 
 ## Working on it

@@ -30,6 +30,16 @@ pub fn Span.clip(self) -> Span {
   Span { from: max(0, @from - lead_in), to: min(@to + lead_out, longest_recording) }
 }
 
+// The part of a clip that a file has, if any. A file that hasn't given its length may have it all.
+pub fn Span.part_within(self, length: Millis?) -> Span? {
+  spec end = length else longest_recording
+  claim (result is none) == (@from >= end or @from == @to)
+  claim if result is some(part) { part.from == @from and part.to == min(@to, end) }
+
+  to = min(@to, length else @to)
+  if @from < to { Span { from: @from, to } } else { none }
+}
+
 pub fn span_of_row(row: Row) -> Span {
   claim result.covers_row(row)
 

@@ -2,6 +2,7 @@
 // there's one on the page, and from the clock otherwise.
 import browser
 import router
+import ../rules/highlights { Span }
 import ../rules/taps { Millis, longest_recording }
 
 pub table Speed | label: Str | percent: Int {
@@ -11,11 +12,15 @@ pub table Speed | label: Str | percent: Int {
   fast          | "1.5×"     | 150
 }
 
+// A video may land this many milliseconds off the place that was asked for.
+const landing_error = 100
+
 // This is for drawing, and may be a moment behind. A tap takes its time from now().
 pub var position: Millis = 0
 pub var is_playing = false
 pub var speed = Speed.normal
 
+var start_at: Millis = 0
 var stop_at: Millis = 0
 var attached: HTMLMediaElement? = none
 
@@ -46,10 +51,14 @@ pub fn now() -> Millis {
   min(@began_from + played, @stop_at)
 }
 
-// Plays on from where it is, and stops at `end`.
-pub fn play(end: Millis) {
+// Plays on from where it is, if that's inside the span, or else from the span's start. It stops at
+// the span's end.
+pub fn play(span: Span) {
   restart_clock(now())
-  @stop_at = max(end, @position)
+
+  // A video that has ended would start again from its very top.
+  if not span.from <= @position < span.to or media()?.ended == true { seek(span.from) }
+  (@start_at, @stop_at) = (span.from, span.to)
   @is_playing = true
   if media() is some(element) { start(element) }
 }
@@ -80,9 +89,14 @@ pub fn catch_up() {
   element = media() else return
   reached = (element.current_time * 1000.0).to_int_clamped(0, longest_recording)
 
-  // A video may land a little off the place that was asked for, or end before it.
-  is_where_asked = (reached - @position).abs() < 100 or (element.ended and reached < @position)
+  // A video may also end before the place that was asked for.
+  is_where_asked = (reached - @position).abs() < landing_error or (element.ended and reached < @position)
   if not @is_playing and not is_where_asked { restart_clock(reached) }
+}
+
+// Those controls can also move it back out of the span that's playing.
+pub fn stop_if_too_early() {
+  if @is_playing and now() < @start_at - landing_error { pause() }
 }
 
 pub fn set_speed(chosen: Speed) {

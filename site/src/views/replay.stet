@@ -8,6 +8,7 @@ import ../rules/session { Note, Session }
 import ../rules/wording { clock }
 import ../state/library
 import ../state/player
+import ../state/recordings
 import ./evidence { Testimony }
 import ./stage { Stage }
 import ./transport { Transport }
@@ -40,12 +41,20 @@ pub view Replay(
 ) {
   live scene = playlist.scenes[playlist.current]
   live clip = session.clip(@scene.span)
+  live playable = @clip.part_within(recordings.open_files.get(session.id)?.length)
 
   task play_scene {
     restart on playlist.current
 
     player.seek(@clip.from)
-    player.play(@clip.to)
+    if @playable is some(part) { player.play(part) }
+  }
+
+  // A file may give its length only after the moment has begun to play.
+  task stay_silent {
+    run while @playable is none
+
+    player.pause()
   }
 
   fn close() {
@@ -61,7 +70,11 @@ pub view Replay(
       }
     </header>
     <Stage session={session}/>
-    <Transport span={@clip} takes_focus={true}/>
+    if @playable is some(part) {
+      <Transport span={part} takes_focus={true}/>
+    } else {
+      <p class="alert" role="status">"The recording ends before this moment."</p>
+    }
     <NoteFields session={session} scene={@scene} key={playlist.current}/>
     <footer>
       <button disabled={playlist.current == 0} on.click={on.move(playlist.current - 1)}>

@@ -54,6 +54,7 @@ view Media(session: Session, open: OpenFile) {
   fn measure(seconds: F64?) {
     recording = Recording { name: open.name, length: in_millis(seconds) }
     @loaded = recording
+    recordings.set_length(session.id, recording.length)
     @has_picture = document.query_selector("video")?.as<HTMLVideoElement>()?.video_width != 0
     if session.fits(recording) { accept(recording) }
   }
@@ -75,6 +76,7 @@ view Media(session: Session, open: OpenFile) {
         playsinline
         on.mount={player.attach(element)}
         on.durationchange={measure(event.duration)}
+        on.seeking={player.stop_if_too_early()}
         on.seeked={player.catch_up()}
         on.error={refuse()}
         on.play={if not player.is_playing { player.pause() }}

@@ -81,3 +81,23 @@ test "a file that ends long before taps that were made by the clock is questione
   expect becomes_true(10s, () => tab.texts(css(".total")) == ["/ 1:00"])
   expect tab.count(css(".alert")) == 0
 }
+
+test "a moment past the end of the file says so, until another file or the clock takes its place" {
+  tab = new_session("Week 1")
+  tab.click("Code as Ann")
+  for second in ["25", "60"] {
+    tab.type("Position", second)
+    tab.press("r")
+  }
+
+  tab.click("Compare")
+  tab.click("Watch 1:00, Only one of you tapped")
+  drop_recording(tab, "short.wav", silence(20))
+  expect becomes_true(10s, () => tab.is_visible("The recording ends before this moment."))
+  expect tab.count(css(".play")) == 0
+  tab.click("Previous")
+  expect tab.texts(css(".total")) == ["/ 0:20"]
+  tab.click("Next")
+  tab.click("Use a clock instead")
+  expect tab.texts(css(".clock, .total")) == ["0:48", "/ 1:01"] and tab.is_visible("Play")
+}

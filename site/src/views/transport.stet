@@ -8,9 +8,7 @@ import ../state/player { Speed }
 pub const skip_time = 5000
 
 pub fn play_or_pause(span: Span) {
-  if player.is_playing { return player.pause() }
-  if player.position >= span.to { player.seek(span.from) }
-  player.play(span.to)
+  if player.is_playing { player.pause() } else { player.play(span) }
 }
 
 pub fn skip(span: Span, by: Int) { player.seek((player.now() + by).clamp(span.from, span.to)) }
@@ -35,11 +33,13 @@ pub view Transport(span: Span, known_length: Int = 0, takes_focus: Bool = false)
     @furthest = max(@furthest, player.position)
   }
 
-  // The recording that's opened may be shorter than the clock had run.
+  // The recording that's opened may be shorter than the clock had run, or longer than one that
+  // ended before the span.
   task stay_inside {
     restart on span.to
 
     if player.position > span.to { player.seek(span.to) }
+    if player.position < span.from { player.seek(span.from) }
   }
 
   <div class="transport">
