@@ -9,7 +9,10 @@ import ./matching { Tolerance }
 import ./session { Note, Observer, Recording, Session }
 import ./taps { Tap }
 
-const format_name = "counseling-practice-coder/1"
+const format_name = "counseling-practice-coder/2"
+
+// This is the same, but its observers have no pasts.
+const old_format_name = "counseling-practice-coder/1"
 
 // These are a Session and a Note without their defaults, so that a damaged field isn't read as one.
 data Contents {
@@ -28,7 +31,7 @@ data SessionFile { format: Text, session: Contents }
 SessionFile is Json
 
 pub fn write_session(session: Session) -> Text {
-  Session { id, title, created, recording, observers, tolerance, notes } = session
+  Session { id, title, created, recording, observers, tolerance, notes } = session.with_pasts()
   written =
     notes.map(it => FileNote { span: it.span, text: it.text, is_talked_over: it.is_talked_over })
   contents = Contents { id, title, created, recording, observers, tolerance, notes: written }
@@ -45,14 +48,16 @@ pub fn read_session(text: Str) -> Session? {
   is_named = not session.id.is_blank()
     and not session.title.is_blank()
     and session.observers.all(observer => not observer.name.is_blank())
-  if file.format == format_name and is_named { session } else { none }
+  fits_format = (file.format == format_name and observers.all(observer => observer.has_past()))
+    or (file.format == old_format_name and not observers.any(observer => observer.has_past()))
+  if fits_format and is_named { session } else { none }
 }
 
 // A file that the page wrote gives back the whole session, unless something in it has no name.
 pub proof fn files_read_back(session: Session) {
   require not session.id.is_blank() and not session.title.is_blank()
   require every observer in session.observers { not observer.name.is_blank() }
-  claim read_session(write_session(session)) == session
+  claim read_session(write_session(session)) == session.with_pasts()
 }
 
 // A spreadsheet with a line for each matched pair and each unmatched tap.

@@ -1,22 +1,48 @@
 import ./comparison { compare }
-import ./helpers { session_of }
+import ./helpers { record, session_of }
+import ./history { Change }
 import ./sample
-import ./session { Note }
+import ./session { Note, Past }
 
 fn noted_sample() -> Session {
   var session = sample.session()
   session.set_note(Note { span: Span { from: 7, to: 8 }, text: "“Quoted”,\nand \"more\"" })
-  session
+  session.with_pasts()
 }
 
 expect read_session(write_session(noted_sample())) == noted_sample()
 
-test "a file's layout stays as it is, so that earlier files still open" {
+test "a file in the first layout still opens" {
   var session = session_of([("Ann", "O")])
   session.recording = Recording { name: "a.mp4", length: 20_000 }
   file = `{"format":"counseling-practice-coder/1","session":{"id":"week-1","title":"Week 1",`
     + `"created":"1970-01-01T00:00:00.000Z","recording":{"name":"a.mp4","length":20000},`
     + `"observers":[{"id":1,"name":"Ann","record":{"taps":[{"at":10000,"code":"open"}]}}],`
+    + `"tolerance":3000,"notes":[]}}`
+  expect read_session(file) == session
+}
+
+test "a file's layout stays as it is, so that earlier files still open" {
+  var session = session_of([])
+  session.recording = Recording { name: "a.mp4", length: 20_000 }
+  session.add_observer("Ann", Past(Change("a")))
+  session.set_record(1, record("O"), Change("b"))
+  (a, b) = (`{"sitting":"a","count":1}`, `{"sitting":"b","count":1}`)
+  file = `{"format":"counseling-practice-coder/2","session":{"id":"week-1","title":"Week 1",`
+    + `"created":"1970-01-01T00:00:00.000Z","recording":{"name":"a.mp4","length":20000},`
+    + `"observers":[{"id":1,"name":"Ann","record":{"taps":[{"at":10000,"code":"open"}]},`
+    + `"past":{"taps":{"seen":[`
+    + a
+    + ","
+    + b
+    + `],"latest":[`
+    + b
+    + `]},`
+    + `"name":{"seen":[`
+    + a
+    + `],"latest":[`
+    + a
+    + `]},"rival_names":[],"is_partial":false}}],`
     + `"tolerance":3000,"notes":[]}}`
   expect write_session(session) == file and read_session(file) == session
 }
@@ -24,7 +50,8 @@ test "a file's layout stays as it is, so that earlier files still open" {
 test "a file with anything wrong in it isn't read" {
   good = write_session(noted_sample())
   for (part, damaged) in [
-    ("coder/1", "coder/2"),
+    ("coder/2", "coder/3"),
+    ("coder/2", "coder/1"),
     (`"at":3200`, `"at":-1`),
     (`"at":3200`, `"at":99000`),
     (`"code":"advice"`, `"code":"praise"`),
@@ -47,7 +74,7 @@ test "a file isn't opened with a damaged note left blank" {
 
 // This has no recording, since a good file may lack one. It's measured again when it's next opened.
 test "whichever field's name is damaged, the file is never read as a different session" {
-  var session = session_of([("Ann", "O")])
+  var session = session_of([("Ann", "O")]).with_pasts()
   session.tolerance = 1500
   session.set_note(Note { span: Span { from: 7, to: 8 }, text: "Advice.", is_talked_over: true })
   good = write_session(session)

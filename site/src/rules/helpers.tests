@@ -1,4 +1,4 @@
-import ./session { Session }
+import ./session { Session, no_past }
 import ./taps { Code, Millis, Record, Tap }
 
 pub fn tap(seconds: Int, code: Code) -> Tap { Tap { at: Millis(seconds * 1000), code } }
@@ -22,9 +22,9 @@ pub fn crowded(taps: [(Second, Code)]) -> Record {
   Record.of(taps.map(((seconds, code)) => tap(seconds, code)))
 }
 
-// Makes a session from each observer's name and letters.
+// Makes a session from each observer's name and letters, with no pasts, as an earlier page did.
 pub fn session_of(observers: [(Str, Str)]) -> Session {
   var session = Session { id: "week-1", title: "Week 1", created: Moment.from_ms(0) }
-  for (name, letters) in observers { session.add_observer(name, record: record(letters)) }
+  for (name, letters) in observers { session.add_observer(name, no_past, record: record(letters)) }
   session
 }

@@ -71,7 +71,7 @@ pub fn merge(edit ours: Session, theirs: Session) -> ignorable List<Int> {
       places.push(i)
     } else {
       places.push(ours.observers.size)
-      ours.add_observer(arrival.name, record: arrival.record)
+      ours.add_observer(arrival.name, arrival.past, record: arrival.record)
     }
   }
 
@@ -197,7 +197,10 @@ pub fn adopt(theirs: Session) -> Session {
   claim identical(result, Session { ..theirs, observers: result.observers, notes: result.notes })
 
   var adopted = Session { ..theirs, observers: [], notes: [] }
-  for arrival in theirs.observers { adopted.add_observer(arrival.name, record: arrival.record) }
+  for arrival in theirs.observers {
+    adopted.add_observer(arrival.name, arrival.past, record: arrival.record)
+  }
+
   merge_notes(edit adopted, theirs.notes)
   adopted
 }

@@ -1,6 +1,6 @@
 // Two made-up observers' records of the scripted role play.
 import ./script
-import ./session { Recording, Session }
+import ./session { Recording, Session, no_past }
 import ./taps { Code, Millis, Record, Tap }
 
 pub const id = "sample"
@@ -31,9 +31,10 @@ pub fn session() -> Session {
     recording: Recording { name: "A scripted role play", length: script.length },
   }
 
-  sample.add_observer("Dana", record: record_of(dana))
-  sample.add_observer("Marcus", record: record_of(marcus))
-  sample.add_observer("Guest")
+  // The library gives them pasts, which are the same on every device.
+  sample.add_observer("Dana", no_past, record: record_of(dana))
+  sample.add_observer("Marcus", no_past, record: record_of(marcus))
+  sample.add_observer("Guest", no_past)
   sample
 }
 

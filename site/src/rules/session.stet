@@ -1,12 +1,42 @@
 // A session is one role play: who observed it, what they tapped, and what they said about it after.
+import codec
 import json { Json }
+import sha256
 import ./highlights { Span }
+import ./history { Change, History, union }
 import ./matching { Tolerance }
 import ./taps { Millis, Record, longest_recording }
 
 pub const usual_tolerance = 3000
 
-pub data Observer { key id: Int, name: Text, record: Record }
+// What a merge needs to know of an observer's past. Every copy of them has seen the change that
+// added them, which is how they're recognized.
+pub data Past {
+  taps: History,
+  name: History,
+  // Renames from elsewhere that lost to the name here. Only a new rename counts as later than them.
+  rival_names: List<Change>,
+  // Whether they were added by an earlier page, which kept no past.
+  is_partial: Bool,
+}
+
+pub fn Past.new(first: Change, is_partial: Bool = false) -> Past {
+  Past { taps: History(first), name: History(first), rival_names: [], is_partial }
+}
+
+fn Past.retapped(self, change: Change) -> Past { Past { ..copy self, taps: @taps.after(change) } }
+
+fn Past.renamed(self, change: Change) -> Past {
+  name = History { seen: union(@name.seen, @rival_names), latest: @name.latest }
+  Past { ..copy self, name: name.after(change), rival_names: [] }
+}
+
+const no_history = History { seen: [], latest: [] }
+pub const no_past = Past { taps: no_history, name: no_history, rival_names: [], is_partial: true }
+
+pub data Observer { key id: Int, name: Text, record: Record, past: Past = no_past }
+
+pub fn Observer.has_past(self) -> Bool { not @past.taps.seen.is_empty() }
 
 // A tap is saved under its observer's id, so two who shared one would overwrite each other's taps.
 pub spec fn has_distinct_ids(observers: [Observer]) -> Bool {
@@ -46,24 +76,68 @@ pub fn Session.observer(self, id: Int) -> read Observer? {
 }
 
 // Returns the new observer's id.
-pub fn Session.add_observer(edit self, name: Str, record: Record = Record()) -> ignorable Int {
+pub fn Session.add_observer(
+  edit self,
+  name: Str,
+  past: Past,
+  record: Record = Record(),
+) -> ignorable Int {
   claim every observer in old @observers { observer.id != result }
-  claim @observers == old @observers + [Observer { id: result, name, record }]
+  claim @observers == old @observers + [Observer { id: result, name, record, past }]
   claim identical(self, Session { ..old self, observers: @observers })
 
   id = (@observers.map(observer => observer.id).max() else 0) + 1
-  @observers.push(Observer { id, name, record })
+  @observers.push(Observer { id, name, record, past })
   id
 }
 
-pub fn Session.set_record(edit self, id: Int, record: Record) {
+// Gives a past to each observer who has none. It starts from their name and taps, so devices that
+// have the same old record give it the same past.
+pub fn Session.with_pasts(self) -> Session {
+  claim identical(result, Session { ..self, observers: result.observers })
+  claim result.observers.size == @observers.size
+  claim every i, observer in @observers {
+    result.observers[i].has_past()
+      and identical(result.observers[i], Observer { ..observer, past: result.observers[i].past })
+      and (not observer.has_past() or identical(result.observers[i], observer))
+  }
+
+  observers = List.filled_by(@observers.size, i => {
+    if @observers[i].has_past() {
+      @observers[i]
+    } else {
+      Observer { ..@observers[i], past: first_past(@observers, i) }
+    }
+  })
+
+  Session { ..self, observers }
+}
+
+fn first_past(observers: [Observer], position: Int) -> Past {
+  require 0 <= position < observers.size
+
+  // Only their order tells apart namesakes who have the same taps, or who haven't started.
+  Observer { name, record, .. } = observers[position]
+  lookalikes = observers[..position].count(other => {
+    other.name == name and (record.taps.is_empty() or other.record == record)
+  })
+
+  digest = sha256.sha256("{lookalikes} {json.encode(record)} {name}")
+  Past(Change(codec.hex(digest[..16])), is_partial: true)
+}
+
+pub fn Session.set_record(edit self, id: Int, record: Record, change: Change) {
   // Nobody else's taps change.
-  claim @observers
-    == (old @observers).map(it => if it.id == id { Observer { ..it, record } } else { it })
+  claim @observers == (old @observers).map(it => {
+    if it.id == id { Observer { ..it, record, past: it.past.retapped(change) } } else { it }
+  })
+
   claim identical(self, Session { ..old self, observers: @observers })
 
   for edit observer in @observers {
-    if observer.id == id { observer.record = record }
+    if observer.id == id {
+      (observer.record, observer.past) = (record, observer.past.retapped(change))
+    }
   }
 }
 
@@ -87,15 +161,18 @@ pub fn Session.remove_observer(edit self, shown: Observer) -> Bool {
 }
 
 // Renames the observer who has this id and still has this name.
-pub fn Session.rename_observer(edit self, shown: Observer, name: Str) {
+pub fn Session.rename_observer(edit self, shown: Observer, name: Str, change: Change) {
   claim @observers == (old @observers).map(it => {
-    if it.id == shown.id and it.name == shown.name { Observer { ..it, name } } else { it }
+    is_renamed = it.id == shown.id and it.name == shown.name and name != it.name
+    if is_renamed { Observer { ..it, name, past: it.past.renamed(change) } } else { it }
   })
 
   claim identical(self, Session { ..old self, observers: @observers })
 
   for edit observer in @observers {
-    if observer.id == shown.id and observer.name == shown.name { observer.name = name }
+    if observer.id == shown.id and observer.name == shown.name and name != shown.name {
+      (observer.name, observer.past) = (name, observer.past.renamed(change))
+    }
   }
 }
 

@@ -14,12 +14,12 @@ test "a number isn't given if someone already has that name" {
 test "a new observer doesn't get the id of one who's still there" {
   var session = session_of([("Ann", ""), ("Bo", "")])
   session.observers.remove(0)
-  expect session.add_observer("Cy") == 3
+  expect session.add_observer("Cy", no_past) == 3
 }
 
 test "a record replaces only its own observer's" {
   var session = session_of([("Ann", "O"), ("Bo", "C")])
-  session.set_record(2, record("RR"))
+  session.set_record(2, record("RR"), Change("a"))
   expect session.observers.map(observer => observer.record) == [record("O"), record("RR")]
 }
 
@@ -61,7 +61,7 @@ test "only a file of another length is doubted, and only once there are taps" {
   var session = session_of([("Ann", "")])
   session.recording = Recording { name: "a.mp4", length: 60_000 }
   expect session.fits(Recording { name: "b.mp4", length: 90_000 })
-  session.set_record(1, record("O"))
+  session.set_record(1, record("O"), Change("a"))
   expect not session.fits(Recording { name: "a.mp4", length: 57_999 })
   expect session.fits(Recording { name: "copy.mp4", length: 62_000 })
 }
@@ -73,4 +73,21 @@ test "a file that doesn't give its length goes by its name, and leaves a known l
   expect session.fits(Recording { name: "a.webm", length: none })
   session.set_recording(Recording { name: "a.webm", length: none })
   expect session.length() == 60_000
+}
+
+fn pasts(observers: [(Str, Str)]) -> List<Past> {
+  session_of(observers).with_pasts().observers.map(observer => observer.past)
+}
+
+test "an old record gets the same past on every device, and no two of one session get the same" {
+  all = pasts([("Bo", "OC"), ("Bo", "OA"), ("Cy", "OA"), ("Bo", "OA"), ("Bo", ""), ("Bo", "")])
+  expect Set.of(all.map(past => past.taps.seen[0].sitting)).size == 6
+  expect pasts([("Bo", "OA")]) == [all[1]]
+}
+
+test "saving the name that an observer already has isn't a rename" {
+  before = session_of([("Ann", "O")]).with_pasts()
+  var session = copy before
+  session.rename_observer(before.observers[0], "Ann", Change("a"))
+  expect session == before
 }

@@ -1,11 +1,14 @@
 // Changes one observer's record, with Undo.
+import page
 import extra/undo
+import ../rules/history { Change }
 import ../rules/taps { Record, Tap }
 import ./library
 
 pub helper editor(session_id: Str, observer_id: Int) {
   var history = undo.History<Record>.new(max_steps: 200)
   var last_saved = Record()
+  var last_change: Change? = none
 
   live record = library.find(session_id)?.observer(observer_id)?.record else Record()
 
@@ -45,6 +48,11 @@ pub helper editor(session_id: Str, observer_id: Int) {
 
   fn save(changed: Record) {
     @last_saved = changed
-    library.change(session_id, (edit session) => session.set_record(observer_id, changed))
+    library.change(session_id, (edit session) => {
+      observer = session.observer(observer_id) else return
+      step = observer.past.taps.next_change(@last_change, page.uuid())
+      session.set_record(observer_id, changed, step)
+      @last_change = step
+    })
   }
 }

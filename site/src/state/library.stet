@@ -17,7 +17,10 @@ pub live sessions: List<Session> = {
   all.sorted_by(session => -session.created.ms())
 }
 
-pub fn find(id: Str) -> Session? { @sessions.first_where(session => session.id == id) }
+// An earlier page's observers get their pasts here, before anything can change them.
+pub fn find(id: Str) -> Session? {
+  @sessions.first_where(session => session.id == id)?.with_pasts()
+}
 
 fn is_surely_absent(id: Str) -> Bool {
   is_listed = @saved.all.has(id) or @saved.unreadable.has(id)

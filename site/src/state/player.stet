@@ -90,7 +90,8 @@ pub fn catch_up() {
   reached = (element.current_time * 1000.0).to_int_clamped(0, longest_recording)
 
   // A video may also end before the place that was asked for.
-  is_where_asked = (reached - @position).abs() < landing_error or (element.ended and reached < @position)
+  is_where_asked =
+    (reached - @position).abs() < landing_error or (element.ended and reached < @position)
   if not @is_playing and not is_where_asked { restart_clock(reached) }
 }
 

@@ -3,8 +3,9 @@ import icons { Icon }
 import page
 import router
 import ../rules/comparison { compare }
+import ../rules/history { Change }
 import ../rules/sample
-import ../rules/session { Session }
+import ../rules/session { Past, Session }
 import ../state/library
 import ./ladder { Ladder, Legend }
 import ./session_form { Details, SessionForm }
@@ -48,8 +49,10 @@ view Sessions() {
 
   fn begin_draft() {
     var session = Session { id: "", title: "", created: Clock.now() }
-    session.add_observer("Supervisor")
-    session.add_observer("Second observer")
+    for name in ["Supervisor", "Second observer"] {
+      session.add_observer(name, Past(Change(page.uuid())))
+    }
+
     @draft = session
   }
 

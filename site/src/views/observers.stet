@@ -1,9 +1,11 @@
 // Asks who is about to code, so that nobody opens on another observer's taps.
 import icons { Icon }
+import page
 import unicode
 import widgets/dialog
 import widgets/toasts
-import ../rules/session { Observer, Session }
+import ../rules/history { Change }
+import ../rules/session { Observer, Past, Session }
 import ../state/library
 
 pub view Observers(session: Session) {
@@ -12,7 +14,10 @@ pub view Observers(session: Session) {
   live trimmed_name = Text(unicode.trim(@name))
 
   fn add() {
-    library.change(session.id, (edit it) => it.add_observer(@trimmed_name))
+    library.change(
+      session.id,
+      (edit it) => it.add_observer(@trimmed_name, Past(Change(page.uuid()))),
+    )
     @name = ""
   }
 

@@ -1,6 +1,8 @@
 // Asks for a session's title and its observers' names.
+import page
 import unicode
 import widgets/dialog
+import ../rules/history { Change }
 import ../rules/session { Observer, Session }
 
 pub view SessionForm(session: Session, heading: Str, accept: Str, on.save: Details, on.close) {
@@ -36,5 +38,7 @@ pub type Details { title: Text, shown: List<Observer>, names: List<Text> }
 // Changes only the title and the names, since taps may have come in while the form was open.
 pub fn Details.apply(self, edit session: Session) {
   session.title = unicode.trim(@title)
-  for i, observer in @shown { session.rename_observer(observer, unicode.trim(@names[i])) }
+  for i, observer in @shown {
+    session.rename_observer(observer, unicode.trim(@names[i]), Change(page.uuid()))
+  }
 }
