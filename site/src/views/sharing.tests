@@ -1,12 +1,7 @@
-import test_tabs { BrowserTab, css, open_tab }
-import ./steps { compare_sample, new_session }
+import test_tabs { BrowserTab, css, open_tab, wait }
+import ./steps { compare_sample, new_session, open_file }
 
 with test_tabs
-
-fn open_file(tab: BrowserTab, contents: [u8]) {
-  tab.add_file("session.json", "application/json", contents)
-  tab.type(css("input[type=file]"), "session.json")
-}
 
 fn code_and_save(tab: BrowserTab, name: Str, keys: [Str]) -> List<u8> {
   tab.click("Code as {name}")
@@ -91,4 +86,197 @@ test "the comparison downloads as a spreadsheet" {
   lines = tab.downloads()[0].text().lines()
   expect lines.size == 22
     and lines[3] == "19.500,Open question,21.200,Closed question,Different labels"
+}
+
+// Each of these helpers starts and ends on the session's first screen.
+fn correct(tab: BrowserTab, name: Str, buttons: [Str]) {
+  tab.click("Code as {name}")
+  for button in buttons { tab.click(button) }
+  tab.click("Code")
+}
+
+fn code_at(tab: BrowserTab, name: Str, taps: [(Int, Str)]) {
+  tab.click("Code as {name}")
+  for (second, label) in taps {
+    tab.type("Position", "{second}")
+    tab.click(label)
+  }
+
+  tab.click("Code")
+}
+
+fn rename_second(tab: BrowserTab, name: Str) {
+  tab.click("Session menu")
+  tab.click("Rename…")
+  tab.type("Observer 2", name)
+  tab.click("Save")
+}
+
+fn save(tab: BrowserTab) -> List<u8> {
+  tab.click("Save a session file")
+  tab.downloads().last()?.body else panic("nothing was saved")
+}
+
+// Opens a file, and gives the message.
+fn receive(tab: BrowserTab, file: [u8]) -> Text {
+  open_file(tab, file)
+  message = tab.texts(css(".toast")).join(" ").replace(" ×", "")
+  wait(20s)
+  message
+}
+
+fn records(tab: BrowserTab) -> List<Text> {
+  tab.texts(css("li b")).map(name => {
+    tab.click("Code as {name}")
+    letters = tab.texts(css(`.choice [aria-pressed="true"]`)).reversed().join("")
+    tab.click("Code")
+    "{name}:{letters}"
+  })
+}
+
+// Kappa, and how many taps have the same label, different labels, or are only one observer's.
+fn figures(tab: BrowserTab) -> Text {
+  tab.click("Compare")
+  found = tab.texts(css(".kappa > :first-child")) + tab.texts(css(".counts dd"))
+  tab.click("Code")
+  found.join(" ")
+}
+
+fn device_with(browser: Str, file: [u8]) -> BrowserTab {
+  tab = open_tab("/", browser: browser)
+  _ = receive(tab, file)
+  tab
+}
+
+// Gives Ann's device and Bo's, the file that she sent, and the one that he sends back.
+fn coded_apart() -> (BrowserTab, BrowserTab, List<u8>, List<u8>) {
+  ann = new_session("Week 1")
+  code_at(ann, "Ann", [(5, "Open question"), (10, "Reflection"), (15, "Closed question")])
+  sent = save(ann)
+  bo = device_with("laptop", sent)
+  code_at(bo, "Bo", [(6, "Open question"), (11, "Advice"), (16, "Closed question")])
+  first = save(bo)
+  (ann, bo, sent, first)
+}
+
+const nothing_new = "Everything in that file was here already."
+
+test "a relabeled tap replaces the old one" {
+  (ann, bo, _, first) = coded_apart()
+  expect receive(ann, first) == "Added 3 taps for Bo." and figures(ann) == "κ 0.57 2 1 0 0"
+  correct(bo, "Bo", ["Reflection at 0:11.0"])
+  second = save(bo)
+  expect receive(ann, second) == "Updated Bo’s taps."
+  expect receive(ann, first) == nothing_new and receive(ann, second) == nothing_new
+  expect records(ann) == ["Ann:ORC", "Bo:ORC"] and figures(ann) == "κ 1.00 3 0 0 0"
+}
+
+test "a deleted last tap goes, and an older file doesn't bring it back" {
+  (ann, bo, _, first) = coded_apart()
+  _ = receive(ann, first)
+  correct(bo, "Bo", ["Delete the tap at 0:16.0"])
+  expect receive(ann, save(bo)) == "Updated Bo’s taps."
+  expect figures(ann) == "κ 0.33 1 1 1 0"
+  ann.reload()
+  expect receive(ann, first) == nothing_new and records(ann) == ["Ann:ORC", "Bo:OA"]
+}
+
+test "a correction and a new name that were made here meanwhile both stand" {
+  (ann, bo, _, first) = coded_apart()
+  correct(ann, "Ann", ["Closed question at 0:05.0"])
+  rename_second(ann, "Bo Lind")
+  expect receive(ann, first) == "Added 3 taps for Bo Lind."
+  expect records(ann) == ["Ann:CRC", "Bo Lind:OAC"]
+  expect receive(bo, save(ann)) == "Updated Ann’s taps. Bo is now called Bo Lind."
+  expect records(bo) == ["Ann:CRC", "Bo Lind:OAC"]
+}
+
+test "a record that was changed in both places is kept twice, and each copy then goes its own way" {
+  (ann, bo, _, first) = coded_apart()
+  _ = receive(ann, first)
+  correct(ann, "Bo", ["Reflection at 0:11.0"])
+  correct(bo, "Bo", ["Closed question at 0:06.0", "Delete the tap at 0:16.0"])
+  expect receive(ann, save(bo))
+    == "Bo’s record was changed in both places, so it’s kept twice, as “Bo” and “Bo (2)”."
+  expect records(ann) == ["Ann:ORC", "Bo:ORC", "Bo (2):CA"]
+  code_at(bo, "Bo", [(21, "Reflection")])
+  expect receive(ann, save(bo)) == "Added 1 tap for Bo (2)."
+  expect records(ann) == ["Ann:ORC", "Bo:ORC", "Bo (2):CAR"]
+}
+
+test "two people who code in one empty place both arrive, whichever file is opened first" {
+  (ann, _, sent, from_bo) = coded_apart()
+  cy = device_with("phone", sent)
+  rename_second(cy, "Cy")
+  code_at(cy, "Cy", [(7, "Advice")])
+  from_cy = save(cy)
+  for file in if each(true, false) { [from_cy, from_bo] } else { [from_bo, from_cy] } {
+    _ = receive(ann, file)
+  }
+
+  expect records(ann).sorted() == ["Ann:ORC", "Bo:OAC", "Cy:A"]
+}
+
+test "Undo and Redo travel, and a change that was undone is still a change" {
+  (ann, bo, _, _) = coded_apart()
+  bo.click("Code as Bo")
+  bo.click("Reflection at 0:11.0")
+  for (button, letters) in [("Undo", "OAC"), ("Redo", "ORC"), ("Undo", "OAC")] {
+    bo.click(button)
+    bo.click("Session menu")
+    _ = receive(ann, save(bo))
+    expect records(ann) == ["Ann:ORC", "Bo:{letters}"]
+  }
+
+  bo.click("Code")
+  correct(bo, "Bo", ["Delete the tap at 0:16.0"])
+  correct(ann, "Bo", ["Advice at 0:06.0", "Undo"])
+  _ = receive(ann, save(bo))
+  expect records(ann) == ["Ann:ORC", "Bo:OAC", "Bo (2):OA"]
+}
+
+test "observers who were added separately stay separate, even with one name" {
+  (ann, bo, _, _) = coded_apart()
+  for tab in [ann, bo] {
+    tab.type("Another observer’s name", "Cy")
+    tab.click("Add")
+  }
+
+  code_at(bo, "Cy", [(7, "Advice")])
+  _ = receive(ann, save(bo))
+  expect records(ann) == ["Ann:ORC", "Bo:OAC", "Cy:", "Cy (2):A"]
+}
+
+// This is how the page saved a session before it kept pasts.
+const old_session = `{"id":"week-1","title":"Week 1","created":"2027-01-04T09:00:00.000Z",`
+  + `"observers":[{"id":1,"name":"Ann","record":{"taps":[{"at":5000,"code":"open"},`
+  + `{"at":10000,"code":"reflection"},{"at":15000,"code":"closed"}]}},`
+  + `{"id":2,"name":"Bo","record":{"taps":[{"at":6000,"code":"open"},`
+  + `{"at":11000,"code":"advice"},{"at":16000,"code":"closed"}]}}],"tolerance":3000,`
+  + `"notes":[{"span":{"from":10000,"to":11000},"text":"Ask Sam.","is_talked_over":false}]}`
+
+const old_file = `{"format":"counseling-practice-coder/1","session":` + old_session + "}"
+
+fn device_that_kept_it(browser: Str) -> BrowserTab {
+  tab = open_tab("/", browser: browser)
+  tab.store_file("sessions/week-1", old_session.bytes)
+  tab.visit("/?session=week-1")
+  tab
+}
+
+test "an old file or saved session opens whole, and corrections travel from then on" {
+  ann = if each(true, false) { device_with("desk", old_file) } else { device_that_kept_it("desk") }
+  expect receive(ann, old_file) == nothing_new and records(ann) == ["Ann:ORC", "Bo:OAC"]
+  bo = if each(true, false) {
+    device_with("laptop", save(ann))
+  } else {
+    device_that_kept_it("laptop")
+  }
+
+  correct(bo, "Bo", ["Reflection at 0:11.0"])
+  ann.reload()
+  expect receive(ann, save(bo)) == "Updated Bo’s taps."
+  expect records(ann) == ["Ann:ORC", "Bo:ORC"] and figures(ann) == "κ 1.00 3 0 0 0"
+  ann.click("Compare")
+  expect ann.texts(css(".written")) == ["Ask Sam."]
 }

@@ -1,5 +1,5 @@
 // Steps that several page tests take.
-import test_tabs { BrowserTab, open_tab }
+import test_tabs { BrowserTab, css, open_tab }
 
 // Opens the page, and creates a session that Ann and Bo observe.
 pub fn new_session(title: Str) -> BrowserTab {
@@ -10,6 +10,11 @@ pub fn new_session(title: Str) -> BrowserTab {
   tab.type("Observer 2", "Bo")
   tab.click("Create")
   tab
+}
+
+pub fn open_file(tab: BrowserTab, contents: [u8]) {
+  tab.add_file("session.json", "application/json", contents)
+  tab.type(css("input[type=file]"), "session.json")
 }
 
 // Dana's and Marcus's records of the sample.
