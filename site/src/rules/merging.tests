@@ -1,9 +1,10 @@
 import ./helpers { session_of, tap }
 import ./highlights { Span }
-import ./session { Recording }
+import ./session { Recording, no_past }
 
+// These files have no pasts. travel.tests has the ones that do.
 fn merged(ours: [(Str, Str)], theirs: [(Str, Str)]) -> List<Text> {
-  var session = session_of(ours)
+  var session = session_of(ours).with_pasts()
   merge(edit session, session_of(theirs))
   listed(session)
 }
@@ -60,7 +61,7 @@ test "opening a file twice is the same as opening it once" (
   ours: [(Name, Letters)],
   theirs: [(Name, Letters)],
 ) {
-  var once = generated(ours)
+  var once = generated(ours).with_pasts()
   merge(edit once, generated(theirs))
   var twice = copy once
   merge(edit twice, generated(theirs))
@@ -76,8 +77,10 @@ test "a copy that has only been coded further comes back as it is" (
     if is_coded { theirs.observers[i].record.add(tap(100 + i, :reflection)) }
   }
 
+  ours = ours.with_pasts()
   merge(edit ours, theirs)
-  expect ours == theirs
+  expect Session { ..ours, observers: ours.observers.map(it => Observer { ..it, past: no_past }) }
+    == theirs
 }
 
 test "two notes on one moment are both kept, and only once" {
@@ -116,4 +119,13 @@ test "observers in a file that was edited by hand get ids of their own" {
   var edited = session_of([("Ann", "O"), ("Bo", "C")])
   edited.observers[1].id = 1
   expect adopt(edited) == session_of([("Ann", "O"), ("Bo", "C")])
+}
+
+test "namesakes with the same taps aren't swapped when their file is opened again" {
+  file = session_of([("Ann", "OC"), ("Ann", "OC")])
+  var once = session_of([("Ann", "A"), ("Ann", "")]).with_pasts()
+  merge(edit once, file)
+  var twice = copy once
+  merge(edit twice, file)
+  expect twice == once
 }

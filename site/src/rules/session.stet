@@ -27,7 +27,7 @@ pub fn Past.new(first: Change, is_partial: Bool = false) -> Past {
 fn Past.retapped(self, change: Change) -> Past { Past { ..copy self, taps: @taps.after(change) } }
 
 fn Past.renamed(self, change: Change) -> Past {
-  name = History { seen: union(@name.seen, @rival_names), latest: @name.latest }
+  name = History { seen: union(@name.seen, @rival_names), latest: copy @name.latest }
   Past { ..copy self, name: name.after(change), rival_names: [] }
 }
 

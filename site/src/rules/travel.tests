@@ -25,7 +25,7 @@ fn devices(is_from_old_page: Bool) -> Devices {
 fn Devices.set_taps(edit self, device: Device, position: Int, taps: [Tap]) {
   @changes_made += 1
   observer = copy @copies[device].observers[position]
-  change = observer.past.taps.next_change(@last_changes[device], "sitting {@changes_made}")
+  change = observer.past.taps.next_change(@last_changes[device], Change("sitting {@changes_made}"))
   @copies[device].set_record(observer.id, Record.of(taps), change)
   @last_changes[device] = change
 }

@@ -1,5 +1,4 @@
 // Changes one observer's record, with Undo.
-import page
 import extra/undo
 import ../rules/history { Change }
 import ../rules/taps { Record, Tap }
@@ -50,7 +49,7 @@ pub helper editor(session_id: Str, observer_id: Int) {
     @last_saved = changed
     library.change(session_id, (edit session) => {
       observer = session.observer(observer_id) else return
-      step = observer.past.taps.next_change(@last_change, page.uuid())
+      step = observer.past.taps.next_change(@last_change, Change.random())
       session.set_record(observer_id, changed, step)
       @last_change = step
     })

@@ -50,7 +50,7 @@ view Sessions() {
   fn begin_draft() {
     var session = Session { id: "", title: "", created: Clock.now() }
     for name in ["Supervisor", "Second observer"] {
-      session.add_observer(name, Past(Change(page.uuid())))
+      session.add_observer(name, Past(Change.random()))
     }
 
     @draft = session

@@ -1,6 +1,5 @@
 // Asks who is about to code, so that nobody opens on another observer's taps.
 import icons { Icon }
-import page
 import unicode
 import widgets/dialog
 import widgets/toasts
@@ -14,10 +13,7 @@ pub view Observers(session: Session) {
   live trimmed_name = Text(unicode.trim(@name))
 
   fn add() {
-    library.change(
-      session.id,
-      (edit it) => it.add_observer(@trimmed_name, Past(Change(page.uuid()))),
-    )
+    library.change(session.id, (edit it) => it.add_observer(@trimmed_name, Past(Change.random())))
     @name = ""
   }
 

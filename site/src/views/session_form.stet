@@ -1,5 +1,4 @@
 // Asks for a session's title and its observers' names.
-import page
 import unicode
 import widgets/dialog
 import ../rules/history { Change }
@@ -39,6 +38,6 @@ pub type Details { title: Text, shown: List<Observer>, names: List<Text> }
 pub fn Details.apply(self, edit session: Session) {
   session.title = unicode.trim(@title)
   for i, observer in @shown {
-    session.rename_observer(observer, unicode.trim(@names[i]), Change(page.uuid()))
+    session.rename_observer(observer, unicode.trim(@names[i]), Change.random())
   }
 }

@@ -5,8 +5,8 @@ import uploads { FileButton }
 import widgets/dialog
 import widgets/toasts
 import ../rules/exports { read_session, write_session }
-import ../rules/merging { adopt, merge }
-import ../rules/session { Session }
+import ../rules/merging { adopt, merge, twin_of }
+import ../rules/session { Observer, Session, no_past }
 import ../state/library
 
 // No session comes near this size, so a larger file is most likely the recording.
@@ -61,20 +61,40 @@ fn take_in(theirs: Session) -> Text {
 }
 
 fn describe_merge(before: Session, after: Session) -> Text {
-  if before == after { return "Everything in that file was here already." }
-  var news = List<Text>()
-  for observer in after.named_observers() {
-    added = observer.record.taps.size - (before.observer(observer.id)?.record.taps.size else 0)
-    if added > 0 {
-      news.push("{added.with_noun("tap", "taps")} for {observer.name}")
+  if as_shown(before) == as_shown(after) { return "Everything in that file was here already." }
+  (old_names, new_names) = (before.named_observers(), after.named_observers())
+  var additions = List<Text>(), news = List<Text>()
+
+  // A merge leaves our observers in their places, and adds any others after them.
+  for i, observer in new_names {
+    (name, taps) = (observer.name, observer.record.taps)
+    if i >= old_names.size and twin_of(observer, before.observers) is some(twin) {
+      first = new_names[twin].name
+      news.push(
+        "{first}’s record was changed in both places, so it’s kept twice, as “{first}” and “{name}”."
+      )
+      continue
+    }
+
+    earlier = old_names.get(i)?.record.taps else []
+    if taps.size < earlier.size or taps[..earlier.size] != earlier {
+      news.push("Updated {name}’s taps.")
+    } else if taps.size > earlier.size {
+      additions.push("{(taps.size - earlier.size).with_noun("tap", "taps")} for {name}")
+    }
+
+    if i < old_names.size and before.observers[i].name != after.observers[i].name {
+      news.push("{old_names[i].name} is now called {name}.")
     }
   }
 
-  if news.is_empty() {
-    "Merged the file, which had no new taps."
-  } else {
-    "Added {news.join(" and ")}."
-  }
+  if not additions.is_empty() { news.insert(0, "Added {additions.join(" and ")}.") }
+  if news.is_empty() { "Merged the file, which had no new taps." } else { news.join(" ") }
+}
+
+// A file may add to a past without changing anything that a person sees.
+fn as_shown(session: Session) -> Session {
+  Session { ..session, observers: session.observers.map(it => Observer { ..it, past: no_past }) }
 }
 
 pub view Sharing(session: Session) {

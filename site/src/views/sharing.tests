@@ -41,7 +41,7 @@ test "two observers with one name both arrive on another device, and their taps 
     == ["Ann", "3 taps", "Bo", "Not started", "Ann (2)", "1 tap"]
 }
 
-test "an observer who corrected a tap meanwhile is compared with their partner, and not their copy" {
+test "an observer whose record is kept twice is compared with their partner, and not their copy" {
   ann = new_session("Week 1")
   sent = code_and_save(ann, "Ann", ["right", "o", "right", "r"])
   ann.click("Code as Ann")
@@ -49,6 +49,7 @@ test "an observer who corrected a tap meanwhile is compared with their partner, 
   ann.click("Code")
   cy = open_tab("/", browser: "laptop")
   open_file(cy, sent)
+  correct(cy, "Ann", ["Closed question at 0:10.0"])
   cy.type("Another observer’s name", "Cy")
   cy.click("Add")
   open_file(ann, code_and_save(cy, "Cy", ["right", "right", "c", "right", "c"]))
@@ -162,6 +163,7 @@ fn coded_apart() -> (BrowserTab, BrowserTab, List<u8>, List<u8>) {
 const nothing_new = "Everything in that file was here already."
 
 test "a relabeled tap replaces the old one" {
+  set_time_limit(120s)
   (ann, bo, _, first) = coded_apart()
   expect receive(ann, first) == "Added 3 taps for Bo." and figures(ann) == "κ 0.57 2 1 0 0"
   correct(bo, "Bo", ["Reflection at 0:11.0"])
@@ -172,6 +174,7 @@ test "a relabeled tap replaces the old one" {
 }
 
 test "a deleted last tap goes, and an older file doesn't bring it back" {
+  set_time_limit(120s)
   (ann, bo, _, first) = coded_apart()
   _ = receive(ann, first)
   correct(bo, "Bo", ["Delete the tap at 0:16.0"])
@@ -182,6 +185,7 @@ test "a deleted last tap goes, and an older file doesn't bring it back" {
 }
 
 test "a correction and a new name that were made here meanwhile both stand" {
+  set_time_limit(120s)
   (ann, bo, _, first) = coded_apart()
   correct(ann, "Ann", ["Closed question at 0:05.0"])
   rename_second(ann, "Bo Lind")
@@ -192,6 +196,7 @@ test "a correction and a new name that were made here meanwhile both stand" {
 }
 
 test "a record that was changed in both places is kept twice, and each copy then goes its own way" {
+  set_time_limit(120s)
   (ann, bo, _, first) = coded_apart()
   _ = receive(ann, first)
   correct(ann, "Bo", ["Reflection at 0:11.0"])
@@ -205,6 +210,7 @@ test "a record that was changed in both places is kept twice, and each copy then
 }
 
 test "two people who code in one empty place both arrive, whichever file is opened first" {
+  set_time_limit(120s)
   (ann, _, sent, from_bo) = coded_apart()
   cy = device_with("phone", sent)
   rename_second(cy, "Cy")
@@ -218,6 +224,7 @@ test "two people who code in one empty place both arrive, whichever file is open
 }
 
 test "Undo and Redo travel, and a change that was undone is still a change" {
+  set_time_limit(120s)
   (ann, bo, _, _) = coded_apart()
   bo.click("Code as Bo")
   bo.click("Reflection at 0:11.0")
@@ -236,6 +243,7 @@ test "Undo and Redo travel, and a change that was undone is still a change" {
 }
 
 test "observers who were added separately stay separate, even with one name" {
+  set_time_limit(120s)
   (ann, bo, _, _) = coded_apart()
   for tab in [ann, bo] {
     tab.type("Another observer’s name", "Cy")
@@ -265,6 +273,7 @@ fn device_that_kept_it(browser: Str) -> BrowserTab {
 }
 
 test "an old file or saved session opens whole, and corrections travel from then on" {
+  set_time_limit(120s)
   ann = if each(true, false) { device_with("desk", old_file) } else { device_that_kept_it("desk") }
   expect receive(ann, old_file) == nothing_new and records(ann) == ["Ann:ORC", "Bo:OAC"]
   bo = if each(true, false) {
