@@ -31,6 +31,9 @@ pub data History { seen: List<Change>, latest: List<Change> }
 pub fn History.new(first: Change) -> History { History { seen: [first], latest: [first] } }
 
 pub fn History.after(self, change: Change) -> History {
+  claim result.latest == [change] and has_change(result.seen, change)
+  claim every earlier in @seen { has_change(result.seen, earlier) }
+
   History { seen: union(@seen, [change]), latest: [change] }
 }
 

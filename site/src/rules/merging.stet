@@ -19,6 +19,10 @@ spec fn has_seen(observer: Observer, other: Observer) -> Bool {
   every change in other.past.taps.seen { has_change(observer.past.taps.seen, change) }
 }
 
+spec fn has_seen_latest(observer: Observer, other: Observer) -> Bool {
+  any change in other.past.taps.latest { has_change(observer.past.taps.seen, change) }
+}
+
 spec fn has_seen_all(ours: [Observer], theirs: [Observer]) -> Bool {
   every arrival in theirs {
     any observer in ours { has_seen(observer, arrival) }
@@ -39,8 +43,29 @@ spec fn may_give_way(dropped: Observer, kept: Observer, is_old_file: Bool) -> Bo
   } else {
     dropped.record.taps.is_empty()
       or has_seen(kept, dropped)
-      or any change in dropped.past.taps.latest { has_change(kept.past.taps.seen, change) }
+      or has_seen_latest(kept, dropped)
   }
+}
+
+spec fn are_only_relatives(ours: [Observer], i: Int, theirs: [Observer], k: Int) -> Bool {
+  0 <= i < ours.size and 0 <= k < theirs.size
+    and every j, observer in ours { are_related(observer, theirs[k]) == (j == i) }
+    and every j, arrival in theirs { are_related(ours[i], arrival) == (j == k) }
+}
+
+// Whether the taps have changed in this copy alone since the two parted.
+spec fn is_ahead(observer: Observer, other: Observer) -> Bool {
+  has_seen(observer, other) and not has_seen(other, observer) and has_seen_latest(observer, other)
+}
+
+spec fn needs_one_record(ours: Observer, arrival: Observer) -> Bool {
+  has_seen(ours, arrival) or is_ahead(arrival, ours) or ours.record == arrival.record
+    or ours.record.taps.is_empty() or arrival.record.taps.is_empty()
+}
+
+spec fn stands(merged: Observer, ours: Observer, arrival: Observer) -> Bool {
+  (not has_seen(ours, arrival) or merged.record == ours.record)
+    and (not is_ahead(arrival, ours) or merged.record == arrival.record)
 }
 
 spec fn is_renamed_since(observer: Observer, other: Observer) -> Bool {
@@ -80,6 +105,15 @@ pub fn merge(edit ours: Session, theirs: Session) -> ignorable List<Int> {
       result[k] == i
         and ours.observers[i].name == file[k].name
         and is_renamed_since(file[k], observer)
+    }
+  }
+
+  // Where each copy has one record of an observer, the one that alone has changed stands.
+  claim every k, i in result {
+    every here, observer in before {
+      if not is_old and are_only_relatives(before, here, file, k) and needs_one_record(observer, file[k]) {
+        i == here and stands(ours.observers[i], observer, file[k])
+      }
     }
   }
 
@@ -144,6 +178,12 @@ pub fn merge(edit ours: Session, theirs: Session) -> ignorable List<Int> {
           and (i >= before.size or found[done] == i))
     }
 
+    invariant every done, i in places {
+      if found[done] is some(here) and not is_old and are_related(before[here], arrivals[done]) and needs_one_record(before[here], arrivals[done]) {
+        i == here and stands(ours.observers[i], before[here], arrivals[done])
+      }
+    }
+
     // Those who have yet to be found are as they were.
     invariant every next in k..found.size {
       if found[next] is some(i) { identical(ours.observers[i], before[i]) }
@@ -172,6 +212,13 @@ pub fn merge(edit ours: Session, theirs: Session) -> ignorable List<Int> {
   places
 }
 
+// Once a file has been opened here, so has in effect any earlier one from its device, and that stays
+// true however this copy is then changed. So by merge's claim, opening one changes nobody's taps.
+pub proof fn earlier_files_stay_seen(here_now: [Observer], here: [Observer], file: [Observer], earlier: [Observer]) {
+  require has_seen_all(here_now, here) and has_seen_all(here, file) and has_seen_all(file, earlier)
+  claim has_seen_all(here_now, earlier)
+}
+
 // One of ours who has already seen every change to this observer's taps, if any has.
 fn seen_by(ours: [Observer], arrival: Observer) -> Int? {
   claim if result is some(i) { 0 <= i < ours.size and has_seen(ours[i], arrival) }
@@ -193,6 +240,10 @@ fn taps_winner(ours: Observer, arrival: Observer, is_old_file: Bool) -> Winner? 
 
   claim if not is_old_file and are_related(ours, arrival) and has_seen(ours, arrival) {
     result == :ours
+  }
+
+  claim if not is_old_file and are_related(ours, arrival) {
+    (result is not none or not needs_one_record(ours, arrival)) and (result == :theirs or not is_ahead(arrival, ours))
   }
 
   is_same = ours.record == arrival.record
@@ -254,12 +305,27 @@ fn counterparts(ours: [Observer], theirs: [Observer], is_old_file: Bool) -> List
     }
   }
 
+  claim every k in 0..theirs.size {
+    every i in 0..ours.size {
+      if not is_old_file and are_only_relatives(ours, i, theirs, k) { result[k] == i }
+    }
+  }
+
   var free = List.filled_by(ours.size, i => i)
   var found: List<Int?> = List.filled(theirs.size, none)
 
   // A record that was kept twice has two relatives, so the closest pairs choose first.
   if not is_old_file {
-    for (k, i) in relatives(ours, theirs).sorted_by(((k, i)) => distance(ours[i], theirs[k])) {
+    pairs = relatives(ours, theirs).sorted_by(((k, i)) => distance(ours[i], theirs[k]))
+    for n, (k, i) in pairs {
+      invariant every a in 0..theirs.size {
+        every b in 0..ours.size {
+          if are_only_relatives(ours, b, theirs, a) {
+            found[a] == b or (found[a] is none and free.has(b) and not pairs[..n].has((a, b)))
+          }
+        }
+      }
+
       invariant every counterpart in found {
         if counterpart is some(taken) { not free.has(taken) }
       }
@@ -299,7 +365,15 @@ fn counterparts(ours: [Observer], theirs: [Observer], is_old_file: Bool) -> List
 // The positions in `theirs` and `ours` of each two copies of one observer. A record that has been
 // seen here before goes only with those who have seen it, so that it can't change another.
 fn relatives(ours: [Observer], theirs: [Observer]) -> List<(Int, Int)> {
-  claim every (k, i) in result { 0 <= k < theirs.size and may_pair(ours, i, theirs[k]) }
+  claim every (k, i) in result {
+    0 <= k < theirs.size and may_pair(ours, i, theirs[k]) and are_related(ours[i], theirs[k])
+  }
+
+  claim every k in 0..theirs.size {
+    every i in 0..ours.size {
+      if are_only_relatives(ours, i, theirs, k) { result.has((k, i)) }
+    }
+  }
 
   var pairs = List<(Int, Int)>()
   for k, arrival in theirs {

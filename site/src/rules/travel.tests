@@ -1,6 +1,6 @@
 // Passes files among devices in any order, and checks each merge against the rules in README.md.
 import ./exports { read_session, write_session }
-import ./helpers { session_of, tap }
+import ./helpers { record, session_of, tap }
 import ./history { Change }
 import ./merging { merge }
 import ./session { Past, Session }
@@ -208,4 +208,86 @@ test "a merge loses only taps that someone changed, and no earlier file undoes i
       }
     }
   }
+}
+
+fn names(session: Session) -> List<Text> {
+  session.named_observers().map(observer => observer.name)
+}
+
+test "a name that was changed in both copies stays in each, until one is changed again" {
+  var world = devices(each(false, true))
+  world.rename(0, 0, "Bo Lind")
+  world.rename(1, 0, "Bobby")
+  world.edit_taps(1, 0, [:add])
+  world.open(0, world.save(1))
+  world.open(2, world.save(0))
+  world.open(1, world.save(2))
+  expect world.copies.flat_map(names) == ["Bo Lind", "Bobby", "Bo Lind"]
+  expect world.copies.all(session => all_taps(session) == [[tap(1, :open)]])
+  world.rename(0, 0, "Bo")
+  world.open(1, world.save(0))
+  world.open(1, world.save(2))
+  expect names(world.copies[1]) == ["Bo"]
+}
+
+test "of two records that were kept, a name reaches only the one that it was for" {
+  var world = devices(false)
+  world.edit_taps(0, 0, [:add])
+  world.rename(1, 0, "Cy")
+  before_coding = world.save(1)
+  world.edit_taps(1, 0, [:add, :relabel])
+  world.open(0, world.save(1))
+  world.open(0, before_coding)
+  expect names(world.copies[0]) == ["Bo", "Cy"]
+
+  // Cy starts over, and Bo's taps don't fill the place.
+  world.rename(1, 0, "Cy Ray")
+  world.edit_taps(1, 0, [:delete_all])
+  world.open(0, world.save(1))
+  world.open(1, world.save(0))
+  expect names(world.copies[0]) == ["Bo", "Cy Ray"] and names(world.copies[1]) == ["Cy Ray", "Bo"]
+  expect all_taps(world.copies[1]) == [[], [tap(1, :open)]]
+}
+
+test "an observer who was removed comes back with a file, and one whom a file lacks stays" {
+  var world = devices(false)
+  world.edit_taps(0, 0, [:add])
+  world.open(1, world.save(0))
+  world.copies[0].observers.clear()
+  world.open(1, world.save(0))
+  world.open(0, world.save(1))
+  expect all_taps(world.copies[0]) == [[tap(1, :open)]]
+}
+
+test "old sessions that had drifted apart merge by their taps once, and by their pasts after that" {
+  here = each("", "OC", "OCRA", "AA")
+  sessions = [session_of([("Bo", here)]), session_of([("Bo", "OCR")])]
+  var world = Devices { copies: sessions.map(session => session.with_pasts()) }
+  first = world.save(1)
+  world.open(0, first)
+  (ours, theirs) = (record(here).taps, record("OCR").taps)
+  expect all_taps(world.copies[0])
+    == if here == "AA" { [ours, theirs] } else if here == "OCRA" { [ours] } else { [theirs] }
+
+  world.edit_taps(1, 0, [:delete_last])
+  world.open(0, world.save(1))
+  world.open(0, first)
+  corrected = record("OC").taps
+  expect all_taps(world.copies[0])
+    == if here is "AA" | "OCRA" { [ours, corrected] } else { [corrected] }
+}
+
+test "an old file can't show that it's the older, so it brings back a last tap" {
+  file = session_of([("Bo", "OCR")])
+  var world = Devices { copies: [file.with_pasts()] }
+  world.edit_taps(0, 0, [:delete_last])
+  world.open(0, file)
+  expect all_taps(world.copies[0]) == all_taps(file)
+}
+
+test "an observer who was added here isn't taken for an old session's namesake" {
+  var world = devices(false)
+  world.copies[1] = session_of([("Bo", "OCR")])
+  world.open(0, world.save(1))
+  expect names(world.copies[0]) == ["Bo", "Bo (2)"]
 }
