@@ -1,5 +1,5 @@
 #!/usr/bin/env node
-// Opens a session with two full records in the built page, and compares them.
+// Opens a session with two full records in the built page, compares them, and merges a correction.
 import assert from "node:assert/strict";
 import { writeFileSync } from "node:fs";
 import { join } from "node:path";
@@ -38,4 +38,24 @@ await withTab(async (tab, folder) => {
   await tab.click("Code as Ann");
   await tab.click("Advice");
   await tab.until(`document.querySelector(".toasts").textContent.includes("That tap wasn’t kept")`);
+
+  // Bo's record comes in with a past of 500 sittings, and then again with one more, in which he agrees.
+  const history = (name, sittings) => {
+    const seen = Array.from({ length: sittings }, (_, i) => ({ sitting: `${name} ${i}`, count: 4 }));
+    return { seen, latest: seen.slice(-1) };
+  };
+  const sendBo = async (record, sittings) => {
+    const past = { taps: history("taps", sittings), name: history("name", 1), rival_names: [], is_partial: true };
+    const observers = [{ id: 2, name: "Bo", record, past }];
+    const sent = join(folder, `bo-${sittings}.json`);
+    writeFileSync(sent, JSON.stringify({ format: "counseling-practice-coder/2", session: { ...session, observers } }));
+    await tab.chooseFile(sent);
+  };
+  await tab.click("Code");
+  await sendBo(bo, 500);
+  await tab.until(`document.querySelector(".toasts").textContent.includes("here already")`);
+  await sendBo(ann, 501);
+  await tab.until(`document.querySelector(".toasts").textContent.includes("Updated Bo’s taps.")`);
+  await tab.click("Compare");
+  await tab.until(`document.querySelector(".counts dd")?.textContent === "2000"`);
 });
