@@ -41,14 +41,13 @@ spec fn may_give_way(dropped: Observer, kept: Observer, is_old_file: Bool) -> Bo
   if is_old_file or not are_related(dropped, kept) {
     survives(dropped, kept)
   } else {
-    dropped.record.taps.is_empty()
-      or has_seen(kept, dropped)
-      or has_seen_latest(kept, dropped)
+    dropped.record.taps.is_empty() or has_seen(kept, dropped) or has_seen_latest(kept, dropped)
   }
 }
 
 spec fn are_only_relatives(ours: [Observer], i: Int, theirs: [Observer], k: Int) -> Bool {
-  0 <= i < ours.size and 0 <= k < theirs.size
+  0 <= i < ours.size
+    and 0 <= k < theirs.size
     and every j, observer in ours { are_related(observer, theirs[k]) == (j == i) }
     and every j, arrival in theirs { are_related(ours[i], arrival) == (j == k) }
 }
@@ -59,8 +58,11 @@ spec fn is_ahead(observer: Observer, other: Observer) -> Bool {
 }
 
 spec fn needs_one_record(ours: Observer, arrival: Observer) -> Bool {
-  has_seen(ours, arrival) or is_ahead(arrival, ours) or ours.record == arrival.record
-    or ours.record.taps.is_empty() or arrival.record.taps.is_empty()
+  has_seen(ours, arrival)
+    or is_ahead(arrival, ours)
+    or ours.record == arrival.record
+    or ours.record.taps.is_empty()
+    or arrival.record.taps.is_empty()
 }
 
 spec fn stands(merged: Observer, ours: Observer, arrival: Observer) -> Bool {
@@ -111,7 +113,9 @@ pub fn merge(edit ours: Session, theirs: Session) -> ignorable List<Int> {
   // Where each copy has one record of an observer, the one that alone has changed stands.
   claim every k, i in result {
     every here, observer in before {
-      if not is_old and are_only_relatives(before, here, file, k) and needs_one_record(observer, file[k]) {
+      if not is_old
+          and are_only_relatives(before, here, file, k)
+          and needs_one_record(observer, file[k]) {
         i == here and stands(ours.observers[i], observer, file[k])
       }
     }
@@ -179,9 +183,16 @@ pub fn merge(edit ours: Session, theirs: Session) -> ignorable List<Int> {
     }
 
     invariant every done, i in places {
-      if found[done] is some(here) and not is_old and are_related(before[here], arrivals[done]) and needs_one_record(before[here], arrivals[done]) {
+      if found[done] is some(here)
+          and not is_old
+          and are_related(before[here], arrivals[done])
+          and needs_one_record(before[here], arrivals[done]) {
         i == here and stands(ours.observers[i], before[here], arrivals[done])
       }
+    }
+
+    invariant every done, i in places {
+      if i < before.size and not is_old { may_pair(before, i, arrivals[done]) }
     }
 
     // Those who have yet to be found are as they were.
@@ -212,9 +223,15 @@ pub fn merge(edit ours: Session, theirs: Session) -> ignorable List<Int> {
   places
 }
 
-// Once a file has been opened here, so has in effect any earlier one from its device, and that stays
-// true however this copy is then changed. So by merge's claim, opening one changes nobody's taps.
-pub proof fn earlier_files_stay_seen(here_now: [Observer], here: [Observer], file: [Observer], earlier: [Observer]) {
+// Once a file has been opened here, so has in effect any earlier one from its device, and that
+// stays true however this copy is then changed. So by merge's claim, opening one changes nobody's
+// taps.
+pub proof fn earlier_files_stay_seen(
+  here_now: [Observer],
+  here: [Observer],
+  file: [Observer],
+  earlier: [Observer],
+) {
   require has_seen_all(here_now, here) and has_seen_all(here, file) and has_seen_all(file, earlier)
   claim has_seen_all(here_now, earlier)
 }
@@ -243,7 +260,8 @@ fn taps_winner(ours: Observer, arrival: Observer, is_old_file: Bool) -> Winner? 
   }
 
   claim if not is_old_file and are_related(ours, arrival) {
-    (result is not none or not needs_one_record(ours, arrival)) and (result == :theirs or not is_ahead(arrival, ours))
+    (result is not none or not needs_one_record(ours, arrival))
+      and (result == :theirs or not is_ahead(arrival, ours))
   }
 
   is_same = ours.record == arrival.record
@@ -324,10 +342,6 @@ fn counterparts(ours: [Observer], theirs: [Observer], is_old_file: Bool) -> List
             found[a] == b or (found[a] is none and free.has(b) and not pairs[..n].has((a, b)))
           }
         }
-      }
-
-      invariant every counterpart in found {
-        if counterpart is some(taken) { not free.has(taken) }
       }
 
       if found[k] is not none or not free.has(i) { continue }
