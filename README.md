@@ -6,20 +6,6 @@ with a short scripted role play to try it on.
 
 It's written in Stet, whose pages are experimental. It has only been tried in Chromium.
 
-## Open questions for the owner
-
-1. **Should a correction travel with a file?** A file has no history, so a merge can't tell a newer
-   record from an older one. A deleted last tap comes back from any copy that still has it. Any other
-   correction, or a new name, leaves two records, as "Bo" and "Bo (2)", and Compare starts with the
-   first. The alternative is a revision number on each record, which changes the file's format.
-2. **Should a close fit ever beat one more pair?** Today the most pairs win. Say that three remarks come
-   2.5 seconds apart, and one observer misses the first and the other the last. That shows as two pairs
-   for different remarks, and not as one true pair and two unmatched taps, which can lower kappa. The
-   alternative is to leave a pair unmatched if it's far from the usual lag.
-3. **Will two people tap at once in two tabs of one browser?** A session is saved whole, so of two
-   saves within about a twentieth of a second, the earlier is lost without a word. The alternative is
-   to save each observer's record apart, which means converting what's already saved.
-
 ## Using it
 
 1. **Make a session,** choose who's coding, and open the video or sound file. If the recording plays
@@ -28,13 +14,48 @@ It's written in Stet, whose pages are experimental. It has only been tried in Ch
    closed one, `3` or `R` for a reflection, and `4` or `A` for advice. Space plays and pauses, the
    arrows skip five seconds, and Backspace undoes. A tap can be relabeled or deleted.
 3. **Have a second observer do the same,** on this device or on their own. For that, send them the
-   session file, and open the one that they send back.
+   session file, and open the one that they send back. Corrections travel the same way.
 4. **Compare.** You get both records on one timeline, Cohen's kappa, the balance of listening to
    advising, the runs of questions and a list of every tap. "Watch together" plays each moment that's
    worth a second look, with room for a note.
 
 Sessions are kept in the browser's storage, so save a session file of any that you want to keep.
 Nothing is uploaded. A recording is never stored, so it has to be opened again on each visit.
+
+## When a file is opened
+
+Each observer has a *past*, which lists the changes to their taps and name by random ids, so no
+device's clock matters. For each observer who's in both copies:
+
+- **If their taps have changed in one copy** since the two parted, that copy's taps stand, however many
+  files were skipped or passed through other devices. Adding, relabeling, deleting, Undo and Redo are
+  all changes.
+- **If they've changed in both,** both records are kept, each under its own name, as "Bo" and "Bo (2)".
+  But if the two have the same taps, or one has none, there's one record, with those taps.
+- **A later file** from the same device updates the record that came from it. Two records that were
+  kept stay two until someone removes one, even if they come to agree.
+- **A new name** travels in the same way, apart from the taps. If both copies were renamed, each keeps
+  its own name, until someone who has opened the other's file renames it again.
+- **The message** names each record that was updated or renamed, and each that's now kept twice.
+
+Observers who were added separately stay separate, even with one name. One who was removed here comes
+back with a file that has them. The title and the tolerance here stay.
+
+These always hold:
+
+- Opening a file never loses a tap or its label from either copy, unless a later change to that same
+  record replaced it.
+- Opening a file again, or an earlier one from the same device, changes nobody's taps and adds no
+  second record, old-format files and removed observers aside.
+
+**Old files and sessions,** from before the page kept pasts, still open with all their taps and notes.
+An old session's pasts begin with its records as they were, so the files that are saved from it follow
+the rules above. The earlier page can't open those files. But an old-format file can't show which
+record is newer, and nor can two old sessions whose records already differed. There the earlier rule
+applies: a record is replaced only by one that has the same name and carries on from it, and otherwise
+both are kept. So an old-format file can bring back a last tap that was deleted here. Observers who
+share a name are then told apart by their taps, and one who hasn't started only gets the taps of the
+observer with the same number.
 
 ## The rules, and how each is checked
 
@@ -61,9 +82,13 @@ draws, so each proof stops at the value that a view is given.
 | Removing an observer takes only a record that's still as it was shown. Renaming changes only the name of one who still has the id and name that were shown. | `session.stet` |
 | Unless it's asked to, Compare doesn't pair an observer with an empty record or a likely copy of their own, if there's any other. What counts as a copy is only tested. | `comparison.stet` |
 | A session's first file, if it gives its length, fits just if it reaches to within ten seconds of every tap. | `session.stet` |
-| A session file reads back as the session that was saved, if its id, title and names aren't blank. | `exports.stet` |
+| A session file reads back as the session that was saved, if its id, title and names aren't blank. Observers who had no past get one. | `exports.stet` |
 | A file that's new to a browser opens with every observer, in order, with exactly their taps and with ids that differ. | `merging.stet` |
-| Merging a file keeps every tap of both copies under its observer's name, and makes up none. Two observers of one copy never become one. Each line of each note still starts a line, with its words whole. | `merging.stet` |
+| Merging drops a record's taps only for a copy of it whose past has seen the change that made them. With no past to go by, it's only for a record with the same name that carries on from them. No tap is made up, and a name here gives way only to one whose past has seen it. | `merging.stet` |
+| Where each copy has one record of an observer, and their pasts show that only one has changed, its taps stand. If the two have the same taps, or one has none, no second is added. | `merging.stet` |
+| After a merge, the pasts here have every change to the taps of both copies. A new-format file that has no other changes alters nobody's taps and adds nobody. | `merging.stet` |
+| Observers with no past in common stay separate, unless the file is old or both come from the earlier page. Two of a file's records never become one, unless one had been seen here already. | `merging.stet` |
+| After a merge, each line of each note still starts a line, with its words whole. | `merging.stet` |
 | A session is deleted only after a yes. A new session or a file is saved only under a new id, after a yes, or after a check that nothing unread has its id. The check itself is only tested. This relies on Stet's experimental model of a page. | `../app.stet` |
 
 Comparing two records is also proved to end without a panic. Most of the other claims speak of calls
@@ -82,8 +107,11 @@ The rest is **only tested:**
   alone.
 - The reason that a disagreement is given, the lengths that are shown for a run among the moments, how
   far the scales tip, kappa's words, the stricter percentage beside it, and the CSV's headings.
-- That a merge recognizes an observer who's already here, tells namesakes apart, and adds nothing
-  when a file is opened twice.
+- That the page notes each change in a past, under an id of its own. The proofs of merging take the
+  pasts as they find them. `travel.tests` passes files among three devices, and checks them against a
+  model.
+- Which of two kept records a later file updates, that a new name does travel, the message, and
+  recognizing an observer in an old file or session.
 - Refusing a damaged file, saving in the browser, Undo, and asking before an observer is removed.
 - That a saved sample which can't be read is left alone until it's reset.
 - Playing a clip, and a tap's time. `test/playback.mjs` plays a sound file in real time, and
@@ -104,10 +132,6 @@ The rest is **only tested:**
 - **Listening** is counted in reflections. A question is neither listening nor advising.
 - **The most telling moment** is a reflection that the other observer took for advice. Then come a
   question taken for a statement, an unmatched tap, open against closed, and a run of questions.
-- **Merging** replaces a record only with one that has the same name and carries on from it. Otherwise
-  both are kept, as "Ann" and "Ann (2)". So a file can bring back a last tap that was deleted here.
-  Observers who share a name are told apart by their taps. One who hasn't started only gets the taps
-  of the observer with the same number, so "Ann (2)" waits for the file's "Ann (2)".
 - **Two notes on one moment** are both kept, unless one already has each line of the other, as it is or
   carried on after a space.
 - **Who is compared first.** Compare passes over a record that has most of its taps in the very same
@@ -121,7 +145,17 @@ The rest is **only tested:**
   or after the file's end, the page says so and plays nothing. If the browser's own controls move the
   file out of the clip, it pauses, and Play starts the clip again. The page looks for a clip's end 25
   times a second, so the sound may run on for that long.
-- **Limits.** A record holds 2,000 taps, and the page says so if it refuses one.
+
+## Limits
+
+- A record holds 2,000 taps, and the page says so if it refuses one.
+- The most pairs win, and a close fit never beats one more pair. Say that three remarks come 2.5
+  seconds apart, and one observer misses the first and the other the last. That shows as two pairs for
+  different remarks, which can lower kappa.
+- Two people can't tap at once in two tabs of one browser. A session is saved whole, so of two saves
+  within about a twentieth of a second, the earlier is lost without a word.
+- Figures round to the nearest, so one disagreement in 200 pairs or more can show as 100%.
+- A file's damaged recording field may read as no recording.
 
 ## Working on it
 
