@@ -17,10 +17,35 @@ It's written in Stet, whose pages are experimental. It has only been tried in Ch
    session file, and open the one that they send back. Corrections travel the same way.
 4. **Compare.** You get both records on one timeline, Cohen's kappa, the balance of listening to
    advising, the runs of questions and a list of every tap. "Watch together" plays each moment that's
-   worth a second look, with room for a note.
+   worth a second look, with room for a note, and for settling a disagreement.
+5. **Give the trainee the feedback sheet,** on paper or as text for an email.
 
 Sessions are kept in the browser's storage, so save a session file of any that you want to keep.
 Nothing is uploaded. A recording is never stored, so it has to be opened again on each visit.
+
+## Settling, and the feedback sheet
+
+A pair with different labels, or an unmatched tap, can be settled wherever it's watched again, as any
+label or as "Don't count it". A decision is saved at once, and can be changed or taken back. Notes and
+"Talked over" have no bearing on it.
+
+- **A decision belongs** to its two observers, in either order and under any names, and to those very
+  taps, with their times and labels. Taps at one instant are settled separately.
+- **It's set aside** while a correction, a file or the tolerance takes its pair or unmatched tap away.
+  It then counts for nothing, and applies again if they come back.
+- **The agreed record** has a remark for each agreeing pair, and for each disagreement that's settled
+  with a label. They go by the time of the earlier tap, with ties in the CSV's order. An unsettled
+  disagreement isn't counted, and ends a run of questions. "Don't count it" doesn't end one.
+- **The feedback sheet** is for the two observers who are being compared. It has the agreed record with
+  its figures, every note in the session that has words, and what wasn't counted. It's a draft while
+  any disagreement is unsettled. It shows neither kappa nor who tapped what.
+
+These always hold:
+
+- Settling never changes anyone's taps, the matching, kappa, the label table or the CSV.
+- Every pair and every unmatched tap is exactly one of these: a remark in the agreed record, not
+  counted, or unsettled. Swapping the observers changes none of that.
+- A decision never applies to taps other than those that it was made for.
 
 ## When a file is opened
 
@@ -41,12 +66,21 @@ device's clock matters. For each observer who's in both copies:
 Observers who were added separately stay separate, even with one name. One who was removed here comes
 back with a file that has them. The title and the tolerance here stay.
 
+Decisions travel too, and need no clock either:
+
+- **One that was made, changed or taken back in one copy** since the two parted stands.
+- **If both copies changed it** to the same thing, that stands, and if one took it back, the other
+  stands. Otherwise they clash: it's unsettled, and its moment shows each choice. Settling it again
+  replaces them all, wherever that travels.
+- **The message** says how many decisions were updated, and how many clash.
+
 These always hold:
 
 - Opening a file never loses a tap or its label from either copy, unless a later change to that same
   record replaced it.
 - Opening a file again, or an earlier one from the same device, changes nobody's taps and adds no
-  second record, old-format files and removed observers aside.
+  second record, old-format files and removed observers aside. Nor does it change a decision.
+- A file that an earlier page wrote removes no decision.
 
 **Old files and sessions,** from before the page kept pasts, still open with all their taps and notes.
 An old session's pasts begin with its records as they were, so the files that are saved from it follow
