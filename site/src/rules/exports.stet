@@ -3,16 +3,18 @@ import csv
 import json { Json }
 import ./agreement { verdict }
 import ./comparison { Comparison }
+import ./decisions { Decision }
 import ./highlights { Span }
 import ./lineup { Row }
 import ./matching { Tolerance }
 import ./session { Note, Observer, Recording, Session }
 import ./taps { Tap }
 
-const format_name = "counseling-practice-coder/2"
+const format_name = "counseling-practice-coder/3"
 
-// This is the same, but its observers have no pasts.
-const old_format_name = "counseling-practice-coder/1"
+// These are the same, but the second has no decisions, and nor do the first's observers have pasts.
+const second_format_name = "counseling-practice-coder/2"
+const first_format_name = "counseling-practice-coder/1"
 
 // These are a Session and a Note without their defaults, so that a damaged field isn't read as one.
 data Contents {
@@ -23,6 +25,7 @@ data Contents {
   observers: List<Observer>,
   tolerance: Tolerance,
   notes: List<FileNote>,
+  decisions: List<Decision>? = none,
 }
 
 data FileNote { span: Span, text: Text, is_talked_over: Bool }
@@ -31,25 +34,51 @@ data SessionFile { format: Text, session: Contents }
 SessionFile is Json
 
 pub fn write_session(session: Session) -> Text {
-  Session { id, title, created, recording, observers, tolerance, notes } = session.with_pasts()
+  Session { id, title, created, recording, observers, tolerance, notes, decisions } =
+    session.with_pasts()
   written =
     notes.map(it => FileNote { span: it.span, text: it.text, is_talked_over: it.is_talked_over })
-  contents = Contents { id, title, created, recording, observers, tolerance, notes: written }
+  contents = Contents {
+    id,
+    title,
+    created,
+    recording,
+    observers,
+    tolerance,
+    notes: written,
+    decisions,
+  }
+
   json.encode(SessionFile { format: format_name, session: contents })
 }
 
 // A file is taken whole or not at all, so that a damaged one can't lose some of its taps unnoticed.
 pub fn read_session(text: Str) -> Session? {
   file = try json.try_decode<SessionFile>(text)
-  Contents { id, title, created, recording, observers, tolerance, notes: written } = file.session
+  Contents { id, title, created, recording, observers, tolerance, notes: written, decisions } =
+    file.session
   notes =
     written.map(it => Note { span: it.span, text: it.text, is_talked_over: it.is_talked_over })
-  session = Session { id, title, created, recording, observers, tolerance, notes }
+  session = Session {
+    id,
+    title,
+    created,
+    recording,
+    observers,
+    tolerance,
+    notes,
+    decisions: decisions else [],
+  }
+
   is_named = not session.id.is_blank()
     and not session.title.is_blank()
     and session.observers.all(observer => not observer.name.is_blank())
-  fits_format = (file.format == format_name and observers.all(observer => observer.has_past()))
-    or (file.format == old_format_name and not observers.any(observer => observer.has_past()))
+  format_with_pasts = if decisions is none { second_format_name } else { format_name }
+  fits_format = (file.format == format_with_pasts
+      and observers.all(observer => observer.has_past()))
+    or (file.format == first_format_name
+      and decisions is none
+      and not observers.any(observer => observer.has_past()))
   if fits_format and is_named { session } else { none }
 }
 

@@ -1,13 +1,14 @@
 import ./comparison { compare }
-import ./helpers { record, session_of }
+import ./helpers { record, session_of, settle_row }
 import ./history { Change }
 import ./sample
 import ./session { Note, Past }
 
 fn noted_sample() -> Session {
-  var session = sample.session()
+  var session = sample.session().with_pasts()
   session.set_note(Note { span: Span { from: 7, to: 8 }, text: "“Quoted”,\nand \"more\"" })
-  session.with_pasts()
+  settle_row(edit session, 2, :not_counted)
+  session
 }
 
 expect read_session(write_session(noted_sample())) == noted_sample()
@@ -22,7 +23,7 @@ test "a file in the first layout still opens" {
   expect read_session(file) == session
 }
 
-test "a file's layout stays as it is, so that earlier files still open" {
+test "a file in the second layout still opens" {
   var session = session_of([])
   session.recording = Recording { name: "a.mp4", length: 20_000 }
   session.add_observer("Ann", Past(Change("a")))
@@ -44,14 +45,47 @@ test "a file's layout stays as it is, so that earlier files still open" {
     + a
     + `]},"rival_names":[],"is_partial":false}}],`
     + `"tolerance":3000,"notes":[]}}`
+  expect read_session(file) == session
+}
+
+test "a file's layout stays as it is, so that earlier files still open" {
+  var session = session_of([])
+  session.recording = Recording { name: "a.mp4", length: 20_000 }
+  session.add_observer("Ann", Past(Change("a")))
+  session.add_observer("Bo", Past(Change("c")), record: record("C"))
+  session.set_record(1, record("O"), Change("b"))
+  settle_row(edit session, 0, :label(:advice))
+  settle_row(edit session, 0, :taken_back)
+  (a, b, c) =
+    (`{"sitting":"a","count":1}`, `{"sitting":"b","count":1}`, `{"sitting":"c","count":1}`)
+  file = [
+    `{"format":"counseling-practice-coder/3","session":{"id":"week-1","title":"Week 1",`,
+    `"created":"1970-01-01T00:00:00.000Z","recording":{"name":"a.mp4","length":20000},`,
+    `"observers":[{"id":1,"name":"Ann","record":{"taps":[{"at":10000,"code":"open"}]},`,
+    `"past":{"taps":{"seen":[A1,B1],"latest":[B1]},"name":{"seen":[A1],"latest":[A1]},`,
+    `"rival_names":[],"is_partial":false}},`,
+    `{"id":2,"name":"Bo","record":{"taps":[{"at":10000,"code":"closed"}]},`,
+    `"past":{"taps":{"seen":[C1],"latest":[C1]},"name":{"seen":[C1],"latest":[C1]},`,
+    `"rival_names":[],"is_partial":false}}],"tolerance":3000,"notes":[],"decisions":[`,
+    `{"id":"here 0","first":[B1],"second":[C1],"subject":{"row":{"matched":[`,
+    `{"at":10000,"code":"open"},{"at":10000,"code":"closed"}]},"first_place":0,"second_place":0},`,
+    `"choice":{"label":"advice"},"replaces":[]},`,
+    `{"id":"here 1","first":[B1],"second":[C1],"subject":{"row":{"matched":[`,
+    `{"at":10000,"code":"open"},{"at":10000,"code":"closed"}]},"first_place":0,"second_place":0},`,
+    `"choice":"taken_back","replaces":["here 0"]}]}}`,
+  ].join("")
+    .replace("A1", a)
+    .replace("B1", b)
+    .replace("C1", c)
   expect write_session(session) == file and read_session(file) == session
 }
 
 test "a file with anything wrong in it isn't read" {
   good = write_session(noted_sample())
   for (part, damaged) in [
-    ("coder/2", "coder/3"),
-    ("coder/2", "coder/1"),
+    ("coder/3", "coder/4"),
+    ("coder/3", "coder/2"),
+    ("coder/3", "coder/1"),
     (`"at":3200`, `"at":-1`),
     (`"at":3200`, `"at":99000`),
     (`"code":"advice"`, `"code":"praise"`),
@@ -61,6 +95,10 @@ test "a file with anything wrong in it isn't read" {
     (`"id":"sample"`, `"id":""`),
     (`"observers"`, `"observerz"`),
     (`"notes"`, `"nodes"`),
+    (`"decisions"`, `"derisions"`),
+    (`"not_counted"`, `"praised"`),
+    (`"first_place":0`, `"first_place":-1`),
+    (`"closed"}]},"first_place"`, `"open"}]},"first_place"`),
   ] {
     expect read_session(good.replace(part, damaged)) is none
   }
@@ -74,8 +112,10 @@ test "a file isn't opened with a damaged note left blank" {
 
 // This has no recording, since a good file may lack one. It's measured again when it's next opened.
 test "whichever field's name is damaged, the file is never read as a different session" {
-  var session = session_of([("Ann", "O")]).with_pasts()
+  var session = session_of([("Ann", "O"), ("Bo", "C")]).with_pasts()
   session.tolerance = 1500
+  settle_row(edit session, 0, :label(:open))
+  settle_row(edit session, 0, :not_counted)
   session.set_note(Note { span: Span { from: 7, to: 8 }, text: "Advice.", is_talked_over: true })
   good = write_session(session)
   var misread = List<Text>()

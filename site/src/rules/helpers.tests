@@ -1,4 +1,7 @@
+import ./comparison { compare }
+import ./decisions { Choice, settle }
 import ./session { Session, no_past }
+import ./subjects { subjects }
 import ./taps { Code, Millis, Record, Tap }
 
 pub fn tap(seconds: Int, code: Code) -> Tap { Tap { at: Millis(seconds * 1000), code } }
@@ -27,4 +30,25 @@ pub fn session_of(observers: [(Str, Str)]) -> Session {
   var session = Session { id: "week-1", title: "Week 1", created: Moment.from_ms(0) }
   for (name, letters) in observers { session.add_observer(name, no_past, record: record(letters)) }
   session
+}
+
+// Settles the row at this position, in a comparison of the observers at `first` and `second`.
+pub fn settle_row(
+  edit session: Session,
+  position: Int,
+  choice: Choice,
+  first: Int = 0,
+  second: Int = 1,
+  device: Str = "here",
+) {
+  comparison = compare(session.observers[first], session.observers[second], session.tolerance)
+  id = "{device} {session.decisions.size}"
+  settle(
+    edit session,
+    comparison.first,
+    comparison.second,
+    subjects(comparison)[position],
+    choice,
+    id,
+  )
 }

@@ -2,6 +2,7 @@
 import codec
 import json { Json }
 import sha256
+import ./decisions { Decision }
 import ./highlights { Span }
 import ./history { Change, History, union }
 import ./matching { Tolerance }
@@ -67,6 +68,7 @@ pub data Session {
   observers: List<Observer> = [],
   tolerance: Tolerance = usual_tolerance,
   notes: List<Note> = [],
+  decisions: List<Decision> = [],
 }
 
 pub Session is Json

@@ -1,0 +1,52 @@
+// Names each row of a comparison in a way that outlasts changes to the other taps.
+import json { Json }
+import ./comparison { Comparison }
+import ./lineup { Row }
+import ./taps { Tap }
+
+// Two taps can have the same time and label, so each also has a place among its observer's taps at
+// that instant. A side that has no tap has the place 0.
+pub data Subject { row: Row, first_place: Size, second_place: Size }
+Subject is Json
+
+pub fn Subject.is_disagreement(self) -> Bool { @row.first()?.code != @row.second()?.code }
+
+// The same taps, with the observers the other way round.
+pub fn Subject.swapped(self) -> Subject {
+  claim result.row.first() == @row.second() and result.row.second() == @row.first()
+  claim result.first_place == @second_place and result.second_place == @first_place
+
+  row: Row = match @row {
+    :matched(first, second) => :matched(second, first)
+    :only_first(tap) => :only_second(tap)
+    :only_second(tap) => :only_first(tap)
+  }
+
+  Subject { row, first_place: @second_place, second_place: @first_place }
+}
+
+fn places(taps: [Tap]) -> List<Size> {
+  var found = List<Size>()
+  for i, tap in taps {
+    found.push(if i > 0 and taps[i - 1].at == tap.at { found[i - 1] + 1 } else { 0 })
+  }
+
+  found
+}
+
+// The subject of each row.
+pub fn subjects(comparison: Comparison) -> List<Subject> {
+  claim result.map(subject => subject.row) == comparison.rows
+
+  firsts = places(comparison.first.record.taps)
+  seconds = places(comparison.second.record.taps)
+  var found = List<Subject>(), i = 0, j = 0
+  for row in comparison.rows {
+    var subject = Subject { row, first_place: 0, second_place: 0 }
+    if row.first() is not none { (subject.first_place, i) = (firsts[i], i + 1) }
+    if row.second() is not none { (subject.second_place, j) = (seconds[j], j + 1) }
+    found.push(subject)
+  }
+
+  found
+}
