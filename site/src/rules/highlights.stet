@@ -65,7 +65,8 @@ pub table Reason        | title: Str                   | prompt: Str {
 // For a run, the numbers are how many questions in a row each observer heard, or 0 for no run.
 pub type Evidence = row(Row) | run(first: Int, second: Int)
 
-pub data Highlight { span: Span, reason: Reason, evidence: Evidence }
+// `position` says which row it is, since two can be alike. A run has none.
+pub data Highlight { span: Span, reason: Reason, evidence: Evidence, position: Int? = none }
 
 pub fn reason_to_watch(row: Row) -> Reason? {
   :matched(first, second) = row else return :one_observer
@@ -133,9 +134,9 @@ fn disagreements(rows: [Row]) -> List<Highlight> {
   }
 
   var found = List<Highlight>()
-  for row in rows {
+  for position, row in rows {
     reason = reason_to_watch(row) else continue
-    found.push(Highlight { span: span_of_row(row), reason, evidence: :row(row) })
+    found.push(Highlight { span: span_of_row(row), reason, evidence: :row(row), position })
   }
 
   found

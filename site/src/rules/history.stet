@@ -8,7 +8,9 @@ pub data Change { sitting: Text, count: u32 }
 
 pub fn Change.new(sitting: Str) -> Change { Change { sitting, count: 1 } }
 
-pub fn Change.random() -> Change { Change(codec.hex(Random.bytes(16))) }
+pub fn random_id() -> Text { codec.hex(Random.bytes(16)) }
+
+pub fn Change.random() -> Change { Change(random_id()) }
 
 pub fn has_change(changes: [Change], change: Change) -> Bool {
   changes.any(it => it.sitting == change.sitting and it.count >= change.count)

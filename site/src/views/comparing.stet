@@ -38,7 +38,8 @@ view Report(session: Session, first: Observer, second: Observer) {
   fn watch(playlist: Playlist) { @viewing = Viewing { playlist, comparison: @comparison } }
 
   fn watch_row(position: Int) {
-    watch(Playlist { scenes: @comparison.rows.map(scene_of_row), current: position })
+    scenes = List.filled_by(@comparison.rows.size, i => scene_of_row(@comparison.rows, i))
+    watch(Playlist { scenes, current: position })
   }
 
   for observer in [first, second] if observer.record.taps.is_empty() {

@@ -1,3 +1,4 @@
+.progress { color: var(--foreground); font-weight: 600 }
 ol { margin: 0; padding: 0; list-style: none }
 ol:empty { display: none }
 li {
@@ -13,8 +14,8 @@ li {
 li:last-child { padding-bottom: 0 }
 li button { min-width: 5rem; font-variant-numeric: tabular-nums }
 li div { display: grid; gap: 0.2rem }
-.settled button { background: none; color: var(--primary-text) }
-.settled h3 { color: var(--muted-foreground) }
+.talked-over button { background: none; color: var(--primary-text) }
+.talked-over h3 { color: var(--muted-foreground) }
 q { font-family: var(--font-heading); font-size: 1.08rem; font-style: italic }
 .written {
   margin-top: 0.3rem;

@@ -1,5 +1,6 @@
 // The moments that are worth watching again together, and the notes that were made on any others.
 import icons { Icon }
+import ../rules/agreed { Item, Review, review }
 import ../rules/comparison { Comparison }
 import ../rules/highlights { highlights }
 import ../rules/sample
@@ -7,6 +8,7 @@ import ../rules/session { Session }
 import ../rules/wording { clock }
 import ./evidence { Testimony }
 import ./replay { Playlist, Scene, scene_of }
+import ./settling { Standing }
 
 const short_list = 8
 
@@ -14,6 +16,8 @@ pub view HighlightsPanel(session: Session, comparison: Comparison, on.watch: Pla
   var shows_all = false
 
   live scenes = highlights(comparison.rows).map(scene_of)
+  live decisions = session.decisions
+  live reviewed = review(comparison, @decisions)
   live shown = if @shows_all { @scenes.size } else { min(@scenes.size, short_list) }
   live talked_over = @scenes.count(scene => session.note(scene.span).is_talked_over)
 
@@ -33,6 +37,7 @@ pub view HighlightsPanel(session: Session, comparison: Comparison, on.watch: Pla
             "{@scenes.size.with_noun("moment", "moments")}, the most telling first. {@talked_over} talked over."
           }
         </p>
+        <Progress reviewed={@reviewed}/>
       </hgroup>
       if not @scenes.is_empty() {
         <button
@@ -49,6 +54,7 @@ pub view HighlightsPanel(session: Session, comparison: Comparison, on.watch: Pla
     <SceneList
       session={session}
       comparison={comparison}
+      items={@reviewed.items}
       scenes={@scenes}
       shown={@shown}
       on.watch={on.watch(value)}
@@ -61,12 +67,26 @@ pub view HighlightsPanel(session: Session, comparison: Comparison, on.watch: Pla
       <SceneList
         session={session}
         comparison={comparison}
+        items={@reviewed.items}
         scenes={@noted}
         shown={@noted.size}
         on.watch={on.watch(value)}
       />
     }
   </section>
+}
+
+view Progress(reviewed: Review) {
+  live total = reviewed.disagreements()
+
+  if @total == 0 and reviewed.set_aside == 0 { return }
+
+  <p class="progress">
+    "{reviewed.settled()} of {@total.with_noun("disagreement", "disagreements")} settled."
+    if reviewed.set_aside > 0 {
+      " {reviewed.set_aside.with_noun("decision is", "decisions are")} set aside, since the taps or their matching have changed."
+    }
+  </p>
 }
 
 fn first_to_discuss(session: Session, scenes: [Scene]) -> Int {
@@ -76,6 +96,7 @@ fn first_to_discuss(session: Session, scenes: [Scene]) -> Int {
 view SceneList(
   session: Session,
   comparison: Comparison,
+  items: List<Item>,
   scenes: List<Scene>,
   shown: Int,
   on.watch: Playlist,
@@ -84,7 +105,7 @@ view SceneList(
     for i, scene in scenes[..shown] key i {
       note = session.note(scene.span)
       time = clock(scene.span.from)
-      <li class.settled={note.is_talked_over}>
+      <li class.talked-over={note.is_talked_over}>
         <button
           aria-label="Watch {time}, {scene.title}"
           on.click={on.watch(Playlist { scenes, current: i })}
@@ -101,6 +122,7 @@ view SceneList(
           if scene.evidence is some(evidence) {
             <Testimony comparison={comparison} evidence={evidence}/>
           }
+          if scene.position is some(position) { <Standing item={items[position]}/> }
           if not note.text.is_blank() { <p class="written">{note.text}</p> }
         </div>
       </li>

@@ -8,7 +8,7 @@ test "the sample's moments are listed with what each observer tapped" {
   expect tab.texts(css(".highlights li button"))
     == ["1:27", "1:08", "1:00", "1:58", "2:02", "2:07", "0:19", "0:19"]
   expect tab.texts(css(".highlights li"))[0]
-    == "1:27 Listening or advising? It sounds like it’s time to have that talk. Dana Advice Marcus Reflection"
+    == "1:27 Listening or advising? It sounds like it’s time to have that talk. Dana Advice Marcus Reflection Not settled yet"
   expect tab.texts(css(".highlights .testimony"))[5..] == [
     "Dana No tap Marcus Reflection",
     "Dana Open question Marcus Closed question",
@@ -38,7 +38,7 @@ test "a note stays with its own moment, and watching resumes at what hasn't been
   expect tab.value("Note") == "" and not tab.is_checked("Talked over")
   tab.press("escape")
   tab.reload()
-  expect tab.texts(css(".settled .written")) == ["This was advice."]
+  expect tab.texts(css(".talked-over .written")) == ["This was advice."]
   expect tab.is_visible("8 moments, the most telling first. 1 talked over.")
   tab.click("Watch together")
   expect tab.is_visible("2 of 8")

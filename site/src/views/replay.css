@@ -11,7 +11,7 @@
 header { display: grid; gap: 0.35rem }
 h2 { font-size: 1.35rem }
 .note { display: grid; gap: 0.5rem }
-.note p { font-weight: 600 }
+.prompt { font-weight: 600 }
 textarea { min-height: 3.6rem }
 footer { display: flex; align-items: center; gap: 0.6rem }
 .place { color: var(--muted-foreground); white-space: nowrap }

@@ -10,10 +10,18 @@ import ../state/library
 import ../state/player
 import ../state/recordings
 import ./evidence { Testimony }
+import ./settling { Settling }
 import ./stage { Stage }
 import ./transport { Transport }
 
-pub data Scene { span: Span, title: Text, prompt: Text = "", evidence: Evidence? = none }
+// A scene that has a `position` is for that row of the comparison.
+pub data Scene {
+  span: Span,
+  title: Text,
+  prompt: Text = "",
+  evidence: Evidence? = none,
+  position: Int? = none,
+}
 
 pub fn scene_of(highlight: Highlight) -> Scene {
   Scene {
@@ -21,13 +29,16 @@ pub fn scene_of(highlight: Highlight) -> Scene {
     title: highlight.reason.title,
     prompt: highlight.reason.prompt,
     evidence: highlight.evidence,
+    position: highlight.position,
   }
 }
 
-pub fn scene_of_row(row: Row) -> Scene {
+pub fn scene_of_row(rows: [Row], position: Int) -> Scene {
+  row = rows[position]
   span = span_of_row(row)
-  reason = reason_to_watch(row) else return Scene { span, title: "You agreed", evidence: :row(row) }
-  scene_of(Highlight { span, reason, evidence: :row(row) })
+  reason = reason_to_watch(row)
+    else return Scene { span, title: "You agreed", evidence: :row(row), position }
+  scene_of(Highlight { span, reason, evidence: :row(row), position })
 }
 
 pub data Playlist { scenes: List<Scene>, current: Int } where 0 <= current < scenes.size
@@ -75,6 +86,10 @@ pub view Replay(
     } else {
       <p class="alert" role="status">"The recording ends before this moment."</p>
     }
+    if not @scene.prompt.is_empty() { <p class="prompt">{@scene.prompt}</p> }
+    if @scene.position is some(position) {
+      <Settling session={session} comparison={comparison} position={position}/>
+    }
     <NoteFields session={session} scene={@scene} key={playlist.current}/>
     <footer>
       <button disabled={playlist.current == 0} on.click={on.move(playlist.current - 1)}>
@@ -101,7 +116,6 @@ view NoteFields(session: Session, scene: Scene) {
   }
 
   <div class="note">
-    if not scene.prompt.is_empty() { <p>{scene.prompt}</p> }
     <textarea
       aria-label="Note"
       rows="2"

@@ -1,5 +1,8 @@
-import test_tabs { BrowserTab, css, open_tab, wait }
-import ./steps { compare_sample, new_session, open_file }
+import test_tabs { BrowserTab, css, open_tab }
+import ./steps {
+  code_at, compare_sample, correct, device_with, new_session, open_file, receive, rename_second,
+  save,
+}
 
 with test_tabs
 
@@ -89,43 +92,6 @@ test "the comparison downloads as a spreadsheet" {
     and lines[3] == "19.500,Open question,21.200,Closed question,Different labels"
 }
 
-// Each of these helpers starts and ends on the session's first screen.
-fn correct(tab: BrowserTab, name: Str, buttons: [Str]) {
-  tab.click("Code as {name}")
-  for button in buttons { tab.click(button) }
-  tab.click("Code")
-}
-
-fn code_at(tab: BrowserTab, name: Str, taps: [(Int, Str)]) {
-  tab.click("Code as {name}")
-  for (second, label) in taps {
-    tab.type("Position", "{second}")
-    tab.click(label)
-  }
-
-  tab.click("Code")
-}
-
-fn rename_second(tab: BrowserTab, name: Str) {
-  tab.click("Session menu")
-  tab.click("Rename…")
-  tab.type("Observer 2", name)
-  tab.click("Save")
-}
-
-fn save(tab: BrowserTab) -> List<u8> {
-  tab.click("Save a session file")
-  tab.downloads().last()?.body else panic("nothing was saved")
-}
-
-// Opens a file, and gives the message.
-fn receive(tab: BrowserTab, file: [u8]) -> Text {
-  open_file(tab, file)
-  message = tab.texts(css(".toast")).join(" ").replace(" ×", "")
-  wait(20s)
-  message
-}
-
 fn records(tab: BrowserTab) -> List<Text> {
   tab.texts(css("li b")).map(name => {
     tab.click("Code as {name}")
@@ -141,12 +107,6 @@ fn figures(tab: BrowserTab) -> Text {
   found = tab.texts(css(".kappa > :first-child")) + tab.texts(css(".counts dd"))
   tab.click("Code")
   found.join(" ")
-}
-
-fn device_with(browser: Str, file: [u8]) -> BrowserTab {
-  tab = open_tab("/", browser: browser)
-  _ = receive(tab, file)
-  tab
 }
 
 // Gives Ann's device and Bo's, the file that she sent, and the one that he sends back.
