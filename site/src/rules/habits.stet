@@ -70,3 +70,9 @@ pub fn Balance.lean(self) -> F64 {
   total = @listening + @advising
   if total == 0 { 0.0 } else { F64(@listening - @advising) / F64(total) }
 }
+
+pub fn Balance.reflections_per_question(self) -> F64 {
+  require @questions > 0
+
+  F64(@listening) / F64(@questions)
+}

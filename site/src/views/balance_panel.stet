@@ -41,7 +41,7 @@ view Weighing(observer: Observer) {
       }
     </div>
     if @weighed.questions > 0 {
-      ratio = F64(@weighed.listening) / F64(@weighed.questions)
+      ratio = @weighed.reflections_per_question()
       <small class="muted">"{ratio.to_fixed(1)} reflections for each question"</small>
     }
   </article>
