@@ -8,6 +8,7 @@ import ./rules/session { Session }
 import ./state/library
 import ./views/coding { Coding }
 import ./views/comparing { Comparing }
+import ./views/feedback { Feedback }
 import ./views/frame { Frame }
 import ./views/home { Home }
 import ./views/observers { Observers }
@@ -48,6 +49,8 @@ view OpenSession(session: Session) {
 
   if router.query("view") == "compare" {
     <Comparing session={session} first_id={id_in("first")} second_id={id_in("second")}/>
+  } else if router.query("view") == "feedback" {
+    <Feedback session={session} first_id={id_in("first")} second_id={id_in("second")}/>
   } else if @coder is some(observer) {
     <Coding session={session} observer={observer} key={observer.id}/>
   } else {

@@ -4,6 +4,7 @@ import ./views/steps { new_session }
 with test_tabs
 
 test "every screen fits a small phone, even with long names" {
+  set_time_limit(120s)
   tab = new_session("A very long title for the third week of the second term")
   tab.resize(360, 640)
   tab.type("Another observer’s name", "Dr. Wolfeschlegelsteinhausenbergerdorff")
@@ -13,6 +14,7 @@ test "every screen fits a small phone, even with long names" {
     "Forward 5 seconds",
     "Advice",
     "Compare",
+    "Feedback",
     "All sessions",
     "See the sample compared",
   ] {

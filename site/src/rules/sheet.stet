@@ -30,7 +30,7 @@ pub fn feedback_sheet(session: Session, comparison: Comparison) -> Sheet {
     } else {
       none
     },
-    title: "Feedback: {session.title}",
+    title: "Feedback on “{session.title}”",
     byline: "Observed by {comparison.first.name} and {comparison.second.name}",
     parts: [
       counts_part(record.remarks),
@@ -113,7 +113,7 @@ fn remarks_part(remarks: [Tap]) -> Part {
 }
 
 fn left_out_part(record: AgreedRecord) -> Part {
-  not_counted = record.not_counted.with_noun("disagreement", "disagreements")
+  not_counted = "Disagreements that your observers decided not to count: {record.not_counted}."
   times = record.unsettled.map(at => clock(at)).join(", ")
   unsettled = if record.unsettled.is_empty() {
     "Nothing is left to settle."
@@ -121,11 +121,7 @@ fn left_out_part(record: AgreedRecord) -> Part {
     "{record.unsettled.size.with_noun("disagreement is", "disagreements are")} still unsettled, and left out for now: {times}."
   }
 
-  Part {
-    topic: :left_out,
-    heading: "What wasn’t counted",
-    sentences: ["Your observers decided not to count {not_counted}.", unsettled],
-  }
+  Part { topic: :left_out, heading: "What wasn’t counted", sentences: [not_counted, unsettled] }
 }
 
 // The sheet as plain text, for an email.

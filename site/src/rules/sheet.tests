@@ -18,7 +18,7 @@ test "a sheet reads as plain text" {
   expect text_of(session).lines() == [
     "This is a draft. Your observers have 1 disagreement left to settle, so it may change.",
     "",
-    "Feedback: Week 1",
+    "Feedback on “Week 1”",
     "Observed by Ann and Bo",
     "",
     "What your observers heard",
@@ -52,7 +52,7 @@ test "a sheet reads as plain text" {
     "- 1:20 Open question",
     "",
     "What wasn’t counted",
-    "Your observers decided not to count 1 disagreement.",
+    "Disagreements that your observers decided not to count: 1.",
     "1 disagreement is still unsettled, and left out for now: 1:10.",
   ]
 }
@@ -61,7 +61,7 @@ test "a sheet with nothing in it says so, and is no draft" {
   var session = session_of([("Ann", "O"), ("Bo", "C")]).with_pasts()
   settle_row(edit session, 0, :not_counted)
   lines = text_of(session).lines()
-  expect lines[0] == "Feedback: Week 1"
+  expect lines[0] == "Feedback on “Week 1”"
   for sentence in [
     "No questions were counted.",
     "There was no run of 3 or more questions in a row.",

@@ -13,7 +13,7 @@ import ./runs_panel { RunsPanel }
 pub view Comparing(session: Session, first_id: Int?, second_id: Int?) {
   live pair = choose_pair(session.named_observers(), first_id, second_id)
 
-  <Frame session={session} section={:compare}>
+  <Frame session={session} section={:compare(@pair.map(it => (it.0.id, it.1.id)))}>
     if @pair is some((first, second)) {
       <Report session={session} first={first} second={second}/>
     } else {

@@ -23,3 +23,14 @@ nav a {
   text-decoration: none;
 }
 nav a[aria-current] { background: var(--primary); color: var(--primary-foreground) }
+
+/* A phone has no room for the title beside the links, so it goes in the margin above them. */
+@media screen and (width < 30rem) {
+  .bar { flex-wrap: wrap; justify-content: space-between; gap: 0.1rem 0; margin-block: -0.7rem }
+  .bar h1 { flex-basis: 100%; order: -1; font-size: 1rem; text-align: center }
+}
+
+@media print {
+  .handout { display: block; padding: 0 }
+  .handout .bar { display: none }
+}

@@ -9,11 +9,12 @@ import ../state/library
 import ./session_form { Details, SessionForm }
 import ./sharing { download }
 
-pub type Section = code(observer: Int?) | compare
+// A pair has the ids of the two observers who are being compared.
+pub type Section = code(observer: Int?) | compare(pair: (Int, Int)?) | feedback(pair: (Int, Int)?)
 
 // It's the page's outermost element, so a key handler on it hears keys wherever the focus is.
 pub view Frame(session: Session, section: Section, children: view(), ...main) {
-  <main class="screen" ...>
+  <main class="screen" class.handout={section is :feedback(_)} ...>
     <title>"{session.title} · Counseling Practice Coder"</title>
     <header class="bar">
       <a class="button ghost icon" href="./" aria-label="All sessions">
@@ -33,14 +34,38 @@ view Sections(session_id: Str, current: Section) {
     <a href="?session={session_id}" aria-current={if current is :code(_) { "page" }}>
       "Code"
     </a>
-    if current is :code(some(observer)) {
-      <a href="?session={session_id}&view=compare&first={observer}">"Compare"</a>
+    if current is :compare(_) {
+      <a href="?session={session_id}&view=compare" aria-current="page">"Compare"</a>
     } else {
-      <a href="?session={session_id}&view=compare" aria-current={if current is :compare { "page" }}>
-        "Compare"
-      </a>
+      <PairLink session_id={session_id} to="compare" from={current}>"Compare"</PairLink>
     }
+    <PairLink
+      session_id={session_id}
+      to="feedback"
+      from={current}
+      is_current={current is :feedback(_)}
+    >
+      "Feedback"
+    </PairLink>
   </nav>
+}
+
+// Leads to a screen for two observers, and takes along whoever is on this one.
+view PairLink(session_id: Str, to: Str, from: Section, is_current: Bool = false, children: view()) {
+  if from is :code(some(first)) {
+    <a href="?session={session_id}&view={to}&first={first}">children()</a>
+  } else if from is :compare(some((first, second))) | :feedback(some((first, second))) {
+    <a
+      href="?session={session_id}&view={to}&first={first}&second={second}"
+      aria-current={if is_current { "page" }}
+    >
+      children()
+    </a>
+  } else {
+    <a href="?session={session_id}&view={to}" aria-current={if is_current { "page" }}>
+      children()
+    </a>
+  }
 }
 
 view SessionMenu(session: Session) {

@@ -130,3 +130,13 @@ pub fn fully_settled() -> BrowserTab {
 }
 
 pub fn progress(tab: BrowserTab) -> Text { tab.texts(css(".progress")).join("") }
+
+// Visits the feedback sheet, and reads what the selector finds in it.
+pub fn sheet(tab: BrowserTab, selector: Str) -> List<Text> {
+  tab.click("Feedback")
+  found = tab.texts(css(".sheet {selector}"))
+  tab.click("Compare")
+  found
+}
+
+pub fn remarks(tab: BrowserTab) -> Text { sheet(tab, ".topic-remarks li").join(", ") }
