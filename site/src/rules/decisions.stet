@@ -92,3 +92,34 @@ pub fn settle(
     replaces: earlier.map(it => it.id),
   })
 }
+
+// The decisions of two copies of a session.
+pub fn pooled(ours: [Decision], theirs: [Decision]) -> List<Decision> {
+  claim every decision: Decision {
+    result.has(decision) == (ours.has(decision) or theirs.has(decision))
+  }
+
+  claim if every decision in theirs { ours.has(decision) } { result == ours }
+
+  known = Set.of(ours)
+  ours + theirs.filter(decision => not known.has(decision))
+}
+
+pub data News { updated: Int = 0, clashing: Int = 0 }
+
+// How many subjects stand differently in a session than they would with its earlier decisions.
+pub fn news_since(earlier: [Decision], session: Session) -> News {
+  var news = News {}
+  if earlier == session.decisions { return news }
+  for i, second in session.observers {
+    for first in session.observers[..i] {
+      before = standing_choices(earlier, first, second)
+      for subject, choices in standing_choices(session.decisions, first, second) {
+        if choices == (before.get(subject) else []) { continue }
+        if choices.size > 1 { news.clashing += 1 } else { news.updated += 1 }
+      }
+    }
+  }
+
+  news
+}

@@ -1,4 +1,5 @@
 // Takes in a copy of a session that has come back from another observer's device.
+import ./decisions { pooled }
 import ./history { Change, Winner, has_change, later, union }
 import ./session { Note, Observer, Session, has_distinct_ids, number_of }
 
@@ -163,6 +164,9 @@ pub fn merge(edit ours: Session, theirs: Session) -> ignorable List<Int> {
     if is_noted(old ours, note) { is_noted(ours, note) }
   }
 
+  // No decision is lost or made up, and a file that has no new one changes none.
+  claim ours.decisions == pooled(old ours.decisions, theirs.decisions)
+
   is_old_file = not theirs.observers.all(observer => observer.has_past())
   arrivals = theirs.with_pasts().observers
   known = arrivals.map(arrival => if is_old_file { none } else { seen_by(ours.observers, arrival) })
@@ -219,6 +223,7 @@ pub fn merge(edit ours: Session, theirs: Session) -> ignorable List<Int> {
   }
 
   merge_notes(edit ours, theirs.notes)
+  ours.decisions = pooled(ours.decisions, theirs.decisions)
   if ours.recording is none { ours.recording = theirs.recording }
   places
 }

@@ -1,5 +1,8 @@
 import test_tabs { BrowserTab, css, open_tab }
-import ./steps { ann_and_bo, correct, fully_settled, progress, settle_at }
+import ./steps {
+  ann_and_bo, correct, device_with, fully_settled, progress, receive, remarks, save,
+  second_format_file, settle_at, settle_fully, sheet,
+}
 
 with test_tabs
 
@@ -99,4 +102,77 @@ test "two tabs settle one session, and a moment that's left open settles only th
   other.click("Compare")
   tab.click("Closed question")
   expect progress(other).starts_with("1 of 4 disagreements settled. 1 decision is set aside")
+}
+
+fn send(tab: BrowserTab) -> List<u8> {
+  tab.click("Session menu")
+  save(tab)
+}
+
+// Opens a file, gives the message, and goes back to Compare.
+fn open(tab: BrowserTab, file: [u8]) -> Text {
+  tab.click("Code")
+  message = receive(tab, file)
+  tab.click("Compare")
+  message
+}
+
+const nothing_new = "Everything in that file was here already."
+
+test "a decision that was changed or taken back in one copy stands" {
+  set_time_limit(120s)
+  ann = fully_settled()
+  first = send(ann)
+  bo = open_tab("/", browser: "laptop")
+  expect receive(bo, first) == "Opened “Week 1”. 4 decisions were updated."
+  expect sheet(bo, "") == sheet(ann, "")
+  settle_at(bo, "0:50", "Advice")
+  settle_at(bo, "1:00", "Take back")
+  second = send(bo)
+  settle_at(ann, "0:20", "Open question")
+  expect open(ann, second) == "2 decisions were updated."
+  expected: List<Text> = [
+    "Settled: Advice",
+    "Settled: Don’t count it",
+    "Not settled yet",
+    "Settled: Open question",
+  ]
+  expect decisions(ann) == expected
+  expect open(ann, first) == nothing_new and open(ann, second) == nothing_new
+  expect decisions(ann) == expected
+}
+
+test "decisions that clash are both shown, until a new one replaces them everywhere" {
+  set_time_limit(120s)
+  (ann, bo) = (ann_and_bo(), ann_and_bo(browser: "laptop"))
+  for (tab, label) in [(ann, "Reflection"), (bo, "Advice")] {
+    settle_at(tab, "0:50", label)
+    settle_at(tab, "0:20", "Closed question")
+  }
+
+  file = send(bo)
+  expect open(ann, file) == "1 decision clashes, and needs settling again."
+  expect remarks(ann)
+    == "0:10 Open question, 0:20 Closed question, 0:40 Closed question, 1:10 Reflection"
+  expect progress(ann) == "1 of 4 disagreements settled."
+  ann.click("Watch 0:50, Listening or advising?")
+  both = "Not settled, since these choices clash: Reflection or Advice"
+  expect decisions(ann)[0] == both and ann.texts(css("dialog .decision")) == [both]
+  ann.click("Reflection")
+  ann.click("Close")
+  expect open(ann, file) == nothing_new and decisions(ann)[0] == "Settled: Reflection"
+  expect open(bo, send(ann)) == "1 decision was updated." and decisions(bo) == decisions(ann)
+}
+
+test "a file from before decisions were kept opens whole, and removes none" {
+  set_time_limit(120s)
+  note =
+    `{"span":{"from":30000,"to":30000},"text":"Hard to hear.\nSpeak up.","is_talked_over":true}`
+  file = second_format_file(notes: note)
+  tab = device_with("desk", file)
+  expect sheet(tab, ".topic-notes li") == ["0:30 Hard to hear. Speak up."]
+  expect progress(tab) == "0 of 4 disagreements settled."
+  settle_fully(tab)
+  expect open(tab, file) == nothing_new and progress(tab) == "4 of 4 disagreements settled."
+  expect sheet(tab, ".topic-notes li") == ["0:30 Hard to hear. Speak up."]
 }

@@ -4,6 +4,7 @@ import router
 import uploads { FileButton }
 import widgets/dialog
 import widgets/toasts
+import ../rules/decisions { News, news_since }
 import ../rules/exports { read_session, write_session }
 import ../rules/merging { adopt, merge, twin_of }
 import ../rules/session { Observer, Session, no_past }
@@ -51,7 +52,8 @@ action open(file: File) {
 fn take_in(theirs: Session) -> Text {
   ours = library.find(theirs.id) else {
     library.save(adopt(theirs))
-    return "Opened “{theirs.title}”."
+    sentences = ["Opened “{theirs.title}”."] + describe_decisions(news_since([], theirs))
+    return sentences.join(" ")
   }
 
   var merged = copy ours
@@ -61,7 +63,11 @@ fn take_in(theirs: Session) -> Text {
 }
 
 fn describe_merge(before: Session, after: Session) -> Text {
-  if as_shown(before) == as_shown(after) { return "Everything in that file was here already." }
+  decided = describe_decisions(news_since(before.decisions, after))
+  if as_shown(before) == as_shown(after) and decided.is_empty() {
+    return "Everything in that file was here already."
+  }
+
   (old_names, new_names) = (before.named_observers(), after.named_observers())
   var additions = List<Text>(), news = List<Text>()
 
@@ -89,12 +95,31 @@ fn describe_merge(before: Session, after: Session) -> Text {
   }
 
   if not additions.is_empty() { news.insert(0, "Added {additions.join(" and ")}.") }
+  news.extend(decided)
   if news.is_empty() { "Merged the file, which had no new taps." } else { news.join(" ") }
 }
 
-// A file may add to a past without changing anything that a person sees.
+fn describe_decisions(news: News) -> List<Text> {
+  var sentences = List<Text>()
+  if news.updated > 0 {
+    sentences.push("{news.updated.with_noun("decision was", "decisions were")} updated.")
+  }
+
+  if news.clashing > 0 {
+    clash = news.clashing.with_noun("decision clashes, and needs", "decisions clash, and need")
+    sentences.push("{clash} settling again.")
+  }
+
+  sentences
+}
+
+// A file may add to a past, or to the decisions, without changing anything that a person sees.
 fn as_shown(session: Session) -> Session {
-  Session { ..session, observers: session.observers.map(it => Observer { ..it, past: no_past }) }
+  Session {
+    ..session,
+    observers: session.observers.map(it => Observer { ..it, past: no_past }),
+    decisions: [],
+  }
 }
 
 pub view Sharing(session: Session) {

@@ -120,12 +120,16 @@ pub fn settle_at(tab: BrowserTab, time: Str, button: Str) {
   tab.click("Close")
 }
 
-pub fn fully_settled() -> BrowserTab {
-  tab = ann_and_bo()
+pub fn settle_fully(tab: BrowserTab) {
   settle_at(tab, "0:20", "Closed question")
   settle_at(tab, "0:30", "Don’t count it")
   settle_at(tab, "0:50", "Reflection")
   settle_at(tab, "1:00", "Advice")
+}
+
+pub fn fully_settled() -> BrowserTab {
+  tab = ann_and_bo()
+  settle_fully(tab)
   tab
 }
 
