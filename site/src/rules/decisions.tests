@@ -1,7 +1,8 @@
 import ./comparison { compare }
 import ./exports { read_session, write_session }
 import ./helpers { record, session_of, settle_row }
-import ./merging { merge }
+import ./merging { adopt, merge }
+import ./places { Gap }
 import ./session { Past }
 import ./subjects { subjects }
 
@@ -104,6 +105,16 @@ test "a record that's kept twice has its earlier decisions in both, and later on
   expect send(earlier_file, edit ann) == News {} and send(bo, edit ann) == News {}
   expect choices(ann) == [[], [:label(:closed)], []]
   expect choices(ann, second: 2) == [[], [:label(:open)], [:not_counted]]
+}
+
+test "a tap keeps its decision in a copy that came to the same taps another way" {
+  var ann = ann_and_bo()
+  var bo = copy ann
+  ann.set_record(1, record("OCA"), Change("by Ann"), gaps: [Gap { at: 30_000, place: 0 }])
+  bo.set_record(1, record("OCA"), Change("by Bo"))
+  settle_row(edit ann, 2, :not_counted)
+  send(ann, edit bo)
+  expect choices(bo)[2] == [:not_counted] and choices(adopt(bo))[2] == [:not_counted]
 }
 
 type Device = Int where 0 <= it <= 2

@@ -7,25 +7,35 @@ import ./decisions { Decision }
 import ./highlights { Span }
 import ./lineup { Row }
 import ./matching { Tolerance }
-import ./session { Note, Observer, Recording, Session }
-import ./taps { Tap }
+import ./places { Gap }
+import ./session { Note, Observer, Past, Recording, Session, no_past }
+import ./taps { Record, Tap }
 
 const format_name = "counseling-practice-coder/3"
 
-// These are the same, but the second has no decisions, and nor do the first's observers have pasts.
+// The second format has no decisions or gaps, and the first has no pasts either.
 const second_format_name = "counseling-practice-coder/2"
 const first_format_name = "counseling-practice-coder/1"
 
-// These are a Session and a Note without their defaults, so that a damaged field isn't read as one.
+// These are a Session, an Observer and a Note without their defaults, so that a damaged field isn't
+// read as one.
 data Contents {
   id: Text,
   title: Text,
   created: Moment,
   recording: Recording? = none,
-  observers: List<Observer>,
+  observers: List<FileObserver>,
   tolerance: Tolerance,
   notes: List<FileNote>,
   decisions: List<Decision>? = none,
+}
+
+data FileObserver {
+  id: Int,
+  name: Text,
+  record: Record,
+  past: Past = no_past,
+  gaps: List<Gap>? = none,
 }
 
 data FileNote { span: Span, text: Text, is_talked_over: Bool }
@@ -36,16 +46,24 @@ SessionFile is Json
 pub fn write_session(session: Session) -> Text {
   Session { id, title, created, recording, observers, tolerance, notes, decisions } =
     session.with_pasts()
-  written =
-    notes.map(it => FileNote { span: it.span, text: it.text, is_talked_over: it.is_talked_over })
   contents = Contents {
     id,
     title,
     created,
     recording,
-    observers,
+    observers: observers.map(it => FileObserver {
+      id: it.id,
+      name: it.name,
+      record: it.record,
+      past: it.past,
+      gaps: it.gaps,
+    }),
     tolerance,
-    notes: written,
+    notes: notes.map(it => FileNote {
+      span: it.span,
+      text: it.text,
+      is_talked_over: it.is_talked_over,
+    }),
     decisions,
   }
 
@@ -55,30 +73,36 @@ pub fn write_session(session: Session) -> Text {
 // A file is taken whole or not at all, so that a damaged one can't lose some of its taps unnoticed.
 pub fn read_session(text: Str) -> Session? {
   file = try json.try_decode<SessionFile>(text)
-  Contents { id, title, created, recording, observers, tolerance, notes: written, decisions } =
-    file.session
-  notes =
-    written.map(it => Note { span: it.span, text: it.text, is_talked_over: it.is_talked_over })
+  Contents { id, title, created, recording, observers, tolerance, notes, decisions } = file.session
   session = Session {
     id,
     title,
     created,
     recording,
-    observers,
+    observers: observers.map(it => Observer {
+      id: it.id,
+      name: it.name,
+      record: it.record,
+      past: it.past,
+      gaps: it.gaps else [],
+    }),
     tolerance,
-    notes,
+    notes: notes.map(it => Note {
+      span: it.span,
+      text: it.text,
+      is_talked_over: it.is_talked_over,
+    }),
     decisions: decisions else [],
   }
 
   is_named = not session.id.is_blank()
     and not session.title.is_blank()
     and session.observers.all(observer => not observer.name.is_blank())
-  format_with_pasts = if decisions is none { second_format_name } else { format_name }
-  fits_format = (file.format == format_with_pasts
-      and observers.all(observer => observer.has_past()))
-    or (file.format == first_format_name
-      and decisions is none
-      and not observers.any(observer => observer.has_past()))
+  (is_first, is_current) = (file.format == first_format_name, file.format == format_name)
+  fits_format = (is_first or is_current or file.format == second_format_name)
+    and session.observers.all(observer => observer.has_past() != is_first)
+    and observers.all(observer => (observer.gaps is not none) == is_current)
+    and (decisions is not none) == is_current
   if fits_format and is_named { session } else { none }
 }
 

@@ -2,7 +2,7 @@ import ./comparison { compare }
 import ./helpers { record, session_of, settle_row }
 import ./history { Change }
 import ./sample
-import ./session { Note, Past }
+import ./session { Note }
 
 fn noted_sample() -> Session {
   var session = sample.session().with_pasts()
@@ -53,7 +53,7 @@ test "a file's layout stays as it is, so that earlier files still open" {
   session.recording = Recording { name: "a.mp4", length: 20_000 }
   session.add_observer("Ann", Past(Change("a")))
   session.add_observer("Bo", Past(Change("c")), record: record("C"))
-  session.set_record(1, record("O"), Change("b"))
+  session.set_record(1, record("O"), Change("b"), gaps: [Gap { at: 5, place: 0 }])
   settle_row(edit session, 0, :label(:advice))
   settle_row(edit session, 0, :taken_back)
   (a, b, c) =
@@ -63,10 +63,10 @@ test "a file's layout stays as it is, so that earlier files still open" {
     `"created":"1970-01-01T00:00:00.000Z","recording":{"name":"a.mp4","length":20000},`,
     `"observers":[{"id":1,"name":"Ann","record":{"taps":[{"at":10000,"code":"open"}]},`,
     `"past":{"taps":{"seen":[A1,B1],"latest":[B1]},"name":{"seen":[A1],"latest":[A1]},`,
-    `"rival_names":[],"is_partial":false}},`,
+    `"rival_names":[],"is_partial":false},"gaps":[{"at":5,"place":0}]},`,
     `{"id":2,"name":"Bo","record":{"taps":[{"at":10000,"code":"closed"}]},`,
     `"past":{"taps":{"seen":[C1],"latest":[C1]},"name":{"seen":[C1],"latest":[C1]},`,
-    `"rival_names":[],"is_partial":false}}],"tolerance":3000,"notes":[],"decisions":[`,
+    `"rival_names":[],"is_partial":false},"gaps":[]}],"tolerance":3000,"notes":[],"decisions":[`,
     `{"id":"here 0","first":[B1],"second":[C1],"subject":{"row":{"matched":[`,
     `{"at":10000,"code":"open"},{"at":10000,"code":"closed"}]},"first_place":0,"second_place":0},`,
     `"choice":{"label":"advice"},"replaces":[]},`,
@@ -114,6 +114,7 @@ test "a file isn't opened with a damaged note left blank" {
 test "whichever field's name is damaged, the file is never read as a different session" {
   var session = session_of([("Ann", "O"), ("Bo", "C")]).with_pasts()
   session.tolerance = 1500
+  session.observers[0].gaps = [Gap { at: 10_000, place: 0 }]
   settle_row(edit session, 0, :label(:open))
   settle_row(edit session, 0, :not_counted)
   session.set_note(Note { span: Span { from: 7, to: 8 }, text: "Advice.", is_talked_over: true })

@@ -218,7 +218,7 @@ pub fn merge(edit ours: Session, theirs: Session) -> ignorable List<Int> {
       places.push(i)
     } else {
       places.push(ours.observers.size)
-      ours.add_observer(arrival.name, arrival.past, record: arrival.record)
+      ours.add_observer(arrival.name, arrival.past, record: arrival.record, gaps: arrival.gaps)
     }
   }
 
@@ -297,7 +297,11 @@ fn combined(ours: Observer, arrival: Observer, winner: Winner) -> Observer {
   claim has_seen(result, ours) and has_seen(result, arrival)
 
   var one = copy ours
-  if winner == :theirs { one.record = arrival.record }
+  if winner == :theirs { (one.record, one.gaps) = (arrival.record, arrival.gaps) }
+  if winner == :both {
+    one.gaps.extend(arrival.gaps.filter(gap => not ours.gaps.has(gap)))
+  }
+
   one.past.taps = ours.past.taps.joined(arrival.past.taps, winner)
   one.past.is_partial = ours.past.is_partial or arrival.past.is_partial
 
@@ -510,7 +514,7 @@ pub fn adopt(theirs: Session) -> Session {
 
   var adopted = Session { ..theirs, observers: [], notes: [] }
   for arrival in theirs.observers {
-    adopted.add_observer(arrival.name, arrival.past, record: arrival.record)
+    adopted.add_observer(arrival.name, arrival.past, record: arrival.record, gaps: arrival.gaps)
   }
 
   merge_notes(edit adopted, theirs.notes)

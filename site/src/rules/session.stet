@@ -6,6 +6,7 @@ import ./decisions { Decision }
 import ./highlights { Span }
 import ./history { Change, History, union }
 import ./matching { Tolerance }
+import ./places { Gap }
 import ./taps { Millis, Record, longest_recording }
 
 pub const usual_tolerance = 3000
@@ -35,7 +36,13 @@ fn Past.renamed(self, change: Change) -> Past {
 const no_history = History { seen: [], latest: [] }
 pub const no_past = Past { taps: no_history, name: no_history, rival_names: [], is_partial: true }
 
-pub data Observer { key id: Int, name: Text, record: Record, past: Past = no_past }
+pub data Observer {
+  key id: Int,
+  name: Text,
+  record: Record,
+  past: Past = no_past,
+  gaps: List<Gap> = [],
+}
 
 pub fn Observer.has_past(self) -> Bool { not @past.taps.seen.is_empty() }
 
@@ -83,13 +90,14 @@ pub fn Session.add_observer(
   name: Str,
   past: Past,
   record: Record = Record(),
+  gaps: List<Gap> = [],
 ) -> ignorable Int {
   claim every observer in old @observers { observer.id != result }
-  claim @observers == old @observers + [Observer { id: result, name, record, past }]
+  claim @observers == old @observers + [Observer { id: result, name, record, past, gaps }]
   claim identical(self, Session { ..old self, observers: @observers })
 
   id = (@observers.map(observer => observer.id).max() else 0) + 1
-  @observers.push(Observer { id, name, record, past })
+  @observers.push(Observer { id, name, record, past, gaps })
   id
 }
 
@@ -128,17 +136,28 @@ fn first_past(observers: [Observer], position: Int) -> Past {
   Past(Change(codec.hex(digest[..16])), is_partial: true)
 }
 
-pub fn Session.set_record(edit self, id: Int, record: Record, change: Change) {
+pub fn Session.set_record(
+  edit self,
+  id: Int,
+  record: Record,
+  change: Change,
+  gaps: List<Gap> = [],
+) {
   // Nobody else's taps change.
   claim @observers == (old @observers).map(it => {
-    if it.id == id { Observer { ..it, record, past: it.past.retapped(change) } } else { it }
+    if it.id == id {
+      Observer { ..it, record, gaps, past: it.past.retapped(change) }
+    } else {
+      it
+    }
   })
 
   claim identical(self, Session { ..old self, observers: @observers })
 
   for edit observer in @observers {
     if observer.id == id {
-      (observer.record, observer.past) = (record, observer.past.retapped(change))
+      (observer.record, observer.gaps) = (record, gaps)
+      observer.past = observer.past.retapped(change)
     }
   }
 }

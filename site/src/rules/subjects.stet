@@ -2,7 +2,7 @@
 import json { Json }
 import ./comparison { Comparison }
 import ./lineup { Row }
-import ./taps { Tap }
+import ./places { places }
 
 // Two taps can have the same time and label, so each also has a place among its observer's taps at
 // that instant. A side that has no tap has the place 0.
@@ -25,21 +25,12 @@ pub fn Subject.swapped(self) -> Subject {
   Subject { row, first_place: @second_place, second_place: @first_place }
 }
 
-fn places(taps: [Tap]) -> List<Size> {
-  var found = List<Size>()
-  for i, tap in taps {
-    found.push(if i > 0 and taps[i - 1].at == tap.at { found[i - 1] + 1 } else { 0 })
-  }
-
-  found
-}
-
 // The subject of each row.
 pub fn subjects(comparison: Comparison) -> List<Subject> {
   claim result.map(subject => subject.row) == comparison.rows
 
-  firsts = places(comparison.first.record.taps)
-  seconds = places(comparison.second.record.taps)
+  firsts = places(comparison.first.record.taps, comparison.first.gaps)
+  seconds = places(comparison.second.record.taps, comparison.second.gaps)
   var found = List<Subject>(), i = 0, j = 0
   for row in comparison.rows {
     var subject = Subject { row, first_place: 0, second_place: 0 }

@@ -107,8 +107,8 @@ pub view Coding(session: Session, observer: Observer) {
         </header>
         <TapList
           taps={observer.record.taps}
-          on.relabel={@record.change((edit it) => it.relabel(value.0, value.1))}
-          on.remove={@record.change((edit it) => it.remove(value))}
+          on.relabel={@record.relabel(value.0, value.1)}
+          on.remove={@record.remove(value)}
         />
       </section>
     </div>

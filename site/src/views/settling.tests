@@ -1,6 +1,6 @@
 import test_tabs { BrowserTab, css, open_tab }
 import ./steps {
-  ann_and_bo, correct, device_with, fully_settled, progress, receive, remarks, save,
+  ann_and_bo, code_at, correct, device_with, fully_settled, progress, receive, remarks, save,
   second_format_file, settle_at, settle_fully, sheet,
 }
 
@@ -175,4 +175,27 @@ test "a file from before decisions were kept opens whole, and removes none" {
   settle_fully(tab)
   expect open(tab, file) == nothing_new and progress(tab) == "4 of 4 disagreements settled."
   expect sheet(tab, ".topic-notes li") == ["0:30 Hard to hear. Speak up."]
+}
+
+test "deleting one of two taps that are alike leaves the other with its own decision, on any device" {
+  set_time_limit(120s)
+  ann = ann_and_bo()
+  ann.click("Code")
+  code_at(ann, "Ann", [(30, "Reflection")])
+  ann.click("Compare")
+  ann.click("Watch together")
+  for button in ["Next", "Advice", "Next", "Open question", "Close"] { ann.click(button) }
+  expect remarks(ann).contains("0:30 Advice, 0:30 Open question")
+  bo = device_with("laptop", send(ann))
+  ann.click("Code")
+  ann.click("Code as Ann")
+
+  // The latest is listed first, so this is the earlier of the two.
+  ann.click(css(`tr:has([aria-label$="0:30.0"]) + tr [aria-label="Delete the tap at 0:30.0"]`))
+  _ = open(bo, send(ann))
+  expect remarks(bo).contains("0:10 Open question, 0:30 Open question, 0:40")
+  expect progress(bo).starts_with("1 of 4 disagreements settled. 1 decision is set aside")
+  ann.click("Undo")
+  _ = open(bo, send(ann))
+  expect remarks(bo).contains("0:30 Advice, 0:30 Open question")
 }

@@ -1,0 +1,34 @@
+// Tells apart an observer's taps at one instant, even those that have the same label.
+import ./taps { Millis, Tap }
+
+// The place that a deleted tap had. It's left empty, so that no later tap at that instant moves up
+// into it, and takes over what was decided about the one that has gone.
+pub data Gap { at: Millis, place: Size }
+
+// Each tap's place among the taps at its instant, counting from 0 and skipping the gaps.
+pub fn places(taps: [Tap], gaps: [Gap]) -> List<Size> {
+  claim result.size == taps.size
+  claim every i in 1..taps.size { taps[i - 1].at != taps[i].at or result[i - 1] < result[i] }
+
+  empty = Set.of(gaps)
+  var found = List<Size>()
+  for i, tap in taps {
+    var place: Size = if i > 0 and taps[i - 1].at == tap.at { found[i - 1] + 1 } else { 0 }
+    while empty.has(Gap { at: tap.at, place }) { place += 1 }
+    found.push(place)
+  }
+
+  found
+}
+
+// The gap that deleting this tap leaves. The last tap at an instant needs none.
+pub fn gap_left_by(taps: [Tap], gaps: [Gap], position: Int) -> Gap? {
+  require 0 <= position < taps.size
+
+  at = taps[position].at
+  if taps.get(position + 1)?.at == at {
+    Gap { at, place: places(taps, gaps)[position] }
+  } else {
+    none
+  }
+}
