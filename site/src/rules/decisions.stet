@@ -8,6 +8,8 @@ import ./session { Observer, Session }
 import ./subjects { Subject }
 import ./taps { Code }
 
+part proofs/decisions
+
 pub type Choice = label(Code) | not_counted | taken_back
 
 pub const ways_to_settle: List<Choice> = [
@@ -27,6 +29,67 @@ pub data Decision {
 
 Decision is Json
 
+spec fn comes_from(observer: Observer, changes: [Change]) -> Bool {
+  any change in changes { has_change(observer.past.taps.seen, change) }
+}
+
+// Whether a decision was made for these two observers, in either order, and for these very taps.
+spec fn is_for(decision: Decision, first: Observer, second: Observer, subject: Subject) -> Bool {
+  (decision.subject == subject
+      and comes_from(first, decision.first)
+      and comes_from(second, decision.second))
+    or (decision.subject.swapped() == subject
+      and comes_from(second, decision.first)
+      and comes_from(first, decision.second))
+}
+
+// Whether this was chosen for a subject, and hasn't been replaced by another decision about it.
+pub spec fn stands(
+  choice: Choice,
+  decisions: [Decision],
+  first: Observer,
+  second: Observer,
+  subject: Subject,
+) -> Bool {
+  any decision in decisions {
+    decision.choice == choice
+      and is_for(decision, first, second, subject)
+      and every later in decisions {
+        not (is_for(later, first, second, subject) and later.replaces.has(decision.id))
+      }
+  }
+}
+
+pub spec fn choices_for(
+  decisions: [Decision],
+  first: Observer,
+  second: Observer,
+  subject: Subject,
+) -> [Choice] {
+  ways_to_settle.filter(choice => stands(choice, decisions, first, second, subject))
+}
+
+// Swapping the observers changes no choice.
+pub proof fn order_never_matters(
+  decisions: [Decision],
+  first: Observer,
+  second: Observer,
+  subject: Subject,
+) {
+  claim choices_for(decisions, first, second, subject)
+    == choices_for(decisions, second, first, subject.swapped())
+
+  prove every decision in decisions {
+    is_for(decision, first, second, subject) == is_for(decision, second, first, subject.swapped())
+  }
+
+  filter_same(
+    ways_to_settle,
+    it => stands(it, decisions, first, second, subject),
+    it => stands(it, decisions, second, first, subject.swapped()),
+  )
+}
+
 fn Decision.is_by(self, first: Observer, second: Observer) -> Bool {
   @first.any(change => has_change(first.past.taps.seen, change))
     and @second.any(change => has_change(second.past.taps.seen, change))
@@ -38,6 +101,11 @@ fn by_subject(
   first: Observer,
   second: Observer,
 ) -> Map<Subject, List<Decision>> {
+  claim every subject: Subject, decision: Decision {
+    (result.get(subject) else []).has(decision)
+      == (decisions.has(decision) and is_for(decision, first, second, subject))
+  }
+
   var found = Map<Subject, List<Decision>>()
   for decision in decisions {
     if decision.is_by(first, second) { found.get_or_insert(decision.subject, []).push(decision) }
@@ -51,8 +119,21 @@ fn by_subject(
 
 // What stands, of the decisions about one subject. Two or more choices are a clash.
 fn choices_in(decisions: [Decision]) -> List<Choice> {
+  claim result == ways_to_settle.filter(choice => is_latest(choice, decisions))
+
   latest = decisions.filter(it => not decisions.any(later => later.replaces.has(it.id)))
+  proof filter_same(
+    ways_to_settle,
+    choice => latest.any(it => it.choice == choice),
+    choice => is_latest(choice, decisions),
+  )
   ways_to_settle.filter(choice => latest.any(it => it.choice == choice))
+}
+
+spec fn is_latest(choice: Choice, made: [Decision]) -> Bool {
+  any decision in made {
+    decision.choice == choice and every later in made { not later.replaces.has(decision.id) }
+  }
 }
 
 // The choices that stand between two observers, for each subject that they've ever settled.
@@ -61,8 +142,31 @@ pub fn standing_choices(
   first: Observer,
   second: Observer,
 ) -> Map<Subject, List<Choice>> {
+  claim every subject: Subject {
+    (result.get(subject) else []) == choices_for(decisions, first, second, subject)
+  }
+
   var standing = Map<Subject, List<Choice>>()
-  for subject, made in by_subject(decisions, first, second) { standing[subject] = choices_in(made) }
+  grouped = by_subject(decisions, first, second)
+  for subject, made in grouped {
+    invariant every done: Subject {
+      if grouped.has(done) and not _rest.has(done) {
+        standing.get(done) == choices_for(decisions, first, second, done)
+      } else {
+        not standing.has(done)
+      }
+    }
+
+    proof latest_stand(made, decisions, first, second, subject)
+    standing[subject] = choices_in(made)
+  }
+
+  prove every subject: Subject {
+    grouped.has(subject) or choices_for(decisions, first, second, subject).is_empty()
+  } by {
+    if not grouped.has(subject) { latest_stand([], decisions, first, second, subject) }
+  }
+
   standing
 }
 
@@ -80,8 +184,29 @@ pub fn settle(
   // No tap, name, note or tolerance changes, and those are all that a comparison is made from.
   claim identical(session, Session { ..old session, decisions: session.decisions })
 
+  // The choice then stands alone, even after a clash, and taking it back leaves none.
+  spec is_new = every other in old session.decisions {
+    other.id != id and not other.replaces.has(id)
+  }
+
+  claim if is_new
+      and comes_from(first, first.past.taps.latest)
+      and comes_from(second, second.past.taps.latest) {
+    choices_for(session.decisions, first, second, subject)
+      == ways_to_settle.filter(it => it == choice)
+  }
+
+  // Nothing changes for any other taps, whoever is compared.
+  claim every one: Observer, other: Observer, elsewhere: Subject, it: Choice {
+    if elsewhere != subject and elsewhere != subject.swapped() {
+      stands(it, session.decisions, one, other, elsewhere)
+        == stands(it, old session.decisions, one, other, elsewhere)
+    }
+  }
+
   // Choosing what already stands is no change, so it can't clash with one that's made elsewhere.
   earlier = by_subject(session.decisions, first, second).get(subject) else []
+  proof latest_stand(earlier, session.decisions, first, second, subject)
   if choices_in(earlier) == ways_to_settle.filter(it => it == choice) { return }
   session.decisions.push(Decision {
     id,
@@ -91,6 +216,24 @@ pub fn settle(
     choice,
     replaces: earlier.map(it => it.id),
   })
+
+  proof if is_new
+      and comes_from(first, first.past.taps.latest)
+      and comes_from(second, second.past.taps.latest) {
+    spec made = session.decisions[session.decisions.size - 1]
+    prove is_for(made, first, second, subject)
+    prove every other in old session.decisions {
+      made.replaces.has(other.id) or not is_for(other, first, second, subject)
+    }
+
+    prove not made.replaces.has(id)
+    prove stands(choice, session.decisions, first, second, subject)
+    filter_same(
+      ways_to_settle,
+      it => stands(it, session.decisions, first, second, subject),
+      it => it == choice,
+    )
+  }
 }
 
 // The decisions of two copies of a session.
@@ -103,6 +246,31 @@ pub fn pooled(ours: [Decision], theirs: [Decision]) -> List<Decision> {
 
   known = Set.of(ours)
   ours + theirs.filter(decision => not known.has(decision))
+}
+
+// Two devices that swap files come to the same choices. If every decision here about a subject is
+// in the file too, then only that copy can have changed it, and its choices stand.
+pub proof fn pooling_keeps_changes(
+  ours: [Decision],
+  theirs: [Decision],
+  first: Observer,
+  second: Observer,
+  subject: Subject,
+) {
+  spec merged = choices_for(pooled(ours, theirs), first, second, subject)
+  claim merged == choices_for(pooled(theirs, ours), first, second, subject)
+  claim if every decision in ours {
+    theirs.has(decision) or not is_for(decision, first, second, subject)
+  } {
+    merged == choices_for(theirs, first, second, subject)
+  }
+
+  same_choices(pooled(ours, theirs), pooled(theirs, ours), first, second, subject)
+  if every decision in ours {
+    theirs.has(decision) or not is_for(decision, first, second, subject)
+  } {
+    same_choices(pooled(ours, theirs), theirs, first, second, subject)
+  }
 }
 
 pub data News { updated: Int = 0, clashing: Int = 0 }

@@ -110,6 +110,15 @@ pub fn highlights(rows: [Row]) -> List<Highlight> {
     }
   }
 
+  // Each disagreement has a moment that's for its own row, even if another row is just like it.
+  claim every position, row in rows {
+    if row.first()?.code != row.second()?.code {
+      any highlight in result {
+        highlight.evidence == :row(row) and highlight.position == position
+      }
+    }
+  }
+
   claim has_every_run(result, rows.filter_map(row => row.first()))
   claim has_every_run(result, rows.filter_map(row => row.second()))
 
@@ -131,6 +140,14 @@ fn disagreements(rows: [Row]) -> List<Highlight> {
 
   claim every highlight in result {
     if highlight.evidence is :row(row) { highlight.span.covers_row(row) }
+  }
+
+  claim every position, row in rows {
+    if row.first()?.code != row.second()?.code {
+      any highlight in result {
+        highlight.evidence == :row(row) and highlight.position == position
+      }
+    }
   }
 
   var found = List<Highlight>()

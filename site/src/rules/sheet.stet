@@ -22,6 +22,14 @@ pub data Part {
 pub data Sheet { draft: Text?, title: Text, byline: Text, parts: List<Part> }
 
 pub fn feedback_sheet(session: Session, comparison: Comparison) -> Sheet {
+  claim (result.draft is not none)
+    == any item in review(comparison, session.decisions).items { item.outcome() == :unsettled }
+
+  // The part for notes has each one whole, with its time.
+  claim result.parts.size == 6
+    and result.parts[3].lines == notes_with_words(session.notes)
+      .map(note => Line { lead: clock(note.span.from), text: note.text })
+
   record = agreed_record(review(comparison, session.decisions).items)
   waiting = record.unsettled.size.with_noun("disagreement", "disagreements")
   Sheet {
@@ -94,11 +102,15 @@ fn runs_part(record: AgreedRecord) -> Part {
   Part { topic: :runs, heading: "Runs of questions", sentences: [sentence], lines }
 }
 
+fn notes_with_words(notes: [Note]) -> List<Note> {
+  claim is_permutation(result, notes.filter(note => not unicode.trim(note.text).is_empty()))
+  claim every i in 1..result.size { result[i - 1].span.from <= result[i].span.from }
+
+  notes.filter(note => not unicode.trim(note.text).is_empty()).sorted_by(note => note.span.from)
+}
+
 fn notes_part(notes: [Note]) -> Part {
-  lines = notes
-    .filter(note => not unicode.trim(note.text).is_empty())
-    .sorted_by(note => note.span.from)
-    .map(note => Line { lead: clock(note.span.from), text: note.text })
+  lines = notes_with_words(notes).map(note => Line { lead: clock(note.span.from), text: note.text })
   sentences: List<Text> = if lines.is_empty() { ["There are no notes."] } else { [] }
   Part { topic: :notes, heading: "Notes for you", sentences, lines }
 }

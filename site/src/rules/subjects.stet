@@ -29,10 +29,24 @@ pub fn Subject.swapped(self) -> Subject {
 pub fn subjects(comparison: Comparison) -> List<Subject> {
   claim result.map(subject => subject.row) == comparison.rows
 
+  // Each tap has its own place, whichever taps are matched.
+  claim result.filter(it => it.row.first() is not none).map(it => it.first_place)
+    == places(comparison.first.record.taps, comparison.first.gaps)
+  claim result.filter(it => it.row.second() is not none).map(it => it.second_place)
+    == places(comparison.second.record.taps, comparison.second.gaps)
+
   firsts = places(comparison.first.record.taps, comparison.first.gaps)
   seconds = places(comparison.second.record.taps, comparison.second.gaps)
   var found = List<Subject>(), i = 0, j = 0
-  for row in comparison.rows {
+  for k, row in comparison.rows {
+    invariant i == comparison.rows[..k].filter_map(it => it.first()).size
+    invariant j == comparison.rows[..k].filter_map(it => it.second()).size
+    invariant 0 <= i <= firsts.size and 0 <= j <= seconds.size
+    invariant found.filter(it => it.row.first() is not none).map(it => it.first_place)
+      == firsts[..i]
+    invariant found.filter(it => it.row.second() is not none).map(it => it.second_place)
+      == seconds[..j]
+
     var subject = Subject { row, first_place: 0, second_place: 0 }
     if row.first() is not none { (subject.first_place, i) = (firsts[i], i + 1) }
     if row.second() is not none { (subject.second_place, j) = (seconds[j], j + 1) }
