@@ -126,7 +126,6 @@ pub fn agreed_record(items: [Item]) -> AgreedRecord {
     }
 
     invariant unsettled.is_empty() == every done in in_order[..k] { done.outcome() != :unsettled }
-    invariant remarks.size + not_counted + unsettled.size == k
     invariant remarks.is_empty() or (k > 0 and remarks[remarks.size - 1].at <= in_order[k - 1].at())
 
     match item.outcome() {

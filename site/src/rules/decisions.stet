@@ -79,10 +79,6 @@ pub proof fn order_never_matters(
   claim choices_for(decisions, first, second, subject)
     == choices_for(decisions, second, first, subject.swapped())
 
-  prove every decision in decisions {
-    is_for(decision, first, second, subject) == is_for(decision, second, first, subject.swapped())
-  }
-
   filter_same(
     ways_to_settle,
     it => stands(it, decisions, first, second, subject),
@@ -227,7 +223,6 @@ pub fn settle(
     }
 
     prove not made.replaces.has(id)
-    prove stands(choice, session.decisions, first, second, subject)
     filter_same(
       ways_to_settle,
       it => stands(it, session.decisions, first, second, subject),

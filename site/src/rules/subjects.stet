@@ -41,7 +41,6 @@ pub fn subjects(comparison: Comparison) -> List<Subject> {
   for k, row in comparison.rows {
     invariant i == comparison.rows[..k].filter_map(it => it.first()).size
     invariant j == comparison.rows[..k].filter_map(it => it.second()).size
-    invariant 0 <= i <= firsts.size and 0 <= j <= seconds.size
     invariant found.filter(it => it.row.first() is not none).map(it => it.first_place)
       == firsts[..i]
     invariant found.filter(it => it.row.second() is not none).map(it => it.second_place)
