@@ -32,15 +32,16 @@ b { font-variant-numeric: tabular-nums }
 .topic-notes li { padding-block: 0.35rem }
 .topic-notes span { min-width: 0; white-space: pre-wrap }
 .topic-remarks ul { columns: 12rem }
-.topic-remarks li, .topic-counts { break-inside: avoid }
+.topic-remarks li, .topic-counts, .topic-left_out { break-inside: avoid }
 
 @media (width < 36rem) {
   .topic-counts ul { grid-template-columns: 1fr 1fr }
 }
 
 @media print {
-  .controls { display: none }
+  .controls, .empty a { display: none }
   .sheet { width: auto; padding: 0; border: 0; background: none; font-size: 11pt }
   .sheet, .sheet p { color: black }
   .draft { background: none }
+  section { margin-top: 0.7rem; padding-top: 0.6rem }
 }

@@ -82,7 +82,7 @@ view Progress(reviewed: Review) {
   if @total == 0 and reviewed.set_aside == 0 { return }
 
   <p class="progress">
-    "{reviewed.settled()} of {@total.with_noun("disagreement", "disagreements")} settled."
+    "{reviewed.settled().with_commas()} of {@total.with_noun("disagreement", "disagreements")} settled."
     if reviewed.set_aside > 0 {
       " {reviewed.set_aside.with_noun("decision is", "decisions are")} set aside, since the taps or their matching have changed."
     }
