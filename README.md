@@ -84,12 +84,13 @@ These always hold:
 
 **Old files and sessions,** from before the page kept pasts, still open with all their taps and notes.
 An old session's pasts begin with its records as they were, so the files that are saved from it follow
-the rules above. The earlier page can't open those files. But an old-format file can't show which
-record is newer, and nor can two old sessions whose records already differed. There the earlier rule
-applies: a record is replaced only by one that has the same name and carries on from it, and otherwise
-both are kept. So an old-format file can bring back a last tap that was deleted here. Observers who
-share a name are then told apart by their taps, and one who hasn't started only gets the taps of the
-observer with the same number.
+the rules above. Files are now in format /3, which earlier pages can't open. Those in format /2 have
+pasts and no decisions, and "old-format" here means /1. An old-format file can't show which record is
+newer, and nor can two old sessions whose records already differed. There the earlier rule applies: a
+record is replaced only by one that has the same name and carries on from it, and otherwise both are
+kept. So an old-format file can bring back a last tap that was deleted here. Observers who share a name
+are then told apart by their taps, and one who hasn't started only gets the taps of the observer with
+the same number.
 
 ## The rules, and how each is checked
 
@@ -123,6 +124,12 @@ draws, so each proof stops at the value that a view is given.
 | After a merge, the pasts here have every change to the taps of both copies. A new-format file that has no other changes alters nobody's taps and adds nobody. | `merging.stet` |
 | Observers with no past in common stay separate, unless the file is old or both come from the earlier page. Two of a file's records never become one, unless one had been seen here already. | `merging.stet` |
 | After a merge, each line of each note still starts a line, with its words whole. | `merging.stet` |
+| Settling changes nothing in a session but its decisions, so no tap, name, note or tolerance. It changes no choice for other taps. Given a new id and undamaged pasts, the new choice then stands alone, even after a clash, and taking it back leaves none. | `decisions.stet` |
+| A row has just the choices that were made for its two observers, and for taps with its times, labels and places at their instant, and that no decision has replaced. The observers' order makes no difference to those. Keeping a tap's place when another is deleted is only tested. | `decisions.stet`, `subjects.stet`, `agreed.stet` |
+| Each pair and unmatched tap is exactly one of a remark, not counted, or unsettled. A pair that agrees has its own label, and a disagreement is settled just if one choice stands. Remarks have their earlier tap's time, and are in that order. | `agreed.stet` |
+| The agreed runs are exactly the stretches of three or more agreed questions, so an unsettled disagreement ends one. Putting the rows in order for that, and skipping those that aren't counted, is only tested. | `agreed.stet` |
+| The sheet is a draft just if a disagreement is unsettled. It has each note that has words, whole and once, with its time and in order of time. | `sheet.stet` |
+| A merge keeps every decision of both copies and makes none up, so a file with no new one changes none. Either copy would come to the same choices, and if one has every decision that the other has about a moment, its choices stand. | `decisions.stet`, `merging.stet` |
 | A session is deleted only after a yes. A new session or a file is saved only under a new id, after a yes, or after a check that nothing unread has its id. The check itself is only tested. This relies on Stet's experimental model of a page. | `../app.stet` |
 
 Comparing two records is also proved to end without a panic. Most of the other claims speak of calls
@@ -146,6 +153,11 @@ The rest is **only tested:**
   model.
 - Which of two kept records a later file updates, that a new name does travel, the message, and
   recognizing an observer in an old file or session.
+- How many disagreements are settled, and how many decisions are set aside, updated or clashing. That
+  each decision gets an id of its own, and that two changes made apart clash. `decisions.tests` passes
+  decisions among three devices, and checks them against a model.
+- The order of the agreed record's ties, and that a swap leaves the whole record alone. The sheet's
+  figures and words, its text file, and how it prints.
 - Refusing a damaged file, saving in the browser, Undo, and asking before an observer is removed.
 - That a saved sample which can't be read is left alone until it's reset.
 - Playing a clip, and a tap's time. `test/playback.mjs` plays a sound file in real time, and
@@ -168,6 +180,14 @@ The rest is **only tested:**
   question taken for a statement, an unmatched tap, open against closed, and a run of questions.
 - **Two notes on one moment** are both kept, unless one already has each line of the other, as it is or
   carried on after a space.
+- **A decision goes with the two records** that it was made for, and with every later copy of them. So
+  if a record is kept twice, a decision from before its taps changed applies to both, and a later one
+  only to its own. A removed observer's decisions stay in the session and its file, with those taps'
+  times and labels. They apply again if a file brings that record back.
+- **Two people who chose the same** have still each made a decision. If one changes theirs before
+  opening the other's file, that's a clash. Choosing what already stands is no change.
+- **A clash** can be settled, but not taken back. The message counts only the clashes that the file
+  brought, for every pair of observers, and leaves out a count that's zero.
 - **Who is compared first.** Compare passes over a record that has most of its taps in the very same
   milliseconds as the other's, since a merge probably copied it. It can still be chosen by hand.
 - **A file that lacks any field** is refused as damaged, apart from the recording and its length. The
@@ -188,6 +208,9 @@ The rest is **only tested:**
   different remarks, which can lower kappa.
 - Two people can't tap at once in two tabs of one browser. A session is saved whole, so of two saves
   within about a twentieth of a second, the earlier is lost without a word.
+- A tab that's still running an earlier page drops a session's decisions if it saves that session. Nor
+  does such a page note which of several taps at one instant it deleted, so after its file is opened,
+  one of them can get the decision of another with the same label.
 - Figures round to the nearest, so one disagreement in 200 pairs or more can show as 100%.
 - A file's damaged recording field may read as no recording.
 
@@ -203,8 +226,10 @@ and `views/` has what it draws. Each file's tests and styles are beside it, and 
 in `rules/proofs/`. Commit whatever `stet prove` saves in the top-level `proofs/`.
 
 The page uses Stet's look, data tables, dialogs, menus, tabs, toasts, shortcuts, file pickers, icons
-and undo. It leaves out two parts that might seem to fit:
+and undo. It leaves out three parts that might seem to fit:
 
 - `extra/zoomable` scales a picture both ways, and the timeline has to stretch only in time.
-- Code and Compare are links and not `widgets/tabs`, which would take the arrow keys that skip
-  through the recording.
+- Code, Compare and Feedback are links and not `widgets/tabs`, which would take the arrow keys that
+  skip through the recording.
+- The sheet's remarks are a list and not an `extra/data_table`. There's nothing to sort or select, and
+  a list can run in columns, on fewer pages.
