@@ -73,7 +73,7 @@ await withTab(async (tab, folder) => {
   await tab.send("Input.insertText", { text: "Find the whole file." });
   await tab.run(`document.querySelector("dialog [type=checkbox]").click()`);
   await tab.click("Close");
-  await tab.until(`document.querySelector(".settled .written")?.textContent === "Find the whole file."`);
+  await tab.until(`document.querySelector(".talked-over .written")?.textContent === "Find the whole file."`);
 
   // Wherever a moment lies, and whatever is done to the player, only its own clip is heard. This
   // file is never accepted, so the session doesn't know its length.
