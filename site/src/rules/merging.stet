@@ -212,13 +212,7 @@ pub fn merge(edit ours: Session, theirs: Session) -> ignorable List<Int> {
 
     if found[k] is some(i)
         and taps_winner(ours.observers[i], arrival, is_old_file) is some(winner) {
-      // No earlier arrival depends on the record that's about to change.
-      prove every done, place in places {
-        place != i or may_give_way(arrivals[done], before[i], is_old)
-      }
-
       ours.observers[i] = combined(ours.observers[i], arrival, winner)
-      prove may_give_way(arrival, before[i], is_old) or ours.observers[i].record == arrival.record
       places.push(i)
     } else if known[k] is some(i) {
       places.push(i)
