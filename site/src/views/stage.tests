@@ -1,4 +1,4 @@
-import test_tabs { BrowserTab, becomes_true, css, role }
+import test_tabs { BrowserTab, css, role, wait }
 import ./steps { new_session }
 
 with test_tabs
@@ -22,11 +22,22 @@ fn drop_recording(tab: BrowserTab, name: Str, contents: [u8]) {
   tab.drop_files(css(".stopwatch"), [name])
 }
 
+// Chromium reads a file in real time, but a test's clock skips ahead, so becomes_true would look
+// only twice. Each of these many looks takes some real time.
+fn once_read(condition: fn() -> Bool) -> Bool {
+  for _ in 0..1000 {
+    if condition() { return true }
+    wait(10ms)
+  }
+
+  false
+}
+
 fn coding_a_recording() -> BrowserTab {
   tab = new_session("Week 1")
   tab.click("Code as Ann")
   drop_recording(tab, "week1.wav", silence(12))
-  expect becomes_true(10s, () => tab.texts(css(".total")) == ["/ 0:12"])
+  expect once_read(() => tab.texts(css(".total")) == ["/ 0:12"])
   tab
 }
 
@@ -37,7 +48,7 @@ test "a recording is asked for again by name, and one of another length is quest
   tab.reload()
   expect tab.has_text(css(".stopwatch"), "“week1.wav”")
   drop_recording(tab, "week2.wav", silence(20))
-  expect becomes_true(10s, () => tab.has_text(role(:alert), "doesn’t seem to be “week1.wav”"))
+  expect once_read(() => tab.count(role(:alert), showing: "doesn’t seem to be “week1.wav”") == 1)
   expect tab.texts(css(".total")) == ["/ 0:12"]
   tab.click("Use it anyway")
   expect tab.texts(css(".total")) == ["/ 0:20"] and tab.count(css(".alert")) == 0
@@ -47,7 +58,7 @@ test "a file that can't be played is refused, and the clock comes back" {
   tab = new_session("Week 1")
   tab.click("Code as Ann")
   drop_recording(tab, "notes.txt", "These are only notes.")
-  expect becomes_true(10s, () => tab.has_text(css(".toast"), "can’t play “notes.txt”"))
+  expect once_read(() => tab.count(css(".toast"), showing: "can’t play “notes.txt”") == 1)
   expect tab.is_visible("Open the recording")
 }
 
@@ -63,7 +74,7 @@ test "a recording that's shorter than the clock had run brings it back" {
   tab.click("Code as Ann")
   tab.type("Position", "300")
   drop_recording(tab, "week1.wav", silence(12))
-  expect becomes_true(10s, () => tab.texts(role(:timer)) == ["0:12"])
+  expect once_read(() => tab.texts(role(:timer)) == ["0:12"])
   tab.click("Hand over to the next observer")
   expect tab.is_visible("Who’s coding?")
 }
@@ -74,11 +85,11 @@ test "a file that ends long before taps that were made by the clock is questione
   tab.type("Position", "60")
   tab.press("r")
   drop_recording(tab, "other.wav", silence(12))
-  expect becomes_true(10s, () => tab.has_text(role(:alert), "ends well before the last tap"))
+  expect once_read(() => tab.count(role(:alert), showing: "ends well before the last tap") == 1)
   tab.reload()
   expect tab.has_text(css(".stopwatch"), "Choose or drop")
   drop_recording(tab, "week1.wav", silence(58))
-  expect becomes_true(10s, () => tab.texts(css(".total")) == ["/ 1:00"])
+  expect once_read(() => tab.texts(css(".total")) == ["/ 1:00"])
   expect tab.count(css(".alert")) == 0
 }
 
@@ -93,7 +104,7 @@ test "a moment past the end of the file says so, until another file or the clock
   tab.click("Compare")
   tab.click("Watch 1:00, Only one of you tapped")
   drop_recording(tab, "short.wav", silence(20))
-  expect becomes_true(10s, () => tab.is_visible("The recording ends before this moment."))
+  expect once_read(() => tab.is_visible("The recording ends before this moment."))
   expect tab.count(css(".play")) == 0
   tab.click("Previous")
   expect tab.texts(css(".total")) == ["/ 0:20"]
