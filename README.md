@@ -12,7 +12,8 @@ It's written in Stet, whose pages are experimental. It has only been tried in Ch
    somewhere else, use the page's clock, and start the two together.
 2. **Tap as each of the trainee's remarks ends:** `1` or `O` for an open question, `2` or `C` for a
    closed one, `3` or `R` for a reflection, and `4` or `A` for advice. Space plays and pauses, the
-   arrows skip five seconds, and Backspace undoes. A tap can be relabeled or deleted.
+   arrows skip five seconds, and Backspace undoes. A tap can be relabeled or deleted, and if the
+   clock was started early or late, "Shift taps…" moves them all.
 3. **Have a second observer do the same,** on this device or on their own. For that, send them the
    session file, and open the one that they send back. Corrections travel the same way.
 4. **Compare.** You get both records on one timeline, Cohen's kappa, the balance of listening to
@@ -23,6 +24,25 @@ It's written in Stet, whose pages are experimental. It has only been tried in Ch
 Sessions are kept in the browser's storage, so save a session file of any that you want to keep.
 Nothing is uploaded. A recording is never stored, so it has to be opened again on each visit.
 
+## Shifting a record
+
+"Shift taps…" moves each of one observer's taps earlier or later, by 0.1 to 600 seconds in tenths.
+Any other number is refused, and so is a shift that would put a tap before 0:00 or past 24 hours.
+Moving past the recording's end is allowed.
+
+- **It's a correction like any other.** It's saved at once, it's one step for Undo and Redo, and it
+  travels in the session file. A tap that's made afterwards gets the time that's showing.
+- **Decisions go with their taps,** so a disagreement that's still there stays settled. That includes
+  one that was settled on another device, before the shift got there.
+- **Notes keep their words and their times.** So a note whose moment has moved is listed under "Other
+  notes", and the moment isn't marked as talked over at its new time.
+
+These always hold:
+
+- A shift moves all of one observer's taps by the same amount, and nobody else's.
+- Shifting, and then shifting back by the same amount, leaves Compare, the CSV and the feedback sheet
+  as they were.
+
 ## Settling, and the feedback sheet
 
 A pair with different labels, or an unmatched tap, can be settled wherever it's watched again, as any
@@ -30,7 +50,8 @@ label or as "Don't count it". A decision is saved at once, and can be changed or
 "Talked over" have no bearing on it.
 
 - **A decision belongs** to its two observers, in either order and under any names, and to those very
-  taps, with their times and labels. Taps at one instant are settled separately.
+  taps, with their labels and their times, allowing for any shift since. Taps at one instant are
+  settled separately.
 - **It's set aside** while a correction, a file or the tolerance takes its pair or unmatched tap away.
   It then counts for nothing, and applies again if they come back.
 - **The agreed record** has a remark for each agreeing pair, and for each disagreement that's settled
@@ -53,8 +74,8 @@ Each observer has a *past*, which lists the changes to their taps and name by ra
 device's clock matters. For each observer who's in both copies:
 
 - **If their taps have changed in one copy** since the two parted, that copy's taps stand, however many
-  files were skipped or passed through other devices. Adding, relabeling, deleting, Undo and Redo are
-  all changes.
+  files were skipped or passed through other devices. Adding, relabeling, deleting, shifting, Undo and
+  Redo are all changes.
 - **If they've changed in both,** both records are kept, each under its own name, as "Bo" and "Bo (2)".
   But if the two have the same taps, or one has none, there's one record, with those taps.
 - **A later file** from the same device updates the record that came from it. Two records that were
@@ -84,13 +105,14 @@ These always hold:
 
 **Old files and sessions,** from before the page kept pasts, still open with all their taps and notes.
 An old session's pasts begin with its records as they were, so the files that are saved from it follow
-the rules above. Files are now in format /3, which earlier pages can't open. Those in format /2 have
-pasts and no decisions, and "old-format" here means /1. An old-format file can't show which record is
-newer, and nor can two old sessions whose records already differed. There the earlier rule applies: a
-record is replaced only by one that has the same name and carries on from it, and otherwise both are
-kept. So an old-format file can bring back a last tap that was deleted here. Observers who share a name
-are then told apart by their taps, and one who hasn't started only gets the taps of the observer with
-the same number.
+the rules above. Files are now in format /4, which earlier pages can't open. Those in format /3 have
+no shifts, those in /2 have no decisions either, and "old-format" here means /1.
+
+An old-format file can't show which record is newer, and nor can two old sessions whose records already
+differed. There the earlier rule applies: a record is replaced only by one that has the same name and
+carries on from it, and otherwise both are kept. So an old-format file can bring back a last tap that
+was deleted here. Observers who share a name are then told apart by their taps, and one who hasn't
+started only gets the taps of the observer with the same number.
 
 ## The rules, and how each is checked
 
