@@ -32,3 +32,9 @@ pub fn gap_left_by(taps: [Tap], gaps: [Gap], position: Int) -> Gap? {
     none
   }
 }
+
+// The gaps of a record that has been shifted. One that falls outside the 24 hours has no taps left
+// at its instant, so there's no place for it to keep.
+pub fn shifted_gaps(gaps: [Gap], by: Int) -> List<Gap> {
+  gaps.filter_map(gap => Gap { ..gap, at: try Millis.of(gap.at + by) })
+}

@@ -2,9 +2,9 @@ import ./helpers { tap }
 import ./taps { Record }
 
 type Instant = Int where 1 <= it <= 3
-type Step = add(Instant) | delete(u8)
+type Step = add(Instant) | delete(u8) | shift(Instant, is_earlier: Bool)
 
-test "adding or deleting a tap leaves every other in its place" (steps: List<Step>) {
+test "adding, deleting or shifting taps leaves every other in its place" (steps: List<Step>) {
   var record = Record(), gaps = List<Gap>()
   for step in steps {
     var before = places(record.taps, gaps)
@@ -20,6 +20,12 @@ test "adding or deleting a tap leaves every other in its place" (steps: List<Ste
         if gap_left_by(record.taps, gaps, position) is some(gap) { gaps.push(gap) }
         record.remove(position)
         before.remove(position)
+        expect places(record.taps, gaps) == before
+      }
+      :shift(seconds, is_earlier) => {
+        by = seconds * if is_earlier { -1000 } else { 1000 }
+        record.shift(by) catch _ { continue }
+        gaps = shifted_gaps(gaps, by)
         expect places(record.taps, gaps) == before
       }
     }

@@ -76,5 +76,21 @@ pub fn Record.relabel(edit self, position: Int, code: Code) {
   @taps[position].code = code
 }
 
+pub type OutOfTime = before_start | past_a_day
+
+// Moves every tap later by this many milliseconds, or earlier if it's negative.
+pub fn Record.shift(edit self, by: Int) {
+  claim fails == any tap in old @taps { not (0 <= tap.at + by <= 24 * 3_600_000) }
+  claim if fails { @taps == old @taps }
+  claim @taps.size == old @taps.size
+  claim if succeeds {
+    every i, tap in old @taps { @taps[i].at == tap.at + by and @taps[i].code == tap.code }
+  }
+
+  if @taps.any(tap => by < -tap.at) { fail OutOfTime.before_start }
+  if @taps.any(tap => by > longest_recording - tap.at) { fail OutOfTime.past_a_day }
+  @taps = @taps.map(tap => Tap { ..tap, at: tap.at + by })
+}
+
 // The time of the last tap, or 0 if there are none.
 pub fn Record.end(self) -> Millis { @taps.last()?.at else 0 }

@@ -23,6 +23,16 @@ test "a tap can be relabeled or removed" {
   expect record.taps == [tap(2000, :open), tap(3000, :closed)]
 }
 
+test "a shift may reach 0:00 or 24 hours, and no further" {
+  var record = Record.of([tap(1000, :open), tap(1000, :advice), tap(9000, :closed)])
+  expect record.shift(-1001) fails OutOfTime.before_start
+  record.shift(-1000)
+  expect record.taps == [tap(0, :open), tap(0, :advice), tap(8000, :closed)]
+  expect record.shift(86_392_001) fails OutOfTime.past_a_day
+  record.shift(86_392_000)
+  expect record.taps.map(it => it.at) == [86_392_000, 86_392_000, 86_400_000]
+}
+
 test "a full record refuses another tap" {
   var record = Record.of(List.filled(max_taps, tap(0, :open)))
   expect record.add(tap(5, :advice)) fails RecordFull {}
