@@ -7,13 +7,16 @@ import ./decisions { Decision }
 import ./highlights { Span }
 import ./lineup { Row }
 import ./matching { Tolerance }
+import ./moves { Move }
 import ./places { Gap }
 import ./session { Note, Observer, Past, Recording, Session, no_past }
 import ./taps { Record, Tap }
 
-const format_name = "counseling-practice-coder/3"
+const format_name = "counseling-practice-coder/4"
 
-// The second format has no decisions or gaps, and the first has no pasts either.
+// The third format has no moves, the second has no decisions or gaps either, and the first has no
+// pasts.
+const third_format_name = "counseling-practice-coder/3"
 const second_format_name = "counseling-practice-coder/2"
 const first_format_name = "counseling-practice-coder/1"
 
@@ -36,6 +39,7 @@ data FileObserver {
   record: Record,
   past: Past = no_past,
   gaps: List<Gap>? = none,
+  moves: List<Move>? = none,
 }
 
 data FileNote { span: Span, text: Text, is_talked_over: Bool }
@@ -57,6 +61,7 @@ pub fn write_session(session: Session) -> Text {
       record: it.record,
       past: it.past,
       gaps: it.gaps,
+      moves: it.moves,
     }),
     tolerance,
     notes: notes.map(it => FileNote {
@@ -85,6 +90,7 @@ pub fn read_session(text: Str) -> Session? {
       record: it.record,
       past: it.past,
       gaps: it.gaps else [],
+      moves: it.moves else [],
     }),
     tolerance,
     notes: notes.map(it => Note {
@@ -99,10 +105,12 @@ pub fn read_session(text: Str) -> Session? {
     and not session.title.is_blank()
     and session.observers.all(observer => not observer.name.is_blank())
   (is_first, is_current) = (file.format == first_format_name, file.format == format_name)
-  fits_format = (is_first or is_current or file.format == second_format_name)
+  has_decisions = is_current or file.format == third_format_name
+  fits_format = (is_first or has_decisions or file.format == second_format_name)
     and session.observers.all(observer => observer.has_past() != is_first)
-    and observers.all(observer => (observer.gaps is not none) == is_current)
-    and (decisions is not none) == is_current
+    and observers.all(observer => (observer.gaps is not none) == has_decisions)
+    and observers.all(observer => (observer.moves is not none) == is_current)
+    and (decisions is not none) == has_decisions
   if fits_format and is_named { session } else { none }
 }
 

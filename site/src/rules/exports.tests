@@ -1,5 +1,5 @@
 import ./comparison { compare }
-import ./helpers { record, session_of, settle_row }
+import ./helpers { record, session_of, settle_row, shift }
 import ./history { Change }
 import ./sample
 import ./session { Note }
@@ -8,6 +8,7 @@ fn noted_sample() -> Session {
   var session = sample.session().with_pasts()
   session.set_note(Note { span: Span { from: 7, to: 8 }, text: "“Quoted”,\nand \"more\"" })
   settle_row(edit session, 2, :not_counted)
+  shift(edit session, 1, -1500)
   session
 }
 
@@ -77,15 +78,25 @@ test "a file's layout stays as it is, so that earlier files still open" {
     .replace("A1", a)
     .replace("B1", b)
     .replace("C1", c)
-  expect write_session(session) == file and read_session(file) == session
+  expect read_session(file) == session
+
+  // The fourth layout adds just the moves.
+  session.observers[0].moves = [Move { sitting: "a", by: -4000 }]
+  fourth = file
+    .replace("coder/3", "coder/4")
+    .replace(`"place":0}]`, `"place":0}],"moves":[{"sitting":"a","by":-4000}]`)
+    .replace(`"gaps":[]`, `"gaps":[],"moves":[]`)
+  expect write_session(session) == fourth and read_session(fourth) == session
 }
 
 test "a file with anything wrong in it isn't read" {
   good = write_session(noted_sample())
   for (part, damaged) in [
-    ("coder/3", "coder/4"),
-    ("coder/3", "coder/2"),
-    ("coder/3", "coder/1"),
+    ("coder/4", "coder/5"),
+    ("coder/4", "coder/3"),
+    ("coder/4", "coder/2"),
+    ("coder/4", "coder/1"),
+    (`"by":-1500`, `"by":-9000000000000000000`),
     (`"at":3200`, `"at":-1`),
     (`"at":3200`, `"at":99000`),
     (`"code":"advice"`, `"code":"praise"`),
@@ -117,6 +128,7 @@ test "whichever field's name is damaged, the file is never read as a different s
   session.observers[0].gaps = [Gap { at: 10_000, place: 0 }]
   settle_row(edit session, 0, :label(:open))
   settle_row(edit session, 0, :not_counted)
+  shift(edit session, 1, 500)
   session.set_note(Note { span: Span { from: 7, to: 8 }, text: "Advice.", is_talked_over: true })
   good = write_session(session)
   var misread = List<Text>()

@@ -1,5 +1,7 @@
 import ./comparison { compare }
 import ./decisions { Choice, settle }
+import ./history { Change }
+import ./places { shifted_gaps }
 import ./session { Session, no_past }
 import ./subjects { subjects }
 import ./taps { Code, Millis, Record, Tap }
@@ -51,4 +53,13 @@ pub fn settle_row(
     choice,
     id,
   )
+}
+
+// Shifts the observer at this position by some milliseconds, as the editor does.
+pub fn shift(edit session: Session, position: Int, by: Int, device: Str = "here") {
+  var observer = copy session.observers[position]
+  observer.record.shift(by)
+  change = Change("shift {observer.past.taps.seen.size} {device}")
+  gaps = shifted_gaps(observer.gaps, by)
+  session.set_record(observer.id, observer.record, change, gaps: gaps, shifted_by: by)
 }

@@ -218,7 +218,7 @@ pub fn merge(edit ours: Session, theirs: Session) -> ignorable List<Int> {
       places.push(i)
     } else {
       places.push(ours.observers.size)
-      ours.add_observer(arrival.name, arrival.past, record: arrival.record, gaps: arrival.gaps)
+      ours.add_observer(arrival.name, arrival.past, record: arrival.record, gaps: arrival.gaps, moves: arrival.moves)
     }
   }
 
@@ -514,7 +514,7 @@ pub fn adopt(theirs: Session) -> Session {
 
   var adopted = Session { ..theirs, observers: [], notes: [] }
   for arrival in theirs.observers {
-    adopted.add_observer(arrival.name, arrival.past, record: arrival.record, gaps: arrival.gaps)
+    adopted.add_observer(arrival.name, arrival.past, record: arrival.record, gaps: arrival.gaps, moves: arrival.moves)
   }
 
   merge_notes(edit adopted, theirs.notes)

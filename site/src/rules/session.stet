@@ -6,6 +6,7 @@ import ./decisions { Decision }
 import ./highlights { Span }
 import ./history { Change, History, union }
 import ./matching { Tolerance }
+import ./moves { Distance, Move, moves_after_shift }
 import ./places { Gap }
 import ./taps { Millis, Record, longest_recording }
 
@@ -42,6 +43,7 @@ pub data Observer {
   record: Record,
   past: Past = no_past,
   gaps: List<Gap> = [],
+  moves: List<Move> = [],
 }
 
 pub fn Observer.has_past(self) -> Bool { not @past.taps.seen.is_empty() }
@@ -91,13 +93,14 @@ pub fn Session.add_observer(
   past: Past,
   record: Record = Record(),
   gaps: List<Gap> = [],
+  moves: List<Move> = [],
 ) -> ignorable Int {
   claim every observer in old @observers { observer.id != result }
-  claim @observers == old @observers + [Observer { id: result, name, record, past, gaps }]
+  claim @observers == old @observers + [Observer { id: result, name, record, past, gaps, moves }]
   claim identical(self, Session { ..old self, observers: @observers })
 
   id = (@observers.map(observer => observer.id).max() else 0) + 1
-  @observers.push(Observer { id, name, record, past, gaps })
+  @observers.push(Observer { id, name, record, past, gaps, moves })
   id
 }
 
@@ -136,17 +139,25 @@ fn first_past(observers: [Observer], position: Int) -> Past {
   Past(Change(codec.hex(digest[..16])), is_partial: true)
 }
 
+// If the taps have been shifted, `change` has to begin a new sitting.
 pub fn Session.set_record(
   edit self,
   id: Int,
   record: Record,
   change: Change,
   gaps: List<Gap> = [],
+  shifted_by: Distance = 0,
 ) {
   // Nobody else's taps change.
   claim @observers == (old @observers).map(it => {
     if it.id == id {
-      Observer { ..it, record, gaps, past: it.past.retapped(change) }
+      Observer {
+        ..it,
+        record,
+        gaps,
+        moves: moves_after_shift(it, shifted_by),
+        past: it.past.retapped(change),
+      }
     } else {
       it
     }
@@ -157,6 +168,7 @@ pub fn Session.set_record(
   for edit observer in @observers {
     if observer.id == id {
       (observer.record, observer.gaps) = (record, gaps)
+      observer.moves = moves_after_shift(observer, shifted_by)
       observer.past = observer.past.retapped(change)
     }
   }
