@@ -56,27 +56,29 @@ pub data Review { items: List<Item>, set_aside: Int }
 pub fn review(comparison: Comparison, decisions: [Decision]) -> Review {
   claim result.items.map(item => item.subject) == subjects(comparison)
   claim every item in result.items {
-    item.choices == choices_for(decisions, comparison.first, comparison.second, item.subject)
+    item.choices
+      == choices_for(decisions, comparison.first, comparison.second, item.subject.target())
   }
 
-  // No row gets a choice that was made for taps with other times, labels or places.
+  // No row gets a choice that was made for taps with other labels or places, or with other times
+  // once the shifts since are allowed for.
   claim every item in result.items {
     every choice in item.choices {
       any made in decisions {
         made.choice == choice
-          and (made.subject == item.subject or made.subject.swapped() == item.subject)
+          and (made.target_in(comparison.first, comparison.second) == item.subject.target()
+            or made.target_in(comparison.second, comparison.first).swapped()
+              == item.subject.target())
       }
     }
   }
 
   standing = standing_choices(decisions, comparison.first, comparison.second)
   listed = subjects(comparison)
-  present = Set.of(listed)
+  present = Set.of(listed.map(subject => subject.target()))
   Review {
-    items: listed.map(subject => Item { subject, choices: standing.get(subject) else [] }),
-    set_aside: standing.count(
-      (subject, choices) => not (choices.is_empty() or present.has(subject))
-    ),
+    items: listed.map(subject => Item { subject, choices: standing.get(subject.target()) else [] }),
+    set_aside: standing.count((target, choices) => not (choices.is_empty() or present.has(target))),
   }
 }
 

@@ -4,8 +4,9 @@
 // of a session merge by pooling their decisions, and no clock is needed.
 import json { Json }
 import ./history { Change, has_change }
+import ./moves { moved_since }
 import ./session { Observer, Session }
-import ./subjects { Subject }
+import ./subjects { Subject, Target }
 import ./taps { Code }
 
 part proofs/decisions
@@ -22,6 +23,7 @@ pub data Decision {
   // the latest changes to their taps, which every later copy of their record has seen.
   first: List<Change>,
   second: List<Change>,
+  // Its times are as they were then.
   subject: Subject,
   choice: Choice,
   replaces: List<Text>,
@@ -33,29 +35,34 @@ spec fn comes_from(observer: Observer, changes: [Change]) -> Bool {
   any change in changes { has_change(observer.past.taps.seen, change) }
 }
 
+// Where its taps are now, in these copies of the two records that it was made for.
+pub fn Decision.target_in(self, first: Observer, second: Observer) -> Target {
+  @subject.moved(moved_since(first, @first), moved_since(second, @second))
+}
+
 // Whether a decision was made for these two observers, in either order, and for these very taps.
-spec fn is_for(decision: Decision, first: Observer, second: Observer, subject: Subject) -> Bool {
-  (decision.subject == subject
+spec fn is_for(decision: Decision, first: Observer, second: Observer, target: Target) -> Bool {
+  (decision.target_in(first, second) == target
       and comes_from(first, decision.first)
       and comes_from(second, decision.second))
-    or (decision.subject.swapped() == subject
+    or (decision.target_in(second, first).swapped() == target
       and comes_from(second, decision.first)
       and comes_from(first, decision.second))
 }
 
-// Whether this was chosen for a subject, and hasn't been replaced by another decision about it.
+// Whether this was chosen for a target, and hasn't been replaced by another decision about it.
 pub spec fn stands(
   choice: Choice,
   decisions: [Decision],
   first: Observer,
   second: Observer,
-  subject: Subject,
+  target: Target,
 ) -> Bool {
   any decision in decisions {
     decision.choice == choice
-      and is_for(decision, first, second, subject)
+      and is_for(decision, first, second, target)
       and every later in decisions {
-        not (is_for(later, first, second, subject) and later.replaces.has(decision.id))
+        not (is_for(later, first, second, target) and later.replaces.has(decision.id))
       }
   }
 }
@@ -64,9 +71,9 @@ pub spec fn choices_for(
   decisions: [Decision],
   first: Observer,
   second: Observer,
-  subject: Subject,
+  target: Target,
 ) -> [Choice] {
-  ways_to_settle.filter(choice => stands(choice, decisions, first, second, subject))
+  ways_to_settle.filter(choice => stands(choice, decisions, first, second, target))
 }
 
 // Swapping the observers changes no choice.
@@ -74,15 +81,15 @@ pub proof fn order_never_matters(
   decisions: [Decision],
   first: Observer,
   second: Observer,
-  subject: Subject,
+  target: Target,
 ) {
-  claim choices_for(decisions, first, second, subject)
-    == choices_for(decisions, second, first, subject.swapped())
+  claim choices_for(decisions, first, second, target)
+    == choices_for(decisions, second, first, target.swapped())
 
   filter_same(
     ways_to_settle,
-    it => stands(it, decisions, first, second, subject),
-    it => stands(it, decisions, second, first, subject.swapped()),
+    it => stands(it, decisions, first, second, target),
+    it => stands(it, decisions, second, first, target.swapped()),
   )
 }
 
@@ -92,28 +99,31 @@ fn Decision.is_by(self, first: Observer, second: Observer) -> Bool {
 }
 
 // Two observers' decisions, whichever way round they were compared when each was made.
-fn by_subject(
+fn by_target(
   decisions: [Decision],
   first: Observer,
   second: Observer,
-) -> Map<Subject, List<Decision>> {
-  claim every subject: Subject, decision: Decision {
-    (result.get(subject) else []).has(decision)
-      == (decisions.has(decision) and is_for(decision, first, second, subject))
+) -> Map<Target, List<Decision>> {
+  claim every target: Target, decision: Decision {
+    (result.get(target) else []).has(decision)
+      == (decisions.has(decision) and is_for(decision, first, second, target))
   }
 
-  var found = Map<Subject, List<Decision>>()
+  var found = Map<Target, List<Decision>>()
   for decision in decisions {
-    if decision.is_by(first, second) { found.get_or_insert(decision.subject, []).push(decision) }
+    if decision.is_by(first, second) {
+      found.get_or_insert(decision.target_in(first, second), []).push(decision)
+    }
+
     if decision.is_by(second, first) {
-      found.get_or_insert(decision.subject.swapped(), []).push(decision)
+      found.get_or_insert(decision.target_in(second, first).swapped(), []).push(decision)
     }
   }
 
   found
 }
 
-// What stands, of the decisions about one subject. Two or more choices are a clash.
+// What stands, of the decisions about one target. Two or more choices are a clash.
 fn choices_in(decisions: [Decision]) -> List<Choice> {
   claim result == ways_to_settle.filter(choice => is_latest(choice, decisions))
 
@@ -132,20 +142,20 @@ spec fn is_latest(choice: Choice, made: [Decision]) -> Bool {
   }
 }
 
-// The choices that stand between two observers, for each subject that they've ever settled.
+// The choices that stand between two observers, for each target that they've ever settled.
 pub fn standing_choices(
   decisions: [Decision],
   first: Observer,
   second: Observer,
-) -> Map<Subject, List<Choice>> {
-  claim every subject: Subject {
-    (result.get(subject) else []) == choices_for(decisions, first, second, subject)
+) -> Map<Target, List<Choice>> {
+  claim every target: Target {
+    (result.get(target) else []) == choices_for(decisions, first, second, target)
   }
 
-  var standing = Map<Subject, List<Choice>>()
-  grouped = by_subject(decisions, first, second)
-  for subject, made in grouped {
-    invariant every done: Subject {
+  var standing = Map<Target, List<Choice>>()
+  grouped = by_target(decisions, first, second)
+  for target, made in grouped {
+    invariant every done: Target {
       if grouped.has(done) and not _rest.has(done) {
         standing.get(done) == choices_for(decisions, first, second, done)
       } else {
@@ -153,17 +163,37 @@ pub fn standing_choices(
       }
     }
 
-    proof latest_stand(made, decisions, first, second, subject)
-    standing[subject] = choices_in(made)
+    proof latest_stand(made, decisions, first, second, target)
+    standing[target] = choices_in(made)
   }
 
-  prove every subject: Subject {
-    grouped.has(subject) or choices_for(decisions, first, second, subject).is_empty()
+  prove every target: Target {
+    grouped.has(target) or choices_for(decisions, first, second, target).is_empty()
   } by {
-    if not grouped.has(subject) { latest_stand([], decisions, first, second, subject) }
+    if not grouped.has(target) { latest_stand([], decisions, first, second, target) }
   }
 
   standing
+}
+
+// A record has seen its own latest change, and hasn't moved since.
+spec fn is_undamaged(observer: Observer) -> Bool {
+  comes_from(observer, observer.past.taps.latest)
+    and moved_since(observer, observer.past.taps.latest) == 0
+}
+
+// Where a subject's taps are in `one` and `other`, if those are later copies of the two records.
+spec fn followed(
+  subject: Subject,
+  first: Observer,
+  second: Observer,
+  one: Observer,
+  other: Observer,
+) -> Target {
+  subject.moved(
+    moved_since(one, first.past.taps.latest),
+    moved_since(other, second.past.taps.latest),
+  )
 }
 
 // `id` has to be one that no other decision has, on any device.
@@ -185,24 +215,23 @@ pub fn settle(
     other.id != id and not other.replaces.has(id)
   }
 
-  claim if is_new
-      and comes_from(first, first.past.taps.latest)
-      and comes_from(second, second.past.taps.latest) {
-    choices_for(session.decisions, first, second, subject)
+  claim if is_new and is_undamaged(first) and is_undamaged(second) {
+    choices_for(session.decisions, first, second, subject.target())
       == ways_to_settle.filter(it => it == choice)
   }
 
   // Nothing changes for any other taps, whoever is compared.
-  claim every one: Observer, other: Observer, elsewhere: Subject, it: Choice {
-    if elsewhere != subject and elsewhere != subject.swapped() {
+  claim every one: Observer, other: Observer, elsewhere: Target, it: Choice {
+    if elsewhere != followed(subject, first, second, one, other)
+        and elsewhere != followed(subject, first, second, other, one).swapped() {
       stands(it, session.decisions, one, other, elsewhere)
         == stands(it, old session.decisions, one, other, elsewhere)
     }
   }
 
   // Choosing what already stands is no change, so it can't clash with one that's made elsewhere.
-  earlier = by_subject(session.decisions, first, second).get(subject) else []
-  proof latest_stand(earlier, session.decisions, first, second, subject)
+  earlier = by_target(session.decisions, first, second).get(subject.target()) else []
+  proof latest_stand(earlier, session.decisions, first, second, subject.target())
   if choices_in(earlier) == ways_to_settle.filter(it => it == choice) { return }
   session.decisions.push(Decision {
     id,
@@ -213,19 +242,17 @@ pub fn settle(
     replaces: earlier.map(it => it.id),
   })
 
-  proof if is_new
-      and comes_from(first, first.past.taps.latest)
-      and comes_from(second, second.past.taps.latest) {
+  proof if is_new and is_undamaged(first) and is_undamaged(second) {
     spec made = session.decisions[session.decisions.size - 1]
-    prove is_for(made, first, second, subject)
+    prove is_for(made, first, second, subject.target())
     prove every other in old session.decisions {
-      made.replaces.has(other.id) or not is_for(other, first, second, subject)
+      made.replaces.has(other.id) or not is_for(other, first, second, subject.target())
     }
 
     prove not made.replaces.has(id)
     filter_same(
       ways_to_settle,
-      it => stands(it, session.decisions, first, second, subject),
+      it => stands(it, session.decisions, first, second, subject.target()),
       it => it == choice,
     )
   }
@@ -243,28 +270,28 @@ pub fn pooled(ours: [Decision], theirs: [Decision]) -> List<Decision> {
   ours + theirs.filter(decision => not known.has(decision))
 }
 
-// Two devices that swap files come to the same choices. If every decision here about a subject is
+// Two devices that swap files come to the same choices. If every decision here about a target is
 // in the file too, then only that copy can have changed it, and its choices stand.
 pub proof fn pooling_keeps_changes(
   ours: [Decision],
   theirs: [Decision],
   first: Observer,
   second: Observer,
-  subject: Subject,
+  target: Target,
 ) {
-  spec merged = choices_for(pooled(ours, theirs), first, second, subject)
-  claim merged == choices_for(pooled(theirs, ours), first, second, subject)
+  spec merged = choices_for(pooled(ours, theirs), first, second, target)
+  claim merged == choices_for(pooled(theirs, ours), first, second, target)
   claim if every decision in ours {
-    theirs.has(decision) or not is_for(decision, first, second, subject)
+    theirs.has(decision) or not is_for(decision, first, second, target)
   } {
-    merged == choices_for(theirs, first, second, subject)
+    merged == choices_for(theirs, first, second, target)
   }
 
-  same_choices(pooled(ours, theirs), pooled(theirs, ours), first, second, subject)
+  same_choices(pooled(ours, theirs), pooled(theirs, ours), first, second, target)
   if every decision in ours {
-    theirs.has(decision) or not is_for(decision, first, second, subject)
+    theirs.has(decision) or not is_for(decision, first, second, target)
   } {
-    same_choices(pooled(ours, theirs), theirs, first, second, subject)
+    same_choices(pooled(ours, theirs), theirs, first, second, target)
   }
 }
 
@@ -277,8 +304,8 @@ pub fn news_since(earlier: [Decision], session: Session) -> News {
   for i, second in session.observers {
     for first in session.observers[..i] {
       before = standing_choices(earlier, first, second)
-      for subject, choices in standing_choices(session.decisions, first, second) {
-        if choices == (before.get(subject) else []) { continue }
+      for target, choices in standing_choices(session.decisions, first, second) {
+        if choices == (before.get(target) else []) { continue }
         if choices.size > 1 { news.clashing += 1 } else { news.updated += 1 }
       }
     }

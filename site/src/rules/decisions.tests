@@ -12,7 +12,7 @@ fn ann_and_bo() -> Session { session_of([("Ann", "OCR"), ("Bo", "OO.")]).with_pa
 fn choices(session: Session, first: Int = 0, second: Int = 1) -> List<List<Choice>> {
   (one, other) = (session.observers[first], session.observers[second])
   standing = standing_choices(session.decisions, one, other)
-  subjects(compare(one, other, 3000)).map(subject => standing.get(subject) else [])
+  subjects(compare(one, other, 3000)).map(subject => standing.get(subject.target()) else [])
 }
 
 test "a decision can be changed and taken back, with the observers either way round" {

@@ -59,7 +59,7 @@ pub fn settle_row(
 pub fn shift(edit session: Session, position: Int, by: Int, device: Str = "here") {
   var observer = copy session.observers[position]
   observer.record.shift(by)
-  change = Change("shift {observer.past.taps.seen.size} {device}")
+  change = Change("shift {observer.past.taps.seen.size} of {observer.id}, {device}")
   gaps = shifted_gaps(observer.gaps, by)
   session.set_record(observer.id, observer.record, change, gaps: gaps, shifted_by: by)
 }

@@ -2,7 +2,9 @@
 import json { Json }
 import ./comparison { Comparison }
 import ./lineup { Row }
+import ./moves { Distance }
 import ./places { places }
+import ./taps { Code, Tap }
 
 // Two taps can have the same time and label, so each also has a place among its observer's taps at
 // that instant. A side that has no tap has the place 0.
@@ -11,19 +13,32 @@ Subject is Json
 
 pub fn Subject.is_disagreement(self) -> Bool { @row.first()?.code != @row.second()?.code }
 
+// Where a subject's taps are now. One that was deleted may have been shifted to a time that no tap
+// can have, and its decision is then just set aside.
+pub data Target { first: Mark?, second: Mark? }
+pub data Mark { at: Int, code: Code, place: Size }
+
 // The same taps, with the observers the other way round.
-pub fn Subject.swapped(self) -> Subject {
-  claim result.row.first() == @row.second() and result.row.second() == @row.first()
-  claim result.first_place == @second_place and result.second_place == @first_place
+pub fn Target.swapped(self) -> Target { Target { first: @second, second: @first } }
 
-  row: Row = match @row {
-    :matched(first, second) => :matched(second, first)
-    :only_first(tap) => :only_second(tap)
-    :only_second(tap) => :only_first(tap)
-  }
-
-  Subject { row, first_place: @second_place, second_place: @first_place }
+spec fn is_moved(mark: Mark?, tap: Tap?, place: Size, by: Int) -> Bool {
+  made = tap else return mark is none
+  mark?.at == made.at + by and mark?.code == made.code and mark?.place == place
 }
+
+pub fn Subject.moved(self, first_by: Distance, second_by: Distance) -> Target {
+  claim is_moved(result.first, @row.first(), @first_place, first_by)
+  claim is_moved(result.second, @row.second(), @second_place, second_by)
+
+  Target {
+    first: @row.first()
+      .map(it => Mark { at: it.at + first_by, code: it.code, place: @first_place }),
+    second: @row.second()
+      .map(it => Mark { at: it.at + second_by, code: it.code, place: @second_place }),
+  }
+}
+
+pub fn Subject.target(self) -> Target { @moved(0, 0) }
 
 // The subject of each row.
 pub fn subjects(comparison: Comparison) -> List<Subject> {

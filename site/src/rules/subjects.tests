@@ -20,6 +20,6 @@ test "no two rows have one subject, and a swap of the observers only swaps each"
   b: [(Second, Code)],
 ) {
   found = subjects_of(a, b)
-  expect Set.of(found).size == found.size
-  expect subjects_of(b, a) == found.map(subject => subject.swapped())
+  expect Set.of(found.map(it => it.target())).size == found.size
+  expect subjects_of(b, a).map(it => it.target()) == found.map(it => it.target().swapped())
 }

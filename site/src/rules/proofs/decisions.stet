@@ -1,49 +1,49 @@
 // The lemmas behind decisions.stet's claims.
 part of decisions
 
-// Only the decisions about a subject have any bearing on it.
+// Only the decisions about a target have any bearing on it.
 proof fn same_choices(
   ours: [Decision],
   theirs: [Decision],
   first: Observer,
   second: Observer,
-  subject: Subject,
+  target: Target,
 ) {
   require every decision in ours {
-    theirs.has(decision) or not is_for(decision, first, second, subject)
+    theirs.has(decision) or not is_for(decision, first, second, target)
   }
 
   require every decision in theirs {
-    ours.has(decision) or not is_for(decision, first, second, subject)
+    ours.has(decision) or not is_for(decision, first, second, target)
   }
 
-  claim choices_for(ours, first, second, subject) == choices_for(theirs, first, second, subject)
+  claim choices_for(ours, first, second, target) == choices_for(theirs, first, second, target)
 
   filter_same(
     ways_to_settle,
-    it => stands(it, ours, first, second, subject),
-    it => stands(it, theirs, first, second, subject),
+    it => stands(it, ours, first, second, target),
+    it => stands(it, theirs, first, second, target),
   )
 }
 
-// The latest of a subject's own decisions are the ones that stand among them all.
+// The latest of a target's own decisions are the ones that stand among them all.
 proof fn latest_stand(
   made: [Decision],
   decisions: [Decision],
   first: Observer,
   second: Observer,
-  subject: Subject,
+  target: Target,
 ) {
   require every decision: Decision {
-    made.has(decision) == (decisions.has(decision) and is_for(decision, first, second, subject))
+    made.has(decision) == (decisions.has(decision) and is_for(decision, first, second, target))
   }
 
   claim ways_to_settle.filter(choice => is_latest(choice, made))
-    == choices_for(decisions, first, second, subject)
+    == choices_for(decisions, first, second, target)
 
   filter_same(
     ways_to_settle,
     it => is_latest(it, made),
-    it => stands(it, decisions, first, second, subject),
+    it => stands(it, decisions, first, second, target),
   )
 }
