@@ -3,6 +3,7 @@ import ./habits { Run, question_runs }
 import ./highlights { Span, highlights, span_of_row, span_of_run }
 import ./lineup { Row, line_up, taps_at, times_of }
 import ./matching { Lag, Pair, Tolerance, is_matching, median_lag, pair_up }
+import ./moves { lead_over }
 import ./session { Observer, Session }
 import ./taps { Record, Tap }
 
@@ -144,16 +145,15 @@ proof fn clips_keep_run(session: Session, observer: Observer, run: Run) {
 
 // A merge can leave two copies of one person's record, which agree for that reason alone. Two
 // people seldom tap in the same millisecond, so a record that shares most of its times is taken for
-// one.
-fn is_copy(one: Record, other: Record) -> Bool {
-  times = Set.of(other.taps.map(tap => tap.at))
-  2 * one.taps.count(tap => times.has(tap.at)) > one.taps.size
+// one, and so is one that did before it was shifted.
+fn is_copy(one: Observer, other: Observer) -> Bool {
+  (taps, lead) = (one.record.taps, lead_over(one, other))
+  times = Set.of(other.record.taps.map(tap => Int(tap.at)))
+  2 * taps.count(tap => times.has(tap.at) or times.has(tap.at - lead)) > taps.size
 }
 
 spec fn is_second_opinion(observer: Observer, chosen: Observer) -> Bool {
-  observer.id != chosen.id
-    and not observer.record.taps.is_empty()
-    and not is_copy(observer.record, chosen.record)
+  observer.id != chosen.id and not observer.record.taps.is_empty() and not is_copy(observer, chosen)
 }
 
 spec fn is_best_partner(partner: Observer, chosen: Observer, observers: [Observer]) -> Bool {
@@ -200,7 +200,5 @@ pub fn choose_pair(
 fn partner_for(chosen: Observer, observers: [Observer]) -> Observer? {
   others = observers.filter(other => other.id != chosen.id)
   started = others.filter(other => not other.record.taps.is_empty())
-  started.first_where(other => not is_copy(other.record, chosen.record))
-    else started.first()
-    else others.first()
+  started.first_where(other => not is_copy(other, chosen)) else started.first() else others.first()
 }

@@ -1,4 +1,6 @@
-import ./helpers { session_of }
+import ./helpers { record, session_of, shift }
+import ./history { Change }
+import ./merging { merge }
 
 fn chosen(first: Int?, second: Int?) -> Text {
   observers = session_of([("Ann", ""), ("Bo", "O"), ("Cy", "R")]).observers
@@ -25,4 +27,14 @@ fn partner_of_ann(letters: Str) -> Text {
 test "a record is passed over as a copy only if most of its taps are at the other's very times" {
   expect ["OCRA", "OCR", "AAAAA", "OC..RR", "....R"].map(letters => partner_of_ann(letters))
     == ["Cy", "Cy", "Cy", "Bo", "Bo"]
+}
+
+test "a record that's kept twice is still passed over when one copy has been shifted" {
+  var here = session_of([("Ann", "OCRA"), ("Bo", "....O")]).with_pasts()
+  var there = copy here
+  here.set_record(1, record("OCRR"), Change("a correction"))
+  shift(edit there, 0, -4000)
+  merge(edit here, there)
+  expect here.observers.map(it => it.name) == ["Ann", "Bo", "Ann"]
+  expect choose_pair(here.observers, 3, none)?.1.name == "Bo"
 }

@@ -1,6 +1,7 @@
 // Takes in a copy of a session that has come back from another observer's device.
 import ./decisions { pooled }
 import ./history { Change, Winner, has_change, later, union }
+import ./moves { merged_moves }
 import ./session { Note, Observer, Session, has_distinct_ids, number_of }
 
 // Whether `whole` has this observer's name and begins with all of their taps.
@@ -218,7 +219,13 @@ pub fn merge(edit ours: Session, theirs: Session) -> ignorable List<Int> {
       places.push(i)
     } else {
       places.push(ours.observers.size)
-      ours.add_observer(arrival.name, arrival.past, record: arrival.record, gaps: arrival.gaps, moves: arrival.moves)
+      ours.add_observer(
+        arrival.name,
+        arrival.past,
+        record: arrival.record,
+        gaps: arrival.gaps,
+        moves: arrival.moves,
+      )
     }
   }
 
@@ -300,6 +307,12 @@ fn combined(ours: Observer, arrival: Observer, winner: Winner) -> Observer {
   if winner == :theirs { (one.record, one.gaps) = (arrival.record, arrival.gaps) }
   if winner == :both {
     one.gaps.extend(arrival.gaps.filter(gap => not ours.gaps.has(gap)))
+  }
+
+  one.moves = if winner == :theirs {
+    merged_moves(arrival, ours)
+  } else {
+    merged_moves(ours, arrival)
   }
 
   one.past.taps = ours.past.taps.joined(arrival.past.taps, winner)
@@ -514,7 +527,13 @@ pub fn adopt(theirs: Session) -> Session {
 
   var adopted = Session { ..theirs, observers: [], notes: [] }
   for arrival in theirs.observers {
-    adopted.add_observer(arrival.name, arrival.past, record: arrival.record, gaps: arrival.gaps, moves: arrival.moves)
+    adopted.add_observer(
+      arrival.name,
+      arrival.past,
+      record: arrival.record,
+      gaps: arrival.gaps,
+      moves: arrival.moves,
+    )
   }
 
   merge_notes(edit adopted, theirs.notes)

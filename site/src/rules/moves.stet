@@ -2,7 +2,7 @@
 //
 // A decision names the version that it was made for, so this is how it finds its taps again, even
 // if it was made on a device that the shift hadn't reached.
-import ./history { Change, has_change }
+import ./history { Change, has_change, union }
 import ./session { Observer }
 
 // It's in milliseconds, and negative for earlier. Only a damaged file comes near the bound.
@@ -28,4 +28,39 @@ pub fn moves_after_shift(observer: Observer, by: Distance) -> List<Move> {
     sitting: change.sitting,
     by: distance_in(observer.moves, change.sitting) + by,
   })
+}
+
+// How much later one copy's taps have been put than the other's, since a version that both know.
+// It's 0 for two different observers.
+pub fn lead_over(one: Observer, other: Observer) -> Int {
+  shared = (other.past.taps.latest + other.past.taps.seen).first_where(
+    change => one.past.taps.seen.any(it => it.sitting == change.sitting)
+  ) else return 0
+  distance_in(one.moves, shared.sitting) - distance_in(other.moves, shared.sitting)
+}
+
+// The moves of a merged record, which has the taps of `kept` and the versions of both copies.
+pub fn merged_moves(kept: Observer, dropped: Observer) -> List<Move> {
+  if kept.past.taps.includes(dropped.past.taps) { return kept.moves }
+
+  // Two copies that have the same taps are in step, however they got there. Empty ones needn't be.
+  is_same = kept.record == dropped.record and not kept.record.taps.is_empty()
+  lead = if is_same { 0 } else { lead_over(kept, dropped) }
+  moves = union(kept.past.taps.seen, dropped.past.taps.seen).map(change => {
+    here = distance_in(kept.moves, change.sitting)
+    there = distance_in(dropped.moves, change.sitting) + lead
+    by = if not has_change(kept.past.taps.seen, change) {
+      there
+    } else if is_same and has_change(dropped.past.taps.seen, change) {
+      // These differ if taps were shifted in one copy and made again in the other. Either device
+      // has to come to the same answer, so the longer way stands.
+      if (there.abs(), there) > (here.abs(), here) { there } else { here }
+    } else {
+      here
+    }
+
+    Move { sitting: change.sitting, by }
+  })
+
+  moves.filter(move => move.by != 0)
 }

@@ -117,7 +117,7 @@ fn describe_decisions(news: News) -> List<Text> {
 fn as_shown(session: Session) -> Session {
   Session {
     ..session,
-    observers: session.observers.map(it => Observer { ..it, past: no_past }),
+    observers: session.observers.map(it => Observer { ..it, past: no_past, moves: [] }),
     decisions: [],
   }
 }
