@@ -13,6 +13,9 @@ test "every screen fits a small phone, even with long names" {
     "Code as Dr. Wolfeschlegelsteinhausenbergerdorff",
     "Forward 5 seconds",
     "Advice",
+    "Shift taps…",
+    "Shift",
+    "Cancel",
     "Compare",
     "Feedback",
     "All sessions",

@@ -1,11 +1,14 @@
 // Changes one observer's record, with Undo.
 import extra/undo
 import ../rules/history { Change }
-import ../rules/places { Gap, gap_left_by }
+import ../rules/moves { Distance }
+import ../rules/places { Gap, gap_left_by, shifted_gaps }
 import ../rules/taps { Code, Record, Tap }
 import ./library
 
-data Version { record: Record = Record(), gaps: List<Gap> = [] }
+// `shift` is the sum of this editor's shifts, from which Undo and Redo know how far they move the
+// taps.
+data Version { record: Record = Record(), gaps: List<Gap> = [], shift: Distance = 0 }
 
 pub helper editor(session_id: Str, observer_id: Int) {
   var history = undo.History<Version>.new(max_steps: 200)
@@ -14,7 +17,7 @@ pub helper editor(session_id: Str, observer_id: Int) {
 
   live version = library.find(session_id)
       ?.observer(observer_id)
-      .map(it => Version { record: it.record, gaps: it.gaps })
+      .map(it => Version { record: it.record, gaps: it.gaps, shift: @last_saved.shift })
     else Version {}
 
   // If another tab has changed the record since, Undo would erase its work too.
@@ -45,6 +48,14 @@ pub helper editor(session_id: Str, observer_id: Int) {
     save_step(changed)
   }
 
+  pub fn shift(by: Distance) {
+    var changed = copy @version
+    changed.record.shift(by)
+    changed.gaps = shifted_gaps(changed.gaps, by)
+    changed.shift += by
+    save_step(changed)
+  }
+
   pub fn undo() {
     var restored = copy @version
     if @can_undo and @history.undo(edit restored) { save(restored) }
@@ -62,11 +73,15 @@ pub helper editor(session_id: Str, observer_id: Int) {
   }
 
   fn save(changed: Version) {
+    by = changed.shift - @last_saved.shift
     @last_saved = changed
+
+    // A shift begins a new sitting, since the decisions from before it have further to follow.
+    if by != 0 { @last_change = none }
     library.change(session_id, (edit session) => {
       observer = session.observer(observer_id) else return
       step = observer.past.taps.next_change(@last_change, Change.random())
-      session.set_record(observer_id, changed.record, step, gaps: changed.gaps)
+      session.set_record(observer_id, changed.record, step, gaps: changed.gaps, shifted_by: by)
       @last_change = step
     })
   }

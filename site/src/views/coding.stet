@@ -8,6 +8,7 @@ import ../state/editor { editor }
 import ../state/player
 import ./frame { Frame }
 import ./keypad { Keypad }
+import ./shifting { ShiftForm }
 import ./stage { Stage }
 import ./tap_list { TapList }
 import ./tape { Tape }
@@ -36,6 +37,7 @@ pub view Coding(session: Session, observer: Observer) {
   var listener = shortcuts.Listener()
   var latest: Code? = none
   var presses = 0
+  var is_shifting = false
 
   live record = editor(session.id, observer.id)
   live whole = session.whole()
@@ -56,6 +58,11 @@ pub view Coding(session: Session, observer: Observer) {
     }
 
     (@latest, @presses) = (code, @presses + 1)
+  }
+
+  fn shift(by: Int) {
+    @record.shift(by)
+    @is_shifting = false
   }
 
   fn press(event: KeyEvent) {
@@ -103,6 +110,13 @@ pub view Coding(session: Session, observer: Observer) {
             <button class="ghost small" disabled={not @record.can_redo} on.click={@record.redo()}>
               <Icon name={icons.redo_2}/>"Redo"
             </button>
+            <button
+              class="ghost small"
+              disabled={observer.record.taps.is_empty()}
+              on.click={@is_shifting = true}
+            >
+              <Icon name={icons.move_horizontal}/>"Shift taps…"
+            </button>
           </div>
         </header>
         <TapList
@@ -112,6 +126,9 @@ pub view Coding(session: Session, observer: Observer) {
         />
       </section>
     </div>
+    if @is_shifting {
+      <ShiftForm observer={observer} on.shift={shift(value)} on.close={@is_shifting = false}/>
+    }
   </Frame>
 }
 

@@ -94,14 +94,20 @@ fn observer_in_file(id: Int, name: Str, taps: [(Int, Str)]) -> Text {
 }
 
 // A file from before the page kept decisions. Ann and Bo disagree at 0:20, 0:30, 0:50 and 1:00.
-pub fn second_format_file(notes: Str = "") -> Text {
+// Bo's taps are `late_by` seconds later than that.
+pub fn second_format_file(notes: Str = "", late_by: Int = 0) -> Text {
   ann = observer_in_file(1, "Ann", [
     (10, "open"), (20, "closed"), (30, "reflection"), (40, "closed"), (50, "reflection"),
     (70, "reflection"),
   ])
-  bo = observer_in_file(2, "Bo", [
-    (11, "open"), (21, "open"), (41, "closed"), (52, "advice"), (60, "advice"), (71, "reflection"),
-  ])
+  bo = observer_in_file(
+    2,
+    "Bo",
+    [
+      (11, "open"), (21, "open"), (41, "closed"), (52, "advice"), (60, "advice"),
+      (71, "reflection"),
+    ].map(((second, code)) => (second + late_by, code)),
+  )
   `{"format":"counseling-practice-coder/2","session":{"id":"week-1","title":"Week 1",`
     + `"created":"2027-01-04T09:00:00.000Z","tolerance":3000,`
     + "\"observers\":[{ann},{bo}],\"notes\":[{notes}]}}"

@@ -1,0 +1,154 @@
+import test_tabs { BrowserTab, css, open_tab }
+import ./steps { device_with, second_format_file }
+
+with test_tabs
+
+// Bo's clock started four seconds early, so nothing matches.
+fn early_start() -> BrowserTab { device_with("desk", second_format_file(late_by: 4)) }
+
+const bos_taps = "0:15.0 O, 0:25.0 O, 0:45.0 C, 0:56.0 A, 1:04.0 A, 1:15.0 R"
+const lined_up_taps = "0:11.0 O, 0:21.0 O, 0:41.0 C, 0:52.0 A, 1:00.0 A, 1:11.0 R"
+
+fn code_as(tab: BrowserTab, name: Str) {
+  tab.click("Code")
+  tab.click("Code as {name}")
+}
+
+fn listed(tab: BrowserTab) -> Text {
+  labels = tab.texts(css(`.choice [aria-pressed="true"]`))
+  times = tab.texts(css(".taps button.link"))
+  List.filled_by(times.size, i => "{times[i]} {labels[i]}").reversed().join(", ")
+}
+
+fn ask_for(tab: BrowserTab, seconds: Str, direction: Str) {
+  tab.click("Shift taps…")
+  tab.click(direction)
+  tab.type("Seconds", seconds)
+  tab.click("Shift")
+}
+
+// It ends on Compare.
+fn shift(tab: BrowserTab, name: Str, seconds: Str, direction: Str) {
+  code_as(tab, name)
+  ask_for(tab, seconds, direction)
+  tab.click("Code")
+  tab.click("Compare")
+}
+
+fn figures(tab: BrowserTab) -> Text { tab.texts(css(".counts dd, .kappa b")).join(" ") }
+
+fn csv(tab: BrowserTab) -> Text {
+  tab.click("Download as CSV")
+  tab.downloads().last()?.text() else panic("nothing was saved")
+}
+
+test "shifting either observer lines the two up, and is saved" {
+  set_time_limit(120s)
+  (name, direction, first_pair) = each(
+    ("Bo", "Earlier", "10.000,Open question,11.000,"),
+    ("Ann", "Later", "14.000,Open question,15.000,"),
+  )
+  tab = early_start()
+  tab.click("Compare")
+  expect figures(tab).starts_with("0 0 6 6")
+  shift(tab, name, "4", direction)
+  for _ in 0..2 {
+    expect figures(tab) == "3 2 1 1 κ 0.47" and csv(tab).lines()[1].starts_with(first_pair)
+    tab.reload()
+  }
+}
+
+test "a shift is one step for Undo and Redo, and moves neither a later tap nor anyone else's" {
+  set_time_limit(120s)
+  tab = early_start()
+  code_as(tab, "Bo")
+  ask_for(tab, "4", "Earlier")
+  expect listed(tab) == lined_up_taps and tab.count(css("dialog")) == 0
+  tab.type("Position", "90")
+  tab.click("Advice")
+  expect listed(tab) == "{lined_up_taps}, 1:30.0 A"
+  for (button, expected) in [("Undo", lined_up_taps), ("Undo", bos_taps), ("Redo", lined_up_taps)] {
+    tab.click(button)
+    expect listed(tab) == expected
+  }
+
+  code_as(tab, "Ann")
+  expect listed(tab) == "0:10.0 O, 0:20.0 C, 0:30.0 R, 0:40.0 C, 0:50.0 R, 1:10.0 R"
+}
+
+fn refusal(tab: BrowserTab, seconds: Str, direction: Str) -> Text {
+  before = listed(tab)
+  ask_for(tab, seconds, direction)
+  reason = tab.texts(css("dialog .alert")).join("")
+  tab.click("Cancel")
+  expect listed(tab) == before and tab.is_disabled("Undo")
+  reason
+}
+
+test "a shift that can't be made is refused with the reason, and changes nothing" {
+  set_time_limit(120s)
+  tab = early_start()
+  code_as(tab, "Bo")
+  expect refusal(tab, "15.1", "Earlier")
+    == "That would put the first tap before 0:00. Nothing was changed."
+  for direction in ["Earlier", "Later"] {
+    for (seconds, reason) in [
+      ("0", "from 0.1 to 600"), ("0.25", "in tenths"), ("600.1", "from 0.1 to 600"),
+      ("", "Enter a number"),
+    ] {
+      expect refusal(tab, seconds, direction).contains(reason)
+    }
+  }
+
+  ask_for(tab, "15", "Earlier")
+  expect listed(tab).starts_with("0:00.0 O, 0:10.0 O")
+  tab.click("Code")
+  tab.type("Another observer’s name", "Cy")
+  tab.click("Add")
+  tab.click("Code as Cy")
+  expect tab.is_disabled("Shift taps…")
+}
+
+test "taps may move past the recording's end, but not past 24 hours" {
+  set_time_limit(120s)
+  file = second_format_file(late_by: 86_000)
+    .replace(`"tolerance"`, `"recording":{"name":"a.mp4","length":80000},"tolerance"`)
+  tab = device_with("desk", file)
+  code_as(tab, "Bo")
+  expect refusal(tab, "329.1", "Later").starts_with("That would put the last tap past 24 hours.")
+  ask_for(tab, "329", "Later")
+  expect listed(tab).ends_with("24:00:00.0 R")
+}
+
+test "a shift can be made by keyboard, and no key in its form reaches the keypad" {
+  set_time_limit(120s)
+  tab = early_start()
+  code_as(tab, "Bo")
+  tab.press_in("Shift taps…", "enter")
+  expect tab.is_focused("Seconds") and tab.is_checked("Earlier")
+  for key in ["1", "2", "backspace", ".", "4", "shift+tab", "1", "a", "right", "tab"] {
+    tab.press(key)
+  }
+
+  expect tab.value("Seconds") == "1.4" and tab.is_checked("Later") and listed(tab) == bos_taps
+  tab.press("enter")
+  expect listed(tab) == "0:16.4 O, 0:26.4 O, 0:46.4 C, 0:57.4 A, 1:05.4 A, 1:16.4 R"
+  expect tab.is_focused("Shift taps…")
+  tab.press("backspace")
+  expect listed(tab) == bos_taps
+}
+
+test "a form that's left open shifts the taps as another tab has left them" {
+  set_time_limit(120s)
+  tab = early_start()
+  code_as(tab, "Bo")
+  other = open_tab(tab.address(), browser: "desk")
+  tab.click("Shift taps…")
+  tab.type("Seconds", "12")
+  ask_for(other, "4", "Earlier")
+  tab.click("Shift")
+  expect tab.has_text(css("dialog .alert"), "before 0:00")
+  tab.type("Seconds", "1")
+  tab.click("Shift")
+  expect listed(other).starts_with("0:10.0 O, 0:20.0 O") and other.is_disabled("Undo")
+}
