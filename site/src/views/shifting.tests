@@ -1,5 +1,7 @@
 import test_tabs { BrowserTab, css, open_tab }
-import ./steps { device_with, second_format_file }
+import ./steps {
+  device_with, progress, receive, remarks, save, second_format_file, settle_at, settle_fully, sheet,
+}
 
 with test_tabs
 
@@ -151,4 +153,129 @@ test "a form that's left open shifts the taps as another tab has left them" {
   tab.type("Seconds", "1")
   tab.click("Shift")
   expect listed(other).starts_with("0:10.0 O, 0:20.0 O") and other.is_disabled("Undo")
+}
+
+fn lined_up_and_settled() -> BrowserTab {
+  tab = early_start()
+  shift(tab, "Bo", "4", "Earlier")
+  settle_fully(tab)
+  tab
+}
+
+const all_settled = "4 of 4 disagreements settled."
+
+const shifted_remarks = "0:09 Open question, 0:19 Closed question, 0:39 Closed question, "
+  + "0:50 Reflection, 0:58 Advice, 1:09 Reflection"
+
+test "what's settled stays settled through a shift, and a note keeps its time" {
+  set_time_limit(120s)
+  tab = lined_up_and_settled()
+  tab.click("Watch 0:50, Listening or advising?")
+  tab.type("Note", "You stayed with her feeling.")
+  tab.click("Close")
+  shift(tab, "Bo", "1.5", "Earlier")
+  tab.reload()
+  expect progress(tab) == all_settled and sheet(tab, ".draft") == []
+  expect remarks(tab) == shifted_remarks
+  expect sheet(tab, ".topic-runs li") == ["3 questions in a row, from 0:09 to 0:39"]
+  expect sheet(tab, ".topic-notes li") == ["0:50 You stayed with her feeling."]
+
+  // A clip starts twelve seconds before its tap, which is now at 0:58.5.
+  tab.click("Watch 0:58, Only one of you tapped")
+  expect tab.attribute("Position", "min") == "46"
+}
+
+test "a decision is set aside while a shift parts its pair, and shifting back restores everything" {
+  set_time_limit(120s)
+  tab = lined_up_and_settled()
+  before = (tab.screen(), csv(tab), sheet(tab, ""))
+  shift(tab, "Bo", "1.5", "Later")
+  expect progress(tab).starts_with("3 of 5 disagreements settled. 1 decision is set aside")
+  shift(tab, "Bo", "1.5", "Earlier")
+  expect progress(tab) == all_settled and (tab.screen(), csv(tab), sheet(tab, "")) == before
+}
+
+test "decisions follow each shift, Undo and Redo, even while another tab is making them" {
+  set_time_limit(120s)
+  tab = early_start()
+  other = open_tab("/?session=week-1&view=compare", browser: "desk")
+  code_as(tab, "Bo")
+  ask_for(tab, "4", "Earlier")
+  settle_at(other, "0:20", "Closed question")
+  settle_at(other, "0:30", "Don’t count it")
+  other.click("Watch 0:50, Listening or advising?")
+  ask_for(tab, "1.5", "Earlier")
+  other.click("Reflection")
+  other.click("Close")
+  settle_at(other, "0:58", "Advice")
+  for button in ["Undo", "Redo", "Undo"] {
+    tab.click(button)
+    expect progress(other) == all_settled
+  }
+
+  // Ann's tap at 0:30 and Bo's last advice are unmatched here too.
+  tab.click("Undo")
+  expect progress(other).starts_with("2 of 12 disagreements settled. 2 decisions are set aside")
+}
+
+const nothing_new = "Everything in that file was here already."
+
+test "a shift travels in the session file, and opening either file again changes nothing" {
+  set_time_limit(120s)
+  ann = early_start()
+  first = save(ann)
+  bo = device_with("laptop", first)
+  shift(bo, "Bo", "4", "Earlier")
+  bo.click("Code")
+  second = save(bo)
+  expect receive(ann, second) == "Updated Bo’s taps."
+  expect receive(ann, first) == nothing_new and receive(ann, second) == nothing_new
+  expect ann.texts(css(".panel li b")) == ["Ann", "Bo"]
+  ann.click("Compare")
+  expect figures(ann) == "3 2 1 1 κ 0.47"
+}
+
+// This is what the page wrote before it could shift a record, once all four were settled.
+fn third_format_file() -> Text {
+  decisions = [
+    (`"matched":[{"at":20000,"code":"closed"},{"at":21000,"code":"open"}]`, `{"label":"closed"}`),
+    (`"only_first":{"at":30000,"code":"reflection"}`, `"not_counted"`),
+    (
+      `"matched":[{"at":50000,"code":"reflection"},{"at":52000,"code":"advice"}]`,
+      `{"label":"reflection"}`,
+    ),
+    (`"only_second":{"at":60000,"code":"advice"}`, `{"label":"advice"}`),
+  ]
+  layout = `{"id":"ID","first":[{"sitting":"Ann","count":1}],"second":[{"sitting":"Bo","count":1}],`
+    + `"subject":{"row":{ROW},"first_place":0,"second_place":0},"choice":CHOICE,"replaces":[]}`
+  written = List.filled_by(4, i => {
+    layout.replace("ID", "{i}").replace("ROW", decisions[i].0).replace("CHOICE", decisions[i].1)
+  })
+
+  second_format_file()
+    .replace("coder/2", "coder/3")
+    .replace(`"is_partial":false}`, `"is_partial":false},"gaps":[]`)
+    .replace(`"notes":[]`, "\"notes\":[],\"decisions\":[{written.join(",")}]")
+}
+
+test "decisions from a file or a session that the earlier page wrote follow a shift too" {
+  set_time_limit(120s)
+  file = third_format_file()
+  tab = open_tab("/")
+  if each(true, false) {
+    _ = receive(tab, file)
+  } else {
+    saved = file.cut_text(`"session":`).1?.strip_suffix("}") else panic("the file has no session")
+    tab.store_file("sessions/week-1", saved.bytes)
+    tab.visit("/?session=week-1")
+  }
+
+  tab.click("Compare")
+  expect progress(tab) == all_settled
+  shift(tab, "Bo", "1.5", "Earlier")
+  expect remarks(tab) == shifted_remarks
+  tab.click("Code")
+  expect receive(tab, file) == nothing_new
+  tab.click("Compare")
+  expect progress(tab) == all_settled and remarks(tab) == shifted_remarks
 }
