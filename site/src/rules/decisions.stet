@@ -4,9 +4,9 @@
 // of a session merge by pooling their decisions, and no clock is needed.
 import json { Json }
 import ./history { Change, has_change }
-import ./moves { moved_since }
+import ./moves { Distance, has_moved_on, moved_since }
 import ./session { Observer, Session }
-import ./subjects { Subject, Target }
+import ./subjects { Mark, Subject, Target }
 import ./taps { Code }
 
 part proofs/decisions
@@ -90,6 +90,46 @@ pub proof fn order_never_matters(
     ways_to_settle,
     it => stands(it, decisions, first, second, target),
     it => stands(it, decisions, second, first, target.swapped()),
+  )
+}
+
+spec fn is_later_by(after: Mark?, before: Mark?, by: Int) -> Bool {
+  mark = before else return after is none
+  after?.at == mark.at + by and after?.code == mark.code and after?.place == mark.place
+}
+
+// After a shift, any taps have just the choices that they had at their old times. So none is lost,
+// and none passes to a tap that has moved into another's time.
+pub proof fn shifts_keep_choices(
+  decisions: [Decision],
+  before: Observer,
+  after: Observer,
+  other: Observer,
+  by: Distance,
+  change: Change,
+  was: Target,
+  now: Target,
+) {
+  // This is how set_record leaves an observer, in a sitting that's new.
+  require has_moved_on(after, before, by, change)
+  require every decision in decisions {
+    every named in decision.first + decision.second { named.sitting != change.sitting }
+  }
+
+  require is_later_by(now.first, was.first, by) and now.second == was.second
+  claim choices_for(decisions, after, other, now) == choices_for(decisions, before, other, was)
+
+  prove every decision in decisions {
+    is_for(decision, after, other, now) == is_for(decision, before, other, was)
+  } by {
+    version_moves(decision.first, before, after, by, change)
+    version_moves(decision.second, before, after, by, change)
+  }
+
+  filter_same(
+    ways_to_settle,
+    it => stands(it, decisions, after, other, now),
+    it => stands(it, decisions, before, other, was),
   )
 }
 

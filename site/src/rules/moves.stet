@@ -22,6 +22,20 @@ pub fn moved_since(observer: Observer, version: [Change]) -> Distance {
   distance_in(observer.moves, change.sitting)
 }
 
+// Whether `after` has the versions of `before`, each of them `by` further off, and no others but
+// those of this change's sitting.
+pub spec fn has_moved_on(after: Observer, before: Observer, by: Distance, change: Change) -> Bool {
+  every earlier: Change {
+    if has_change(before.past.taps.seen, earlier) {
+      has_change(after.past.taps.seen, earlier)
+        and distance_in(after.moves, earlier.sitting)
+          == distance_in(before.moves, earlier.sitting) + by
+    } else {
+      earlier.sitting == change.sitting or not has_change(after.past.taps.seen, earlier)
+    }
+  }
+}
+
 pub fn moves_after_shift(observer: Observer, by: Distance) -> List<Move> {
   if by == 0 { return observer.moves }
   observer.past.taps.seen.map(change => Move {

@@ -6,7 +6,7 @@ import ./decisions { Decision }
 import ./highlights { Span }
 import ./history { Change, History, union }
 import ./matching { Tolerance }
-import ./moves { Distance, Move, moves_after_shift }
+import ./moves { Distance, Move, has_moved_on, moves_after_shift }
 import ./places { Gap }
 import ./taps { Millis, Record, longest_recording }
 
@@ -162,6 +162,10 @@ pub fn Session.set_record(
       it
     }
   })
+
+  claim every i, before in old @observers {
+    if before.id == id { has_moved_on(@observers[i], before, shifted_by, change) }
+  }
 
   claim identical(self, Session { ..old self, observers: @observers })
 

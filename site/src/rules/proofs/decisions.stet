@@ -47,3 +47,19 @@ proof fn latest_stand(
     it => stands(it, decisions, first, second, target),
   )
 }
+
+// A shift adds its distance to each version that the record came from, and to no other.
+proof fn version_moves(
+  version: [Change],
+  before: Observer,
+  after: Observer,
+  by: Distance,
+  change: Change,
+) {
+  require has_moved_on(after, before, by, change)
+  require every named in version { named.sitting != change.sitting }
+  claim comes_from(after, version) == comes_from(before, version)
+  claim if comes_from(before, version) {
+    moved_since(after, version) == moved_since(before, version) + by
+  }
+}
