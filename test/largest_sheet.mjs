@@ -1,6 +1,6 @@
 #!/usr/bin/env node
 // Merges the most decisions that two records can need into the built page, settles the last
-// disagreement, and prints the sheet.
+// disagreement, prints the sheet, and shifts a record.
 import assert from "node:assert/strict";
 import { writeFileSync } from "node:fs";
 import { join } from "node:path";
@@ -9,8 +9,8 @@ import { withTab } from "./support/chromium.mjs";
 // Bo is always five seconds after Ann, so none of the 4,000 taps is matched.
 function observer(id, name, delay) {
   const taps = Array.from({ length: 2000 }, (_, i) => ({ at: 10_000 * (i + 1) + delay, code: "reflection" }));
-  const changes = [{ sitting: name, count: 1 }];
-  const history = { seen: changes, latest: changes };
+  const seen = Array.from({ length: 500 }, (_, i) => ({ sitting: `${name} ${i}`, count: 1 }));
+  const history = { seen, latest: seen.slice(-1) };
   return { id, name, record: { taps }, past: { taps: history, name: history, rival_names: [], is_partial: false }, gaps: [] };
 }
 
@@ -68,4 +68,15 @@ await withTab(async (tab, folder) => {
   assert.equal(await tab.run(`document.body.innerText.trim() === document.querySelector(".sheet").innerText.trim()`), true);
   const pdf = Buffer.from((await tab.send("Page.printToPDF", {})).data, "base64").toString("latin1");
   assert.ok(pdf.match(/\/Type \/Page\b/g).length > 25);
+
+  // Bo's taps are still too late to match once they're shifted, so all of it stays settled.
+  await tab.send("Emulation.setEmulatedMedia", { media: "screen" });
+  for (const label of ["Code", "Code as Bo", "Shift taps…"]) await tab.click(label);
+  await tab.until(`document.activeElement.ariaLabel === "Seconds"`);
+  await tab.send("Input.insertText", { text: "1.5" });
+  for (const label of ["Shift", "Compare"]) await tab.click(label);
+  await tab.until(`document.querySelector(".progress")?.textContent === "4,000 of 4,000 disagreements settled."`);
+  await tab.click("Feedback");
+  await tab.until(`document.querySelector(".sheet")`);
+  assert.deepEqual(await texts(".topic-runs li"), ["2999 questions in a row, from 0:13 to 5:33:20"]);
 });
