@@ -122,6 +122,7 @@ pub proof fn shifts_keep_choices(
   prove every decision in decisions {
     is_for(decision, after, other, now) == is_for(decision, before, other, was)
   } by {
+    // The shifted observer may have been on either side when it was made.
     version_moves(decision.first, before, after, by, change)
     version_moves(decision.second, before, after, by, change)
   }
