@@ -136,6 +136,8 @@ draws, so each proof stops at the value that a view is given.
 | The clip for a pair, an unmatched tap or a run contains all of its taps. | `session.stet`, `comparison.stet` |
 | A clip is cut short just at the file's end, and nothing is left of it just if it's empty or starts at or after that. | `highlights.stet` |
 | Adding, relabeling or deleting a tap changes no other, and saving a record changes only the observer with that id. No two observers are shown with the same name. | `taps.stet`, `session.stet` |
+| A shift moves each of a record's taps by the same amount, with its label, its order and its place at its instant. It's refused, and changes nothing, just if a tap would come before 0:00 or past 24 hours. Reading the amount from what was typed is only tested. | `taps.stet`, `places.stet` |
+| Once a shift is saved, under a new id and with its distance, any taps have just the choices that they had at their old times. That the page saves it so is only tested. | `session.stet`, `decisions.stet` |
 | Removing an observer takes only a record that's still as it was shown. Renaming changes only the name of one who still has the id and name that were shown. | `session.stet` |
 | Unless it's asked to, Compare doesn't pair an observer with an empty record or a likely copy of their own, if there's any other. What counts as a copy is only tested. | `comparison.stet` |
 | A session's first file, if it gives its length, fits just if it reaches to within ten seconds of every tap. | `session.stet` |
@@ -147,7 +149,7 @@ draws, so each proof stops at the value that a view is given.
 | Observers with no past in common stay separate, unless the file is old or both come from the earlier page. Two of a file's records never become one, unless one had been seen here already. | `merging.stet` |
 | After a merge, each line of each note still starts a line, with its words whole. | `merging.stet` |
 | Settling changes nothing in a session but its decisions, so no tap, name, note or tolerance. It changes no choice for other taps. Given a new id and undamaged pasts, the new choice then stands alone, even after a clash, and taking it back leaves none. | `decisions.stet` |
-| A row has just the choices that were made for its two observers, and for taps with its times, labels and places at their instant, and that no decision has replaced. The observers' order makes no difference to those. Keeping a tap's place when another is deleted is only tested. | `decisions.stet`, `subjects.stet`, `agreed.stet` |
+| A row has just the choices that were made for its two observers, and for taps with its labels, its places at their instant and its times, and that no decision has replaced. The times allow for how far the record says that it has been shifted since. The observers' order makes no difference to those. Keeping a tap's place when another is deleted is only tested. | `decisions.stet`, `subjects.stet`, `agreed.stet` |
 | Each pair and unmatched tap is exactly one of a remark, not counted, or unsettled. A pair that agrees has its own label, and a disagreement is settled just if one choice stands. Remarks have their earlier tap's time, and are in that order. | `agreed.stet` |
 | The agreed runs are exactly the stretches of three or more agreed questions, so an unsettled disagreement ends one. Putting the rows in order for that, and skipping those that aren't counted, is only tested. | `agreed.stet` |
 | The sheet is a draft just if a disagreement is unsettled. It has each note that has words, whole and once, with its time and in order of time. | `sheet.stet` |
@@ -178,6 +180,10 @@ The rest is **only tested:**
 - How many disagreements are settled, and how many decisions are set aside, updated or clashing. That
   each decision gets an id of its own, and that two changes made apart clash. `decisions.tests` passes
   decisions among three devices, and checks them against a model.
+- How far a merged record has been shifted, and so that decisions follow a shift through files.
+  `moves.tests` crosses shifts and decisions among three devices.
+- That shifting and shifting back leaves Compare, the CSV and the sheet as they were. The proofs above
+  cover the taps and the choices, one shift at a time.
 - The order of the agreed record's ties, and that a swap leaves the whole record alone. The sheet's
   figures and words, its text file, and how it prints.
 - Refusing a damaged file, saving in the browser, Undo, and asking before an observer is removed.
@@ -206,12 +212,18 @@ The rest is **only tested:**
   if a record is kept twice, a decision from before its taps changed applies to both, and a later one
   only to its own. A removed observer's decisions stay in the session and its file, with those taps'
   times and labels. They apply again if a file brings that record back.
+- **A shift's seconds** may have a comma for the tenths, as in 1,5, since some phones have no point.
+  The clock doesn't move with the taps, and it runs on while the form is open.
+- **The same shift on two devices** counts once, since the two copies then have the same taps. If taps
+  were shifted in one copy and made again at those times in the other, the decisions of both apply,
+  and earlier ones follow the shift.
 - **Two people who chose the same** have still each made a decision. If one changes theirs before
   opening the other's file, that's a clash. Choosing what already stands is no change.
 - **A clash** can be settled, but not taken back. The message counts only the clashes that the file
   brought, for every pair of observers, and leaves out a count that's zero.
 - **Who is compared first.** Compare passes over a record that has most of its taps in the very same
-  milliseconds as the other's, since a merge probably copied it. It can still be chosen by hand.
+  milliseconds as the other's, or had before a shift, since a merge probably copied it. It can still
+  be chosen by hand.
 - **A file that lacks any field** is refused as damaged, apart from the recording and its length. The
   page always writes the rest, even when they're empty.
 - **A session that can't be read** from the browser's storage is left as it is. Opening a file that
@@ -233,6 +245,8 @@ The rest is **only tested:**
 - A tab that's still running an earlier page drops a session's decisions if it saves that session. Nor
   does such a page note which of several taps at one instant it deleted, so after its file is opened,
   one of them can get the decision of another with the same label.
+- If a tab that's still running the page from before shifts saves a session, the taps stay shifted but
+  the session forgets how far. Its decisions then go by the times that they were made at.
 - Figures round to the nearest, so one disagreement in 200 pairs or more can show as 100%.
 - A file's damaged recording field may read as no recording.
 
