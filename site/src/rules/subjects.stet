@@ -19,7 +19,11 @@ pub data Target { first: Mark?, second: Mark? }
 pub data Mark { at: Int, code: Code, place: Size }
 
 // The same taps, with the observers the other way round.
-pub fn Target.swapped(self) -> Target { Target { first: @second, second: @first } }
+pub fn Target.swapped(self) -> Target {
+  claim result.first == @second and result.second == @first
+
+  Target { first: @second, second: @first }
+}
 
 spec fn is_moved(mark: Mark?, tap: Tap?, place: Size, by: Int) -> Bool {
   made = tap else return mark is none
