@@ -116,45 +116,61 @@ started only gets the taps of the observer with the same number.
 
 ## The rules, and how each is checked
 
-These are **proved** for every input. The files are in `site/src/rules/`. No claim says what a view
-draws, so each proof stops at the value that a view is given.
+The rules in these tables are **proved** for every input. The files are in `site/src/rules/`. Each
+proof is about a function's answer. That the page calls it with the right values, and then draws or
+saves the answer, is only tested.
 
-| Rule | Where |
+| Comparing | Where |
 |-|-|
 | Each tap matches at most one of the other observer's, within the time tolerance and in order. | `matching.stet`, `comparison.stet` |
 | Matching never favors taps for having the same label. However the taps are relabeled, the same ones are matched. | `comparison.stet` |
-| No other matching that keeps the first rule has more pairs. Of those with as many, none fits the lag better, and a tie goes to the earlier taps. The lag that's shown is the pairs' median gap. | `matching.stet`, `comparison.stet` |
+| As many taps are matched as the first rule allows. Where there's a choice, the pairs best fit the lag that a first pass measured, and a tie goes to the earlier taps. The lag that's shown is the final pairs' median gap. | `matching.stet`, `comparison.stet` |
 | Swapping the two observers gives the same pairs, counts and kappa, and the opposite lag. | `comparison.stet`, `agreement.stet` |
-| No tap is dropped. Reading down either side of a comparison gives back that observer's whole record, and each tap is counted as matched or as theirs alone. | `comparison.stet`, `agreement.stet` |
-| The list of unmatched taps has just the unmatched ones, the list of pairs has just the pairs, and each is listed once. | `ledger.stet` |
+| No tap is dropped. Each is counted as matched or unmatched, and is listed once, with the pairs or with the unmatched taps. | `comparison.stet`, `agreement.stet`, `ledger.stet` |
 | Each cell of the label table counts the pairs or unmatched taps with its labels. Its lines and columns add up to each observer's own counts. | `label_table.stet` |
-| The CSV reads back with a line for each pair and each unmatched tap, with its times, labels and result. | `exports.stet` |
+| The CSV has a line for each pair and each unmatched tap, with its times, labels and result. | `exports.stet` |
 | Kappa and its two percentages follow Cohen's formula, to the nearest hundredth. It's missing only if there are no pairs, or all their taps have one label. | `agreement.stet` |
 | Listening is the number of reflections, and advising the number of pieces of advice. The balance never leans to the side that has fewer. | `habits.stet` |
 | The runs of questions are exactly the unbroken stretches of three or more. | `habits.stet` |
+| Unless you choose otherwise, an observer's partner in Compare has taps and isn't a likely copy of their own record, if there's anyone like that. Recognizing a copy, and starting from an observer who has taps, are only tested. | `comparison.stet` |
+
+| Watching again | Where |
+|-|-|
 | Every pair with different labels, every unmatched tap and every run of questions is among the moments to watch again. No pair that agrees is. They're in order of reason, and then of time. | `highlights.stet` |
 | The clip for a pair, an unmatched tap or a run contains all of its taps. | `session.stet`, `comparison.stet` |
-| A clip is cut short just at the file's end, and nothing is left of it just if it's empty or starts at or after that. | `highlights.stet` |
-| Adding, relabeling or deleting a tap changes no other, and saving a record changes only the observer with that id. No two observers are shown with the same name. | `taps.stet`, `session.stet` |
-| A shift moves each of a record's taps by the same amount, with its label, its order and its place at its instant. It's refused, and changes nothing, just if a tap would come before 0:00 or past 24 hours. Reading the amount from what was typed is only tested. | `taps.stet`, `places.stet` |
-| Once a shift is saved, under a new id and with its distance, any taps have just the choices that they had at their old times. That the page saves it so is only tested. | `session.stet`, `decisions.stet` |
-| Removing an observer takes only a record that's still as it was shown. Renaming changes only the name of one who still has the id and name that were shown. | `session.stet` |
-| Unless it's asked to, Compare doesn't pair an observer with an empty record or a likely copy of their own, if there's any other. What counts as a copy is only tested. | `comparison.stet` |
-| A session's first file, if it gives its length, fits just if it reaches to within ten seconds of every tap. | `session.stet` |
-| A session file reads back as the session that was saved, if its id, title and names aren't blank. Observers who had no past get one. | `exports.stet` |
-| A file that's new to a browser opens with every observer, in order, with exactly their taps and with ids that differ. | `merging.stet` |
-| Merging drops a record's taps only for a copy of it whose past has seen the change that made them. With no past to go by, it's only for a record with the same name that carries on from them. No tap is made up, and a name here gives way only to one whose past has seen it. | `merging.stet` |
-| Where each copy has one record of an observer, and their pasts show that only one has changed, its taps stand. If the two have the same taps, or one has none, no second is added. | `merging.stet` |
-| After a merge, the pasts here have every change to the taps of both copies. A new-format file that has no other changes alters nobody's taps and adds nobody. | `merging.stet` |
-| Observers with no past in common stay separate, unless the file is old or both come from the earlier page. Two of a file's records never become one, unless one had been seen here already. | `merging.stet` |
-| After a merge, each line of each note still starts a line, with its words whole. | `merging.stet` |
-| Settling changes nothing in a session but its decisions, so no tap, name, note or tolerance. It changes no choice for other taps. Given a new id and undamaged pasts, the new choice then stands alone, even after a clash, and taking it back leaves none. | `decisions.stet` |
-| A row has just the choices that were made for its two observers, and for taps with its labels, its places at their instant and its times, and that no decision has replaced. The times allow for how far the record says that it has been shifted since. The observers' order makes no difference to those. Keeping a tap's place when another is deleted is only tested. | `decisions.stet`, `subjects.stet`, `agreed.stet` |
-| Each pair and unmatched tap is exactly one of a remark, not counted, or unsettled. A pair that agrees has its own label, and a disagreement is settled just if one choice stands. Remarks have their earlier tap's time, and are in that order. | `agreed.stet` |
-| The agreed runs are exactly the stretches of three or more agreed questions, so an unsettled disagreement ends one. Putting the rows in order for that, and skipping those that aren't counted, is only tested. | `agreed.stet` |
-| The sheet is a draft just if a disagreement is unsettled. It has each note that has words, whole and once, with its time and in order of time. | `sheet.stet` |
-| A merge keeps every decision of both copies and makes none up, so a file with no new one changes none. Either copy would come to the same choices, and if one has every decision that the other has about a moment, its choices stand. | `decisions.stet`, `merging.stet` |
-| A session is deleted only after a yes. A new session or a file is saved only under a new id, after a yes, or after a check that nothing unread has its id. The check itself is only tested. This relies on Stet's experimental model of a page. | `../app.stet` |
+| If the recording ends during a clip, the clip stops there. If it ends before the clip, there's nothing to play. | `highlights.stet` |
+| The first recording that's opened for a session is taken for the wrong one if a tap is more than ten seconds past its end, and not otherwise. This is proved for a recording that gives its length. | `session.stet` |
+
+| Correcting | Where |
+|-|-|
+| Adding, relabeling or deleting a tap changes no other tap. Saving one observer's record changes nobody else's. | `taps.stet`, `session.stet` |
+| A shift moves each of a record's taps by the same amount, and keeps their labels and order. It's refused, and changes nothing, exactly when a tap would come before 0:00 or past 24 hours. Reading the amount that was typed is only tested. | `taps.stet`, `places.stet` |
+| After a shift on this device, a pair or unmatched tap that's still there has the decisions that it had before, and no others. | `session.stet`, `decisions.stet` |
+| An observer isn't removed if their record has changed since it was shown. Renaming changes nothing but that observer's name. No two observers are shown with the same name. | `session.stet` |
+| A session is deleted only after a yes. One that couldn't be read is replaced only after a yes, though noticing that there is one is only tested. These two rely on Stet's experimental model of a page. | `../app.stet` |
+
+| Settling, and the sheet | Where |
+|-|-|
+| Settling changes no tap, name, note or tolerance, and no decision about other taps. The new choice replaces all earlier ones, even after a clash, and taking it back leaves none. | `decisions.stet` |
+| A disagreement gets exactly the decisions that were made for its two observers, in either order, and for its very taps, apart from those that were replaced. A tap is known by its label, its time allowing for shifts, and its place among the taps at that instant. | `decisions.stet`, `subjects.stet`, `agreed.stet` |
+| Each pair and unmatched tap is exactly one of a remark, not counted, or unsettled. A pair that agrees keeps its label, and a disagreement is settled when exactly one choice stands. Remarks have their earlier tap's time, and are in that order. | `agreed.stet` |
+| The agreed runs are exactly the stretches of three or more agreed questions, so an unsettled disagreement ends one. Putting the remarks in order for that, and skipping what isn't counted, is only tested. | `agreed.stet` |
+| The sheet is a draft exactly when a disagreement is unsettled. It has each note that has words, once, as it's saved and in order of time. | `sheet.stet` |
+
+| Opening a session file | Where |
+|-|-|
+| A file reads back as the session that was saved, if its id, title and names aren't blank. | `exports.stet` |
+| A session that's new to a browser opens with every observer, in order, and with exactly their taps. | `merging.stet` |
+| A record's taps are replaced only by a later copy of that record. With no past to go by, the other has to have the same name, and carry on from them. No tap is made up, and a name here gives way only to a later one. | `merging.stet` |
+| If each copy has one record of an observer, and only one of the two has changed, its taps stand. If they have the same taps, or one has none, no second record is added. This leaves out old-format files. | `merging.stet` |
+| Opening a file again, or an earlier one from the same device, changes nobody's taps and adds nobody. This leaves out old-format files and removed observers. | `merging.stet` |
+| Observers who were added separately stay separate, unless the file is old-format or both were added before the page kept pasts. Two of a file's records never become one, unless one had been seen here already. | `merging.stet` |
+| No line of a note is lost from either copy. That doesn't rule out repeated lines, or a deleted note coming back. | `merging.stet` |
+| Every decision of both copies is kept, and none is made up. Where only one copy has new decisions about a moment, its choice stands. Two devices that swap files come to the same choices, provided that they end with the same records, which is only tested. | `decisions.stet`, `merging.stet` |
+
+The proofs about decisions and files trust each record's past, which says what's later, how far the
+taps have been shifted, and which places deleted taps have left empty. They also trust that each
+change and decision has an id of its own. That the page keeps all of that right is only tested.
 
 Comparing two records is also proved to end without a panic. Most of the other claims speak of calls
 that return, so they don't rule one out.
@@ -165,21 +181,19 @@ or too long, or a time or a label is impossible. The build refuses code that sen
 
 The rest is **only tested:**
 
-- All that the page draws, and that each view passes the right values to the rules, such as the moment
-  whose clip it plays. Page tests read the figures, lists and drawings back, and compare them with
-  answers that were worked out by hand.
+- All that the page draws, and how times are written. Page tests read the figures, lists and drawings
+  back, and compare them with answers that were worked out by hand.
 - The order of unmatched taps among the other rows, and that a swap leaves that order and the moments
   alone.
 - The reason that a disagreement is given, the lengths that are shown for a run among the moments, how
   far the scales tip, kappa's words, the stricter percentage beside it, and the CSV's headings.
-- That the page notes each change in a past, under an id of its own. The proofs of merging take the
-  pasts as they find them. `travel.tests` passes files among three devices, and checks them against a
-  model.
+- That the page notes each change in a past. `travel.tests` passes files among three devices, and
+  checks them against a model.
 - Which of two kept records a later file updates, that a new name does travel, the message, and
   recognizing an observer in an old file or session.
 - How many disagreements are settled, and how many decisions are set aside, updated or clashing. That
-  each decision gets an id of its own, and that two changes made apart clash. `decisions.tests` passes
-  decisions among three devices, and checks them against a model.
+  two changes made apart clash. `decisions.tests` passes decisions among three devices, and checks them
+  against a model.
 - How far a merged record has been shifted, and so that decisions follow a shift through files.
   `moves.tests` crosses shifts and decisions among three devices.
 - That shifting and shifting back leaves Compare, the CSV and the sheet as they were. The proofs above
