@@ -81,3 +81,83 @@ Each of these was seen, and none breaks a stated rule. The likeliest to hurt com
 The limits that the owner has already accepted are as README.md gives them. Two tabs that tapped at the
 same moment lost one observer's taps, the most pairs gave κ −0.33 for remarks 2.5 seconds apart, 399 of
 400 showed as 100%, and a file with a damaged recording field opened.
+
+## 2027-01-09, a second review, at commit 71f31d5
+
+Two bugs were found, both in playing a recording that doesn't state its own length. Neither loses or
+changes a tap. The bug in notes, above, hasn't been mended, and wasn't tried again.
+
+### What was tried
+
+The built page was driven in Chromium, in places that the first review didn't reach. No other browser
+or real phone was tried.
+
+- **Recordings,** in real time: WebM and MP4 video and MP4 sound from the browser's own recorder, MP3s
+  of varying bit rate, and files that were renamed, cut short, unplayable or swapped while coding. A
+  video's replay showed the picture for its time.
+- **Keys and touch:** tapping with the focus on each of the coding screen's controls, after menus and
+  dialogs, with Caps Lock and on the number pad. Also quick repeated clicks and touches, a held Enter,
+  and notes that were typed fast or with a Japanese input method.
+- **Long lists:** a four-page sheet printed to PDF had all 140 remarks and all 70 lines of a note.
+  Paging through "Every tap" showed all 168 unmatched taps. With 150 sessions of 500 taps stored, the
+  page loaded in 0.2 seconds, and a tap took 12 milliseconds.
+- **Sessions:** deleting one that's open in another tab and restoring it from its file, resetting the
+  sample and opening its file, and removing every observer.
+
+### Bug 1: a longer recording with the same file name is cut off at the earlier one's length
+
+**Input.** Record two WebM videos with the browser's `MediaRecorder` and `start(1000)`, which writes no
+length in the file: a false start of 10 seconds, and the real take of 40. Each is called
+`recording.webm`, in a folder of its own. In a new session, open the false start and let it play to its
+end, without tapping. Then press "Change", open the real take, and play it from the top.
+
+**The right answer** is that all 40 seconds can be played and coded, since that's the file that is open,
+and no tap was made for the other. Under a different name, the same file does play on.
+
+**What the page did.** It gave the length as 0:09, stopped there, and said "That's the end of the
+recording. Hand over to the next observer". There was no warning. Skipping forward went no further, Play
+went back to the start, and it was the same after a reload. So the observer is told that they've
+finished, with three quarters of the role play uncoded. It's also the same if the false start has a tap.
+
+### Bug 2: an MP3 that's longer than the browser first guesses keeps stopping, and is then called the wrong file
+
+**Input.** A 15:00 MP3 of varying bit rate with no Xing header, whose length Chromium first puts at
+14:33. This one is silent, and was made by hand:
+
+    const frame = (index, kbps) => Buffer.concat([Buffer.from([255, 0xfb, index << 4 | 4, 0xc0])], 3 * kbps);
+    const frames = Array.from({ length: 37500 }, (_, i) => i >= 2500 && i % 4 == 0 ? frame(8, 112) : frame(9, 128));
+    fs.writeFileSync("week1.mp3", Buffer.concat(frames));
+
+Open it in a new session, press Play, tap once, and let it run without skipping. (The first 14 minutes
+were sped up for this review.) Tap again at the very end, and then watch that moment in Compare.
+
+**The right answer** is that it plays through, that the last tap's moment can be watched, and that the
+file isn't taken for another. The page itself recommends MP3. A 40-second file of this kind, first put
+at 0:21, had the same stops and warning here, and played through unbroken in a plain `<video>`.
+
+**What the page did.**
+
+- It paused by itself at 14:33, without a word, and again every 3 seconds. Reaching the end took nine
+  more presses of Play.
+- For the tap at 14:59, which had just been made while playing this file, "Watch together" said "The
+  recording ends before this moment." and played nothing.
+- That dialog, the second observer's screen and a later visit all said "This doesn't seem to be
+  “week1.mp3”, which the taps were made for." It was that very file.
+
+### For the owner to decide
+
+Each of these was seen, and none breaks a stated rule. The likeliest to hurt come first.
+
+1. **The speed carries over to another session's clock.** Watch a moment of the sample at 1.5×, then
+   make a session and code by the clock. A tap made 10 seconds in is at 0:15.0. The small button does
+   say 1.5×, but the instruction is only to "press Play on both together". Against a recording at normal
+   speed, every tap is out by a different amount, which no shift can mend. Should the clock start at 1×?
+2. **"Use a clock instead" forgets which recording the taps were made for.** Open a wrong, longer file,
+   get the warning, and press that button. The wrong file then opens with no warning, and after that
+   the right one is warned against.
+3. **A file that's warned against plays only as far as the session's length,** until "Use it anyway" is
+   pressed. A 60-second file in a 40-second session stopped at 0:39 with "That's the end of the
+   recording." README.md says only that such a file "can still be played".
+4. **An MP3 that's shorter than the browser guesses misplaces a last tap.** A 30-second file was put at
+   0:57, and the time jumped there as it ended. A tap just after the end was at 0:57.0, too far to match
+   one made just before it. The wrong length is the browser's.
