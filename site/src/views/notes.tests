@@ -1,0 +1,89 @@
+// Notes travel between Ann's device and Bo's. Each helper starts and ends on Compare.
+import test_tabs { BrowserTab, css }
+import ./steps { ann_and_bo, device_with, receive, save, second_format_file }
+
+with test_tabs
+
+fn watch(tab: BrowserTab) {
+  tab.click(css(".highlights li:has(.decision) button", text: "0:50"))
+}
+
+fn write(tab: BrowserTab, text: Str) {
+  watch(tab)
+  tab.type("Note", text)
+  tab.click("Close")
+}
+
+fn file_from(tab: BrowserTab) -> List<u8> {
+  tab.click("Code")
+  file = save(tab)
+  tab.click("Compare")
+  file
+}
+
+// Gives the message.
+fn open(tab: BrowserTab, file: [u8]) -> ignorable Text {
+  tab.click("Code")
+  message = receive(tab, file)
+  tab.click("Compare")
+  message
+}
+
+// The lines of the note on the sheet, which its text download has to have too.
+fn noted(tab: BrowserTab) -> List<Text> {
+  tab.click("Feedback")
+  tab.click("Download as text")
+  text = tab.downloads().last()?.text() else panic("nothing was saved")
+  section = (text.cut_text("Notes for you\n").1 else "").cut_text("\n\nYour remarks").0
+  shown = tab.texts(css(".topic-notes p, .topic-notes li")).join(" ")
+  expect shown.words().list() == section.replace("- 0:50", "0:50").words().list()
+  tab.click("Compare")
+  section.replace("- 0:50 ", "").lines().map(line => Text(line))
+}
+
+const hers = "You stayed with her feeling."
+const his = "It came close to advice."
+
+test "two notes on one moment have each line once, however often files are swapped" {
+  set_time_limit(120s)
+  (ann, bo) = (ann_and_bo(), ann_and_bo("laptop"))
+  write(ann, hers)
+  write(bo, his)
+  for _ in 0..4 {
+    (from_ann, from_bo) = (file_from(ann), file_from(bo))
+    open(ann, from_bo)
+    open(bo, from_ann)
+    expect noted(ann) == [hers, his] and noted(bo) == [his, hers]
+  }
+}
+
+fn earlier_file(text: Str) -> Text {
+  note = `{"span":{"from":50000,"to":52000},"text":"TEXT","is_talked_over":false}`
+  second_format_file(notes: note.replace("TEXT", text.replace("\n", `\n`)))
+}
+
+test "the files that an earlier page swapped leave each line once too" {
+  set_time_limit(120s)
+  ann = device_with("desk", earlier_file(hers))
+  ann.click("Compare")
+  for text in [his, "{his}\n{hers}", "{hers}\n{his}", his] {
+    open(ann, earlier_file(text))
+    expect noted(ann) == [hers, his]
+  }
+}
+
+test "a line that was carried on takes the place of the shorter one" {
+  set_time_limit(120s)
+  (ann, bo) = (ann_and_bo(), ann_and_bo("laptop"))
+  write(ann, "Good reflection.\nSlow down.")
+  open(bo, file_from(ann))
+  write(bo, "Good reflection. She opened up.\nSlow down.")
+  var expected: List<Text> = ["Good reflection. She opened up.", "Slow down."]
+  if each(false, true) {
+    write(ann, "Good reflection.\nSlow down.\nAsk less.")
+    expected.push("Ask less.")
+  }
+
+  open(ann, file_from(bo))
+  expect noted(ann) == expected
+}
