@@ -458,6 +458,14 @@ spec fn keeps_lines(kept: Str, text: Str) -> Bool {
   }
 }
 
+// No line is there more often than one of the copies had it, so none is made up either.
+spec fn repeats_nothing(kept: Str, ours: Str, theirs: Str) -> Bool {
+  every line in kept.bytes.parts('\n') {
+    kept.bytes.parts('\n').count_of(line)
+      <= max(ours.bytes.parts('\n').count_of(line), theirs.bytes.parts('\n').count_of(line))
+  }
+}
+
 // The moment's note has all of this one's words, and is still marked as talked over if this one
 // was.
 spec fn is_noted(session: Session, note: Note) -> Bool {
@@ -499,6 +507,7 @@ fn already_says(whole: Str, part: Str) -> Bool {
 fn joined(ours: Note, theirs: Note) -> Note {
   claim result.text.contains(ours.text) and result.text.contains(theirs.text)
   claim keeps_lines(result.text, ours.text) and keeps_lines(result.text, theirs.text)
+  claim repeats_nothing(result.text, ours.text, theirs.text)
 
   text = if already_says(ours.text, theirs.text) {
     ours.text

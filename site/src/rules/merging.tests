@@ -115,6 +115,31 @@ test "a note that was carried on in one copy isn't repeated" {
   expect merged_note("", "Advice.") == "Advice." and merged_note("Advice.", "") == "Advice."
 }
 
+table Line  | text: Str {
+  short     | "Ask"
+  longer    | "Ask less"
+  longest   | "Ask less often"
+  branch    | "Ask more"
+  lookalike | "Asking"
+  other     | "Très bien"
+}
+
+test "two notes give the lines of both, apart from those that only the other carries on" (
+  ours: [Line],
+  theirs: [Line],
+) {
+  (here, there) = (ours.map(line => line.text), theirs.map(line => line.text))
+  merged = merged_note(here.join("\n"), there.join("\n"))
+  for line in Line.all.map(it => it.text) {
+    is_left_out = [here, there].any(lines => {
+      not lines.has(line) and lines.any(it => it.starts_with("{line} "))
+    })
+
+    most = max(here.count(it => it == line), there.count(it => it == line))
+    expect merged.lines().count(it => it == line) == if is_left_out { 0 } else { most }
+  }
+}
+
 test "observers in a file that was edited by hand get ids of their own" {
   var edited = session_of([("Ann", "O"), ("Bo", "C")])
   edited.observers[1].id = 1
