@@ -1,6 +1,7 @@
 // Takes in a copy of a session that has come back from another observer's device.
 import ./decisions { pooled }
 import ./history { Change, Winner, has_change, later, union }
+import ./lines { joined, keeps_lines }
 import ./moves { merged_moves }
 import ./session { Note, Observer, Session, has_distinct_ids, number_of }
 
@@ -450,29 +451,11 @@ fn could_be_same(ours: Observer, arrival: Observer, has_same_number: Bool) -> Bo
     or (is_kept_in(ours, arrival) and (has_same_number or not ours.record.taps.is_empty()))
 }
 
-// Each line of `text` still starts a line, and still ends where a word does. So "helpful" isn't
-// kept by "unhelpful" or by "not helpful".
-spec fn keeps_lines(kept: Str, text: Str) -> Bool {
-  text.is_empty() or every line in text.bytes.parts('\n') {
-    any whole in kept.bytes.parts('\n') { (line + [' ']).is_prefix_of(whole + [' ']) }
-  }
-}
-
-// No line is there more often than one of the copies had it, so none is made up either.
-spec fn repeats_nothing(kept: Str, ours: Str, theirs: Str) -> Bool {
-  every line in kept.bytes.parts('\n') {
-    kept.bytes.parts('\n').count_of(line)
-      <= max(ours.bytes.parts('\n').count_of(line), theirs.bytes.parts('\n').count_of(line))
-  }
-}
-
 // The moment's note has all of this one's words, and is still marked as talked over if this one
 // was.
 spec fn is_noted(session: Session, note: Note) -> Bool {
   kept = session.note(note.span)
-  kept.text.contains(note.text)
-    and keeps_lines(kept.text, note.text)
-    and (kept.is_talked_over or not note.is_talked_over)
+  keeps_lines(kept.text, note.text) and (kept.is_talked_over or not note.is_talked_over)
 }
 
 fn merge_notes(edit ours: Session, notes: [Note]) {
@@ -487,7 +470,7 @@ fn merge_notes(edit ours: Session, notes: [Note]) {
     invariant every done in notes[..k] { is_noted(ours, done) }
 
     spec before = ours
-    ours.set_note(joined(ours.note(note.span), note))
+    ours.set_note(merged_note(ours.note(note.span), note))
     prove is_noted(ours, note)
     prove every other: Note {
       if is_noted(before, other) { is_noted(ours, other) }
@@ -495,29 +478,8 @@ fn merge_notes(edit ours: Session, notes: [Note]) {
   }
 }
 
-// Whether `whole` has each line of `part` as it is, or carried on after a space.
-fn already_says(whole: Str, part: Str) -> Bool {
-  if part.is_empty() { return true }
-  lines = whole.bytes.split('\n').list()
-  whole.contains(part) and part.bytes.split('\n').list().all(line => {
-    lines.any(other => concat([other, " "]).starts_with(concat([line, " "])))
-  })
-}
-
-fn joined(ours: Note, theirs: Note) -> Note {
-  claim result.text.contains(ours.text) and result.text.contains(theirs.text)
-  claim keeps_lines(result.text, ours.text) and keeps_lines(result.text, theirs.text)
-  claim repeats_nothing(result.text, ours.text, theirs.text)
-
-  text = if already_says(ours.text, theirs.text) {
-    ours.text
-  } else if already_says(theirs.text, ours.text) {
-    theirs.text
-  } else {
-    proof parts_join(ours.text.bytes, '\n', theirs.text.bytes)
-    "{ours.text}\n{theirs.text}"
-  }
-
+fn merged_note(ours: Note, theirs: Note) -> Note {
+  text = joined(ours.text, theirs.text)
   Note { span: ours.span, text, is_talked_over: ours.is_talked_over or theirs.is_talked_over }
 }
 

@@ -94,7 +94,7 @@ test "two notes on one moment are both kept, and only once" {
   expect ours.recording == theirs.recording
 }
 
-fn merged_note(our_text: Str, their_text: Str) -> Text {
+fn merged_text(our_text: Str, their_text: Str) -> Text {
   span = Span { from: 5, to: 6 }
   var ours = session_of([]), theirs = session_of([])
   ours.set_note(Note { span, text: our_text })
@@ -104,15 +104,15 @@ fn merged_note(our_text: Str, their_text: Str) -> Text {
 }
 
 test "a note isn't swallowed by another that happens to have its letters" {
-  expect merged_note("helpful", "unhelpful") == "helpful\nunhelpful"
-  expect merged_note("not advice", "advice") == "not advice\nadvice"
-  expect merged_note("No", "Nothing to add") == "No\nNothing to add"
+  expect merged_text("helpful", "unhelpful") == "helpful\nunhelpful"
+  expect merged_text("not advice", "advice") == "not advice\nadvice"
+  expect merged_text("No", "Nothing to add") == "No\nNothing to add"
 }
 
 test "a note that was carried on in one copy isn't repeated" {
-  expect merged_note("Advice.", "Advice. Too soon.") == "Advice. Too soon."
-  expect merged_note("Ask more.\nAdvice.\nToo soon.", "Advice.") == "Ask more.\nAdvice.\nToo soon."
-  expect merged_note("", "Advice.") == "Advice." and merged_note("Advice.", "") == "Advice."
+  expect merged_text("Advice.", "Advice. Too soon.") == "Advice. Too soon."
+  expect merged_text("Ask more.\nAdvice.\nToo soon.", "Advice.") == "Ask more.\nAdvice.\nToo soon."
+  expect merged_text("", "Advice.") == "Advice." and merged_text("Advice.", "") == "Advice."
 }
 
 table Line  | text: Str {
@@ -129,7 +129,7 @@ test "two notes give the lines of both, apart from those that only the other car
   theirs: [Line],
 ) {
   (here, there) = (ours.map(line => line.text), theirs.map(line => line.text))
-  merged = merged_note(here.join("\n"), there.join("\n"))
+  merged = merged_text(here.join("\n"), there.join("\n"))
   for line in Line.all.map(it => it.text) {
     is_left_out = [here, there].any(lines => {
       not lines.has(line) and lines.any(it => it.starts_with("{line} "))

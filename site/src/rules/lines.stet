@@ -1,0 +1,61 @@
+// Makes one text of two that were written apart.
+
+// Whether `whole` is this line, or carries it on after a space. So "helpful" isn't kept by
+// "unhelpful" or by "not helpful".
+spec fn keeps_line(whole: [u8], line: [u8]) -> Bool { (line + [' ']).is_prefix_of(whole + [' ']) }
+
+pub spec fn keeps_lines(kept: Str, text: Str) -> Bool {
+  text.is_blank() or every line in text.bytes.parts('\n') {
+    any whole in kept.bytes.parts('\n') { keeps_line(whole, line) }
+  }
+}
+
+// No line is there more often than one of the copies had it, so none is made up either.
+pub spec fn repeats_nothing(kept: Str, ours: Str, theirs: Str) -> Bool {
+  every line in kept.bytes.parts('\n') {
+    kept.bytes.parts('\n').count_of(line)
+      <= max(ours.bytes.parts('\n').count_of(line), theirs.bytes.parts('\n').count_of(line))
+  }
+}
+
+fn carries_on(whole: Str, line: Str) -> Bool {
+  whole.size > line.size and whole[line.size] == ' ' and whole.starts_with(line)
+}
+
+// Whether this copy has carried the line on, and doesn't also have it as it was.
+fn has_outgrown(lines: [Str], line: Str) -> Bool {
+  not line.is_empty() and not lines.has(line) and lines.any(whole => carries_on(whole, line))
+}
+
+// Our lines, and then those of theirs that are new. One that carries on a line takes its place.
+fn pooled_lines(ours: [Str], theirs: [Str]) -> List<Str> {
+  claim every line: Str {
+    result.count_of(line) <= max(ours.count_of(line), theirs.count_of(line))
+  }
+
+  claim every line: Str {
+    result.has(line)
+      == ((ours.has(line) or theirs.has(line))
+        and not has_outgrown(ours, line)
+        and not has_outgrown(theirs, line))
+  }
+
+  var lines: List<Str> = ours
+  for line in theirs {
+    if lines.count(it => it == line) >= theirs.count(it => it == line) { continue }
+    place = lines.find_where(it => carries_on(line, it) and has_outgrown(theirs, it))
+    lines.insert(place else lines.size, line)
+  }
+
+  lines.filter(line => not has_outgrown(ours, line) and not has_outgrown(theirs, line))
+}
+
+pub fn joined(ours: Str, theirs: Str) -> Text {
+  claim keeps_lines(result, ours) and keeps_lines(result, theirs)
+  claim repeats_nothing(result, ours, theirs)
+  claim if theirs.is_blank() { result == ours } else if ours.is_blank() { result == theirs }
+
+  if theirs.is_blank() { return ours }
+  if ours.is_blank() { return theirs }
+  pooled_lines(ours.split('\n').list(), theirs.split('\n').list()).join("\n")
+}
