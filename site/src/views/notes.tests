@@ -1,6 +1,6 @@
 // Notes travel between Ann's device and Bo's. Each helper starts and ends on Compare.
 import test_tabs { BrowserTab, css }
-import ./steps { ann_and_bo, device_with, receive, save, second_format_file }
+import ./steps { ann_and_bo, device_with, progress, receive, save, second_format_file, settle_at }
 
 with test_tabs
 
@@ -49,12 +49,16 @@ test "two notes on one moment have each line once, however often files are swapp
   (ann, bo) = (ann_and_bo(), ann_and_bo("laptop"))
   write(ann, hers)
   write(bo, his)
-  for _ in 0..4 {
+  for _ in 0..each(1, 4) {
     (from_ann, from_bo) = (file_from(ann), file_from(bo))
     open(ann, from_bo)
     open(bo, from_ann)
     expect noted(ann) == [hers, his] and noted(bo) == [his, hers]
   }
+
+  write(ann, hers)
+  open(bo, file_from(ann))
+  expect noted(bo) == [hers]
 }
 
 fn earlier_file(text: Str) -> Text {
@@ -86,4 +90,64 @@ test "a line that was carried on takes the place of the shorter one" {
 
   open(ann, file_from(bo))
   expect noted(ann) == expected
+}
+
+const no_notes = "There are no notes."
+const nothing_new = "Everything in that file was here already."
+
+test "a deleted note stays deleted, and goes from the other device too" {
+  set_time_limit(120s)
+  (ann, bo) = (ann_and_bo(), ann_and_bo("laptop"))
+  write(ann, "This was careless.")
+  first = file_from(ann)
+  open(bo, first)
+  settle_at(bo, "0:20", "Closed question")
+  watch(bo)
+  bo.click("Talked over")
+  bo.click("Close")
+  second = file_from(bo)
+
+  write(ann, "")
+  ann.reload()
+  expect open(ann, second) == "1 decision was updated." and noted(ann) == [no_notes]
+  expect progress(ann) == "1 of 4 disagreements settled."
+  expect ann.texts(css(".talked-over button")) == ["0:50"]
+
+  third = file_from(ann)
+  expect second.contains("careless") and not third.contains("careless")
+  expect open(bo, third) == "1 note was updated."
+  for tab in [ann, bo] {
+    expect open(tab, first) == nothing_new and open(tab, second) == nothing_new
+    expect noted(tab) == [no_notes]
+  }
+}
+
+test "a mended note has just its new wording, but a deleted one gives way to a change" {
+  set_time_limit(120s)
+  (ann, bo) = (ann_and_bo(), ann_and_bo("laptop"))
+  write(ann, "Good refelction.")
+  open(bo, file_from(ann))
+  write(ann, "Good reflection.")
+  expect open(ann, file_from(bo)) == nothing_new and noted(ann) == ["Good reflection."]
+  write(ann, "")
+  write(bo, "Good refelction.\nSlow down.")
+  open(ann, file_from(bo))
+  expect noted(ann) == ["Good refelction.", "Slow down."]
+
+  // Her note is now his, so it follows his next change, though he has had no file from her.
+  write(bo, "Slow down.")
+  open(ann, file_from(bo))
+  expect noted(ann) == ["Slow down."]
+}
+
+test "changes travel to a note that both devices had from an earlier page" {
+  set_time_limit(120s)
+  (ann, bo) = (device_with("desk", earlier_file(hers)), device_with("laptop", earlier_file(hers)))
+  for tab in [ann, bo] { tab.click("Compare") }
+  write(ann, his)
+  open(ann, file_from(bo))
+  open(bo, file_from(ann))
+  expect noted(ann) == [his] and noted(bo) == [his]
+  open(ann, earlier_file("Slow down."))
+  expect noted(ann) == [his, "Slow down."]
 }
