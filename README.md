@@ -95,6 +95,15 @@ Decisions travel too, and need no clock either:
   replaces them all, wherever that travels.
 - **The message** says how many decisions were updated, and how many clash.
 
+So do a note's words, since each note has a past of its own:
+
+- **Words that were written, changed or deleted in one copy** since the two parted stand.
+- **If both copies changed them,** the note has the lines of both, with ours first. A line that they
+  share is there once, and one that the other copy has only as carried on, after a space, gives its
+  place to the longer line. If one copy deleted the note, or left it blank, the other's stands.
+- **"Talked over"** is no change to the words. A moment is marked if either copy marks it.
+- **The message** says how many notes' words were updated, if any.
+
 These always hold:
 
 - Opening a file never loses a tap or its label from either copy, unless a later change to that same
@@ -102,11 +111,21 @@ These always hold:
 - Opening a file again, or an earlier one from the same device, changes nobody's taps and adds no
   second record, old-format files and removed observers aside. Nor does it change a decision.
 - A file that an earlier page wrote removes no decision.
+- Opening a file never loses a note's words, unless a later change to that note replaced them. It never
+  repeats a line that nobody wrote twice.
+- Opening a file again, or an earlier one from the same device, changes no note's words, earlier pages'
+  files aside.
 
 **Old files and sessions,** from before the page kept pasts, still open with all their taps and notes.
 An old session's pasts begin with its records as they were, so the files that are saved from it follow
-the rules above. Files are now in format /4, which earlier pages can't open. Those in format /3 have
-no shifts, those in /2 have no decisions either, and "old-format" here means /1.
+the rules above. Files are now in format /5, which earlier pages can't open. Those in format /4 have
+no pasts for notes, those in /3 no shifts either, and those in /2 no decisions. "Old-format" here means
+/1.
+
+A note from an earlier page is known only by its words. If those are the very words that the other
+copy's note began from, it counts as unchanged. Otherwise nothing shows which is newer, so it counts as
+changed in both, and can bring back words that were deleted or mended. Lines that an earlier page has
+already repeated stay until someone deletes them.
 
 An old-format file can't show which record is newer, and nor can two old sessions whose records already
 differed. There the earlier rule applies: a record is replaced only by one that has the same name and
@@ -220,8 +239,9 @@ The rest is **only tested:**
 - **Listening** is counted in reflections. A question is neither listening nor advising.
 - **The most telling moment** is a reflection that the other observer took for advice. Then come a
   question taken for a statement, an unmatched tap, open against closed, and a run of questions.
-- **Two notes on one moment** are both kept, unless one already has each line of the other, as it is or
-  carried on after a space.
+- **Two people who wrote the same words** have still each written them. Words give way only to a copy
+  that has had everyone's part in them. So if a note has lines from Ann and Bo, and he mends his before
+  opening her file, it has changed in both, and gets both wordings.
 - **A decision goes with the two records** that it was made for, and with every later copy of them. So
   if a record is kept twice, a decision from before its taps changed applies to both, and a later one
   only to its own. A removed observer's decisions stay in the session and its file, with those taps'
@@ -261,6 +281,8 @@ The rest is **only tested:**
   one of them can get the decision of another with the same label.
 - If a tab that's still running the page from before shifts saves a session, the taps stay shifted but
   the session forgets how far. Its decisions then go by the times that they were made at.
+- If a tab that's still running an earlier page saves a session, its notes lose their pasts, and count
+  as an earlier page's.
 - Figures round to the nearest, so one disagreement in 200 pairs or more can show as 100%.
 - A file's damaged recording field may read as no recording.
 

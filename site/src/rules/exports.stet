@@ -5,17 +5,19 @@ import ./agreement { verdict }
 import ./comparison { Comparison }
 import ./decisions { Decision }
 import ./highlights { Span }
+import ./history { History }
 import ./lineup { Row }
 import ./matching { Tolerance }
 import ./moves { Move }
 import ./places { Gap }
-import ./session { Note, Observer, Past, Recording, Session, no_past }
+import ./session { Note, Observer, Past, Recording, Session, no_history, no_past }
 import ./taps { Record, Tap }
 
-const format_name = "counseling-practice-coder/4"
+const format_name = "counseling-practice-coder/5"
 
-// The third format has no moves, the second has no decisions or gaps either, and the first has no
-// pasts.
+// The fourth format has no pasts for notes. The third has no moves either, the second no decisions
+// or gaps, and the first no pasts at all.
+const fourth_format_name = "counseling-practice-coder/4"
 const third_format_name = "counseling-practice-coder/3"
 const second_format_name = "counseling-practice-coder/2"
 const first_format_name = "counseling-practice-coder/1"
@@ -42,7 +44,7 @@ data FileObserver {
   moves: List<Move>? = none,
 }
 
-data FileNote { span: Span, text: Text, is_talked_over: Bool }
+data FileNote { span: Span, text: Text, is_talked_over: Bool, past: History? = none }
 
 data SessionFile { format: Text, session: Contents }
 SessionFile is Json
@@ -68,6 +70,7 @@ pub fn write_session(session: Session) -> Text {
       span: it.span,
       text: it.text,
       is_talked_over: it.is_talked_over,
+      past: it.past,
     }),
     decisions,
   }
@@ -97,6 +100,7 @@ pub fn read_session(text: Str) -> Session? {
       span: it.span,
       text: it.text,
       is_talked_over: it.is_talked_over,
+      past: it.past else no_history,
     }),
     decisions: decisions else [],
   }
@@ -105,11 +109,13 @@ pub fn read_session(text: Str) -> Session? {
     and not session.title.is_blank()
     and session.observers.all(observer => not observer.name.is_blank())
   (is_first, is_current) = (file.format == first_format_name, file.format == format_name)
-  has_decisions = is_current or file.format == third_format_name
+  has_moves = is_current or file.format == fourth_format_name
+  has_decisions = has_moves or file.format == third_format_name
   fits_format = (is_first or has_decisions or file.format == second_format_name)
     and session.observers.all(observer => observer.has_past() != is_first)
     and observers.all(observer => (observer.gaps is not none) == has_decisions)
-    and observers.all(observer => (observer.moves is not none) == is_current)
+    and observers.all(observer => (observer.moves is not none) == has_moves)
+    and notes.all(note => (note.past is not none) == is_current)
     and (decisions is not none) == has_decisions
   if fits_format and is_named { session } else { none }
 }

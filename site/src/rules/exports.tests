@@ -1,6 +1,7 @@
 import ./comparison { compare }
 import ./helpers { record, session_of, settle_row, shift }
 import ./history { Change }
+import ./notes { rewritten }
 import ./sample
 import ./session { Note }
 
@@ -82,20 +83,34 @@ test "a file's layout stays as it is, so that earlier files still open" {
 
   // The fourth layout adds just the moves.
   session.observers[0].moves = [Move { sitting: "a", by: -4000 }]
+  session.set_note(Note { span: Span { from: 7, to: 8 }, text: "Hm.", is_talked_over: true })
   fourth = file
     .replace("coder/3", "coder/4")
     .replace(`"place":0}]`, `"place":0}],"moves":[{"sitting":"a","by":-4000}]`)
     .replace(`"gaps":[]`, `"gaps":[],"moves":[]`)
-  expect write_session(session) == fourth and read_session(fourth) == session
+    .replace(
+      `"notes":[]`,
+      `"notes":[{"span":{"from":7,"to":8},"text":"Hm.","is_talked_over":true}]`,
+    )
+  expect read_session(fourth) == session
+
+  // The fifth adds a past to each note.
+  session.notes[0].past = History(Change("a"))
+  fifth = fourth
+    .replace("coder/4", "coder/5")
+    .replace(`"is_talked_over":true`, `"is_talked_over":true,"past":{"seen":[A1],"latest":[A1]}`)
+    .replace("A1", a)
+  expect write_session(session) == fifth and read_session(fifth) == session
 }
 
 test "a file with anything wrong in it isn't read" {
   good = write_session(noted_sample())
   for (part, damaged) in [
-    ("coder/4", "coder/5"),
-    ("coder/4", "coder/3"),
-    ("coder/4", "coder/2"),
-    ("coder/4", "coder/1"),
+    ("coder/5", "coder/6"),
+    ("coder/5", "coder/4"),
+    ("coder/5", "coder/3"),
+    ("coder/5", "coder/2"),
+    ("coder/5", "coder/1"),
     (`"by":-1500`, `"by":-9000000000000000000`),
     (`"at":3200`, `"at":-1`),
     (`"at":3200`, `"at":99000`),
@@ -130,6 +145,7 @@ test "whichever field's name is damaged, the file is never read as a different s
   settle_row(edit session, 0, :not_counted)
   shift(edit session, 1, 500)
   session.set_note(Note { span: Span { from: 7, to: 8 }, text: "Advice.", is_talked_over: true })
+  session.set_note(rewritten(session.notes[0], "Too soon.", Change("a")))
   good = write_session(session)
   var misread = List<Text>()
   for end in 1..good.size {

@@ -27,7 +27,8 @@ pub fn union(ours: [Change], theirs: [Change]) -> List<Change> {
 }
 
 // `seen` has every change that this copy has taken into account, and `latest` has the one that gave
-// it its value. There are several of those if copies came to the same value apart.
+// it its value. There are several of those if copies came to the same value apart, or if a note has
+// lines from each.
 pub data History { seen: List<Change>, latest: List<Change> }
 
 pub fn History.new(first: Change) -> History { History { seen: [first], latest: [first] } }
@@ -76,7 +77,8 @@ pub fn History.overlap(self, other: History) -> Int {
   })
 }
 
-// Which copy's value stands. It's both if they came to the same value apart.
+// Which copy's value stands. It's both if they came to the same value apart, or if a note keeps the
+// lines of each.
 pub type Winner = ours | theirs | both
 
 // It's none if the two were changed apart, and differ.

@@ -22,6 +22,16 @@ fn carries_on(whole: Str, line: Str) -> Bool {
   whole.size > line.size and whole[line.size] == ' ' and whole.starts_with(line)
 }
 
+// Whether `whole` has each line of `part` as it is, or carried on.
+pub fn already_says(whole: Str, part: Str) -> Bool {
+  claim result == keeps_lines(whole, part)
+
+  lines = whole.split('\n').list()
+  part.is_blank() or part.split('\n')
+    .list()
+    .all(line => { lines.any(other => other == line or carries_on(other, line)) })
+}
+
 // Whether this copy has carried the line on, and doesn't also have it as it was.
 fn has_outgrown(lines: [Str], line: Str) -> Bool {
   not line.is_empty() and not lines.has(line) and lines.any(whole => carries_on(whole, line))

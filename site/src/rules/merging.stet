@@ -1,9 +1,9 @@
 // Takes in a copy of a session that has come back from another observer's device.
 import ./decisions { pooled }
 import ./history { Change, Winner, has_change, later, union }
-import ./lines { joined, keeps_lines }
 import ./moves { merged_moves }
-import ./session { Note, Observer, Session, has_distinct_ids, number_of }
+import ./notes { has_taken_in, merge_notes }
+import ./session { Observer, Session, has_distinct_ids, number_of }
 
 // Whether `whole` has this observer's name and begins with all of their taps.
 fn is_kept_in(part: Observer, whole: Observer) -> Bool {
@@ -160,11 +160,7 @@ pub fn merge(edit ours: Session, theirs: Session) -> ignorable List<Int> {
       and every i, observer in before { ours.observers[i].record == observer.record }
   }
 
-  // No note loses a word, from either copy.
-  claim every note in theirs.notes { is_noted(ours, note) }
-  claim every note: Note {
-    if is_noted(old ours, note) { is_noted(ours, note) }
-  }
+  claim has_taken_in(ours, old ours, theirs.notes)
 
   // No decision is lost or made up, and a file that has no new one changes none.
   claim ours.decisions == pooled(old ours.decisions, theirs.decisions)
@@ -451,38 +447,6 @@ fn could_be_same(ours: Observer, arrival: Observer, has_same_number: Bool) -> Bo
     or (is_kept_in(ours, arrival) and (has_same_number or not ours.record.taps.is_empty()))
 }
 
-// The moment's note has all of this one's words, and is still marked as talked over if this one
-// was.
-spec fn is_noted(session: Session, note: Note) -> Bool {
-  kept = session.note(note.span)
-  keeps_lines(kept.text, note.text) and (kept.is_talked_over or not note.is_talked_over)
-}
-
-fn merge_notes(edit ours: Session, notes: [Note]) {
-  claim every note in notes { is_noted(ours, note) }
-  claim every note: Note {
-    if is_noted(old ours, note) { is_noted(ours, note) }
-  }
-
-  claim identical(ours, Session { ..old ours, notes: ours.notes })
-
-  for k, note in notes {
-    invariant every done in notes[..k] { is_noted(ours, done) }
-
-    spec before = ours
-    ours.set_note(merged_note(ours.note(note.span), note))
-    prove is_noted(ours, note)
-    prove every other: Note {
-      if is_noted(before, other) { is_noted(ours, other) }
-    }
-  }
-}
-
-fn merged_note(ours: Note, theirs: Note) -> Note {
-  text = joined(ours.text, theirs.text)
-  Note { span: ours.span, text, is_talked_over: ours.is_talked_over or theirs.is_talked_over }
-}
-
 // Takes in a session that's new to this browser.
 pub fn adopt(theirs: Session) -> Session {
   // Every observer arrives, in order, with their own name and exactly their own taps.
@@ -493,7 +457,7 @@ pub fn adopt(theirs: Session) -> Session {
 
   // Their ids differ, whatever the file said.
   claim has_distinct_ids(result.observers)
-  claim every note in theirs.notes { is_noted(result, note) }
+  claim has_taken_in(result, Session { ..theirs, notes: [] }, theirs.notes)
   claim identical(result, Session { ..theirs, observers: result.observers, notes: result.notes })
 
   var adopted = Session { ..theirs, observers: [], notes: [] }

@@ -1,6 +1,6 @@
 import ./helpers { session_of, tap }
 import ./highlights { Span }
-import ./session { Recording, no_past }
+import ./session { Note, Recording, no_past }
 
 // These files have no pasts. travel.tests has the ones that do.
 fn merged(ours: [(Str, Str)], theirs: [(Str, Str)]) -> List<Text> {
@@ -90,7 +90,8 @@ test "two notes on one moment are both kept, and only once" {
   theirs.set_note(Note { span, text: "A reflection.", is_talked_over: true })
   theirs.recording = Recording { name: "a.mp4", length: 9000 }
   for _ in 0..2 { merge(edit ours, theirs) }
-  expect ours.notes == [Note { span, text: "Advice.\nA reflection.", is_talked_over: true }]
+  expect ours.notes.map(it => (it.span, it.text, it.is_talked_over))
+    == [(span, "Advice.\nA reflection.", true)]
   expect ours.recording == theirs.recording
 }
 

@@ -1,7 +1,5 @@
 import ./helpers { session_of }
-import ./highlights { Span }
 import ./merging { merge }
-import ./session { Note, Session }
 
 const moment = Span { from: 5, to: 6 }
 
@@ -51,7 +49,9 @@ test "among three devices, a note has the later words, and loses and repeats non
         before = copies[device].text()
         text = edited(before, change, n)
         if text == before { continue }
-        copies[device].session.set_note(Note { ..copies[device].session.note(moment), text })
+        copies[device].session.set_note(
+          rewritten(copies[device].session.note(moment), text, Change("{n}"))
+        )
         copies[device].known.add(n)
         for line in before.lines() {
           if not text.lines().has(line) { replaced.push((n, line)) }
@@ -101,4 +101,46 @@ test "among three devices, a note has the later words, and loses and repeats non
     their_text = there.text()
     expect their_text.lines().sorted() == text.lines().sorted()
   }
+}
+
+fn written(text: Str, change: Str, over: Note = Note { span: moment }) -> Note {
+  rewritten(over, text, Change(change))
+}
+
+test "words that were written here outlast a deletion by someone who never saw them" {
+  (anns, bos) = (written("Slow down.", "a"), written("Slow down.", "b"))
+  expect merged_note(merged_note(anns, bos), written("", "b2", over: bos)).text == "Slow down."
+}
+
+test "two copies that had the same changes in different orders come to the same lines" {
+  (anns, bos) = (written("Hers.", "a"), written("His.", "b"))
+  deleted = written("", "a2", over: anns)
+  (ann, bo) = (merged_note(deleted, bos), merged_note(merged_note(bos, anns), deleted))
+  expect merged_note(ann, bo).text == "His.\nHers." and merged_note(bo, ann).text == "His.\nHers."
+}
+
+test "a note that's left with only spaces counts as deleted" {
+  first = written("Hm.", "a")
+  (blank, changed) = (written(" \n", "a2", over: first), written("Warm.", "b", over: first))
+  expect merged_note(blank, changed).text == "Warm." and merged_note(changed, blank).text == "Warm."
+}
+
+test "a file that was edited by hand to have two notes on one moment loses neither" {
+  var session = session_of([])
+  merge_notes(edit session, [
+    Note { span: moment, text: "Warm.", is_talked_over: true },
+    Note { span: moment, text: "Slow." },
+  ])
+  expect session.notes.map(it => (it.text, it.is_talked_over)) == [("Warm.\nSlow.", true)]
+}
+
+test "a note counts as updated if its words came, changed or went, and not for its mark" {
+  var before = session_of([]), after = session_of([])
+  for i, (was, now) in [("", "New."), ("Old.", "New."), ("Old.", ""), ("Old.", "Old."), ("", " ")] {
+    span = Span { from: i, to: i }
+    before.set_note(Note { span, text: was })
+    after.set_note(Note { span, text: now, is_talked_over: true })
+  }
+
+  expect count_reworded(before, after) == 3
 }

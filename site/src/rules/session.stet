@@ -34,7 +34,7 @@ fn Past.renamed(self, change: Change) -> Past {
   Past { ..copy self, name: name.after(change), rival_names: [] }
 }
 
-const no_history = History { seen: [], latest: [] }
+pub const no_history = History { seen: [], latest: [] }
 pub const no_past = Past { taps: no_history, name: no_history, rival_names: [], is_partial: true }
 
 pub data Observer {
@@ -67,7 +67,13 @@ pub fn number_of(observers: [Observer], position: Int) -> Int {
 pub data Recording { name: Text, length: Millis? }
 
 // A note belongs to a stretch of the recording, so it outlasts a change of tolerance or of taps.
-pub data Note { span: Span, text: Text = "", is_talked_over: Bool = false }
+// `past` has the changes to its words, which are made by notes.rewritten.
+pub data Note {
+  span: Span,
+  text: Text = "",
+  is_talked_over: Bool = false,
+  past: History = no_history,
+}
 
 pub data Session {
   key id: Text,
@@ -304,14 +310,14 @@ pub fn Session.note(self, span: Span) -> Note {
   @notes.first_where(note => note.span == span) else Note { span }
 }
 
-// Keeps the notes in order of time, and leaves out one that says nothing.
+// Keeps the notes in order of time, and leaves out one that says nothing and has no past.
 pub fn Session.set_note(edit self, note: Note) {
   claim @note(note.span) == note
   claim every span: Span { span == note.span or @note(span) == old @note(span) }
   claim identical(self, Session { ..old self, notes: @notes })
 
   @notes.retain(other => other.span != note.span)
-  if note.text.is_empty() and not note.is_talked_over { return }
+  if note.text.is_empty() and not note.is_talked_over and note.past == no_history { return }
   @notes.push(note)
   @notes.sort_by(other => (other.span.from, other.span.to))
 }

@@ -32,7 +32,7 @@ test "a session is long enough for its recording and for every tap" {
   expect session.length() == 45_000
 }
 
-test "a moment has one note, which goes when it's emptied" {
+test "a moment has one note, which goes when it's emptied if it has no past" {
   (early, late) = (Span { from: 1, to: 2 }, Span { from: 5, to: 5 })
   var session = session_of([])
   session.set_note(Note { span: late, text: "Draft" })

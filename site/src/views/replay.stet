@@ -3,7 +3,9 @@ import icons { Icon }
 import widgets/dialog
 import ../rules/comparison { Comparison }
 import ../rules/highlights { Evidence, Highlight, Span, reason_to_watch, span_of_row }
+import ../rules/history { Change }
 import ../rules/lineup { Row }
+import ../rules/notes { rewritten }
 import ../rules/session { Note, Session }
 import ../rules/wording { clock }
 import ../state/library
@@ -109,10 +111,21 @@ pub view Replay(
 
 // Each keystroke is saved, so there's nothing to lose by closing the dialog.
 view NoteFields(session: Session, scene: Scene) {
+  var last_change: Change? = none
+
   live note = session.note(scene.span)
 
-  fn save(changed: Note) {
-    library.change(session.id, (edit it) => it.set_note(changed))
+  fn write(text: Str) {
+    library.change(session.id, (edit it) => {
+      saved = it.note(scene.span)
+      step = saved.past.next_change(@last_change, Change.random())
+      it.set_note(rewritten(saved, text, step))
+      @last_change = step
+    })
+  }
+
+  fn mark(is_talked_over: Bool) {
+    library.change(session.id, (edit it) => it.set_note(Note { ..@note, is_talked_over }))
   }
 
   <div class="note">
@@ -121,14 +134,10 @@ view NoteFields(session: Session, scene: Scene) {
       rows="2"
       placeholder="Write a note for the trainee…"
       value={@note.text}
-      on.input={save(Note { ..@note, text: value })}
+      on.input={write(value)}
     ></textarea>
     <label>
-      <input
-        type="checkbox"
-        checked={@note.is_talked_over}
-        on.change={save(Note { ..@note, is_talked_over: checked })}
-      />
+      <input type="checkbox" checked={@note.is_talked_over} on.change={mark(checked)}/>
       "Talked over"
     </label>
   </div>

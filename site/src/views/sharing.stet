@@ -7,7 +7,8 @@ import widgets/toasts
 import ../rules/decisions { News, news_since }
 import ../rules/exports { read_session, write_session }
 import ../rules/merging { adopt, merge, twin_of }
-import ../rules/session { Observer, Session, no_past }
+import ../rules/notes { count_reworded }
+import ../rules/session { Note, Observer, Session, no_history, no_past }
 import ../state/library
 
 // No session comes near this size, so a larger file is most likely the recording.
@@ -51,8 +52,11 @@ action open(file: File) {
 // Returns what to tell the person.
 fn take_in(theirs: Session) -> Text {
   ours = library.find(theirs.id) else {
-    library.save(adopt(theirs))
-    sentences = ["Opened “{theirs.title}”."] + describe_decisions(news_since([], theirs))
+    adopted = adopt(theirs)
+    library.save(adopted)
+    sentences = ["Opened “{theirs.title}”."]
+      + describe_decisions(news_since([], theirs))
+      + describe_notes(count_reworded(Session { ..theirs, notes: [] }, adopted))
     return sentences.join(" ")
   }
 
@@ -95,7 +99,7 @@ fn describe_merge(before: Session, after: Session) -> Text {
   }
 
   if not additions.is_empty() { news.insert(0, "Added {additions.join(" and ")}.") }
-  news.extend(decided)
+  news.extend(decided + describe_notes(count_reworded(before, after)))
   if news.is_empty() { "Merged the file, which had no new taps." } else { news.join(" ") }
 }
 
@@ -113,11 +117,18 @@ fn describe_decisions(news: News) -> List<Text> {
   sentences
 }
 
+fn describe_notes(updated: Int) -> List<Text> {
+  if updated == 0 { [] } else { ["{updated.with_noun("note was", "notes were")} updated."] }
+}
+
 // A file may add to a past, or to the decisions, without changing anything that a person sees.
 fn as_shown(session: Session) -> Session {
   Session {
     ..session,
     observers: session.observers.map(it => Observer { ..it, past: no_past, moves: [] }),
+    notes: session.notes
+      .filter(it => it.is_talked_over or not it.text.is_empty())
+      .map(it => Note { ..it, past: no_history }),
     decisions: [],
   }
 }
