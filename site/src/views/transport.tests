@@ -60,3 +60,27 @@ test "the clock keeps time in the background, and stops when its screen is left"
   tab.back()
   expect time(tab) == "0:00" and tab.is_visible("Play")
 }
+
+fn speed_up(tab: BrowserTab) {
+  tab.click("Speed: 1×")
+  tab.click("Speed: 1.25×")
+}
+
+test "a speed that was chosen for a moment, or by another observer, doesn't hurry the clock" {
+  tab = open_tab("/?session=sample&view=compare")
+  tab.click("Watch together")
+  speed_up(tab)
+  for button in ["Close", "All sessions", "New session"] { tab.click(button) }
+  tab.type("Title", "Week 1")
+  for button in ["Create", "Code as Supervisor", "Play"] { tab.click(button) }
+  wait(10s)
+  tab.press("r")
+  expect tab.texts(css(".taps button.link")) == ["0:10.0"]
+  speed_up(tab)
+  wait(10s)
+  tab.press("r")
+  expect tab.texts(css(".taps button.link")) == ["0:25.0", "0:10.0"]
+  tab.click("Code")
+  tab.click("Code as Second observer")
+  expect tab.texts(css(".speed")) == ["1×"]
+}
