@@ -84,3 +84,25 @@ test "a speed that was chosen for a moment, or by another observer, doesn't hurr
   tab.click("Code as Second observer")
   expect tab.texts(css(".speed")) == ["1×"]
 }
+
+test "however a coding screen is reached, and whatever the speed was, its clock keeps true time" {
+  tab = open_sample()
+  way = each("its own link", "Back", "another observer's link")
+  for _ in 0..each(1, 2, 3) { tab.click(css(".speed")) }
+  tab.click("Play")
+  wait(2s)
+  tab.click("Code")
+  match way {
+    "Back" => tab.back()
+    "its own link" => tab.click("Code as Guest")
+    else => {
+      tab.type("Another observer’s name", "Cy")
+      tab.click("Add")
+      tab.click("Code as Cy")
+    }
+  }
+
+  tab.click("Play")
+  wait(10_500ms)
+  expect time(tab) == "0:10" and tab.texts(css(".speed")) == ["1×"]
+}
