@@ -13,7 +13,8 @@ It's written in Stet, whose pages are experimental. It has only been tried in Ch
 2. **Tap as each of the trainee's remarks ends:** `1` or `O` for an open question, `2` or `C` for a
    closed one, `3` or `R` for a reflection, and `4` or `A` for advice. Space plays and pauses, the
    arrows skip five seconds, and Backspace undoes. A tap can be relabeled or deleted, and if the
-   clock was started early or late, "Shift taps…" moves them all.
+   clock was started early or late, "Shift taps…" moves them all. The speed is 1× each time that this
+   screen is opened.
 3. **Have a second observer do the same,** on this device or on their own. For that, send them the
    session file, and open the one that they send back. Corrections travel the same way.
 4. **Compare.** You get both records on one timeline, Cohen's kappa, the balance of listening to

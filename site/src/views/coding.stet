@@ -42,7 +42,11 @@ pub view Coding(session: Session, observer: Observer) {
   live record = editor(session.id, observer.id)
   live whole = session.whole()
 
-  task resume { player.seek(observer.record.end()) }
+  task resume {
+    // A speed from another screen would mistime every tap that's made by the clock.
+    player.set_speed(:normal)
+    player.seek(observer.record.end())
+  }
 
   fn tap(code: Code) {
     at = player.now()
