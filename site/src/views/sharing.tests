@@ -249,3 +249,12 @@ test "an old file or saved session opens whole, and corrections travel from then
   ann.click("Compare")
   expect ann.texts(css(".written")) == ["Ask Sam."]
 }
+
+test "a file is refused if its tolerance isn't from 0.5 to 10 seconds" {
+  (tolerance, is_good) =
+    each((0, false), (499, false), (10_001, false), (500, true), (10_000, true))
+  tab = open_tab("/")
+  message = receive(tab, old_file.replace(`"tolerance":3000`, "\"tolerance\":{tolerance}"))
+  expect message.contains("is damaged") != is_good
+  expect (tab.stored_file("sessions/week-1") is not none) == is_good
+}
