@@ -80,6 +80,8 @@ pub fn write_session(session: Session) -> Text {
 
 // A file is taken whole or not at all, so that a damaged one can't lose some of its taps unnoticed.
 pub fn read_session(text: Str) -> Session? {
+  claim if result is some(opened) { 500 <= opened.tolerance <= 10_000 }
+
   file = try json.try_decode<SessionFile>(text)
   Contents { id, title, created, recording, observers, tolerance, notes, decisions } = file.session
   session = Session {
