@@ -196,7 +196,9 @@ Comparing two records is also proved to end without a panic. Most of the other c
 that return, so they don't rule one out.
 
 A file or a saved session is **checked as it's read,** and refused whole if a record is out of order
-or too long, or a time or a label is impossible. The build refuses code that sends a request
+or too long, or a time or a label is impossible. So is a file whose tolerance isn't from 0.5 to 10
+seconds. A session that an earlier page saved in the browser with less opens with 0.5.
+The build refuses code that sends a request
 (`package.stet`).
 
 The rest is **only tested:**

@@ -10,7 +10,7 @@ import ./lineup { Row }
 import ./matching { Tolerance }
 import ./moves { Move }
 import ./places { Gap }
-import ./session { Note, Observer, Past, Recording, Session, no_history, no_past }
+import ./session { Note, Observer, Past, Recording, Session, min_tolerance, no_history, no_past }
 import ./taps { Record, Tap }
 
 const format_name = "counseling-practice-coder/5"
@@ -51,7 +51,7 @@ SessionFile is Json
 
 pub fn write_session(session: Session) -> Text {
   Session { id, title, created, recording, observers, tolerance, notes, decisions } =
-    session.with_pasts()
+    session.upgraded()
   contents = Contents {
     id,
     title,
@@ -119,14 +119,14 @@ pub fn read_session(text: Str) -> Session? {
     and observers.all(observer => (observer.moves is not none) == has_moves)
     and notes.all(note => (note.past is not none) == is_current)
     and (decisions is not none) == has_decisions
-  if fits_format and is_named { session } else { none }
+  if fits_format and is_named and tolerance >= min_tolerance { session } else { none }
 }
 
 // A file that the page wrote gives back the whole session, unless something in it has no name.
 pub proof fn files_read_back(session: Session) {
   require not session.id.is_blank() and not session.title.is_blank()
   require every observer in session.observers { not observer.name.is_blank() }
-  claim read_session(write_session(session)) == session.with_pasts()
+  claim read_session(write_session(session)) == session.upgraded()
 }
 
 // A spreadsheet with a line for each matched pair and each unmatched tap.

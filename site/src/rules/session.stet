@@ -11,6 +11,7 @@ import ./places { Gap }
 import ./taps { Millis, Record, longest_recording }
 
 pub const usual_tolerance = 3000
+pub const min_tolerance = 500
 
 // What a merge needs to know of an observer's past. Every copy of them has seen the change that
 // added them, which is how they're recognized.
@@ -130,6 +131,12 @@ pub fn Session.with_pasts(self) -> Session {
   })
 
   Session { ..self, observers }
+}
+
+// An earlier page's session, as this one uses it. That page may have taken too small a tolerance
+// from a file, and any file that was saved with it would now be refused.
+pub fn Session.upgraded(self) -> Session {
+  Session { ..@with_pasts(), tolerance: max(@tolerance, min_tolerance) }
 }
 
 fn first_past(observers: [Observer], position: Int) -> Past {

@@ -17,9 +17,9 @@ pub live sessions: List<Session> = {
   all.sorted_by(session => -session.created.ms())
 }
 
-// An earlier page's observers get their pasts here, before anything can change them.
+// An earlier page's session is upgraded here, before anything can change it.
 pub fn find(id: Str) -> Session? {
-  @sessions.first_where(session => session.id == id)?.with_pasts()
+  @sessions.first_where(session => session.id == id)?.upgraded()
 }
 
 fn is_surely_absent(id: Str) -> Bool {

@@ -2,8 +2,8 @@
 import router
 import ../rules/agreement { tally }
 import ../rules/comparison { Comparison }
-import ../rules/matching { Tolerance }
-import ../rules/session { Session }
+import ../rules/matching { Tolerance, max_tolerance }
+import ../rules/session { Session, min_tolerance }
 import ../rules/wording { seconds }
 import ../state/library
 import ./ladder { Ladder, Legend }
@@ -73,8 +73,8 @@ view ToleranceChoice(session: Session) {
       type="range"
       aria-label="Time tolerance"
       aria-valuetext={seconds(session.tolerance)}
-      min="500"
-      max="10000"
+      min={min_tolerance}
+      max={max_tolerance}
       step="500"
       value={Int(session.tolerance)}
       on.input={choose(value)}

@@ -258,3 +258,13 @@ test "a file is refused if its tolerance isn't from 0.5 to 10 seconds" {
   expect message.contains("is damaged") != is_good
   expect (tab.stored_file("sessions/week-1") is not none) == is_good
 }
+
+test "a session that was saved with a tolerance of 0 opens with 0.5, and so does its file" {
+  tab = open_tab("/")
+  tab.store_file("sessions/week-1", old_session.replace(`"tolerance":3000`, `"tolerance":0`).bytes)
+  tab.visit("/?session=week-1")
+  for device in [tab, device_with("laptop", save(tab))] {
+    device.click("Compare")
+    expect device.texts(css(".tolerance b")) == ["0.5 s"]
+  }
+}
