@@ -7,3 +7,29 @@ export function silence(seconds) {
   for (const [at, value] of Object.entries(fields)) wav.writeUInt32LE(value, Number(at));
   return wav;
 }
+
+// A WebM file of silence that doesn't state its length, like one from the browser's own recorder.
+export function recordedSilence(seconds) {
+  const hex = (digits) => Buffer.from(digits, "hex");
+  const number = (value, bytes) => hex(value.toString(16).padStart(2 * bytes, "0"));
+  const element = (id, ...parts) => {
+    const body = Buffer.concat(parts.map((part) => Buffer.from(part)));
+    return Buffer.concat([hex(id), number(0x4000 | body.length, 2), body]);
+  };
+  const opus = [element("86", "A_OPUS"), element("63a2", "OpusHead", hex("0101000080bb0000000000"))];
+  const sound = element("e1", element("b5", hex("473b8000")), element("9f", [1]));
+  const frames = Array.from({ length: 50 }, (_, i) => element("a3", hex("81"), number(20 * i, 2), hex("80f8fffe")));
+  return Buffer.concat([
+    element("1a45dfa3", element("4282", "webm")),
+    hex("1853806701ffffffffffffff"), // This begins a segment of unknown size.
+    element("1549a966", element("2ad7b1", number(1_000_000, 3))),
+    element("1654ae6b", element("ae", element("d7", [1]), element("83", [2]), ...opus, sound)),
+    ...Array.from({ length: seconds }, (_, i) => element("1f43b675", element("e7", number(1000 * i, 4)), ...frames)),
+  ]);
+}
+
+// An MP3 of 40 seconds with no Xing header. Its bit rate drops, so Chromium first puts it at 0:21.
+export function misjudgedSilence() {
+  const frame = (index, kbps) => Buffer.concat([Buffer.from([255, 0xfb, (index << 4) | 4, 0xc0])], 3 * kbps);
+  return Buffer.concat([...Array(400).fill(frame(13, 256)), ...Array(1267).fill(frame(7, 96))]);
+}
