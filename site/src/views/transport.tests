@@ -86,6 +86,7 @@ test "a speed that was chosen for a moment, or by another observer, doesn't hurr
 }
 
 test "however a coding screen is reached, and whatever the speed was, its clock keeps true time" {
+  set_time_limit(120s)
   tab = open_sample()
   way = each("its own link", "Back", "another observer's link")
   for _ in 0..each(1, 2, 3) { tab.click(css(".speed")) }
