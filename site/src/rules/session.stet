@@ -255,14 +255,21 @@ pub fn Session.named_observers(self) -> List<Observer> {
   named
 }
 
+fn Session.has_taps(self) -> Bool {
+  @observers.any(observer => not observer.record.taps.is_empty())
+}
+
+fn Session.last_tap(self) -> Millis {
+  @observers.map(observer => observer.record.end()).max() else 0
+}
+
 // The recording's length, or the last tap's time if that's later or there's no recording.
 pub fn Session.length(self) -> Millis {
   claim every observer in @observers {
     every tap in observer.record.taps { tap.at <= result }
   }
 
-  last_tap = @observers.map(observer => observer.record.end()).max() else 0
-  max(last_tap, @recording?.length else 0)
+  max(@last_tap(), @recording?.length else 0)
 }
 
 // Whether a file could be the one that the taps were made for. Copies get renamed, so its name
@@ -275,7 +282,7 @@ pub fn Session.fits(self, recording: Recording) -> Bool {
     }
   }
 
-  if @observers.all(observer => observer.record.taps.is_empty()) { return true }
+  if not @has_taps() { return true }
 
   // A clock runs on after its recording, so the last tap may be a little past the end.
   known = @recording else return @length() <= (recording.length else longest_recording) + 10_000
@@ -284,15 +291,22 @@ pub fn Session.fits(self, recording: Recording) -> Bool {
   (found - expected).abs() <= 2000
 }
 
-// Some files give their length only once they've been played, so one that's known isn't forgotten.
+// Some files give their length only once they've been played. Until then, the length that any taps
+// were made for isn't forgotten.
 pub fn Session.set_recording(edit self, recording: Recording) {
-  if recording.length is none and @recording?.name == recording.name { return }
+  if recording.length is none and @recording?.name == recording.name and @has_taps() { return }
   @recording = recording
 }
 
 // All that can be played. Without a recording's length, there's no telling where that ends.
-pub fn Session.whole(self) -> Span {
-  Span { from: 0, to: if @recording?.length is none { longest_recording } else { @length() } }
+pub fn Session.whole(self) -> Span { @whole_with(@recording?.length) }
+
+// The same for a file that's open, which may not be the session's recording.
+pub fn Session.whole_with(self, length: Millis?) -> Span {
+  // None of the file is left out, whatever recording the session had.
+  claim result.from == 0 and result.to >= (length else longest_recording)
+
+  Span { from: 0, to: max(@last_tap(), length else longest_recording) }
 }
 
 // What to play for a moment, which doesn't run past the end.

@@ -52,13 +52,14 @@ pub fn now() -> Millis {
 }
 
 // Plays on from where it is, if that's inside the span, or else from the span's start. It stops at
-// the span's end.
-pub fn play(span: Span) {
+// the span's end, unless a file `plays_through` to its own, which may be later than the browser says.
+pub fn play(span: Span, plays_through: Bool = false) {
   restart_clock(now())
 
   // A video that has ended would start again from its very top.
   if not span.from <= @position < span.to or media()?.ended == true { seek(span.from) }
-  (@start_at, @stop_at) = (span.from, span.to)
+  @start_at = span.from
+  @stop_at = if plays_through and media() is not none { longest_recording } else { span.to }
   @is_playing = true
   if media() is some(element) { start(element) }
 }
@@ -76,6 +77,10 @@ pub fn pause() {
   @position = now()
   @is_playing = false
   if media() is some(element) { element.pause() }
+}
+
+pub fn rewind_if_ended() {
+  if media()?.ended == true { seek(0) }
 }
 
 pub fn seek(to: Int) {

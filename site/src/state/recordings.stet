@@ -12,6 +12,9 @@ var opened = 0
 
 pub fn open(session_id: Str, file: File) {
   player.pause()
+
+  // The end of one file is no place to start the next.
+  player.rewind_if_ended()
   @opened += 1
   @open_files[session_id] = OpenFile { number: @opened, file, name: Files.name(file) }
 }

@@ -6,6 +6,7 @@ import ../rules/session { Observer, Session }
 import ../rules/taps { Code, Tap, max_taps }
 import ../state/editor { editor }
 import ../state/player
+import ../state/recordings
 import ./frame { Frame }
 import ./keypad { Keypad }
 import ./shifting { ShiftForm }
@@ -40,7 +41,11 @@ pub view Coding(session: Session, observer: Observer) {
   var is_shifting = false
 
   live record = editor(session.id, observer.id)
-  live whole = session.whole()
+  live whole = if recordings.open_files.get(session.id) is some(open) {
+    session.whole_with(open.length)
+  } else {
+    session.whole()
+  }
 
   task resume {
     // A speed from another screen would mistime every tap that's made by the clock.
@@ -76,7 +81,7 @@ pub view Coding(session: Session, observer: Observer) {
       :forward => skip(@whole, skip_time)
       _ if event.repeat => {}  // A key that's held down is still just one remark.
       :tap(code) => tap(code)
-      :play => play_or_pause(@whole)
+      :play => play_or_pause(@whole, plays_through: true)
       :undo => @record.undo()
       :redo => @record.redo()
     }
@@ -86,9 +91,9 @@ pub view Coding(session: Session, observer: Observer) {
     <div class="coding">
       <section class="panel" aria-label="Recording">
         <Stage session={session}/>
-        <Transport span={@whole} known_length={session.length()}/>
+        <Transport span={@whole} known_length={session.length()} plays_through={true}/>
         <Tape taps={observer.record.taps}/>
-        if player.position == @whole.to {
+        if player.position >= @whole.to and not player.is_playing {
           <Finished session={session} observer_id={observer.id}/>
         } else {
           <KeyHints/>

@@ -49,9 +49,17 @@ test "a recording is asked for again by name, and one of another length is quest
   expect tab.has_text(css(".stopwatch"), "“week1.wav”")
   drop_recording(tab, "week2.wav", silence(20))
   expect once_read(() => tab.count(role(:alert), showing: "doesn’t seem to be “week1.wav”") == 1)
-  expect tab.texts(css(".total")) == ["/ 0:12"]
-  tab.click("Use it anyway")
-  expect tab.texts(css(".total")) == ["/ 0:20"] and tab.count(css(".alert")) == 0
+  expect tab.texts(css(".total")) == ["/ 0:20"]
+
+  // The session keeps its own length, unless the file is used anyway.
+  is_used = each(false, true)
+  if is_used {
+    tab.click("Use it anyway")
+    expect tab.count(css(".alert")) == 0
+  }
+
+  tab.reload()
+  expect tab.texts(css(".total")) == [if is_used { "/ 0:20" } else { "/ 0:12" }]
 }
 
 test "a file that can't be played is refused, and the clock comes back" {

@@ -7,8 +7,8 @@ import ../state/player { Speed }
 
 pub const skip_time = 5000
 
-pub fn play_or_pause(span: Span) {
-  if player.is_playing { player.pause() } else { player.play(span) }
+pub fn play_or_pause(span: Span, plays_through: Bool = false) {
+  if player.is_playing { player.pause() } else { player.play(span, plays_through: plays_through) }
 }
 
 pub fn skip(span: Span, by: Int) { player.seek((player.now() + by).clamp(span.from, span.to)) }
@@ -17,7 +17,7 @@ const ten_minutes = 600_000
 
 // A span that runs to longest_recording has no known end. Its slider covers `known_length`, and
 // grows ten minutes at a time. It never shrinks, since that would move it under the pointer.
-pub view Transport(span: Span, known_length: Int = 0, takes_focus: Bool = false) {
+pub view Transport(span: Span, known_length: Int = 0, takes_focus: Bool = false, plays_through: Bool = false) {
   var furthest = 1
 
   live is_endless = span.to == longest_recording
@@ -43,7 +43,7 @@ pub view Transport(span: Span, known_length: Int = 0, takes_focus: Bool = false)
   }
 
   <div class="transport">
-    <button class="primary play" autofocus={takes_focus} on.click={play_or_pause(span)}>
+    <button class="primary play" autofocus={takes_focus} on.click={play_or_pause(span, plays_through: plays_through)}>
       if player.is_playing {
         <Icon name={icons.pause}/> "Pause"
       } else {
