@@ -265,7 +265,11 @@ The rest is **only tested:**
   page always writes the rest, even when they're empty.
 - **A session that can't be read** from the browser's storage is left as it is. Opening a file that
   might replace it asks first.
-- **A file that may be the wrong recording** gets a warning, and can still be played.
+- **A file that may be the wrong recording** gets a warning, and can still be played. One with the same
+  size in bytes as the session's is taken for that very file. Any other goes by its length, or by its
+  name until it gives one.
+- **While someone codes,** the page never stops the open file before its own end, unless they ask. A file
+  that takes the place of one that has ended starts at the top.
 - **A moment plays only its own clip,** or the part of it that the open file has. If the clip starts at
   or after the file's end, the page says so and plays nothing. If the browser's own controls move the
   file out of the clip, it pauses, and Play starts the clip again. The page looks for a clip's end 25
@@ -274,6 +278,14 @@ The rest is **only tested:**
 ## Limits
 
 - A record holds 2,000 taps, and the page says so if it refuses one.
+- The browser has to guess the length of some files, such as an MP3 of varying bit rate with no Xing
+  header. **The page goes by that guess until the file has played past it,** and from then on the session
+  remembers how long that file is. So until then, it can be warned against if its taps were made by the
+  clock or with an earlier page.
+- The browser skips by its guess too, and lands in the wrong place without knowing. So once a file has
+  proved over 2 seconds longer, only a clip that starts at 0:00 plays, and any other moment says that
+  it can't be found. Before then, or if the guess was too long, the page can't tell. Skipping while
+  coding such a file, or resuming at a last tap, puts the time out, so it's best converted to MP4 or WAV.
 - The most pairs win, and a close fit never beats one more pair. Say that three remarks come 2.5
   seconds apart, and one observer misses the first and the other the last. That shows as two pairs for
   different remarks, which can lower kappa.
@@ -285,7 +297,7 @@ The rest is **only tested:**
 - If a tab that's still running the page from before shifts saves a session, the taps stay shifted but
   the session forgets how far. Its decisions then go by the times that they were made at.
 - If a tab that's still running an earlier page saves a session, its notes lose their pasts, and count
-  as an earlier page's.
+  as an earlier page's. The session also forgets its recording's size.
 - Figures round to the nearest, so one disagreement in 200 pairs or more can show as 100%.
 - A file's damaged recording field may read as no recording.
 

@@ -94,10 +94,12 @@ test "a file's layout stays as it is, so that earlier files still open" {
     )
   expect read_session(fourth) == session
 
-  // The fifth adds a past to each note.
+  // The fifth adds a past to each note, and the recording's size.
+  session.recording = Recording { name: "a.mp4", length: 20_000, size: 900 }
   session.notes[0].past = History(Change("a"))
   fifth = fourth
     .replace("coder/4", "coder/5")
+    .replace(`"length":20000`, `"length":20000,"size":900`)
     .replace(`"is_talked_over":true`, `"is_talked_over":true,"past":{"seen":[A1],"latest":[A1]}`)
     .replace("A1", a)
   expect write_session(session) == fifth and read_session(fifth) == session

@@ -228,7 +228,7 @@ pub fn merge(edit ours: Session, theirs: Session) -> ignorable List<Int> {
 
   merge_notes(edit ours, theirs.notes)
   ours.decisions = pooled(ours.decisions, theirs.decisions)
-  if ours.recording is none { ours.recording = theirs.recording }
+  ours.recording = (ours.recording else theirs.recording)?.corrected_by(theirs.recording)
   places
 }
 

@@ -155,3 +155,12 @@ test "namesakes with the same taps aren't swapped when their file is opened agai
   merge(edit twice, file)
   expect twice == once
 }
+
+test "a file brings the length that our recording was found to have, but not another's" {
+  var ours = session_of([]), theirs = session_of([])
+  (size, length) = each((900, 40_000), (901, 21_000))
+  ours.recording = Recording { name: "a.mp3", length: 21_000, size: 900 }
+  theirs.recording = Recording { name: "a.mp3", length: 40_000, size }
+  merge(edit ours, theirs)
+  expect ours.length() == length
+}

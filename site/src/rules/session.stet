@@ -64,8 +64,36 @@ pub fn number_of(observers: [Observer], position: Int) -> Int {
 }
 
 // The recording itself is never kept. This is enough to ask for it again, and to notice another.
-// Some files, such as those that a browser records, don't say how long they are.
-pub data Recording { name: Text, length: Millis? }
+// Some files, such as those that a browser records, don't say how long they are. `size` is in
+// bytes, and an earlier page didn't keep it.
+pub data Recording { name: Text, length: Millis?, size: Int? = none }
+
+// A length may differ this much from one browser to another.
+const length_error = 2000
+
+pub fn Recording.is_same_file(self, other: Recording) -> Bool {
+  @size is not none and @size == other.size
+}
+
+// Takes the length that this very file has been found to have, if the browser gave none or guessed
+// too low.
+pub fn Recording.corrected_by(self, known: Recording?) -> Recording {
+  // No file is given another's length.
+  claim result == self
+    or (known?.size == @size and result == Recording { ..self, length: known?.length })
+
+  other = known else return self
+  found = other.length else return self
+  is_too_low = @length.map(guess => guess + length_error < found) else true
+  if @is_same_file(other) and is_too_low { Recording { ..self, length: found } } else { self }
+}
+
+// Whether a browser that first gave this length can start the file at `time`. It finds a place by
+// its guess, so if the file has been `found` to be longer, it lands elsewhere and doesn't know it.
+pub fn Recording.can_start_at(self, time: Millis, found: Millis?) -> Bool {
+  (some(guess), some(length)) = (@length, found) else return true
+  time == 0 or (time < guess and length <= guess + length_error)
+}
 
 // A note belongs to a stretch of the recording, so it outlasts a change of tolerance or of taps.
 // `past` has the changes to its words, which are made by notes.rewritten.
@@ -273,7 +301,7 @@ pub fn Session.length(self) -> Millis {
 }
 
 // Whether a file could be the one that the taps were made for. Copies get renamed, so its name
-// counts only if a length is missing. A length may differ a little from one browser to another.
+// counts only if a length is missing.
 pub fn Session.fits(self, recording: Recording) -> Bool {
   // With no earlier file to go by, it fits just if it reaches to within ten seconds of every tap.
   claim if @recording is none and recording.length is some(length) {
@@ -282,13 +310,17 @@ pub fn Session.fits(self, recording: Recording) -> Bool {
     }
   }
 
+  // The session's own file always fits, whatever length the browser gives it.
+  claim if recording.size is not none and @recording?.size == recording.size { result }
+
   if not @has_taps() { return true }
 
   // A clock runs on after its recording, so the last tap may be a little past the end.
   known = @recording else return @length() <= (recording.length else longest_recording) + 10_000
+  if known.is_same_file(recording) { return true }
   (some(expected), some(found)) =
     (known.length, recording.length) else return known.name == recording.name
-  (found - expected).abs() <= 2000
+  (found - expected).abs() <= length_error
 }
 
 // Some files give their length only once they've been played. Until then, the length that any taps

@@ -91,3 +91,22 @@ test "saving the name that an observer already has isn't a rename" {
   session.rename_observer(before.observers[0], "Ann", Change("a"))
   expect session == before
 }
+
+const guessed = Recording { name: "a.mp3", length: 21_000, size: 900 }
+
+test "a file is known by its size, and keeps the length that it was found to have" {
+  var session = session_of([("Ann", "O")])
+  session.set_recording(Recording { ..guessed, length: 40_000 })
+  other = Recording { ..guessed, size: 901 }
+  expect session.fits(guessed) and not session.fits(other)
+  expect guessed.corrected_by(session.recording).length == 40_000
+  expect Recording { ..guessed, length: none }.corrected_by(session.recording).length == 40_000
+  expect Recording { ..guessed, length: 38_000 }.corrected_by(session.recording).length == 38_000
+  expect other.corrected_by(session.recording) == other
+}
+
+test "a file that's well longer than the browser's guess can be started only at its top" {
+  expect guessed.can_start_at(0, 40_000) and not guessed.can_start_at(1, 23_001)
+  expect guessed.can_start_at(20_999, 23_000) and not guessed.can_start_at(21_000, 23_000)
+  expect Recording { ..guessed, length: none }.can_start_at(30_000, 40_000)
+}

@@ -52,7 +52,8 @@ pub fn now() -> Millis {
 }
 
 // Plays on from where it is, if that's inside the span, or else from the span's start. It stops at
-// the span's end, unless a file `plays_through` to its own, which may be later than the browser says.
+// the span's end, unless a file `plays_through` to its own, which may be later than the browser
+// says.
 pub fn play(span: Span, plays_through: Bool = false) {
   restart_clock(now())
 

@@ -42,7 +42,7 @@ pub view Coding(session: Session, observer: Observer) {
 
   live record = editor(session.id, observer.id)
   live whole = if recordings.open_files.get(session.id) is some(open) {
-    session.whole_with(open.length)
+    session.whole_with(open.measured(session).length)
   } else {
     session.whole()
   }

@@ -54,7 +54,11 @@ pub view Replay(
 ) {
   live scene = playlist.scenes[playlist.current]
   live clip = session.clip(@scene.span)
-  live playable = @clip.part_within(recordings.open_files.get(session.id)?.length)
+  live open = recordings.open_files.get(session.id)
+  live length = @open?.measured(session).length
+  live in_file = @clip.part_within(@length)
+  live can_be_found = @open?.first.can_start_at(@clip.from, @length) else true
+  live playable = if @can_be_found { @in_file } else { none }
 
   task play_scene {
     restart on playlist.current
@@ -85,6 +89,11 @@ pub view Replay(
     <Stage session={session}/>
     if @playable is some(part) {
       <Transport span={part} takes_focus={true}/>
+    } else if @in_file is not none {
+      <p class="alert" role="status">
+        "This browser can’t find this moment, since it had to guess the file’s length. "
+        "A copy in MP4 or WAV would work."
+      </p>
     } else {
       <p class="alert" role="status">"The recording ends before this moment."</p>
     }

@@ -44,23 +44,38 @@ view Stopwatch(session: Session) {
 fn in_millis(seconds: F64?) -> Millis? { Millis.of(try ((try seconds) * 1000.0).floor().to_int()) }
 
 view Media(session: Session, open: OpenFile) {
-  var loaded: Recording? = none
+  var judged: Recording? = none
   var has_picture = true
 
-  fn accept(recording: Recording) {
+  live measured = (recordings.open_files.get(session.id) else open).measured(session)
+
+  fn accept() {
+    recording = @measured
     library.change(session.id, (edit it) => it.set_recording(recording))
   }
 
+  fn judge() {
+    @judged = @measured
+    if session.fits(@measured) { accept() }
+  }
+
   fn measure(seconds: F64?) {
-    recording = Recording { name: open.name, length: in_millis(seconds) }
-    @loaded = recording
-    recordings.set_length(session.id, recording.length)
+    recordings.set_length(session.id, in_millis(seconds))
     @has_picture = document.query_selector("video")?.as<HTMLVideoElement>()?.video_width != 0
-    if session.fits(recording) { accept(recording) }
+    if @judged?.length is none { return judge() }
+
+    // A guess that's growing could pass for any length, so it isn't judged again until the file
+    // ends. It grows many times a second, so only each new second is saved.
+    known = session.recording else return
+    has_grown = (@measured.length else 0) / 1000 > (known.length else 0) / 1000
+    if known.is_same_file(@measured) and has_grown { accept() }
   }
 
   fn refuse() {
-    toasts.show("This browser can’t play “{open.name}”. Try an MP4, MP3 or WAV file.", kind: :error)
+    toasts.show(
+      "This browser can’t play “{open.first.name}”. Try an MP4, MP3 or WAV file.",
+      kind: :error,
+    )
     recordings.close(session.id)
   }
 
@@ -76,6 +91,7 @@ view Media(session: Session, open: OpenFile) {
         playsinline
         on.mount={player.attach(element)}
         on.durationchange={measure(event.duration)}
+        on.ended={judge()}
         on.seeking={player.stop_if_too_early()}
         on.seeked={player.catch_up()}
         on.error={refuse()}
@@ -84,7 +100,7 @@ view Media(session: Session, open: OpenFile) {
       if not @has_picture { <Icon class="sound" name={icons.audio_lines}/> }
     </div>
     <figcaption>
-      <span>{open.name}</span>
+      <span>{open.first.name}</span>
       <FileButton
         class="ghost small"
         accept="video/*,audio/*"
@@ -96,7 +112,7 @@ view Media(session: Session, open: OpenFile) {
       <button class="ghost small" on.click={use_the_clock()}>"Use a clock instead"</button>
     </figcaption>
   </figure>
-  if @loaded is some(recording) and not session.fits(recording) {
+  if @judged is some(recording) and not session.fits(recording) {
     <div class="alert warning" role="alert">
       if session.recording is some(known) {
         <p>"This doesn’t seem to be “{known.name}”, which the taps were made for."</p>
@@ -105,7 +121,7 @@ view Media(session: Session, open: OpenFile) {
           "This ends well before the last tap, so the taps may have been made for another file."
         </p>
       }
-      <button class="small" on.click={accept(recording)}>"Use it anyway"</button>
+      <button class="small" on.click={accept()}>"Use it anyway"</button>
     </div>
   }
 }

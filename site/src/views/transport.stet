@@ -17,7 +17,12 @@ const ten_minutes = 600_000
 
 // A span that runs to longest_recording has no known end. Its slider covers `known_length`, and
 // grows ten minutes at a time. It never shrinks, since that would move it under the pointer.
-pub view Transport(span: Span, known_length: Int = 0, takes_focus: Bool = false, plays_through: Bool = false) {
+pub view Transport(
+  span: Span,
+  known_length: Int = 0,
+  takes_focus: Bool = false,
+  plays_through: Bool = false,
+) {
   var furthest = 1
 
   live is_endless = span.to == longest_recording
@@ -43,7 +48,11 @@ pub view Transport(span: Span, known_length: Int = 0, takes_focus: Bool = false,
   }
 
   <div class="transport">
-    <button class="primary play" autofocus={takes_focus} on.click={play_or_pause(span, plays_through: plays_through)}>
+    <button
+      class="primary play"
+      autofocus={takes_focus}
+      on.click={play_or_pause(span, plays_through: plays_through)}
+    >
       if player.is_playing {
         <Icon name={icons.pause}/> "Pause"
       } else {
