@@ -1,5 +1,7 @@
 // Makes one text of two that were written apart.
 
+part proofs/lines
+
 // Whether `whole` is this line, or carries it on after a space. So "helpful" isn't kept by
 // "unhelpful" or by "not helpful".
 spec fn keeps_line(whole: [u8], line: [u8]) -> Bool { (line + [' ']).is_prefix_of(whole + [' ']) }
@@ -37,21 +39,33 @@ fn has_outgrown(lines: [Str], line: Str) -> Bool {
   not line.is_empty() and not lines.has(line) and lines.any(whole => carries_on(whole, line))
 }
 
+spec fn is_pool(lines: [Str], ours: [Str], theirs: [Str]) -> Bool {
+  every line: Str {
+    lines.has(line)
+      == ((ours.has(line) or theirs.has(line))
+        and not has_outgrown(ours, line)
+        and not has_outgrown(theirs, line))
+  }
+}
+
 // Our lines, and then those of theirs that are new. One that carries on a line takes its place.
 fn pooled_lines(ours: [Str], theirs: [Str]) -> List<Str> {
   claim every line: Str {
     result.count_of(line) <= max(ours.count_of(line), theirs.count_of(line))
   }
 
-  claim every line: Str {
-    result.has(line)
-      == ((ours.has(line) or theirs.has(line))
-        and not has_outgrown(ours, line)
-        and not has_outgrown(theirs, line))
-  }
+  claim is_pool(result, ours, theirs)
 
   var lines: List<Str> = ours
-  for line in theirs {
+  for k, line in theirs {
+    invariant every it: Str {
+      lines.count_of(it) <= max(ours.count_of(it), theirs.count_of(it))
+    }
+
+    invariant every it: Str { lines.has(it) == (ours.has(it) or theirs[..k].has(it)) }
+
+    proof counts_copies(lines, line)
+    proof counts_copies(theirs, line)
     if lines.count(it => it == line) >= theirs.count(it => it == line) { continue }
     place = lines.find_where(it => carries_on(line, it) and has_outgrown(theirs, it))
     lines.insert(place else lines.size, line)
@@ -67,5 +81,8 @@ pub fn joined(ours: Str, theirs: Str) -> Text {
 
   if theirs.is_blank() { return ours }
   if ours.is_blank() { return theirs }
-  pooled_lines(ours.split('\n').list(), theirs.split('\n').list()).join("\n")
+  (here, there) = (ours.split('\n').list(), theirs.split('\n').list())
+  lines = pooled_lines(here, there)
+  proof pooled_text(ours, theirs, here, there, lines)
+  lines.join("\n")
 }
