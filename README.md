@@ -160,6 +160,7 @@ saves the answer, is only tested.
 | The clip for a pair, an unmatched tap or a run contains all of its taps. | `session.stet`, `comparison.stet` |
 | If the recording ends during a clip, the clip stops there. If it ends before the clip, there's nothing to play. | `highlights.stet` |
 | The first recording that's opened for a session is taken for the wrong one if a tap is more than ten seconds past its end, and not otherwise. This is proved for a recording that gives its length. | `session.stet` |
+| A file of the same size as the session's recording is never taken for the wrong one, whatever length the browser gives it. | `session.stet` |
 
 | Correcting | Where |
 |-|-|
@@ -179,18 +180,19 @@ saves the answer, is only tested.
 
 | Opening a session file | Where |
 |-|-|
-| A file reads back as the session that was saved, if its id, title and names aren't blank. | `exports.stet` |
+| A file reads back as the session that was saved, if its id, title and names aren't blank. One that opens has a tolerance from 0.5 to 10 seconds. | `exports.stet` |
 | A session that's new to a browser opens with every observer, in order, and with exactly their taps. | `merging.stet` |
 | A record's taps are replaced only by a later copy of that record. With no past to go by, the other has to have the same name, and carry on from them. No tap is made up, and a name here gives way only to a later one. | `merging.stet` |
 | If each copy has one record of an observer, and only one of the two has changed, its taps stand. If they have the same taps, or one has none, no second record is added. This leaves out old-format files. | `merging.stet` |
 | Opening a file again, or an earlier one from the same device, changes nobody's taps and adds nobody. This leaves out old-format files and removed observers. | `merging.stet` |
 | Observers who were added separately stay separate, unless the file is old-format or both were added before the page kept pasts. Two of a file's records never become one, unless one had been seen here already. | `merging.stet` |
-| No line of a note is lost from either copy. That doesn't rule out repeated lines, or a deleted note coming back. | `merging.stet` |
+| If a note's past has all of the other copy's changes and more, its words stand. No line of either is lost, unless the other has had the changes that wrote it, and a further one. No line is there more often than one copy had it, and "Talked over" is kept. This leaves out a file that was edited by hand to have two notes on one moment. | `notes.stet`, `lines.stet`, `merging.stet` |
+| Opening a file twice in a row changes no note's words the second time, with the same exception. | `notes.stet` |
 | Every decision of both copies is kept, and none is made up. Where only one copy has new decisions about a moment, its choice stands. Two devices that swap files come to the same choices, provided that they end with the same records, which is only tested. | `decisions.stet`, `merging.stet` |
 
-The proofs about decisions and files trust each record's past, which says what's later, how far the
-taps have been shifted, and which places deleted taps have left empty. They also trust that each
-change and decision has an id of its own. That the page keeps all of that right is only tested.
+The proofs about decisions and files trust each note's and record's past, which says what's later, how
+far the taps have been shifted, and which places deleted taps have left empty. They also trust that
+each change and decision has an id of its own. That the page keeps all of that right is only tested.
 
 Comparing two records is also proved to end without a panic. Most of the other claims speak of calls
 that return, so they don't rule one out.
@@ -216,6 +218,8 @@ The rest is **only tested:**
 - How many disagreements are settled, and how many decisions are set aside, updated or clashing. That
   two changes made apart clash. `decisions.tests` passes decisions among three devices, and checks them
   against a model.
+- The order of a joined note's lines, how many notes were updated, and that an earlier file changes no
+  words. `rules/notes.tests` passes edits among three devices, and checks them against a model.
 - How far a merged record has been shifted, and so that decisions follow a shift through files.
   `moves.tests` crosses shifts and decisions among three devices.
 - That shifting and shifting back leaves Compare, the CSV and the sheet as they were. The proofs above
@@ -227,6 +231,8 @@ The rest is **only tested:**
 - Playing a clip, and a tap's time. `test/playback.mjs` plays a sound file in real time, and
   `test/moments.mjs` checks that a moment plays nothing outside its clip. A video was only tried once,
   outside the tests.
+- That a coding screen opens at 1×, that a file plays to its own end (`test/own_end.mjs` and
+  `test/false_start.mjs`), and what's done with one whose length is guessed (`test/misjudged.mjs`).
 
 ## What the brief left open
 
