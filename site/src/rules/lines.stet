@@ -64,8 +64,6 @@ fn pooled_lines(ours: [Str], theirs: [Str]) -> List<Str> {
 
     invariant every it: Str { lines.has(it) == (ours.has(it) or theirs[..k].has(it)) }
 
-    proof counts_copies(lines, line)
-    proof counts_copies(theirs, line)
     if lines.count(it => it == line) >= theirs.count(it => it == line) { continue }
     place = lines.find_where(it => carries_on(line, it) and has_outgrown(theirs, it))
     lines.insert(place else lines.size, line)

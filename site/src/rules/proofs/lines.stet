@@ -1,17 +1,6 @@
 // The lemmas behind lines.stet's claims.
 part of lines
 
-proof fn counts_copies(lines: [Str], line: Str) {
-  claim lines.count(it => it == line) == lines.count_of(line)
-  claim (lines.count_of(line) > 0) == lines.has(line)
-
-  count_of_positive(lines, line)
-  if lines.size > 0 {
-    counts_copies(lines[..lines.size - 1], line)
-    count_of_last(lines, line)
-  }
-}
-
 spec fn are_bytes_of(parts: [[u8]], lines: [Str]) -> Bool {
   parts.size == lines.size and every i in 0..lines.size { parts[i] == lines[i].bytes }
 }
@@ -22,8 +11,6 @@ proof fn same_counts(parts: [[u8]], lines: [Str], line: Str) {
 
   if lines.size > 0 {
     same_counts(parts[..parts.size - 1], lines[..lines.size - 1], line)
-    count_of_last(lines, line)
-    count_of_last(parts, line.bytes)
   }
 }
 
@@ -31,13 +18,7 @@ proof fn splits_back(lines: [Str]) {
   require lines.size > 0 and every line in lines { not line.bytes.has('\n') }
   claim are_bytes_of(lines.join("\n").bytes.parts('\n'), lines)
 
-  spec (rest, last) = (lines[..lines.size - 1], lines[lines.size - 1])
-  parts_one(last.bytes, '\n')
-  if lines.size > 1 {
-    splits_back(rest)
-    parts_join(rest.join("\n").bytes, '\n', last.bytes)
-    prove lines.join("\n").bytes == rest.join("\n").bytes + ['\n'] + last.bytes
-  }
+  if lines.size > 1 { splits_back(lines[..lines.size - 1]) }
 }
 
 // The line that carries one on may itself be carried on, but lines can't get longer forever.
@@ -50,12 +31,8 @@ proof fn line_is_kept(lines: [Str], ours: [Str], theirs: [Str], line: Str, longe
 
   if ours.first_where(whole => carries_on(whole, line)) is some(longer) {
     line_is_kept(lines, ours, theirs, longer, longest)
-    prove keeps_line(longer.bytes, line.bytes)
   } else if theirs.first_where(whole => carries_on(whole, line)) is some(longer) {
     line_is_kept(lines, ours, theirs, longer, longest)
-    prove keeps_line(longer.bytes, line.bytes)
-  } else {
-    prove lines.has(line)
   }
 }
 
@@ -71,6 +48,7 @@ proof fn pooled_text(ours: Str, theirs: Str, here: [Str], there: [Str], lines: [
   claim keeps_lines(text, ours) and keeps_lines(text, theirs)
   claim repeats_nothing(text, ours, theirs)
 
+  // Each copy's lines are kept for the same reason.
   prove every line in here {
     any whole in lines { keeps_line(whole.bytes, line.bytes) }
   } by {
@@ -90,6 +68,7 @@ proof fn pooled_text(ours: Str, theirs: Str, here: [Str], there: [Str], lines: [
       theirs.bytes.parts('\n').count_of(line.bytes),
     )
   } by {
+    // The claims count lines as bytes, in all three texts, and the code counts them as text.
     same_counts(text.bytes.parts('\n'), lines, line)
     same_counts(ours.bytes.parts('\n'), here, line)
     same_counts(theirs.bytes.parts('\n'), there, line)
