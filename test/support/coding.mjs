@@ -48,7 +48,8 @@ export function codingSteps(tab, folder) {
           clearInterval(timer);
           return resolve({ from, to: Math.round(media.currentTime), saidEndEarly });
         }
-        media.playbackRate = taps[0] < media.currentTime + 3 ? 1 : 16;
+        // It slows as a tap nears, so that a busy machine doesn't overshoot.
+        media.playbackRate = Math.max(1, Math.min(16, Math.floor((taps[0] ?? Infinity) - media.currentTime)));
         if (document.querySelector(".finished")) saidEndEarly = true;
         if (media.currentTime >= taps[0]) {
           taps.shift();
