@@ -18,13 +18,26 @@ export function codingSteps(tab, folder) {
     await tab.click("Code as Supervisor");
   };
 
-  const open = async (name, bytes) => {
+  // Hands the page a file, by the chooser unless another `way` is given.
+  const give = async (name, bytes, way = tab.chooseFile) => {
     const file = join(mkdtempSync(join(folder, "take-")), name);
     writeFileSync(file, bytes);
     await tab.until(`document.querySelector(".stopwatch, video")`);
     await tab.run(`void (window.earlier = ${video})`);
-    await tab.chooseFile(file);
+    await way(file);
+  };
+
+  const open = async (name, bytes, way) => {
+    await give(name, bytes, way);
     await tab.until(`${video} !== earlier && ${video}.readyState >= 2 && !${video}.seeking`);
+  };
+
+  // Waits for the message that refuses the file, and closes it.
+  const refuse = async (name, bytes, way) => {
+    await give(name, bytes, way);
+    await tab.until(`document.querySelector(".toast")?.textContent.includes("can’t play “${name}”")`);
+    await tab.run(`document.querySelector(".toast button").click()`);
+    await tab.until(`document.querySelector(".stopwatch") && !document.querySelector(".toast")`);
   };
 
   // The page has the browser ask before leaving until each change is on disk.
@@ -62,7 +75,7 @@ export function codingSteps(tab, folder) {
   };
 
   const isWarned = async () => (await texts(".alert.warning")).length > 0;
-  return { texts, newSession, open, reload, play, isWarned };
+  return { texts, newSession, open, refuse, reload, play, isWarned };
 }
 
 // What `play` gives for a file that was played to its end.

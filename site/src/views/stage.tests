@@ -1,5 +1,5 @@
 import test_tabs { BrowserTab, css, role, wait }
-import ./steps { new_session }
+import ./steps { new_session, save }
 
 with test_tabs
 
@@ -17,8 +17,8 @@ fn silence(seconds: u32) -> List<u8> {
   wav
 }
 
-fn drop_recording(tab: BrowserTab, name: Str, contents: [u8]) {
-  tab.add_file(name, "audio/wav", contents)
+fn drop_recording(tab: BrowserTab, name: Str, contents: [u8], content_type: Str = "audio/wav") {
+  tab.add_file(name, content_type, contents)
   tab.drop_files(css(".stopwatch"), [name])
 }
 
@@ -62,12 +62,39 @@ test "a recording is asked for again by name, and one of another length is quest
   expect tab.texts(css(".total")) == [if is_used { "/ 0:20" } else { "/ 0:12" }]
 }
 
+fn is_refused(tab: BrowserTab, name: Str) -> Bool {
+  once_read(() => tab.count(css(".toast"), showing: "can’t play “{name}”") == 1)
+}
+
 test "a file that can't be played is refused, and the clock comes back" {
   tab = new_session("Week 1")
   tab.click("Code as Ann")
   drop_recording(tab, "notes.txt", "These are only notes.")
-  expect once_read(() => tab.count(css(".toast"), showing: "can’t play “notes.txt”") == 1)
-  expect tab.is_visible("Open the recording")
+  expect is_refused(tab, "notes.txt") and tab.is_visible("Open the recording")
+}
+
+test "after an AVI is refused, the clock runs on from where it was" {
+  tab = new_session("Week 1")
+  tab.click("Code as Ann")
+  for key in ["right", "r"] { tab.press(key) }
+  tab.add_file("role play.avi", "video/x-msvideo", "not a recording")
+  tab.type(css("input[type=file]"), "role play.avi")
+  expect is_refused(tab, "role play.avi") and tab.texts(css(".stopwatch b")) == ["0:05"]
+  tab.click("Play")
+  wait(2s)
+  tab.click("Advice")
+  expect tab.texts(css(".taps button.link")) == ["0:07.0", "0:05.0"]
+  expect tab.texts(css(".choice span")) == ["Advice", "Reflection"]
+}
+
+test "a text file or a session file that's dropped on the clock is refused by name" {
+  tab = new_session("Week 1")
+  session_file = save(tab)
+  tab.click("Code as Ann")
+  drop_recording(tab, "notes.txt", "These are only notes.", content_type: "text/plain")
+  expect is_refused(tab, "notes.txt") and tab.is_visible("Open the recording")
+  drop_recording(tab, "Week 1.json", session_file, content_type: "application/json")
+  expect is_refused(tab, "Week 1.json") and tab.is_visible("Open the recording")
 }
 
 test "going back to the clock forgets the recording and its length" {
