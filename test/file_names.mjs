@@ -7,7 +7,7 @@ import { misjudgedSilence, recordedSilence, silence } from "./support/silence.mj
 
 await withTab(async (tab, folder) => {
   const { texts, newSession, open, refuse, play } = codingSteps(tab, folder);
-  const messages = () => texts(".toast, .alert");
+  const messages = () => texts(".toast, .alert.warning");
 
   for (const [name, file] of [["role play.mkv", recordedSilence(20)], ["week1", silence(20)]]) {
     await newSession();

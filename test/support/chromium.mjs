@@ -67,7 +67,14 @@ function tabFor(send) {
     const { result } = await send("Runtime.evaluate", { expression });
     await send("DOM.setFileInputFiles", { objectId: result.objectId, files: [file] });
   };
-  return { send, run, until, click, chooseFile };
+  const dropFile = async (file) => {
+    const { x, y } = await run(`document.querySelector(".drop-zone").getBoundingClientRect().toJSON()`);
+    const data = { items: [], files: [file], dragOperationsMask: 1 };
+    for (const type of ["dragEnter", "dragOver", "drop"]) {
+      await send("Input.dispatchDragEvent", { type, x: x + 20, y: y + 20, data });
+    }
+  };
+  return { send, run, until, click, chooseFile, dropFile };
 }
 
 // Calls `steps` with a tab that shows the site, and with a folder for its own files.
