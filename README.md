@@ -25,6 +25,18 @@ It's written in Stet, whose pages are experimental. It has only been tried in Ch
 Sessions are kept in the browser's storage, so save a session file of any that you want to keep.
 Nothing is uploaded. A recording is never stored, so it has to be opened again on each visit.
 
+## Opening the recording
+
+**The browser goes by what's in a file, whatever it's called.** So an MKV, "ROLE.MOV" or a file with no
+extension plays if the browser knows its format. Any other file is refused by name, without a press of
+Play, and the clock comes back. There's no time limit, so a file that's slow to open isn't refused.
+
+These always hold:
+
+- A file that's chosen or dropped as the recording either plays, or is refused with a message that
+  names it.
+- A refused file changes no tap, and the session still knows its own recording.
+
 ## Shifting a record
 
 "Shift taps…" moves each of one observer's taps earlier or later, by 0.1 to 600 seconds in tenths.
@@ -231,6 +243,8 @@ The rest is **only tested:**
 - Playing a clip, and a tap's time. `test/playback.mjs` plays a sound file in real time, and
   `test/moments.mjs` checks that a moment plays nothing outside its clip. A video was only tried once,
   outside the tests.
+- That a file either plays or is refused, and what the session then knows (`test/any_file.mjs` and
+  `test/file_names.mjs`).
 - That a coding screen opens at 1×, that a file plays to its own end (`test/own_end.mjs` and
   `test/false_start.mjs`), and what's done with one whose length is guessed (`test/misjudged.mjs`).
 
@@ -284,6 +298,10 @@ The rest is **only tested:**
 ## Limits
 
 - A record holds 2,000 taps, and the page says so if it refuses one.
+- The page plays only the formats that the browser does. Chromium plays MP4, MP3, WAV and WebM, and an
+  MKV or a MOV that has the same kinds of picture and sound. It refuses real AVI, WMV, WMA, MTS and AIFF
+  files, which have to be converted. If it knows only a file's picture or only its sound, it may play
+  just that.
 - The browser has to guess the length of some files, such as an MP3 of varying bit rate with no Xing
   header. **The page goes by that guess until the file has played past it,** and from then on the session
   remembers how long that file is. So until then, it can be warned against if its taps were made by the

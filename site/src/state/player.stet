@@ -29,8 +29,10 @@ var attached: HTMLMediaElement? = none
 var began_from: Millis = 0
 var began_at = Clock.monotonic()
 
-// Makes a video that has just appeared take over from wherever the page had got to.
-pub fn attach(element: HTMLMediaElement) {
+// Gives a video that has just appeared its file, and makes it take over from wherever the page had
+// got to.
+pub fn attach(element: HTMLMediaElement, address: ObjectUrl) {
+  element.src = address
   @attached = element
   seek(@position)
   if @is_playing { start(element) }

@@ -1,12 +1,13 @@
 // The recording that has been opened for each session. A role play is confidential, so its file is
 // never copied or stored, and has to be opened again on the next visit.
+import browser
 import ../rules/session { Recording, Session }
 import ../rules/taps { Millis }
 import ./player
 
 // `number` tells one opening of a file from the next. `first` has the first length that the browser
 // gave it. That may be a guess which grows as the file plays, so `longest` has the greatest so far.
-pub data OpenFile { number: Int, file: File, first: Recording, longest: Millis = 0 }
+pub data OpenFile { number: Int, address: ObjectUrl, first: Recording, longest: Millis = 0 }
 
 // This file's own length, as far as it's known. It may not be the session's recording.
 pub fn OpenFile.measured(self, session: Session) -> Recording {
@@ -18,13 +19,17 @@ pub var open_files = Map<Text, OpenFile>()
 var opened = 0
 
 pub fn open(session_id: Str, file: File) {
-  player.pause()
+  close(session_id)
 
   // The end of one file is no place to start the next.
   player.rewind_if_ended()
   @opened += 1
   first = Recording { name: Files.name(file), length: none, size: Files.size(file) }
-  @open_files[session_id] = OpenFile { number: @opened, file, first }
+
+  // A video's `file` attribute would pass over most types of file without a word. With an address,
+  // the browser goes by what's in the file, and reports an error if it can't play that.
+  address = URL.create_object_url(file)
+  @open_files[session_id] = OpenFile { number: @opened, address, first }
 }
 
 // Some files give their length only once they've been played, so one that's known isn't forgotten.
@@ -37,5 +42,5 @@ pub fn set_length(session_id: Str, length: Millis?) {
 
 pub fn close(session_id: Str) {
   player.pause()
-  _ = @open_files.swap_remove(session_id)
+  if @open_files.swap_remove(session_id) is some(closed) { URL.revoke_object_url(closed.address) }
 }

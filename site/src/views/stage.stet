@@ -87,9 +87,8 @@ view Media(session: Session, open: OpenFile) {
   <figure>
     <div class="picture">
       <video
-        file={open.file}
         playsinline
-        on.mount={player.attach(element)}
+        on.mount={player.attach(element, open.address)}
         on.durationchange={measure(event.duration)}
         on.ended={judge()}
         on.seeking={player.stop_if_too_early()}
