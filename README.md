@@ -31,6 +31,9 @@ Nothing is uploaded. A recording is never stored, so it has to be opened again o
 extension plays if the browser knows its format. Any other file is refused by name, without a press of
 Play, and the clock comes back. There's no time limit, so a file that's slow to open isn't refused.
 
+A file that's damaged further on is refused when play gets there. If a tap has been made for it by
+then, it stays the session's recording.
+
 These always hold:
 
 - A file that's chosen or dropped as the recording either plays, or is refused with a message that
@@ -243,8 +246,8 @@ The rest is **only tested:**
 - Playing a clip, and a tap's time. `test/playback.mjs` plays a sound file in real time, and
   `test/moments.mjs` checks that a moment plays nothing outside its clip. A video was only tried once,
   outside the tests.
-- That a file either plays or is refused, and what the session then knows (`test/any_file.mjs` and
-  `test/file_names.mjs`).
+- That a file either plays or is refused, and what the session then knows (`test/any_file.mjs`,
+  `test/file_names.mjs` and `test/damaged.mjs`).
 - That a coding screen opens at 1×, that a file plays to its own end (`test/own_end.mjs` and
   `test/false_start.mjs`), and what's done with one whose length is guessed (`test/misjudged.mjs`).
 

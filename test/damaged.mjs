@@ -2,7 +2,7 @@
 // Opens files that begin as recordings do, and turn out not to play.
 import assert from "node:assert/strict";
 import { withTab } from "./support/chromium.mjs";
-import { codingSteps } from "./support/coding.mjs";
+import { codingSteps, video } from "./support/coding.mjs";
 import { damagedVideo, silence } from "./support/silence.mjs";
 
 await withTab(async (tab, folder) => {
@@ -25,4 +25,19 @@ await withTab(async (tab, folder) => {
   }
 
   assert.deepEqual(wrong, []);
+
+  // The clock stays where it was, even if that's past the file's end.
+  await newSession();
+  for (const label of ["Forward 5 seconds", "Reflection", "Forward 5 seconds"]) await tab.click(label);
+  await refuse("role play.webm", damagedVideo(2));
+  assert.deepEqual(await texts(".clock, .taps button.link"), ["0:10", "0:05.0"]);
+
+  // A file that breaks off after a tap was made for it is still the session's.
+  await newSession();
+  await open("false start.wav", silence(10));
+  await open("take.wav", silence(40));
+  for (const label of ["Forward 5 seconds", "Reflection"]) await tab.click(label);
+  await tab.run(`${video}.dispatchEvent(new Event("error"))`);
+  await tab.until(`document.querySelector(".stopwatch")`);
+  assert.deepEqual(await known(), ["take.wav", "/ 0:40"]);
 });

@@ -3,11 +3,20 @@
 import browser
 import ../rules/session { Recording, Session }
 import ../rules/taps { Millis }
+import ./library
 import ./player
 
 // `number` tells one opening of a file from the next. `first` has the first length that the browser
 // gave it. That may be a guess which grows as the file plays, so `longest` has the greatest so far.
-pub data OpenFile { number: Int, address: ObjectUrl, first: Recording, longest: Millis = 0 }
+// If it's refused, the session gets `fallback` as its recording, and the clock was at `opened_at`.
+pub data OpenFile {
+  number: Int,
+  address: ObjectUrl,
+  first: Recording,
+  fallback: Recording?,
+  opened_at: Millis,
+  longest: Millis = 0,
+}
 
 // This file's own length, as far as it's known. It may not be the session's recording.
 pub fn OpenFile.measured(self, session: Session) -> Recording {
@@ -18,8 +27,8 @@ pub fn OpenFile.measured(self, session: Session) -> Recording {
 pub var open_files = Map<Text, OpenFile>()
 var opened = 0
 
-pub fn open(session_id: Str, file: File) {
-  close(session_id)
+pub fn open(session: Session, file: File) {
+  close(session.id)
 
   // The end of one file is no place to start the next.
   player.rewind_if_ended()
@@ -29,7 +38,13 @@ pub fn open(session_id: Str, file: File) {
   // A video's `file` attribute would pass over most types of file without a word. With an address,
   // the browser goes by what's in the file, and reports an error if it can't play that.
   address = URL.create_object_url(file)
-  @open_files[session_id] = OpenFile { number: @opened, address, first }
+  @open_files[session.id] =
+    OpenFile { number: @opened, address, first, fallback: session.recording, opened_at: player.position }
+}
+
+// A file that a tap was made for stays the session's, even if it breaks off later.
+pub fn note_tap(session: Session) {
+  if edit @open_files.get(session.id) is some(open) { open.fallback = session.recording }
 }
 
 // Some files give their length only once they've been played, so one that's known isn't forgotten.
@@ -43,4 +58,16 @@ pub fn set_length(session_id: Str, length: Millis?) {
 pub fn close(session_id: Str) {
   player.pause()
   if @open_files.swap_remove(session_id) is some(closed) { URL.revoke_object_url(closed.address) }
+}
+
+// Closes a file that's refused. It may have given its length first, and so have become the
+// session's recording, or pulled the clock back to its own end.
+pub fn take_back(session_id: Str) {
+  refused = @open_files.get(session_id) else return
+  close(session_id)
+  library.change(session_id, (edit it) => {
+    if it.recording?.is_same_file(refused.first) == true { it.recording = refused.fallback }
+  })
+
+  if refused.first.length is some(end) and end < refused.opened_at { player.seek(refused.opened_at) }
 }

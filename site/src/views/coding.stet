@@ -66,6 +66,7 @@ pub view Coding(session: Session, observer: Observer) {
       )
     }
 
+    recordings.note_tap(session)
     (@latest, @presses) = (code, @presses + 1)
   }
 

@@ -22,14 +22,14 @@ pub view Stage(session: Session) {
   }
 }
 
-fn open_first(session_id: Str, files: [File]) {
-  if files.first() is some(file) { recordings.open(session_id, file) }
+fn open_first(session: Session, files: [File]) {
+  if files.first() is some(file) { recordings.open(session, file) }
 }
 
 view Stopwatch(session: Session) {
-  <DropZone class="stopwatch" on.files={open_first(session.id, value)}>
+  <DropZone class="stopwatch" on.files={open_first(session, value)}>
     <b aria-hidden="true">{clock(player.position)}</b>
-    <FileButton accept="video/*,audio/*" multiple={false} on.files={open_first(session.id, value)}>
+    <FileButton accept="video/*,audio/*" multiple={false} on.files={open_first(session, value)}>
       <Icon name={icons.film}/>"Open the recording"
     </FileButton>
     if session.recording is some(recording) {
@@ -76,7 +76,7 @@ view Media(session: Session, open: OpenFile) {
       "This browser can’t play “{open.first.name}”. Try an MP4, MP3 or WAV file.",
       kind: :error,
     )
-    recordings.close(session.id)
+    recordings.take_back(session.id)
   }
 
   fn use_the_clock() {
@@ -104,7 +104,7 @@ view Media(session: Session, open: OpenFile) {
         class="ghost small"
         accept="video/*,audio/*"
         multiple={false}
-        on.files={open_first(session.id, value)}
+        on.files={open_first(session, value)}
       >
         "Change"
       </FileButton>
