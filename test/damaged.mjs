@@ -2,11 +2,14 @@
 // Opens files that begin as recordings do, and turn out not to play.
 import assert from "node:assert/strict";
 import { withTab } from "./support/chromium.mjs";
-import { codingSteps, video } from "./support/coding.mjs";
-import { damagedVideo, silence } from "./support/silence.mjs";
+import { codingSteps, through, video } from "./support/coding.mjs";
+import { damagedSound, damagedVideo, silence } from "./support/silence.mjs";
+
+// The browser reports no error for the last two, which just end as soon as they're played.
+const damaged = [damagedVideo(20), damagedVideo(41), silence(0), damagedSound(41)];
 
 await withTab(async (tab, folder) => {
-  const { texts, newSession, open, refuse, reload, isWarned } = codingSteps(tab, folder);
+  const { texts, newSession, open, refuse, reload, play, isWarned } = codingSteps(tab, folder);
   const known = async () => [(await texts(".stopwatch p"))[0].match(/“(.*)”/)?.[1], ...(await texts(".total"))];
 
   // Whatever the session had, it has just that afterwards, and its own file isn't questioned.
@@ -16,7 +19,7 @@ await withTab(async (tab, folder) => {
       await newSession();
       if (hasOwn) await open("right.wav", silence(40));
       if (isTapped) for (const label of ["Forward 5 seconds", "Reflection"]) await tab.click(label);
-      for (const file of [damagedVideo(20), damagedVideo(41)]) await refuse("role play.webm", file);
+      for (const file of damaged) await refuse("role play.webm", file);
       await reload();
       const found = [...(await known()), await open("right.wav", silence(40)).then(isWarned)];
       const expected = hasOwn ? ["right.wav", "/ 0:40", false] : [undefined, false];
@@ -25,6 +28,12 @@ await withTab(async (tab, folder) => {
   }
 
   assert.deepEqual(wrong, []);
+
+  // A recording that's only very short isn't taken for an empty one.
+  await newSession();
+  await open("short.wav", silence(1));
+  assert.deepEqual(await play(), through(0, 1));
+  assert.deepEqual(await texts(".toast"), []);
 
   // The clock stays where it was, even if that's past the file's end.
   await newSession();

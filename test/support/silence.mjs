@@ -45,6 +45,9 @@ export function damagedVideo(seconds) {
   return webm(seconds, track, hex("10ffff9d012a10001000ffffffff"), true);
 }
 
+// A sound file that gives its length, and has no sound that can be decoded.
+export const damagedSound = (seconds) => webm(seconds, soundTrack, hex("ffffff"), true);
+
 // An MP3 of 40 seconds with no Xing header. Its bit rate drops, so Chromium first puts it at 0:21.
 export function misjudgedSilence() {
   const frame = (index, kbps) => Buffer.concat([Buffer.from([255, 0xfb, (index << 4) | 4, 0xc0])], 3 * kbps);
