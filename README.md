@@ -28,8 +28,9 @@ Nothing is uploaded. A recording is never stored, so it has to be opened again o
 ## Opening the recording
 
 **The browser goes by what's in a file, whatever it's called.** So an MKV, "ROLE.MOV" or a file with no
-extension plays if the browser knows its format. Any other file is refused by name, without a press of
-Play, and the clock comes back. There's no time limit, so a file that's slow to open isn't refused.
+extension plays if the browser knows its format. If the browser reports an error, or a silent try ends
+as soon as it starts, the file is refused by name and the clock comes back. That needs no press of Play.
+There's no time limit, so a file that's slow to open isn't refused.
 
 A file that's damaged further on is refused when play gets there. If a tap has been made for it by
 then, it stays the session's recording.

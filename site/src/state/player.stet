@@ -38,6 +38,23 @@ pub fn attach(element: HTMLMediaElement, address: ObjectUrl) {
   if @is_playing { start(element) }
 }
 
+// The browser reports no error for a file that has a header and nothing to play, so this tries it
+// out of sight. It's played slowly, so that a short file doesn't end before the page looks.
+pub fn ends_at_once(address: ObjectUrl) -> Bool {
+  trial = document.create_element("video")
+  trial.src = address
+  trial.muted = true
+  trial.playback_rate = 0.25
+  await trial.play() catch _ { return false }
+  if not trial.ended { _ = await trial.next_timeupdate() }
+  has_ended = trial.ended
+
+  // This stops it, and lets go of the file.
+  trial.remove_attribute("src")
+  trial.load()
+  has_ended
+}
+
 fn media() -> HTMLMediaElement? {
   element = try @attached
   if element.is_connected { element } else { none }

@@ -27,7 +27,7 @@ pub fn OpenFile.measured(self, session: Session) -> Recording {
 pub var open_files = Map<Text, OpenFile>()
 var opened = 0
 
-pub fn open(session: Session, file: File) {
+pub fn open(session: Session, file: File) -> OpenFile {
   close(session.id)
 
   // The end of one file is no place to start the next.
@@ -38,8 +38,9 @@ pub fn open(session: Session, file: File) {
   // A video's `file` attribute would pass over most types of file without a word. With an address,
   // the browser goes by what's in the file, and reports an error if it can't play that.
   address = URL.create_object_url(file)
-  @open_files[session.id] =
-    OpenFile { number: @opened, address, first, fallback: session.recording, opened_at: player.position }
+  added = OpenFile { number: @opened, address, first, fallback: session.recording, opened_at: player.position }
+  @open_files[session.id] = copy added
+  added
 }
 
 // A file that a tap was made for stays the session's, even if it breaks off later.

@@ -22,8 +22,22 @@ pub view Stage(session: Session) {
   }
 }
 
-fn open_first(session: Session, files: [File]) {
-  if files.first() is some(file) { recordings.open(session, file) }
+action open_first(session: Session, files: List<File>) {
+  overlap if running
+
+  file = files.first() else return
+  open = recordings.open(session, file)
+  if await player.ends_at_once(open.address) { refuse(session.id, open) }
+}
+
+fn refuse(session_id: Str, open: OpenFile) {
+  // It may have been refused already, or have given way to another.
+  if recordings.open_files.get(session_id)?.number != open.number { return }
+  toasts.show(
+    "This browser can’t play “{open.first.name}”. Try an MP4, MP3 or WAV file.",
+    kind: :error,
+  )
+  recordings.take_back(session_id)
 }
 
 view Stopwatch(session: Session) {
@@ -71,14 +85,6 @@ view Media(session: Session, open: OpenFile) {
     if known.is_same_file(@measured) and has_grown { accept() }
   }
 
-  fn refuse() {
-    toasts.show(
-      "This browser can’t play “{open.first.name}”. Try an MP4, MP3 or WAV file.",
-      kind: :error,
-    )
-    recordings.take_back(session.id)
-  }
-
   fn use_the_clock() {
     library.change(session.id, (edit it) => it.recording = none)
     recordings.close(session.id)
@@ -93,7 +99,7 @@ view Media(session: Session, open: OpenFile) {
         on.ended={judge()}
         on.seeking={player.stop_if_too_early()}
         on.seeked={player.catch_up()}
-        on.error={refuse()}
+        on.error={refuse(session.id, open)}
         on.play={if not player.is_playing { player.pause() }}
       ></video>
       if not @has_picture { <Icon class="sound" name={icons.audio_lines}/> }
