@@ -57,6 +57,12 @@ test "a sheet reads as plain text" {
   ]
 }
 
+test "a note of only a zero-width space has no words, and isn't on the sheet" {
+  var session = session_of([("Ann", "O"), ("Bo", "O")])
+  session.notes = [Note { span: Span { from: 10_000, to: 10_000 }, text: "\u{200b}" }]
+  expect text_of(session).lines().has("There are no notes.")
+}
+
 test "a sheet with nothing in it says so, and is no draft" {
   var session = session_of([("Ann", "O"), ("Bo", "C")]).with_pasts()
   settle_row(edit session, 0, :not_counted)

@@ -1,5 +1,5 @@
-import test_tabs { css, open_tab }
-import ./steps { new_session }
+import test_tabs { BrowserTab, css, open_tab }
+import ./steps { device_with, new_session, save }
 
 with test_tabs
 
@@ -37,6 +37,33 @@ test "a session and its observers can be renamed" {
   tab.click("All sessions")
   expect tab.texts(css(".sessions a"))[0] == "Week 2"
   expect tab.texts(css(".sessions small"))[0] == "Ann: 0 taps · Ann (2): 0 taps"
+}
+
+// Whether the button, which takes a visible word in this field, is disabled for the text.
+fn is_turned_down(tab: BrowserTab, field: Str, text: Str, button: Str) -> Bool {
+  tab.type(field, text)
+  was_disabled = tab.is_disabled(button)
+  tab.type(field, "Word")
+  expect tab.is_enabled(button)
+  was_disabled
+}
+
+test "a title or a name that can't be seen counts as empty, wherever it's typed" {
+  unseen = each("\u{200b}", " \u{200b} ")
+  fields = ["Title", "Observer 1", "Observer 2"]
+  tab = open_tab("/")
+  tab.click("New session")
+  for field in fields { expect is_turned_down(tab, field, unseen, "Create") }
+  tab.click("Create")
+  expect is_turned_down(tab, "Another observer’s name", unseen, "Add")
+  tab.click("Session menu")
+  tab.click("Rename…")
+  for field in fields { expect is_turned_down(tab, field, unseen, "Save") }
+}
+
+test "a title with a zero-width space among its words is taken, and opens on another device" {
+  other = device_with("laptop", save(new_session("Week\u{200b} 1")))
+  expect other.texts(css("h1")) == ["Week\u{200b} 1"]
 }
 
 test "deleting a session asks first, and its address then says that it's gone" {
