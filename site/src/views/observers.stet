@@ -1,19 +1,18 @@
 // Asks who is about to code, so that nobody opens on another observer's taps.
 import icons { Icon }
-import unicode
 import widgets/dialog
 import widgets/toasts
 import ../rules/history { Change }
+import ../rules/names { as_name }
 import ../rules/session { Observer, Past, Session }
 import ../state/library
 
 pub view Observers(session: Session) {
   var name = ""
 
-  live trimmed_name = Text(unicode.trim(@name))
-
   fn add() {
-    library.change(session.id, (edit it) => it.add_observer(@trimmed_name, Past(Change.random())))
+    taken = as_name(@name) else return
+    library.change(session.id, (edit it) => it.add_observer(taken, Past(Change.random())))
     @name = ""
   }
 
@@ -36,7 +35,7 @@ pub view Observers(session: Session) {
         maxlength="40"
         value={edit @name}
       />
-      <button disabled={@trimmed_name.is_empty()}><Icon name={icons.plus}/>"Add"</button>
+      <button disabled={as_name(@name) is none}><Icon name={icons.plus}/>"Add"</button>
     </form>
   </section>
 }

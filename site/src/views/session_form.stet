@@ -1,7 +1,7 @@
 // Asks for a session's title and its observers' names.
-import unicode
 import widgets/dialog
 import ../rules/history { Change }
+import ../rules/names { as_name }
 import ../rules/session { Observer, Session }
 
 pub view SessionForm(session: Session, heading: Str, accept: Str, on.save: Details, on.close) {
@@ -9,10 +9,10 @@ pub view SessionForm(session: Session, heading: Str, accept: Str, on.save: Detai
   var shown = session.observers
   var names = session.observers.map(observer => observer.name)
 
-  live is_complete = not is_blank(@title) and @names.all(name => not is_blank(name))
+  live details = details_of(@title, @shown, @names)
 
   <dialog.Dialog aria-label={heading} on.close={on.close()}>
-    <form on.submit={on.save(Details { title: @title, shown: @shown, names: @names })}>
+    <form on.submit={if @details is some(details) { on.save(details) }}>
       <h2>{heading}</h2>
       <label>
         "Title"
@@ -23,21 +23,26 @@ pub view SessionForm(session: Session, heading: Str, accept: Str, on.save: Detai
       }
       <footer>
         <button type="button" on.click={on.close()}>"Cancel"</button>
-        <button class="primary" disabled={not @is_complete}>{accept}</button>
+        <button class="primary" disabled={@details is none}>{accept}</button>
       </footer>
     </form>
   </dialog.Dialog>
 }
 
-fn is_blank(text: Str) -> Bool { unicode.trim(text).is_empty() }
-
 // `shown` has the observers as they were when the form opened, and `names` has a name for each.
 pub type Details { title: Text, shown: List<Observer>, names: List<Text> }
 
+// Gives none while the title or any name counts as empty.
+fn details_of(title: Str, shown: [Observer], typed_names: [Text]) -> Details? {
+  names = typed_names.filter_map(typed => as_name(typed))
+  if names.size < typed_names.size { return none }
+  Details { title: try as_name(title), shown, names }
+}
+
 // Changes only the title and the names, since taps may have come in while the form was open.
 pub fn Details.apply(self, edit session: Session) {
-  session.title = unicode.trim(@title)
+  session.title = @title
   for i, observer in @shown {
-    session.rename_observer(observer, unicode.trim(@names[i]), Change.random())
+    session.rename_observer(observer, @names[i], Change.random())
   }
 }
