@@ -196,6 +196,7 @@ saves the answer, is only tested.
 
 | Opening a session file | Where |
 |-|-|
+| A title or a name that a form takes is never blank in the way that would get its file refused. That each form goes by this rule, and takes any name that can be seen, is only tested. | `names.stet` |
 | A file reads back as the session that was saved, if its id, title and names aren't blank. One that opens has a tolerance from 0.5 to 10 seconds. | `exports.stet` |
 | A session that's new to a browser opens with every observer, in order, and with exactly their taps. | `merging.stet` |
 | A record's taps are replaced only by a later copy of that record. With no past to go by, the other has to have the same name, and carry on from them. No tap is made up, and a name here gives way only to a later one. | `merging.stet` |
@@ -285,6 +286,9 @@ The rest is **only tested:**
 - **Who is compared first.** Compare passes over a record that has most of its taps in the very same
   milliseconds as the other's, or had before a shift, since a merge probably copied it. It can still
   be chosen by hand.
+- **A title or an observer's name** counts as empty if it has only spaces and characters that can't be
+  seen, such as zero-width spaces, direction marks and soft hyphens. No form takes one. Among other
+  characters, those are kept.
 - **A file that lacks any field** is refused as damaged, apart from the recording and its length. The
   page always writes the rest, even when they're empty.
 - **A session that can't be read** from the browser's storage is left as it is. Opening a file that
@@ -326,6 +330,8 @@ The rest is **only tested:**
   the session forgets how far. Its decisions then go by the times that they were made at.
 - If a tab that's still running an earlier page saves a session, its notes lose their pasts, and count
   as an earlier page's. The session also forgets its recording's size.
+- If an earlier page took a title or a name of only zero-width spaces, that session's files are refused
+  until it's mended under "Rename…".
 - Figures round to the nearest, so one disagreement in 200 pairs or more can show as 100%.
 - A file's damaged recording field may read as no recording.
 

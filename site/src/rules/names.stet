@@ -7,5 +7,9 @@ pub fn as_name(typed: Str) -> Text? {
   claim if result is some(name) { not name.is_blank() }
 
   trimmed = unicode.trim(typed)
-  if trimmed.is_empty() { none } else { trimmed }
+  if trimmed.chars.all(c => c.is_space() or unicode.is_default_ignorable(c)) {
+    none
+  } else {
+    trimmed
+  }
 }

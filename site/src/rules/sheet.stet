@@ -1,5 +1,4 @@
 // The words of the trainee's feedback sheet. The page and the text file both show just these.
-import unicode
 import ./agreed { AgreedRecord, agreed_record, review }
 import ./comparison { Comparison }
 import ./habits { balance, count_of, shortest_run }
@@ -103,10 +102,10 @@ fn runs_part(record: AgreedRecord) -> Part {
 }
 
 fn notes_with_words(notes: [Note]) -> List<Note> {
-  claim is_permutation(result, notes.filter(note => not unicode.trim(note.text).is_empty()))
+  claim is_permutation(result, notes.filter(note => not note.text.is_blank()))
   claim every i in 1..result.size { result[i - 1].span.from <= result[i].span.from }
 
-  notes.filter(note => not unicode.trim(note.text).is_empty()).sorted_by(note => note.span.from)
+  notes.filter(note => not note.text.is_blank()).sorted_by(note => note.span.from)
 }
 
 fn notes_part(notes: [Note]) -> Part {
