@@ -32,8 +32,8 @@ extension plays if the browser knows its format. If the browser reports an error
 as soon as it starts, the file is refused by name and the clock comes back. That needs no press of Play.
 There's no time limit, so a file that's slow to open isn't refused.
 
-A file that's damaged further on is refused when play gets there. If a tap has been made for it by
-then, it stays the session's recording.
+If the browser comes to damage further on and reports it, the file is refused then. If a tap has been
+made for it by that time, it stays the session's recording.
 
 These always hold:
 
@@ -246,8 +246,8 @@ The rest is **only tested:**
 - Refusing a damaged file, saving in the browser, Undo, and asking before an observer is removed.
 - That a saved sample which can't be read is left alone until it's reset.
 - Playing a clip, and a tap's time. `test/playback.mjs` plays a sound file in real time, and
-  `test/moments.mjs` checks that a moment plays nothing outside its clip. A video was only tried once,
-  outside the tests.
+  `test/moments.mjs` checks that a moment plays nothing outside its clip. Videos that play were only
+  tried outside the tests.
 - That a file either plays or is refused, and what the session then knows (`test/any_file.mjs`,
   `test/file_names.mjs` and `test/damaged.mjs`).
 - That a coding screen opens at 1×, that a file plays to its own end (`test/own_end.mjs` and

@@ -8,7 +8,7 @@ import ./player
 
 // `number` tells one opening of a file from the next. `first` has the first length that the browser
 // gave it. That may be a guess which grows as the file plays, so `longest` has the greatest so far.
-// If it's refused, the session gets `fallback` as its recording, and the clock was at `opened_at`.
+// `fallback` and `opened_at` are the recording and the time to go back to if it's refused.
 pub data OpenFile {
   number: Int,
   address: ObjectUrl,
@@ -38,7 +38,14 @@ pub fn open(session: Session, file: File) -> OpenFile {
   // A video's `file` attribute would pass over most types of file without a word. With an address,
   // the browser goes by what's in the file, and reports an error if it can't play that.
   address = URL.create_object_url(file)
-  added = OpenFile { number: @opened, address, first, fallback: session.recording, opened_at: player.position }
+  added = OpenFile {
+    number: @opened,
+    address,
+    first,
+    fallback: session.recording,
+    opened_at: player.position,
+  }
+
   @open_files[session.id] = copy added
   added
 }
@@ -70,5 +77,7 @@ pub fn take_back(session_id: Str) {
     if it.recording?.is_same_file(refused.first) == true { it.recording = refused.fallback }
   })
 
-  if refused.first.length is some(end) and end < refused.opened_at { player.seek(refused.opened_at) }
+  if refused.first.length is some(end) and end < refused.opened_at {
+    player.seek(refused.opened_at)
+  }
 }
