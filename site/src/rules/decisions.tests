@@ -1,7 +1,6 @@
 import ./comparison { compare }
-import ./exports { read_session, write_session }
-import ./helpers { record, session_of, settle_row }
-import ./merging { adopt, merge }
+import ./helpers { Device, record, send, session_of, settle_row }
+import ./merging { adopt }
 import ./places { Gap }
 import ./session { Past }
 import ./subjects { subjects }
@@ -50,9 +49,9 @@ test "a decision about one observer's tap doesn't pass to the other's at the sam
   expect choices(session) == [[], [], []]
 }
 
-fn send(from: Session, edit to: Session) -> ignorable News {
+fn news_of_sending(from: Session, edit to: Session) -> News {
   before = copy to.decisions
-  merge(edit to, read_session(write_session(from)) else panic("the file is damaged"))
+  send(from, edit to)
   news_since(before, to)
 }
 
@@ -70,7 +69,7 @@ test "two copies of a decision merge as the rules say, in both directions" {
   expected =
     ways_to_settle.filter(it => if changed.is_empty() { it == start } else { changed.has(it) })
   before = copy ann
-  news = send(bo, edit ann)
+  news = news_of_sending(bo, edit ann)
   send(before, edit bo)
   expect choices(ann)[1] == expected and choices(bo)[1] == expected
   expect news.clashing == if expected.size == 2 { 1 } else { 0 }
@@ -84,7 +83,7 @@ test "decisions reach observers who have other ids here, and come back with one 
   bo.add_observer("Cy", Past(Change("Cy")), record: record("OO."))
   before_settling = copy bo
   settle_row(edit bo, 2, :not_counted, second: 2)
-  expect send(bo, edit ann) == News { updated: 1 }
+  expect news_of_sending(bo, edit ann) == News { updated: 1 }
   expect [1, 2, 3].map(second => choices(ann, second: second)[2].size) == [0, 0, 1]
   expect ann.remove_observer(ann.named_observers()[3])
   send(before_settling, edit ann)
@@ -102,7 +101,7 @@ test "a record that's kept twice has its earlier decisions in both, and later on
   send(bo, edit ann)
   expect choices(ann, second: 2) == [[], [:label(:closed)], [:not_counted]]
   settle_row(edit ann, 1, :label(:open), second: 2)
-  expect send(earlier_file, edit ann) == News {} and send(bo, edit ann) == News {}
+  for file in [earlier_file, bo] { expect news_of_sending(file, edit ann) == News {} }
   expect choices(ann) == [[], [:label(:closed)], []]
   expect choices(ann, second: 2) == [[], [:label(:open)], [:not_counted]]
 }
@@ -116,8 +115,6 @@ test "a tap keeps its decision in a copy that came to the same taps another way"
   send(ann, edit bo)
   expect choices(bo)[2] == [:not_counted] and choices(adopt(bo))[2] == [:not_counted]
 }
-
-type Device = Int where 0 <= it <= 2
 
 type Step =
   | decide(Device, Choice, is_swapped: Bool)

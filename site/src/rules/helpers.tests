@@ -1,6 +1,8 @@
 import ./comparison { compare }
 import ./decisions { Choice, settle }
+import ./exports { read_session, write_session }
 import ./history { Change }
+import ./merging { merge }
 import ./places { shifted_gaps }
 import ./session { Session, no_past }
 import ./subjects { subjects }
@@ -62,4 +64,17 @@ pub fn shift(edit session: Session, position: Int, by: Int, device: Str = "here"
   change = Change("shift {observer.past.taps.seen.size} of {observer.id}, {device}")
   gaps = shifted_gaps(observer.gaps, by)
   session.set_record(observer.id, observer.record, change, gaps: gaps, shifted_by: by)
+}
+
+// The tests that pass files around have three devices.
+pub type Device = Int where 0 <= it <= 2
+
+// What another device reads from this session's file.
+pub fn through_a_file(session: Session) -> Session {
+  read_session(write_session(session)) else panic("the file is damaged")
+}
+
+// Saves one copy's file, and opens it in the other.
+pub fn send(from: Session, edit to: Session) -> ignorable List<Int> {
+  merge(edit to, through_a_file(from))
 }

@@ -95,52 +95,6 @@ test "two notes on one moment are both kept, and only once" {
   expect ours.recording == theirs.recording
 }
 
-fn merged_text(our_text: Str, their_text: Str) -> Text {
-  span = Span { from: 5, to: 6 }
-  var ours = session_of([]), theirs = session_of([])
-  ours.set_note(Note { span, text: our_text })
-  theirs.set_note(Note { span, text: their_text })
-  for _ in 0..2 { merge(edit ours, theirs) }
-  ours.note(span).text
-}
-
-test "a note isn't swallowed by another that happens to have its letters" {
-  expect merged_text("helpful", "unhelpful") == "helpful\nunhelpful"
-  expect merged_text("not advice", "advice") == "not advice\nadvice"
-  expect merged_text("No", "Nothing to add") == "No\nNothing to add"
-}
-
-test "a note that was carried on in one copy isn't repeated" {
-  expect merged_text("Advice.", "Advice. Too soon.") == "Advice. Too soon."
-  expect merged_text("Ask more.\nAdvice.\nToo soon.", "Advice.") == "Ask more.\nAdvice.\nToo soon."
-  expect merged_text("", "Advice.") == "Advice." and merged_text("Advice.", "") == "Advice."
-}
-
-table Line  | text: Str {
-  short     | "Ask"
-  longer    | "Ask less"
-  longest   | "Ask less often"
-  branch    | "Ask more"
-  lookalike | "Asking"
-  other     | "Très bien"
-}
-
-test "two notes give the lines of both, apart from those that only the other carries on" (
-  ours: [Line],
-  theirs: [Line],
-) {
-  (here, there) = (ours.map(line => line.text), theirs.map(line => line.text))
-  merged = merged_text(here.join("\n"), there.join("\n"))
-  for line in Line.all.map(it => it.text) {
-    is_left_out = [here, there].any(lines => {
-      not lines.has(line) and lines.any(it => it.starts_with("{line} "))
-    })
-
-    most = max(here.count(it => it == line), there.count(it => it == line))
-    expect merged.lines().count(it => it == line) == if is_left_out { 0 } else { most }
-  }
-}
-
 test "observers in a file that was edited by hand get ids of their own" {
   var edited = session_of([("Ann", "O"), ("Bo", "C")])
   edited.observers[1].id = 1

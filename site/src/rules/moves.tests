@@ -1,9 +1,8 @@
 import ./agreed { Item, review }
 import ./comparison { compare }
 import ./decisions { Choice }
-import ./exports { read_session, write_session }
-import ./helpers { record, session_of, settle_row, shift, tap }
-import ./merging { adopt, merge }
+import ./helpers { Device, record, send, session_of, settle_row, shift, tap }
+import ./merging { adopt }
 import ./session { Session }
 import ./taps { Record }
 
@@ -31,10 +30,6 @@ fn items(session: Session, position: Int = 1) -> List<Item> {
 
 fn choices(session: Session, position: Int = 1) -> List<List<Choice>> {
   items(session, position: position).map(item => item.choices)
-}
-
-fn send(from: Session, edit to: Session) -> ignorable List<Int> {
-  merge(edit to, read_session(write_session(from)) else panic("the file is damaged"))
 }
 
 fn swap_files(edit ann: Session, edit bo: Session) {
@@ -103,7 +98,6 @@ test "two copies that were emptied after different shifts aren't taken to be in 
   expect choices(third) == [[], [:not_counted]]
 }
 
-type Device = Int where 0 <= it <= 2
 type Pick = Int where 0 <= it <= 3
 
 type Step =

@@ -1,9 +1,7 @@
-import ./helpers { session_of }
+import ./helpers { Device, session_of }
 import ./merging { merge }
 
 const moment = Span { from: 5, to: 6 }
-
-type Device = Int where 0 <= it <= 2
 
 type Edit = add_a_line | reword(u8) | carry_on(u8) | delete_a_line(u8) | delete_it_all
 

@@ -1,6 +1,5 @@
 // Passes files among devices in any order, and checks each merge against the rules in README.md.
-import ./exports { read_session, write_session }
-import ./helpers { record, session_of, tap }
+import ./helpers { Device, record, session_of, tap, through_a_file }
 import ./history { Change }
 import ./merging { merge }
 import ./session { Past, Session }
@@ -13,7 +12,6 @@ data Devices {
   changes_made: Int = 0,
 }
 
-type Device = Int where 0 <= it <= 2
 type Pick = Int where 0 <= it <= 5
 
 fn devices(is_from_old_page: Bool) -> Devices {
@@ -36,9 +34,7 @@ fn Devices.rename(edit self, device: Device, position: Int, name: Str) {
   @copies[device].rename_observer(observer, name, Change("rename {@changes_made}"))
 }
 
-fn Devices.save(self, device: Device) -> Session {
-  read_session(write_session(@copies[device])) else panic("the file is damaged")
-}
+fn Devices.save(self, device: Device) -> Session { through_a_file(@copies[device]) }
 
 fn Devices.open(edit self, device: Device, file: Session) { merge(edit @copies[device], file) }
 
