@@ -78,3 +78,5 @@ pub fn through_a_file(session: Session) -> Session {
 pub fn send(from: Session, edit to: Session) -> ignorable List<Int> {
   merge(edit to, through_a_file(from))
 }
+
+pub const nothing_new = "Everything in that file was here already."

@@ -1,7 +1,7 @@
 import test_tabs { BrowserTab, css }
 import ./steps {
-  ann_and_bo, code_at, correct, device_with, fully_settled, new_session, progress, remarks,
-  rename_second, second_format_file, settle_at, sheet,
+  ann_and_bo, code_at, correct, device_with, download, fully_settled, new_session, progress,
+  remarks, rename_second, second_format_file, settle_at, sheet,
 }
 
 with test_tabs
@@ -13,9 +13,9 @@ fn is_draft(tab: BrowserTab) -> Bool { sheet(tab, "> :first-child")[0].contains(
 
 fn downloaded(tab: BrowserTab) -> Text {
   tab.click("Feedback")
-  tab.click("Download as text")
+  text = download(tab, "Download as text")
   tab.click("Compare")
-  tab.downloads().last()?.text() else panic("nothing was saved")
+  text
 }
 
 test "with nothing settled, the sheet is a draft with just the pairs that agree" {

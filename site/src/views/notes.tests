@@ -1,6 +1,10 @@
 // Notes travel between Ann's device and Bo's. Each helper starts and ends on Compare.
 import test_tabs { BrowserTab, css }
-import ./steps { ann_and_bo, device_with, progress, receive, save, second_format_file, settle_at }
+import ../rules/helpers { nothing_new }
+import ./steps {
+  ann_and_bo, device_with, download, progress, receive_and_compare, save, second_format_file,
+  settle_at,
+}
 
 with test_tabs
 
@@ -14,26 +18,10 @@ fn write(tab: BrowserTab, text: Str) {
   tab.click("Close")
 }
 
-fn file_from(tab: BrowserTab) -> List<u8> {
-  tab.click("Code")
-  file = save(tab)
-  tab.click("Compare")
-  file
-}
-
-// Gives the message.
-fn open(tab: BrowserTab, file: [u8]) -> ignorable Text {
-  tab.click("Code")
-  message = receive(tab, file)
-  tab.click("Compare")
-  message
-}
-
 // The lines of the note on the sheet, which its text download has to have too.
 fn noted(tab: BrowserTab) -> List<Text> {
   tab.click("Feedback")
-  tab.click("Download as text")
-  text = tab.downloads().last()?.text() else panic("nothing was saved")
+  text = download(tab, "Download as text")
   section = (text.cut_text("Notes for you\n").1 else "").cut_text("\n\nYour remarks").0
   shown = tab.texts(css(".topic-notes p, .topic-notes li")).join(" ")
   expect shown.words().list() == section.replace("- 0:50", "0:50").words().list()
@@ -50,14 +38,14 @@ test "two notes on one moment have each line once, however often files are swapp
   write(ann, hers)
   write(bo, his)
   for _ in 0..each(1, 4) {
-    (from_ann, from_bo) = (file_from(ann), file_from(bo))
-    open(ann, from_bo)
-    open(bo, from_ann)
+    (from_ann, from_bo) = (save(ann), save(bo))
+    receive_and_compare(ann, from_bo)
+    receive_and_compare(bo, from_ann)
     expect noted(ann) == [hers, his] and noted(bo) == [his, hers]
   }
 
   write(ann, hers)
-  open(bo, file_from(ann))
+  receive_and_compare(bo, save(ann))
   expect noted(bo) == [hers]
 }
 
@@ -71,7 +59,7 @@ test "the files that an earlier page swapped leave each line once too" {
   ann = device_with("desk", earlier_file(hers))
   ann.click("Compare")
   for text in [his, "{his}\n{hers}", "{hers}\n{his}", his] {
-    open(ann, earlier_file(text))
+    receive_and_compare(ann, earlier_file(text))
     expect noted(ann) == [hers, his]
   }
 }
@@ -80,7 +68,7 @@ test "a line that was carried on takes the place of the shorter one" {
   set_time_limit(120s)
   (ann, bo) = (ann_and_bo(), ann_and_bo("laptop"))
   write(ann, "Good reflection.\nSlow down.")
-  open(bo, file_from(ann))
+  receive_and_compare(bo, save(ann))
   write(bo, "Good reflection. She opened up.\nSlow down.")
   var expected: List<Text> = ["Good reflection. She opened up.", "Slow down."]
   if each(false, true) {
@@ -88,36 +76,36 @@ test "a line that was carried on takes the place of the shorter one" {
     expected.push("Ask less.")
   }
 
-  open(ann, file_from(bo))
+  receive_and_compare(ann, save(bo))
   expect noted(ann) == expected
 }
 
 const no_notes = "There are no notes."
-const nothing_new = "Everything in that file was here already."
 
 test "a deleted note stays deleted, and goes from the other device too" {
   set_time_limit(120s)
   (ann, bo) = (ann_and_bo(), ann_and_bo("laptop"))
   write(ann, "This was careless.")
-  first = file_from(ann)
-  open(bo, first)
+  first = save(ann)
+  receive_and_compare(bo, first)
   settle_at(bo, "0:20", "Closed question")
   watch(bo)
   bo.click("Talked over")
   bo.click("Close")
-  second = file_from(bo)
+  second = save(bo)
 
   write(ann, "")
   ann.reload()
-  expect open(ann, second) == "1 decision was updated." and noted(ann) == [no_notes]
+  expect receive_and_compare(ann, second) == "1 decision was updated." and noted(ann) == [no_notes]
   expect progress(ann) == "1 of 4 disagreements settled."
   expect ann.texts(css(".talked-over button")) == ["0:50"]
 
-  third = file_from(ann)
+  third = save(ann)
   expect second.contains("careless") and not third.contains("careless")
-  expect open(bo, third) == "1 note was updated."
+  expect receive_and_compare(bo, third) == "1 note was updated."
   for tab in [ann, bo] {
-    expect open(tab, first) == nothing_new and open(tab, second) == nothing_new
+    expect receive_and_compare(tab, first) == nothing_new
+      and receive_and_compare(tab, second) == nothing_new
     expect noted(tab) == [no_notes]
   }
 }
@@ -126,17 +114,17 @@ test "a mended note has just its new wording, but a deleted one gives way to a c
   set_time_limit(120s)
   (ann, bo) = (ann_and_bo(), ann_and_bo("laptop"))
   write(ann, "Good refelction.")
-  open(bo, file_from(ann))
+  receive_and_compare(bo, save(ann))
   write(ann, "Good reflection.")
-  expect open(ann, file_from(bo)) == nothing_new and noted(ann) == ["Good reflection."]
+  expect receive_and_compare(ann, save(bo)) == nothing_new and noted(ann) == ["Good reflection."]
   write(ann, "")
   write(bo, "Good refelction.\nSlow down.")
-  open(ann, file_from(bo))
+  receive_and_compare(ann, save(bo))
   expect noted(ann) == ["Good refelction.", "Slow down."]
 
   // Her note is now his, so it follows his next change, though he has had no file from her.
   write(bo, "Slow down.")
-  open(ann, file_from(bo))
+  receive_and_compare(ann, save(bo))
   expect noted(ann) == ["Slow down."]
 }
 
@@ -145,9 +133,9 @@ test "changes travel to a note that both devices had from an earlier page" {
   (ann, bo) = (device_with("desk", earlier_file(hers)), device_with("laptop", earlier_file(hers)))
   for tab in [ann, bo] { tab.click("Compare") }
   write(ann, his)
-  open(ann, file_from(bo))
-  open(bo, file_from(ann))
+  receive_and_compare(ann, save(bo))
+  receive_and_compare(bo, save(ann))
   expect noted(ann) == [his] and noted(bo) == [his]
-  open(ann, earlier_file("Slow down."))
+  receive_and_compare(ann, earlier_file("Slow down."))
   expect noted(ann) == [his, "Slow down."]
 }

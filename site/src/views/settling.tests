@@ -1,7 +1,8 @@
 import test_tabs { BrowserTab, css, open_tab }
+import ../rules/helpers { nothing_new }
 import ./steps {
-  ann_and_bo, code_at, correct, device_with, fully_settled, progress, receive, remarks, save,
-  second_format_file, settle_at, settle_fully, sheet,
+  ann_and_bo, code_at, correct, device_with, download, fully_settled, progress, receive,
+  receive_and_compare, remarks, save, second_format_file, settle_at, settle_fully, sheet,
 }
 
 with test_tabs
@@ -9,16 +10,15 @@ with test_tabs
 fn decisions(tab: BrowserTab) -> List<Text> { tab.texts(css(".highlights .decision")) }
 
 // Everything on Compare that's worked out from the taps, and the CSV.
-fn figures(tab: BrowserTab) -> List<Text> {
-  tab.click("Download as CSV")
+fn worked_out_from_taps(tab: BrowserTab) -> List<Text> {
   tab.texts(css(".counts dd, .kappa, .matrix, .weighing, .runs, .ledger"))
-    + [tab.downloads().last()?.text() else panic("nothing was saved")]
+    + [download(tab, "Download as CSV")]
 }
 
 test "decisions are shown and saved, and change none of the figures" {
   set_time_limit(120s)
   tab = ann_and_bo()
-  before = figures(tab)
+  before = worked_out_from_taps(tab)
   expect before[..4] == ["3", "2", "1", "1"] and tab.texts(css(".kappa b")) == ["κ 0.47"]
   expect progress(tab) == "0 of 4 disagreements settled."
   settle_at(tab, "0:20", "Closed question")
@@ -28,7 +28,7 @@ test "decisions are shown and saved, and change none of the figures" {
   settle_at(tab, "1:00", "Advice")
   settle_at(tab, "1:00", "Take back")
   tab.reload()
-  expect progress(tab) == "3 of 4 disagreements settled." and figures(tab) == before
+  expect progress(tab) == "3 of 4 disagreements settled." and worked_out_from_taps(tab) == before
 
   // These are at 0:50, 0:30, 1:00 and 0:20.
   expect decisions(tab) == [
@@ -104,33 +104,18 @@ test "two tabs settle one session, and a moment that's left open settles only th
   expect progress(other).starts_with("1 of 4 disagreements settled. 1 decision is set aside")
 }
 
-fn send(tab: BrowserTab) -> List<u8> {
-  tab.click("Session menu")
-  save(tab)
-}
-
-// Opens a file, gives the message, and goes back to Compare.
-fn open(tab: BrowserTab, file: [u8]) -> Text {
-  tab.click("Code")
-  message = receive(tab, file)
-  tab.click("Compare")
-  message
-}
-
-const nothing_new = "Everything in that file was here already."
-
 test "a decision that was changed or taken back in one copy stands" {
   set_time_limit(120s)
   ann = fully_settled()
-  first = send(ann)
+  first = save(ann)
   bo = open_tab("/", browser: "laptop")
   expect receive(bo, first) == "Opened “Week 1”. 4 decisions were updated."
   expect sheet(bo, "") == sheet(ann, "")
   settle_at(bo, "0:50", "Advice")
   settle_at(bo, "1:00", "Take back")
-  second = send(bo)
+  second = save(bo)
   settle_at(ann, "0:20", "Open question")
-  expect open(ann, second) == "2 decisions were updated."
+  expect receive_and_compare(ann, second) == "2 decisions were updated."
   expected: List<Text> = [
     "Settled: Advice",
     "Settled: Don’t count it",
@@ -138,7 +123,8 @@ test "a decision that was changed or taken back in one copy stands" {
     "Settled: Open question",
   ]
   expect decisions(ann) == expected
-  expect open(ann, first) == nothing_new and open(ann, second) == nothing_new
+  expect receive_and_compare(ann, first) == nothing_new
+    and receive_and_compare(ann, second) == nothing_new
   expect decisions(ann) == expected
 }
 
@@ -150,8 +136,8 @@ test "decisions that clash are both shown, until a new one replaces them everywh
     settle_at(tab, "0:20", "Closed question")
   }
 
-  file = send(bo)
-  expect open(ann, file) == "1 decision clashes, and needs settling again."
+  file = save(bo)
+  expect receive_and_compare(ann, file) == "1 decision clashes, and needs settling again."
   expect remarks(ann)
     == "0:10 Open question, 0:20 Closed question, 0:40 Closed question, 1:10 Reflection"
   expect progress(ann) == "1 of 4 disagreements settled."
@@ -160,8 +146,10 @@ test "decisions that clash are both shown, until a new one replaces them everywh
   expect decisions(ann)[0] == both and ann.texts(css("dialog .decision")) == [both]
   ann.click("Reflection")
   ann.click("Close")
-  expect open(ann, file) == nothing_new and decisions(ann)[0] == "Settled: Reflection"
-  expect open(bo, send(ann)) == "1 decision was updated." and decisions(bo) == decisions(ann)
+  expect receive_and_compare(ann, file) == nothing_new
+    and decisions(ann)[0] == "Settled: Reflection"
+  expect receive_and_compare(bo, save(ann)) == "1 decision was updated."
+    and decisions(bo) == decisions(ann)
 }
 
 test "a file from before decisions were kept opens whole, and removes none" {
@@ -173,7 +161,8 @@ test "a file from before decisions were kept opens whole, and removes none" {
   expect sheet(tab, ".topic-notes li") == ["0:30 Hard to hear. Speak up."]
   expect progress(tab) == "0 of 4 disagreements settled."
   settle_fully(tab)
-  expect open(tab, file) == nothing_new and progress(tab) == "4 of 4 disagreements settled."
+  expect receive_and_compare(tab, file) == nothing_new
+    and progress(tab) == "4 of 4 disagreements settled."
   expect sheet(tab, ".topic-notes li") == ["0:30 Hard to hear. Speak up."]
 }
 
@@ -186,16 +175,16 @@ test "deleting one of two taps that are alike leaves the other with its own deci
   ann.click("Watch together")
   for button in ["Next", "Advice", "Next", "Open question", "Close"] { ann.click(button) }
   expect remarks(ann).contains("0:30 Advice, 0:30 Open question")
-  bo = device_with("laptop", send(ann))
+  bo = device_with("laptop", save(ann))
   ann.click("Code")
   ann.click("Code as Ann")
 
   // The latest is listed first, so this is the earlier of the two.
   ann.click(css(`tr:has([aria-label$="0:30.0"]) + tr [aria-label="Delete the tap at 0:30.0"]`))
-  _ = open(bo, send(ann))
+  receive_and_compare(bo, save(ann))
   expect remarks(bo).contains("0:10 Open question, 0:30 Open question, 0:40")
   expect progress(bo).starts_with("1 of 4 disagreements settled. 1 decision is set aside")
   ann.click("Undo")
-  _ = open(bo, send(ann))
+  receive_and_compare(bo, save(ann))
   expect remarks(bo).contains("0:30 Advice, 0:30 Open question")
 }

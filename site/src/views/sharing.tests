@@ -1,26 +1,27 @@
 import test_tabs { BrowserTab, css, open_tab }
+import ../rules/helpers { nothing_new }
 import ./steps {
-  code_at, compare_sample, correct, device_with, new_session, open_file, receive, rename_second,
-  save,
+  code_at, compare_sample, correct, counts_and_kappa, device_with, new_session, open_file, receive,
+  rename_second, save,
 }
 
 with test_tabs
 
-fn code_and_save(tab: BrowserTab, name: Str, keys: [Str]) -> List<u8> {
+fn code_by_keys(tab: BrowserTab, name: Str, keys: [Str]) {
   tab.click("Code as {name}")
   for key in keys { tab.press(key) }
   tab.click("Code")
-  tab.click("Save a session file")
-  tab.downloads()[0].body
 }
 
 test "a session goes to another device, and comes back with the second observer's taps" {
   ann = new_session("Week 1")
-  sent = code_and_save(ann, "Ann", ["right", "o", "right", "r"])
+  code_by_keys(ann, "Ann", ["right", "o", "right", "r"])
+  sent = save(ann)
   expect ann.downloads()[0].name == "Week 1.json"
   bo = open_tab("/", browser: "laptop")
   open_file(bo, sent)
-  returned = code_and_save(bo, "Bo", ["right", "o", "right", "a", "right", "c"])
+  code_by_keys(bo, "Bo", ["right", "o", "right", "a", "right", "c"])
+  returned = save(bo)
   open_file(ann, returned)
   expect ann.has_text(css(".toast"), "Added 3 taps for Bo.")
   open_file(ann, returned)
@@ -33,12 +34,14 @@ test "two observers with one name both arrive on another device, and their taps 
   here = new_session("Week 1")
   here.type("Another observer’s name", "Ann")
   here.click("Add")
-  sent = code_and_save(here, "Ann", ["right", "o", "right", "c", "right", "r"])
+  code_by_keys(here, "Ann", ["right", "o", "right", "c", "right", "r"])
+  sent = save(here)
   there = open_tab("/", browser: "laptop")
   open_file(there, sent)
   expect there.texts(css("li b, li small"))
     == ["Ann", "3 taps", "Bo", "Not started", "Ann (2)", "Not started"]
-  open_file(here, code_and_save(there, "Ann (2)", ["right", "a"]))
+  code_by_keys(there, "Ann (2)", ["right", "a"])
+  open_file(here, save(there))
   expect here.has_text(css(".toast"), "Added 1 tap for Ann (2).")
   expect here.texts(css("li b, li small"))
     == ["Ann", "3 taps", "Bo", "Not started", "Ann (2)", "1 tap"]
@@ -46,7 +49,8 @@ test "two observers with one name both arrive on another device, and their taps 
 
 test "an observer whose record is kept twice is compared with their partner, and not their copy" {
   ann = new_session("Week 1")
-  sent = code_and_save(ann, "Ann", ["right", "o", "right", "r"])
+  code_by_keys(ann, "Ann", ["right", "o", "right", "r"])
+  sent = save(ann)
   ann.click("Code as Ann")
   ann.click("Advice at 0:10.0")
   ann.click("Code")
@@ -55,7 +59,8 @@ test "an observer whose record is kept twice is compared with their partner, and
   correct(cy, "Ann", ["Closed question at 0:10.0"])
   cy.type("Another observer’s name", "Cy")
   cy.click("Add")
-  open_file(ann, code_and_save(cy, "Cy", ["right", "right", "c", "right", "c"]))
+  code_by_keys(cy, "Cy", ["right", "right", "c", "right", "c"])
+  open_file(ann, save(cy))
   expect ann.texts(css("li b")) == ["Ann", "Bo", "Ann (2)", "Cy"]
   ann.click("Compare")
   expect ann.texts(css(".names b")) == ["Ann", "Cy"]
@@ -64,7 +69,8 @@ test "an observer whose record is kept twice is compared with their partner, and
 test "a file replaces a saved session that can't be read only after a yes" {
   tab = new_session("Week 1")
   key = "sessions/{tab.address().cut('=').1 else ""}"
-  file = code_and_save(tab, "Ann", ["right", "o"])
+  code_by_keys(tab, "Ann", ["right", "o"])
+  file = save(tab)
   tab.store_file(key, "from a later version".bytes)
   tab.reload()
   expect tab.is_visible("That session couldn’t be read")
@@ -101,12 +107,12 @@ fn records(tab: BrowserTab) -> List<Text> {
   })
 }
 
-// Kappa, and how many taps have the same label, different labels, or are only one observer's.
-fn figures(tab: BrowserTab) -> Text {
+// Visits Compare for its counts and kappa.
+fn compared(tab: BrowserTab) -> Text {
   tab.click("Compare")
-  found = tab.texts(css(".kappa > :first-child")) + tab.texts(css(".counts dd"))
+  found = counts_and_kappa(tab)
   tab.click("Code")
-  found.join(" ")
+  found
 }
 
 // Gives Ann's device and Bo's, the file that she sent, and the one that he sends back.
@@ -120,17 +126,15 @@ fn coded_apart() -> (BrowserTab, BrowserTab, List<u8>, List<u8>) {
   (ann, bo, sent, first)
 }
 
-const nothing_new = "Everything in that file was here already."
-
 test "a relabeled tap replaces the old one" {
   set_time_limit(120s)
   (ann, bo, _, first) = coded_apart()
-  expect receive(ann, first) == "Added 3 taps for Bo." and figures(ann) == "κ 0.57 2 1 0 0"
+  expect receive(ann, first) == "Added 3 taps for Bo." and compared(ann) == "2 1 0 0 κ 0.57"
   correct(bo, "Bo", ["Reflection at 0:11.0"])
   second = save(bo)
   expect receive(ann, second) == "Updated Bo’s taps."
   expect receive(ann, first) == nothing_new and receive(ann, second) == nothing_new
-  expect records(ann) == ["Ann:ORC", "Bo:ORC"] and figures(ann) == "κ 1.00 3 0 0 0"
+  expect records(ann) == ["Ann:ORC", "Bo:ORC"] and compared(ann) == "3 0 0 0 κ 1.00"
 }
 
 test "a deleted last tap goes, and an older file doesn't bring it back" {
@@ -139,7 +143,7 @@ test "a deleted last tap goes, and an older file doesn't bring it back" {
   _ = receive(ann, first)
   correct(bo, "Bo", ["Delete the tap at 0:16.0"])
   expect receive(ann, save(bo)) == "Updated Bo’s taps."
-  expect figures(ann) == "κ 0.33 1 1 1 0"
+  expect compared(ann) == "1 1 1 0 κ 0.33"
   ann.reload()
   expect receive(ann, first) == nothing_new and records(ann) == ["Ann:ORC", "Bo:OA"]
 }
@@ -190,7 +194,6 @@ test "Undo and Redo travel, and a change that was undone is still a change" {
   bo.click("Reflection at 0:11.0")
   for (button, letters) in [("Undo", "OAC"), ("Redo", "ORC"), ("Undo", "OAC")] {
     bo.click(button)
-    bo.click("Session menu")
     _ = receive(ann, save(bo))
     expect records(ann) == ["Ann:ORC", "Bo:{letters}"]
   }
@@ -245,7 +248,7 @@ test "an old file or saved session opens whole, and corrections travel from then
   correct(bo, "Bo", ["Reflection at 0:11.0"])
   ann.reload()
   expect receive(ann, save(bo)) == "Updated Bo’s taps."
-  expect records(ann) == ["Ann:ORC", "Bo:ORC"] and figures(ann) == "κ 1.00 3 0 0 0"
+  expect records(ann) == ["Ann:ORC", "Bo:ORC"] and compared(ann) == "3 0 0 0 κ 1.00"
   ann.click("Compare")
   expect ann.texts(css(".written")) == ["Ask Sam."]
 }

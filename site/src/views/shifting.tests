@@ -1,6 +1,8 @@
 import test_tabs { BrowserTab, css, open_tab }
+import ../rules/helpers { nothing_new }
 import ./steps {
-  device_with, progress, receive, remarks, save, second_format_file, settle_at, settle_fully, sheet,
+  counts_and_kappa, device_with, download, progress, receive, remarks, save, second_format_file,
+  settle_at, settle_fully, sheet,
 }
 
 with test_tabs
@@ -37,12 +39,7 @@ fn shift(tab: BrowserTab, name: Str, seconds: Str, direction: Str) {
   tab.click("Compare")
 }
 
-fn figures(tab: BrowserTab) -> Text { tab.texts(css(".counts dd, .kappa b")).join(" ") }
-
-fn csv(tab: BrowserTab) -> Text {
-  tab.click("Download as CSV")
-  tab.downloads().last()?.text() else panic("nothing was saved")
-}
+fn csv(tab: BrowserTab) -> Text { download(tab, "Download as CSV") }
 
 test "shifting either observer lines the two up, and is saved" {
   set_time_limit(120s)
@@ -52,10 +49,10 @@ test "shifting either observer lines the two up, and is saved" {
   )
   tab = early_start()
   tab.click("Compare")
-  expect figures(tab).starts_with("0 0 6 6")
+  expect counts_and_kappa(tab).starts_with("0 0 6 6")
   shift(tab, name, "4", direction)
   for _ in 0..2 {
-    expect figures(tab) == "3 2 1 1 κ 0.47" and csv(tab).lines()[1].starts_with(first_pair)
+    expect counts_and_kappa(tab) == "3 2 1 1 κ 0.47" and csv(tab).lines()[1].starts_with(first_pair)
     tab.reload()
   }
 }
@@ -218,8 +215,6 @@ test "decisions follow each shift, Undo and Redo, even while another tab is maki
   expect progress(other).starts_with("2 of 12 disagreements settled. 2 decisions are set aside")
 }
 
-const nothing_new = "Everything in that file was here already."
-
 test "a shift travels in the session file, and opening either file again changes nothing" {
   set_time_limit(120s)
   ann = early_start()
@@ -232,7 +227,7 @@ test "a shift travels in the session file, and opening either file again changes
   expect receive(ann, first) == nothing_new and receive(ann, second) == nothing_new
   expect ann.texts(css(".panel li b")) == ["Ann", "Bo"]
   ann.click("Compare")
-  expect figures(ann) == "3 2 1 1 κ 0.47"
+  expect counts_and_kappa(ann) == "3 2 1 1 κ 0.47"
 }
 
 // This is what the page wrote before it could shift a record, once all four were settled.

@@ -62,9 +62,17 @@ pub fn rename_second(tab: BrowserTab, name: Str) {
   tab.click("Save")
 }
 
+// Saves a session file, from any of a session's screens. Only the first has a button for that.
 pub fn save(tab: BrowserTab) -> List<u8> {
+  if not tab.is_visible("Save a session file") { tab.click("Session menu") }
   tab.click("Save a session file")
   tab.downloads().last()?.body else panic("nothing was saved")
+}
+
+// Presses a button that downloads some text, and gives it.
+pub fn download(tab: BrowserTab, button: Str) -> Text {
+  tab.click(button)
+  tab.downloads().last()?.text() else panic("nothing was saved")
 }
 
 // Opens a file, and gives the message.
@@ -118,6 +126,20 @@ pub fn ann_and_bo(browser: Str = "desk") -> BrowserTab {
   tab = device_with(browser, second_format_file())
   tab.click("Compare")
   tab
+}
+
+// Opens a file, and gives the message.
+pub fn receive_and_compare(tab: BrowserTab, file: [u8]) -> ignorable Text {
+  tab.click("Code")
+  message = receive(tab, file)
+  tab.click("Compare")
+  message
+}
+
+// How many pairs have the same label and different labels, how many taps are only the first
+// observer's and only the second's, and kappa.
+pub fn counts_and_kappa(tab: BrowserTab) -> Text {
+  tab.texts(css(".counts dd, .kappa b")).join(" ")
 }
 
 pub fn settle_at(tab: BrowserTab, time: Str, button: Str) {
