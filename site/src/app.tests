@@ -1,7 +1,20 @@
 import test_tabs { css, open_tab }
-import ./views/steps { new_session }
+import ./views/steps { new_session, progress, sheet }
 
 with test_tabs
+
+test "the example in README.md gives just what the page shows" {
+  set_time_limit(120s)
+  tab = open_tab("/")
+  tab.click("See the sample compared")
+  expect tab.texts(css(".counts div"))
+    == ["Same label 14", "Different labels 3", "Only Dana tapped 2", "Only Marcus tapped 2"]
+  expect tab.texts(css(".kappa > *")) == ["κ 0.75", "substantial"]
+  expect progress(tab) == "0 of 7 disagreements settled."
+  for button in ["Watch together", "Reflection", "Close"] { tab.click(button) }
+  expect progress(tab) == "1 of 7 disagreements settled."
+  expect sheet(tab, ".draft").size == 1
+}
 
 test "every screen fits a small phone, even with long names" {
   set_time_limit(120s)

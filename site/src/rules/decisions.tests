@@ -1,9 +1,10 @@
 import ./comparison { compare }
-import ./helpers { Device, record, send, session_of, settle_row }
+import ./helpers { Device, record, send, session_of, settle_row, tap }
 import ./merging { adopt }
 import ./places { Gap }
 import ./session { Past }
 import ./subjects { subjects }
+import ./taps { Record }
 
 fn ann_and_bo() -> Session { session_of([("Ann", "OCR"), ("Bo", "OO.")]).with_pasts() }
 
@@ -114,6 +115,19 @@ test "a tap keeps its decision in a copy that came to the same taps another way"
   settle_row(edit ann, 2, :not_counted)
   send(ann, edit bo)
   expect choices(bo)[2] == [:not_counted] and choices(adopt(bo))[2] == [:not_counted]
+}
+
+test "if two copies each delete a different one of two like taps, the second's decision survives" {
+  var ann = session_of([("Ann", ""), ("Bo", "")]).with_pasts()
+  ann.set_record(1, Record.of([tap(10, :open), tap(10, :open)]), Change("coded"))
+  settle_row(edit ann, 0, :label(:open))
+  settle_row(edit ann, 1, :not_counted)
+  var bo = copy ann
+  ann.set_record(1, record("O"), Change("first deleted"), gaps: [Gap { at: 10_000, place: 0 }])
+  bo.set_record(1, record("O"), Change("second deleted"))
+  expect choices(bo) == [[:label(:open)]]
+  send(ann, edit bo)
+  expect choices(bo) == [[:not_counted]]
 }
 
 type Step =

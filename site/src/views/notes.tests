@@ -2,14 +2,20 @@
 import test_tabs { BrowserTab, css }
 import ../rules/helpers { nothing_new }
 import ./steps {
-  ann_and_bo, device_with, download, progress, receive_and_compare, save, second_format_file,
-  settle_at,
+  ann_and_bo, code_at, correct, device_with, download, progress, receive_and_compare, save,
+  second_format_file, settle_at,
 }
 
 with test_tabs
 
 fn watch(tab: BrowserTab) {
   tab.click(css(".highlights li:has(.decision) button", text: "0:50"))
+}
+
+fn toggle_talked_over(tab: BrowserTab) {
+  watch(tab)
+  tab.click("Talked over")
+  tab.click("Close")
 }
 
 fn write(tab: BrowserTab, text: Str) {
@@ -89,9 +95,7 @@ test "a deleted note stays deleted, and goes from the other device too" {
   first = save(ann)
   receive_and_compare(bo, first)
   settle_at(bo, "0:20", "Closed question")
-  watch(bo)
-  bo.click("Talked over")
-  bo.click("Close")
+  toggle_talked_over(bo)
   second = save(bo)
 
   write(ann, "")
@@ -138,4 +142,48 @@ test "changes travel to a note that both devices had from an earlier page" {
   expect noted(ann) == [his] and noted(bo) == [his]
   receive_and_compare(ann, earlier_file("Slow down."))
   expect noted(ann) == [his, "Slow down."]
+}
+
+test "a file that marks a moment as talked over brings the mark back after it's taken off" {
+  set_time_limit(120s)
+  (ann, bo) = (ann_and_bo(), ann_and_bo("laptop"))
+  toggle_talked_over(bo)
+  file = save(bo)
+  for _ in 0..2 {
+    expect ann.texts(css(".talked-over button")) == []
+    expect receive_and_compare(ann, file) == "Merged the file, which had no new taps."
+    expect ann.texts(css(".talked-over button")) == ["0:50"]
+    toggle_talked_over(ann)
+  }
+}
+
+test "a line that's mended after it was joined with another's is there in both wordings" {
+  set_time_limit(120s)
+  (ann, bo) = (ann_and_bo(), ann_and_bo("laptop"))
+  write(ann, "Good.")
+  write(bo, "Warm.")
+  receive_and_compare(ann, save(bo))
+  write(bo, "Very warm.")
+  expect receive_and_compare(ann, save(bo)) == "1 note was updated."
+  expect noted(ann) == ["Good.", "Warm.", "Very warm."]
+}
+
+test "one message tells of a file's taps, names, decisions and notes, and the title here stays" {
+  set_time_limit(120s)
+  (ann, bo) = (ann_and_bo(), ann_and_bo("laptop"))
+  settle_at(ann, "0:50", "Reflection")
+  settle_at(bo, "0:50", "Advice")
+  settle_at(bo, "0:20", "Closed question")
+  write(bo, his)
+  bo.click("Code")
+  code_at(bo, "Bo", [(80, "Reflection")])
+  correct(bo, "Ann", ["Closed question at 0:10.0"])
+  for button in ["Session menu", "Rename…"] { bo.click(button) }
+  bo.type("Title", "Week one")
+  bo.type("Observer 2", "Bo Lind")
+  bo.click("Save")
+  expect receive_and_compare(ann, save(bo))
+    == "Added 1 tap for Bo Lind. Updated Ann’s taps. Bo is now called Bo Lind. "
+      + "1 decision was updated. 1 decision clashes, and needs settling again. 1 note was updated."
+  expect ann.texts(css("h1")) == ["Week 1"]
 }

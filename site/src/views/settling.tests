@@ -188,3 +188,16 @@ test "deleting one of two taps that are alike leaves the other with its own deci
   receive_and_compare(bo, save(ann))
   expect remarks(bo).contains("0:30 Advice, 0:30 Open question")
 }
+
+test "a file brings decisions but not its tolerance, so some may be set aside" {
+  set_time_limit(120s)
+  (ann, bo) = (ann_and_bo(), ann_and_bo(browser: "laptop"))
+  ann.type("Time tolerance", "1500")
+  for time in ["0:20", "0:30", "0:50", "0:52", "1:00"] { settle_at(ann, time, "Advice") }
+  expect progress(ann) == "5 of 5 disagreements settled."
+  expect receive_and_compare(bo, save(ann)) == "5 decisions were updated."
+  expect bo.texts(css(".tolerance b")) == ["3.0 s"]
+  expect progress(bo)
+    == "3 of 4 disagreements settled. "
+      + "2 decisions are set aside, since the taps or their matching have changed."
+}

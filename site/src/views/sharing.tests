@@ -2,7 +2,7 @@ import test_tabs { BrowserTab, css, open_tab }
 import ../rules/helpers { nothing_new }
 import ./steps {
   code_at, compare_sample, correct, counts_and_kappa, device_with, new_session, open_file, receive,
-  rename_second, save,
+  rename_second, save, second_format_file,
 }
 
 with test_tabs
@@ -146,6 +146,16 @@ test "a deleted last tap goes, and an older file doesn't bring it back" {
   expect compared(ann) == "1 1 1 0 κ 0.33"
   ann.reload()
   expect receive(ann, first) == nothing_new and records(ann) == ["Ann:ORC", "Bo:OA"]
+}
+
+test "a file that was saved here doesn't bring back taps that were deleted since" {
+  set_time_limit(120s)
+  ann = device_with("desk", second_format_file())
+  file = save(ann)
+  correct(ann, "Bo", ["Delete the tap at 0:52.0", "Delete the tap at 1:00.0"])
+  expect receive(ann, file) == nothing_new and records(ann) == ["Ann:OCRCRR", "Bo:OOCR"]
+  for button in ["Remove Bo", "Remove"] { ann.click(button) }
+  expect receive(ann, file) == "Added 6 taps for Bo."
 }
 
 test "a correction and a new name that were made here meanwhile both stand" {

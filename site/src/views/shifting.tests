@@ -1,8 +1,8 @@
 import test_tabs { BrowserTab, css, open_tab }
 import ../rules/helpers { nothing_new }
 import ./steps {
-  counts_and_kappa, device_with, download, progress, receive, remarks, save, second_format_file,
-  settle_at, settle_fully, sheet,
+  counts_and_kappa, device_with, download, progress, receive, receive_and_compare, remarks, save,
+  second_format_file, settle_at, settle_fully, sheet,
 }
 
 with test_tabs
@@ -228,6 +228,18 @@ test "a shift travels in the session file, and opening either file again changes
   expect ann.texts(css(".panel li b")) == ["Ann", "Bo"]
   ann.click("Compare")
   expect counts_and_kappa(ann) == "3 2 1 1 κ 0.47"
+}
+
+test "removing one of two kept records takes its own decisions out of use" {
+  set_time_limit(120s)
+  ann = lined_up_and_settled()
+  bo = device_with("laptop", second_format_file(late_by: 4))
+  shift(bo, "Bo", "4.1", "Earlier")
+  expect receive_and_compare(ann, save(bo))
+    == "Bo’s record was changed in both places, so it’s kept twice, as “Bo” and “Bo (2)”."
+  expect progress(ann) == all_settled
+  for button in ["Code", "Remove Bo", "Remove", "Compare"] { ann.click(button) }
+  expect progress(ann) == "0 of 4 disagreements settled."
 }
 
 // This is what the page wrote before it could shift a record, once all four were settled.

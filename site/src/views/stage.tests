@@ -104,6 +104,35 @@ test "going back to the clock forgets the recording and its length" {
   expect tab.texts(role(:timer)) == ["5:00"] and tab.has_text(css(".stopwatch"), "Choose or drop")
 }
 
+test "the clock stops at the length of the session's recording" {
+  tab = new_session("Week 1")
+  tab.click("Code as Ann")
+  drop_recording(tab, "week1.wav", silence(20))
+  expect once_read(() => tab.texts(css(".total")) == ["/ 0:20"])
+  tab.reload()
+  tab.click("Play")
+  for _ in 0..2 {
+    wait(22s)
+    tab.press("r")
+  }
+
+  expect tab.texts(css(".taps button.link")) == ["0:20.0", "0:20.0"]
+}
+
+test "after going back to the clock, the next file is taken for the session's" {
+  tab = new_session("Week 1")
+  tab.click("Code as Ann")
+  drop_recording(tab, "right.wav", silence(40))
+  expect once_read(() => tab.texts(css(".total")) == ["/ 0:40"])
+  for key in ["right", "r"] { tab.press(key) }
+  tab.click("Use a clock instead")
+  drop_recording(tab, "wrong.wav", silence(60))
+  expect once_read(() => tab.texts(css(".total")) == ["/ 1:00"]) and tab.count(css(".alert")) == 0
+  tab.reload()
+  drop_recording(tab, "right.wav", silence(40))
+  expect once_read(() => tab.count(role(:alert), showing: "doesn’t seem to be “wrong.wav”") == 1)
+}
+
 test "a recording that's shorter than the clock had run brings it back" {
   tab = new_session("Week 1")
   tab.click("Code as Ann")
