@@ -318,6 +318,20 @@ The rest is **only tested:**
   proved over 2 seconds longer, only a clip that starts at 0:00 plays, and any other moment says that
   it can't be found. Before then, or if the guess was too long, the page can't tell. Skipping while
   coding such a file, or resuming at a last tap, puts the time out, so it's best converted to MP4 or WAV.
+- If an MP3 is shorter than the browser guesses, the time jumps to the guess when the file ends. A tap
+  that's made after its end gets that later time, and may not match.
+- Once a session knows its recording's length, the page's clock stops there too. So if the clock was
+  started early, the taps that are made after it stops all get the same time, and no shift can part them.
+- "Use a clock instead" makes the session forget its recording. The next file that reaches to the taps
+  is then taken for the right one with no warning, and after that the real one is warned against.
+- A saved file doesn't bring back taps that were deleted here since, and the page says "Everything in
+  that file was here already." To get them back, remove that observer and open the file again.
+- Removing one of two kept records takes the decisions that were made for it alone out of use. The page
+  gives no warning of that, and doesn't count them as set aside.
+- A file brings its decisions, but not its tolerance, and nothing says that the two differ. So some of
+  them may be set aside here, and the two devices then give different sheets.
+- If two devices each delete a different one of two taps that have the same time and label, the tap
+  that's left can get the deleted one's decision.
 - The most pairs win, and a close fit never beats one more pair. Say that three remarks come 2.5
   seconds apart, and one observer misses the first and the other the last. That shows as two pairs for
   different remarks, which can lower kappa.
