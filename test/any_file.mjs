@@ -4,7 +4,7 @@
 import assert from "node:assert/strict";
 import { withTab } from "./support/chromium.mjs";
 import { codingSteps, video } from "./support/coding.mjs";
-import { recordedSilence, silence } from "./support/silence.mjs";
+import { recordedSilence, silence } from "./support/recordings.mjs";
 
 const endings = [".mp4", ".mkv", ".avi", ".wmv", ".wma", ".mts", ".aiff", ".MOV", "", ".txt", ".json", ".html"];
 const recordings = [silence(20), recordedSilence(20)];

@@ -3,7 +3,7 @@
 import assert from "node:assert/strict";
 import { withTab } from "./support/chromium.mjs";
 import { codingSteps, through, video } from "./support/coding.mjs";
-import { damagedSound, damagedVideo, silence } from "./support/silence.mjs";
+import { damagedSound, damagedVideo, silence } from "./support/recordings.mjs";
 
 // The browser reports no error for the last two, which just end as soon as they're played.
 const damaged = [damagedVideo(20), damagedVideo(41), silence(0), damagedSound(41)];

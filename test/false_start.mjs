@@ -3,7 +3,7 @@
 import assert from "node:assert/strict";
 import { withTab } from "./support/chromium.mjs";
 import { codingSteps, through } from "./support/coding.mjs";
-import { recordedSilence, silence } from "./support/silence.mjs";
+import { recordedSilence, silence } from "./support/recordings.mjs";
 
 await withTab(async (tab, folder) => {
   const { texts, newSession, open, reload, play, isWarned } = codingSteps(tab, folder);

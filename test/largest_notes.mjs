@@ -1,29 +1,18 @@
 #!/usr/bin/env node
 // Merges a note for each of the most moments that two records can have, and one very long note.
 import assert from "node:assert/strict";
-import { writeFileSync } from "node:fs";
-import { join } from "node:path";
 import { withTab } from "./support/chromium.mjs";
+import { writeSession } from "./support/session_files.mjs";
 
 const many = (length, make) => Array.from({ length }, (_, i) => make(i));
-const observer = (id, name, delay) => {
-  return { id, name, record: { taps: many(2000, (i) => ({ at: 10_000 * i + delay, code: "advice" })) } };
-};
-const session = {
-  id: "largest",
-  title: "The most notes",
-  created: "2027-01-09T09:00:00Z",
-  observers: [observer(1, "Ann", 0), observer(2, "Bo", 5000)],
-  tolerance: 3000,
-};
+const observer = (name, delay) => ({ name, taps: many(2000, (i) => ({ at: 10_000 * i + delay, code: "advice" })) });
+const observers = [observer("Ann", 0), observer("Bo", 5000)];
 const lines = (writers, note) => writers.flatMap((it) => many(note ? 1 : 1000, (i) => `${it} wrote ${i}.`)).join("\n");
 
 await withTab(async (tab, folder) => {
   for (const writer of ["Ann", "Bo"]) {
     const note = (i) => ({ span: { from: 5000 * i, to: 5000 * i }, text: lines(["Both", writer], i), is_talked_over: false });
-    const file = join(folder, `${writer}.json`);
-    writeFileSync(file, JSON.stringify({ format: "counseling-practice-coder/1", session: { ...session, notes: many(4000, note) } }));
-    await tab.chooseFile(file);
+    await tab.chooseFile(writeSession(folder, { title: "The most notes", observers, notes: many(4000, note) }));
     const message = `${writer === "Ann" ? "Opened “The most notes”. " : ""}4,000 notes were updated.`;
     await tab.until(`[...document.querySelectorAll(".toast")].some((it) => it.textContent.trim().startsWith("${message}"))`);
     await tab.until(`document.querySelector("h1").textContent === "The most notes"`);

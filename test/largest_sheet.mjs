@@ -2,19 +2,17 @@
 // Merges the most decisions that two records can need into the built page, settles the last
 // disagreement, prints the sheet, and shifts a record.
 import assert from "node:assert/strict";
-import { writeFileSync } from "node:fs";
-import { join } from "node:path";
 import { withTab } from "./support/chromium.mjs";
+import { codingSteps } from "./support/coding.mjs";
+import { pastOf, writeSession } from "./support/session_files.mjs";
 
 // Bo is always five seconds after Ann, so none of the 4,000 taps is matched.
-function observer(id, name, delay) {
+function observer(name, delay) {
   const taps = Array.from({ length: 2000 }, (_, i) => ({ at: 10_000 * (i + 1) + delay, code: "reflection" }));
-  const seen = Array.from({ length: 500 }, (_, i) => ({ sitting: `${name} ${i}`, count: 1 }));
-  const history = { seen, latest: seen.slice(-1) };
-  return { id, name, record: { taps }, past: { taps: history, name: history, rival_names: [], is_partial: false }, gaps: [] };
+  return { name, taps, past: pastOf(name, 500, 500), gaps: [] };
 }
 
-const [ann, bo] = [observer(1, "Ann", 0), observer(2, "Bo", 5000)];
+const [ann, bo] = [observer("Ann", 0), observer("Bo", 5000)];
 const decide = (row, choice) => ({
   id: JSON.stringify(row),
   first: ann.past.taps.latest,
@@ -24,28 +22,24 @@ const decide = (row, choice) => ({
   replaces: [],
 });
 const decisions = [
-  ...ann.record.taps.slice(1).map((tap) => decide({ only_first: tap }, { label: "open" })),
-  ...bo.record.taps.map((tap, i) => decide({ only_second: tap }, i % 2 ? "not_counted" : { label: "closed" })),
+  ...ann.taps.slice(1).map((tap) => decide({ only_first: tap }, { label: "open" })),
+  ...bo.taps.map((tap, i) => decide({ only_second: tap }, i % 2 ? "not_counted" : { label: "closed" })),
 ];
 const note = Array.from({ length: 200 }, (_, i) => `Line ${i} of a note that's longer than a page.`).join("\n");
 const session = {
-  id: "largest",
+  format: 3,
   title: "The largest sheet",
-  created: "2027-01-09T09:00:00Z",
   observers: [ann, bo],
-  tolerance: 3000,
   notes: [{ span: { from: 20_000, to: 20_000 }, text: note, is_talked_over: false }],
 };
 
 await withTab(async (tab, folder) => {
+  const { texts } = codingSteps(tab, folder);
   const open = async (decisions, message) => {
-    const file = join(folder, `${decisions.length}.json`);
-    writeFileSync(file, JSON.stringify({ format: "counseling-practice-coder/3", session: { ...session, decisions } }));
-    await tab.chooseFile(file);
+    await tab.chooseFile(writeSession(folder, { ...session, decisions }));
     await tab.until(`document.querySelector(".toasts").textContent.includes("${message}")`);
     await tab.until(`document.querySelector("h1").textContent === "The largest sheet"`);
   };
-  const texts = (selector) => tab.run(`[...document.querySelectorAll("${selector}")].map((it) => it.textContent)`);
   await open(decisions.slice(0, 3000), "3,000 decisions were updated.");
   await open(decisions, "999 decisions were updated.");
 
@@ -60,7 +54,7 @@ await withTab(async (tab, folder) => {
   assert.deepEqual(await texts(".draft"), []);
   assert.deepEqual(await texts(".topic-counts b"), ["1999", "1000", "0", "1"]);
   assert.deepEqual(await texts(".topic-runs li"), ["2999 questions in a row, from 0:15 to 5:33:20"]);
-  assert.deepEqual(await texts(".topic-notes span"), [note]);
+  assert.deepEqual(await tab.run(`[...document.querySelectorAll(".topic-notes span")].map((it) => it.textContent)`), [note]);
   assert.equal((await texts(".topic-remarks li")).length, 3000);
 
   // On paper there's nothing but the sheet, even with a message showing, and it runs on over the pages.

@@ -3,7 +3,7 @@
 import assert from "node:assert/strict";
 import { withTab } from "./support/chromium.mjs";
 import { codingSteps, isStopped, through, video } from "./support/coding.mjs";
-import { misjudgedSilence, silence } from "./support/silence.mjs";
+import { misjudgedSilence, silence } from "./support/recordings.mjs";
 
 await withTab(async (tab, folder) => {
   const { texts, newSession, open, reload, play, isWarned } = codingSteps(tab, folder);

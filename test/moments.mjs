@@ -1,14 +1,12 @@
 #!/usr/bin/env node
 // Replays moments from a real file that's too short for some of them, and listens to what's played.
 import assert from "node:assert/strict";
-import { writeFileSync } from "node:fs";
-import { join } from "node:path";
 import { setTimeout as sleep } from "node:timers/promises";
 import { withTab } from "./support/chromium.mjs";
-import { silence } from "./support/silence.mjs";
+import { codingSteps, isStopped, video } from "./support/coding.mjs";
+import { silence } from "./support/recordings.mjs";
+import { writeSession } from "./support/session_files.mjs";
 
-const video = `document.querySelector("video")`;
-const isStopped = `${video}.paused && document.querySelector(".play")?.textContent.trim() !== "Pause"`;
 const isPastTheEnd = `document.querySelector("dialog").textContent.includes("recording ends before this moment")`;
 
 // Notes each second that the file plays at. It's hurried along, to keep the script short.
@@ -19,24 +17,18 @@ const listen = `window.heard = [], setInterval(() => {
   heard.push(media.currentTime);
 }, 5)`;
 
-function writeSession(folder, id, seconds) {
-  const record = (code) => ({ taps: seconds.map((second) => ({ at: second * 1000, code })) });
-  const observers = [
-    { id: 1, name: "Ann", record: record("reflection") },
-    { id: 2, name: "Bo", record: record("advice") },
-  ];
-  const session = { id, title: id, created: "2027-01-08T09:00:00Z", observers, tolerance: 3000, notes: [] };
-  const file = join(folder, `${id}.json`);
-  writeFileSync(file, JSON.stringify({ format: "counseling-practice-coder/1", session }));
-  return file;
-}
-
 await withTab(async (tab, folder) => {
+  const { open } = codingSteps(tab, folder);
   const openRecording = async (seconds) => {
-    const file = join(folder, `${seconds}.wav`);
-    writeFileSync(file, silence(seconds));
-    await tab.chooseFile(file);
-    await tab.until(`${video}?.duration === ${seconds}`);
+    await open(`${seconds}.wav`, silence(seconds));
+    await tab.until(`${video}.duration === ${seconds}`);
+  };
+
+  // Ann and Bo disagree at each of these seconds.
+  const openSession = (id, seconds) => {
+    const observer = (name, code) => ({ name, taps: seconds.map((second) => ({ at: second * 1000, code })) });
+    const observers = [observer("Ann", "reflection"), observer("Bo", "advice")];
+    return tab.chooseFile(writeSession(folder, { id, title: id, observers }));
   };
 
   // Gives the seconds at which the file played after this step, until it stopped.
@@ -54,10 +46,9 @@ await withTab(async (tab, folder) => {
     assert.ok(from <= first && first < from + 2 && to - 2 < last && last <= to, `played ${first} to ${last}`);
   };
 
-  await tab.chooseFile(writeSession(folder, "week-1", [25, 60]));
+  await openSession("week-1", [25, 60]);
   await tab.click("Code as Ann");
   await tab.run(listen);
-  await tab.until(`document.querySelector(".stopwatch")`);
   await openRecording(20);
   await tab.click("Use it anyway");
   await tab.click("Compare");
@@ -80,9 +71,8 @@ await withTab(async (tab, folder) => {
   const clips = { 14: [2, 15.5], 28: [16, 29.5], 32: [20, 33.5], 60: [48, 61.5] };
   await tab.click("All sessions");
   await tab.until(`document.querySelector(".sessions")`);
-  await tab.chooseFile(writeSession(folder, "week-2", Object.keys(clips).map(Number)));
+  await openSession("week-2", Object.keys(clips).map(Number));
   await tab.click("Code as Ann");
-  await tab.until(`document.querySelector(".stopwatch")`);
   await openRecording(20);
   await tab.click("Compare");
 

@@ -4,7 +4,7 @@ import assert from "node:assert/strict";
 import { isDeepStrictEqual } from "node:util";
 import { withTab } from "./support/chromium.mjs";
 import { codingSteps, through } from "./support/coding.mjs";
-import { misjudgedSilence, recordedSilence, silence } from "./support/silence.mjs";
+import { misjudgedSilence, recordedSilence, silence } from "./support/recordings.mjs";
 
 // They all get one name, since Chromium goes by what is in a file.
 const earlierFiles = { stated: silence(5), unstated: recordedSilence(8) };

@@ -1,13 +1,10 @@
 #!/usr/bin/env node
 // Plays a real file in the built page, in real time, which a page test can't do.
 import assert from "node:assert/strict";
-import { writeFileSync } from "node:fs";
-import { join } from "node:path";
 import { withTab } from "./support/chromium.mjs";
-import { silence } from "./support/silence.mjs";
+import { codingSteps, isStopped, video } from "./support/coding.mjs";
+import { silence } from "./support/recordings.mjs";
 
-const video = `document.querySelector("video")`;
-const isStopped = `${video}.paused && document.querySelector(".play").textContent.trim() === "Play"`;
 const moveTo = (seconds) => `new Promise((resolve) => {
   ${video}.addEventListener("seeked", () => ${video}.currentTime === ${seconds} && resolve());
   ${video}.currentTime = ${seconds};
@@ -15,16 +12,9 @@ const moveTo = (seconds) => `new Promise((resolve) => {
 const tapTimes = `[...document.querySelectorAll(".taps button.link")].map((it) => it.textContent)`;
 
 await withTab(async (tab, folder) => {
-  await tab.click("New session");
-  await tab.until(`document.activeElement.matches("dialog input")`);
-  await tab.send("Input.insertText", { text: "Week 1" });
-  await tab.click("Create");
-  await tab.click("Code as Supervisor");
-
-  const file = join(folder, "week1.wav");
-  writeFileSync(file, silence(20));
-  await tab.until(`document.querySelector(".stopwatch")`);
-  await tab.chooseFile(file);
+  const { newSession, open } = codingSteps(tab, folder);
+  await newSession();
+  await open("week1.wav", silence(20));
   await tab.until(`document.querySelector(".total")?.textContent === "/ 0:20"`);
 
   // The page's clock follows the file, even when something else moves it or pauses it.

@@ -1,9 +1,9 @@
-// Steps for the scripts that play whole files on the coding screen.
+// Steps that several scripts take, mostly on the coding screen.
 import { mkdtempSync, writeFileSync } from "node:fs";
 import { join } from "node:path";
 
 export const video = `document.querySelector("video")`;
-export const isStopped = `${video}.paused && document.querySelector(".play")?.textContent.trim() !== "Pause"`;
+export const isStopped = `${video}.paused && (document.querySelector(".play")?.textContent.trim() ?? "Play") === "Play"`;
 
 export function codingSteps(tab, folder) {
   const texts = (selector) =>

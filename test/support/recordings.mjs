@@ -1,3 +1,5 @@
+// Makes the bytes of sound and video files, both good and damaged.
+
 // A WAV file of silence, with 8,000 samples of one byte for each second.
 export function silence(seconds) {
   const wav = Buffer.alloc(44 + seconds * 8000, 128);
