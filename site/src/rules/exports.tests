@@ -15,94 +15,64 @@ fn noted_sample() -> Session {
 
 expect read_session(write_session(noted_sample())) == noted_sample()
 
-test "a file in the first layout still opens" {
-  var session = session_of([("Ann", "O")])
-  session.recording = Recording { name: "a.mp4", length: 20_000 }
-  file = `{"format":"counseling-practice-coder/1","session":{"id":"week-1","title":"Week 1",`
-    + `"created":"1970-01-01T00:00:00.000Z","recording":{"name":"a.mp4","length":20000},`
-    + `"observers":[{"id":1,"name":"Ann","record":{"taps":[{"at":10000,"code":"open"}]}}],`
-    + `"tolerance":3000,"notes":[]}}`
-  expect read_session(file) == session
-}
+// One session, as the page has written it in each format. These files must never be edited.
+const first_file: Str = embed "formats/1.json"
+const second_file: Str = embed "formats/2.json"
+const third_file: Str = embed "formats/3.json"
+const fourth_file: Str = embed "formats/4.json"
+const fifth_file: Str = embed "formats/5.json"
 
-test "a file in the second layout still opens" {
-  var session = session_of([])
+// That session, with as much as the format of this number holds.
+fn example(format: Int) -> Session {
+  var session = session_of([("Ann", "O"), ("Bo", "C")])
   session.recording = Recording { name: "a.mp4", length: 20_000 }
-  session.add_observer("Ann", Past(Change("a")))
-  session.set_record(1, record("O"), Change("b"))
-  (a, b) = (`{"sitting":"a","count":1}`, `{"sitting":"b","count":1}`)
-  file = `{"format":"counseling-practice-coder/2","session":{"id":"week-1","title":"Week 1",`
-    + `"created":"1970-01-01T00:00:00.000Z","recording":{"name":"a.mp4","length":20000},`
-    + `"observers":[{"id":1,"name":"Ann","record":{"taps":[{"at":10000,"code":"open"}]},`
-    + `"past":{"taps":{"seen":[`
-    + a
-    + ","
-    + b
-    + `],"latest":[`
-    + b
-    + `]},`
-    + `"name":{"seen":[`
-    + a
-    + `],"latest":[`
-    + a
-    + `]},"rival_names":[],"is_partial":false}}],`
-    + `"tolerance":3000,"notes":[]}}`
-  expect read_session(file) == session
-}
-
-test "a file's layout stays as it is, so that earlier files still open" {
-  var session = session_of([])
-  session.recording = Recording { name: "a.mp4", length: 20_000 }
-  session.add_observer("Ann", Past(Change("a")))
-  session.add_observer("Bo", Past(Change("c")), record: record("C"))
-  session.set_record(1, record("O"), Change("b"), gaps: [Gap { at: 5, place: 0 }])
-  settle_row(edit session, 0, :label(:advice))
-  settle_row(edit session, 0, :taken_back)
-  (a, b, c) =
-    (`{"sitting":"a","count":1}`, `{"sitting":"b","count":1}`, `{"sitting":"c","count":1}`)
-  file = [
-    `{"format":"counseling-practice-coder/3","session":{"id":"week-1","title":"Week 1",`,
-    `"created":"1970-01-01T00:00:00.000Z","recording":{"name":"a.mp4","length":20000},`,
-    `"observers":[{"id":1,"name":"Ann","record":{"taps":[{"at":10000,"code":"open"}]},`,
-    `"past":{"taps":{"seen":[A1,B1],"latest":[B1]},"name":{"seen":[A1],"latest":[A1]},`,
-    `"rival_names":[],"is_partial":false},"gaps":[{"at":5,"place":0}]},`,
-    `{"id":2,"name":"Bo","record":{"taps":[{"at":10000,"code":"closed"}]},`,
-    `"past":{"taps":{"seen":[C1],"latest":[C1]},"name":{"seen":[C1],"latest":[C1]},`,
-    `"rival_names":[],"is_partial":false},"gaps":[]}],"tolerance":3000,"notes":[],"decisions":[`,
-    `{"id":"here 0","first":[B1],"second":[C1],"subject":{"row":{"matched":[`,
-    `{"at":10000,"code":"open"},{"at":10000,"code":"closed"}]},"first_place":0,"second_place":0},`,
-    `"choice":{"label":"advice"},"replaces":[]},`,
-    `{"id":"here 1","first":[B1],"second":[C1],"subject":{"row":{"matched":[`,
-    `{"at":10000,"code":"open"},{"at":10000,"code":"closed"}]},"first_place":0,"second_place":0},`,
-    `"choice":"taken_back","replaces":["here 0"]}]}}`,
-  ].join("")
-    .replace("A1", a)
-    .replace("B1", b)
-    .replace("C1", c)
-  expect read_session(file) == session
-
-  // The fourth layout adds just the moves.
-  session.observers[0].moves = [Move { sitting: "a", by: -4000 }]
   session.set_note(Note { span: Span { from: 7, to: 8 }, text: "Hm.", is_talked_over: true })
-  fourth = file
-    .replace("coder/3", "coder/4")
-    .replace(`"place":0}]`, `"place":0}],"moves":[{"sitting":"a","by":-4000}]`)
-    .replace(`"gaps":[]`, `"gaps":[],"moves":[]`)
-    .replace(
-      `"notes":[]`,
-      `"notes":[{"span":{"from":7,"to":8},"text":"Hm.","is_talked_over":true}]`,
-    )
-  expect read_session(fourth) == session
+  if format >= 2 {
+    (session.observers[0].past, session.observers[1].past) = (Past(Change("a")), Past(Change("c")))
+    session.set_record(1, record("O"), Change("b"))
+  }
 
-  // The fifth adds a past to each note, and the recording's size.
-  session.recording = Recording { name: "a.mp4", length: 20_000, size: 900 }
-  session.notes[0].past = History(Change("a"))
-  fifth = fourth
-    .replace("coder/4", "coder/5")
-    .replace(`"length":20000`, `"length":20000,"size":900`)
-    .replace(`"is_talked_over":true`, `"is_talked_over":true,"past":{"seen":[A1],"latest":[A1]}`)
-    .replace("A1", a)
-  expect write_session(session) == fifth and read_session(fifth) == session
+  if format >= 3 {
+    session.observers[0].gaps = [Gap { at: 5, place: 0 }]
+    settle_row(edit session, 0, :label(:advice))
+    settle_row(edit session, 0, :taken_back)
+  }
+
+  if format >= 4 {
+    session.observers[0].moves = [Move { sitting: "a", by: -4000 }]
+  }
+
+  if format >= 5 {
+    session.recording = Recording { name: "a.mp4", length: 20_000, size: 900 }
+    session.notes[0].past = History(Change("a"))
+  }
+
+  session
+}
+
+// The page writes no spaces or line breaks between a file's strings.
+fn on_one_line(file: Str) -> Text {
+  parts = file.split('"').list()
+  List
+    .filled_by(parts.size, i => {
+      if i % 2 == 0 { parts[i].words().list().join("") } else { Text(parts[i]) }
+    })
+    .join(`"`)
+}
+
+test "a file's layout stays as it is" {
+  expect write_session(example(5)) == on_one_line(fifth_file)
+}
+
+test "a file in each format still opens, and is refused under any other format's name" {
+  for i, file in [first_file, second_file, third_file, fourth_file, fifth_file] {
+    format = i + 1
+    expect read_session(on_one_line(file)) == example(format)
+    for other in 0..=6 {
+      is_refused = read_session(file.replace("coder/{format}", "coder/{other}")) is none
+      expect is_refused == (other != format)
+    }
+  }
 }
 
 test "a file with anything wrong in it isn't read" {
