@@ -13,14 +13,20 @@ import ./places { Gap }
 import ./session { Note, Observer, Past, Recording, Session, min_tolerance, no_history, no_past }
 import ./taps { Record, Tap }
 
-const format_name = "counseling-practice-coder/5"
+// What session files have gained since the first format.
+type Part = pasts | decisions | gaps | moves | note_pasts
 
-// The fourth format has no pasts for notes. The third has no moves either, the second no decisions
-// or gaps, and the first no pasts at all.
-const fourth_format_name = "counseling-practice-coder/4"
-const third_format_name = "counseling-practice-coder/3"
-const second_format_name = "counseling-practice-coder/2"
-const first_format_name = "counseling-practice-coder/1"
+// A file has each of its format's parts, and no other. A new format needs a row here, a line in
+// Contents.fits for its new part, and an example in formats/.
+table Format | label: Str                    | parts: [Part] {
+  first      | "counseling-practice-coder/1" | []
+  second     | "counseling-practice-coder/2" | [:pasts]
+  third      | "counseling-practice-coder/3" | [:pasts, :decisions, :gaps]
+  fourth     | "counseling-practice-coder/4" | [:pasts, :decisions, :gaps, :moves]
+  fifth      | "counseling-practice-coder/5" | [:pasts, :decisions, :gaps, :moves, :note_pasts]
+}
+
+const current_format = Format.fifth
 
 // These are a Session, an Observer and a Note without their defaults, so that a damaged field isn't
 // read as one.
@@ -49,10 +55,23 @@ data FileNote { span: Span, text: Text, is_talked_over: Bool, past: History? = n
 data SessionFile { format: Text, session: Contents }
 SessionFile is Json
 
-pub fn write_session(session: Session) -> Text {
-  Session { id, title, created, recording, observers, tolerance, notes, decisions } =
-    session.upgraded()
-  contents = Contents {
+fn Contents.fits(self, format: Format) -> Bool {
+  @observers.all(observer => (observer.past.taps.seen.size > 0) == format.parts.has(:pasts))
+    and (@decisions is not none) == format.parts.has(:decisions)
+    and @observers.all(observer => (observer.gaps is not none) == format.parts.has(:gaps))
+    and @observers.all(observer => (observer.moves is not none) == format.parts.has(:moves))
+    and @notes.all(note => (note.past is not none) == format.parts.has(:note_pasts))
+}
+
+fn Contents.is_named(self) -> Bool {
+  not @id.is_blank()
+    and not @title.is_blank()
+    and @observers.all(observer => not observer.name.is_blank())
+}
+
+fn Contents.of(session: Session) -> Contents {
+  Session { id, title, created, recording, observers, tolerance, notes, decisions } = session
+  Contents {
     id,
     title,
     created,
@@ -74,17 +93,11 @@ pub fn write_session(session: Session) -> Text {
     }),
     decisions,
   }
-
-  json.encode(SessionFile { format: format_name, session: contents })
 }
 
-// A file is taken whole or not at all, so that a damaged one can't lose some of its taps unnoticed.
-pub fn read_session(text: Str) -> Session? {
-  claim if result is some(opened) { 500 <= opened.tolerance <= 10_000 }
-
-  file = try json.try_decode<SessionFile>(text)
-  Contents { id, title, created, recording, observers, tolerance, notes, decisions } = file.session
-  session = Session {
+fn Contents.session(self) -> Session {
+  Contents { id, title, created, recording, observers, tolerance, notes, decisions } = self
+  Session {
     id,
     title,
     created,
@@ -106,20 +119,22 @@ pub fn read_session(text: Str) -> Session? {
     }),
     decisions: decisions else [],
   }
+}
 
-  is_named = not session.id.is_blank()
-    and not session.title.is_blank()
-    and session.observers.all(observer => not observer.name.is_blank())
-  (is_first, is_current) = (file.format == first_format_name, file.format == format_name)
-  has_moves = is_current or file.format == fourth_format_name
-  has_decisions = has_moves or file.format == third_format_name
-  fits_format = (is_first or has_decisions or file.format == second_format_name)
-    and session.observers.all(observer => observer.has_past() != is_first)
-    and observers.all(observer => (observer.gaps is not none) == has_decisions)
-    and observers.all(observer => (observer.moves is not none) == has_moves)
-    and notes.all(note => (note.past is not none) == is_current)
-    and (decisions is not none) == has_decisions
-  if fits_format and is_named and tolerance >= min_tolerance { session } else { none }
+pub fn write_session(session: Session) -> Text {
+  contents = Contents.of(session.upgraded())
+  json.encode(SessionFile { format: current_format.label, session: contents })
+}
+
+// A file is taken whole or not at all, so that a damaged one can't lose some of its taps unnoticed.
+pub fn read_session(text: Str) -> Session? {
+  claim if result is some(opened) { 500 <= opened.tolerance <= 10_000 }
+
+  file = try json.try_decode<SessionFile>(text)
+  format = try Format.all.first_where(it => it.label == file.format)
+  contents = file.session
+  is_whole = contents.fits(format) and contents.is_named() and contents.tolerance >= min_tolerance
+  if is_whole { contents.session() } else { none }
 }
 
 // A file that the page wrote gives back the whole session, unless something in it has no name.

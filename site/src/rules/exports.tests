@@ -53,11 +53,11 @@ fn example(format: Int) -> Session {
 // The page writes no spaces or line breaks between a file's strings.
 fn on_one_line(file: Str) -> Text {
   parts = file.split('"').list()
-  List
-    .filled_by(parts.size, i => {
-      if i % 2 == 0 { parts[i].words().list().join("") } else { Text(parts[i]) }
-    })
-    .join(`"`)
+  squeezed = List.filled_by(parts.size, i => {
+    if i % 2 == 0 { parts[i].words().list().join("") } else { Text(parts[i]) }
+  })
+
+  squeezed.join(`"`)
 }
 
 test "a file's layout stays as it is" {
