@@ -5,12 +5,13 @@ import ./agreement { verdict }
 import ./comparison { Comparison }
 import ./decisions { Decision }
 import ./highlights { Span }
-import ./history { History }
+import ./history { History, no_history }
 import ./lineup { Row }
 import ./matching { Tolerance }
 import ./moves { Move }
+import ./notes { Note }
 import ./places { Gap }
-import ./session { Note, Observer, Past, Recording, Session, min_tolerance, no_history, no_past }
+import ./session { Observer, Past, Recording, Session, min_tolerance, no_past }
 import ./taps { Record, Tap }
 
 // What session files have gained since the first format.

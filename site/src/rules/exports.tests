@@ -1,13 +1,12 @@
 import ./comparison { compare }
 import ./helpers { record, session_of, settle_row, shift }
 import ./history { Change }
-import ./notes { rewritten }
+import ./notes { rewritten, set_note }
 import ./sample
-import ./session { Note }
 
 fn noted_sample() -> Session {
   var session = sample.session().with_pasts()
-  session.set_note(Note { span: Span { from: 7, to: 8 }, text: "“Quoted”,\nand \"more\"" })
+  set_note(edit session, Note { span: Span { from: 7, to: 8 }, text: "“Quoted”,\nand \"more\"" })
   settle_row(edit session, 2, :not_counted)
   shift(edit session, 1, -1500)
   session
@@ -26,7 +25,7 @@ const fifth_file: Str = embed "formats/5.json"
 fn example(format: Int) -> Session {
   var session = session_of([("Ann", "O"), ("Bo", "C")])
   session.recording = Recording { name: "a.mp4", length: 20_000 }
-  session.set_note(Note { span: Span { from: 7, to: 8 }, text: "Hm.", is_talked_over: true })
+  set_note(edit session, Note { span: Span { from: 7, to: 8 }, text: "Hm.", is_talked_over: true })
   if format >= 2 {
     (session.observers[0].past, session.observers[1].past) = (Past(Change("a")), Past(Change("c")))
     session.set_record(1, record("O"), Change("b"))
@@ -116,8 +115,13 @@ test "whichever field's name is damaged, the file is never read as a different s
   settle_row(edit session, 0, :label(:open))
   settle_row(edit session, 0, :not_counted)
   shift(edit session, 1, 500)
-  session.set_note(Note { span: Span { from: 7, to: 8 }, text: "Advice.", is_talked_over: true })
-  session.set_note(rewritten(session.notes[0], "Too soon.", Change("a")))
+  set_note(edit session, Note {
+    span: Span { from: 7, to: 8 },
+    text: "Advice.",
+    is_talked_over: true,
+  })
+
+  set_note(edit session, rewritten(session.notes[0], "Too soon.", Change("a")))
   good = write_session(session)
   var misread = List<Text>()
   for end in 1..good.size {

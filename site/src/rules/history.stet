@@ -31,6 +31,8 @@ pub fn union(ours: [Change], theirs: [Change]) -> List<Change> {
 // lines from each.
 pub data History { seen: List<Change>, latest: List<Change> }
 
+pub const no_history = History { seen: [], latest: [] }
+
 pub fn History.new(first: Change) -> History { History { seen: [first], latest: [first] } }
 
 pub fn History.after(self, change: Change) -> History {

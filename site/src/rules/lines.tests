@@ -1,18 +1,18 @@
 import ./helpers { session_of }
 import ./highlights { Span }
 import ./merging { merge }
-import ./session { Note }
+import ./notes { Note, note_on, set_note }
 
 // Two notes that have no pasts come to the same text, however often the file is opened.
 fn joined_text(our_text: Str, their_text: Str) -> Text {
   text = joined(our_text, their_text)
   span = Span { from: 5, to: 6 }
   var ours = session_of([]), theirs = session_of([])
-  ours.set_note(Note { span, text: our_text })
-  theirs.set_note(Note { span, text: their_text })
+  set_note(edit ours, Note { span, text: our_text })
+  set_note(edit theirs, Note { span, text: their_text })
   for _ in 0..2 {
     merge(edit ours, theirs)
-    expect ours.note(span).text == text
+    expect note_on(ours, span).text == text
   }
 
   text

@@ -1,6 +1,7 @@
 import ./helpers { session_of, tap }
 import ./highlights { Span }
-import ./session { Note, Recording, no_past }
+import ./notes { Note, set_note }
+import ./session { Recording, no_past }
 
 // These files have no pasts. travel.tests has the ones that do.
 fn merged(ours: [(Str, Str)], theirs: [(Str, Str)]) -> List<Text> {
@@ -86,8 +87,8 @@ test "a copy that has only been coded further comes back as it is" (
 test "two notes on one moment are both kept, and only once" {
   span = Span { from: 5, to: 6 }
   var ours = session_of([]), theirs = session_of([])
-  ours.set_note(Note { span, text: "Advice." })
-  theirs.set_note(Note { span, text: "A reflection.", is_talked_over: true })
+  set_note(edit ours, Note { span, text: "Advice." })
+  set_note(edit theirs, Note { span, text: "A reflection.", is_talked_over: true })
   theirs.recording = Recording { name: "a.mp4", length: 9000 }
   for _ in 0..2 { merge(edit ours, theirs) }
   expect ours.notes.map(it => (it.span, it.text, it.is_talked_over))

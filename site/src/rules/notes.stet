@@ -1,10 +1,38 @@
-// How changes to a note's words travel between copies of a session.
+// The observers' notes for the trainee, and how changes to them travel between copies of a session.
 import codec
 import sha256
 import ./highlights { Span }
-import ./history { Change, History, Winner, has_change }
+import ./history { Change, History, Winner, has_change, no_history }
 import ./lines { already_says, joined, keeps_lines, repeats_nothing }
-import ./session { Note, Session }
+import ./session { Session }
+
+// A note belongs to a stretch of the recording, so it outlasts a change of tolerance or of taps.
+// `past` has the changes to its words, which are made by `rewritten`.
+pub data Note {
+  span: Span,
+  text: Text = "",
+  is_talked_over: Bool = false,
+  past: History = no_history,
+}
+
+pub fn note_on(session: Session, span: Span) -> Note {
+  session.notes.first_where(note => note.span == span) else Note { span }
+}
+
+// Keeps the notes in order of time, and leaves out one that says nothing and has no past.
+pub fn set_note(edit session: Session, note: Note) {
+  claim note_on(session, note.span) == note
+  claim every span: Span {
+    span == note.span or note_on(session, span) == note_on(old session, span)
+  }
+
+  claim identical(session, Session { ..old session, notes: session.notes })
+
+  session.notes.retain(other => other.span != note.span)
+  if note.text.is_empty() and not note.is_talked_over and note.past == no_history { return }
+  session.notes.push(note)
+  session.notes.sort_by(other => (other.span.from, other.span.to))
+}
 
 // Words from an earlier page have no past. Theirs starts from the words themselves, so devices that
 // have the same old note give it the same past.
@@ -101,12 +129,12 @@ pub proof fn merging_again_changes_no_words(ours: Note, theirs: Note) {
 // Only a file that was edited by hand has two notes on one moment.
 pub spec fn has_taken_in(after: Session, before: Session, notes: [Note]) -> Bool {
   is_merged = every k, note in notes {
-    after.note(note.span) == merged_note(before.note(note.span), note)
+    note_on(after, note.span) == merged_note(note_on(before, note.span), note)
       or any j, other in notes { j != k and other.span == note.span }
   }
 
   is_merged and every span: Span {
-    after.note(span) == before.note(span) or any note in notes { note.span == span }
+    note_on(after, span) == note_on(before, span) or any note in notes { note.span == span }
   }
 }
 
@@ -117,14 +145,14 @@ pub fn merge_notes(edit ours: Session, notes: [Note]) {
   for k, note in notes {
     invariant has_taken_in(ours, old ours, notes[..k])
 
-    ours.set_note(merged_note(ours.note(note.span), note))
+    set_note(edit ours, merged_note(note_on(ours, note.span), note))
   }
 }
 
 // How many notes a merge gave other words, or left with none.
 pub fn count_reworded(before: Session, after: Session) -> Int {
   after.notes.count(note => {
-    earlier = before.note(note.span).text
+    earlier = note_on(before, note.span).text
     note.text != earlier and not (note.text.is_blank() and earlier.is_blank())
   })
 }

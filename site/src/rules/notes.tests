@@ -3,6 +3,17 @@ import ./merging { merge }
 
 const moment = Span { from: 5, to: 6 }
 
+test "a moment has one note, which goes when it's emptied if it has no past" {
+  (early, late) = (Span { from: 1, to: 2 }, Span { from: 5, to: 5 })
+  var session = session_of([])
+  set_note(edit session, Note { span: late, text: "Draft" })
+  set_note(edit session, Note { span: late, text: "Final" })
+  set_note(edit session, Note { span: early, is_talked_over: true })
+  expect session.notes.map(note => note.text) == ["", "Final"]
+  set_note(edit session, Note { span: late })
+  expect session.notes == [Note { span: early, is_talked_over: true }]
+}
+
 type Edit = add_a_line | reword(u8) | carry_on(u8) | delete_a_line(u8) | delete_it_all
 
 type Step =
@@ -28,7 +39,7 @@ fn edited(text: Str, change: Edit, n: Int) -> Text {
 // `known` is the model's past. It has the number of each edit that has reached this copy.
 data Copy { session: Session, known: Set<Int> = Set() }
 
-fn Copy.text(self) -> Text { @session.note(moment).text }
+fn Copy.text(self) -> Text { note_on(@session, moment).text }
 
 fn Copy.knows_all(self, other: Copy) -> Bool { other.known.all(n => @known.has(n)) }
 
@@ -47,8 +58,9 @@ test "among three devices, a note has the later words, and loses and repeats non
         before = copies[device].text()
         text = edited(before, change, n)
         if text == before { continue }
-        copies[device].session.set_note(
-          rewritten(copies[device].session.note(moment), text, Change("{n}"))
+        set_note(
+          edit copies[device].session,
+          rewritten(note_on(copies[device].session, moment), text, Change("{n}")),
         )
         copies[device].known.add(n)
         for line in before.lines() {
@@ -59,7 +71,7 @@ test "among three devices, a note has the later words, and loses and repeats non
       }
       :mark(device, is_talked_over) => {
         edit session = copies[device].session
-        session.set_note(Note { ..session.note(moment), is_talked_over })
+        set_note(edit session, Note { ..note_on(session, moment), is_talked_over })
         continue
       }
       :send(from, to) => {
@@ -90,8 +102,8 @@ test "among three devices, a note has the later words, and loses and repeats non
       }
     }
 
-    expect here.session.note(moment).is_talked_over
-      == [ours, theirs].any(it => it.session.note(moment).is_talked_over)
+    expect note_on(here.session, moment).is_talked_over
+      == [ours, theirs].any(it => note_on(it.session, moment).is_talked_over)
 
     // The two would come to the same lines if they swapped files.
     var there = copy theirs
@@ -136,8 +148,8 @@ test "a note counts as updated if its words came, changed or went, and not for i
   var before = session_of([]), after = session_of([])
   for i, (was, now) in [("", "New."), ("Old.", "New."), ("Old.", ""), ("Old.", "Old."), ("", " ")] {
     span = Span { from: i, to: i }
-    before.set_note(Note { span, text: was })
-    after.set_note(Note { span, text: now, is_talked_over: true })
+    set_note(edit before, Note { span, text: was })
+    set_note(edit after, Note { span, text: now, is_talked_over: true })
   }
 
   expect count_reworded(before, after) == 3

@@ -4,9 +4,10 @@ import json { Json }
 import sha256
 import ./decisions { Decision }
 import ./highlights { Span }
-import ./history { Change, History, union }
+import ./history { Change, History, no_history, union }
 import ./matching { Tolerance }
 import ./moves { Distance, Move, has_moved_on, moves_after_shift }
+import ./notes { Note }
 import ./places { Gap }
 import ./taps { Millis, Record, longest_recording }
 
@@ -35,7 +36,6 @@ fn Past.renamed(self, change: Change) -> Past {
   Past { ..copy self, name: name.after(change), rival_names: [] }
 }
 
-pub const no_history = History { seen: [], latest: [] }
 pub const no_past = Past { taps: no_history, name: no_history, rival_names: [], is_partial: true }
 
 pub data Observer {
@@ -93,15 +93,6 @@ pub fn Recording.corrected_by(self, known: Recording?) -> Recording {
 pub fn Recording.can_start_at(self, time: Millis, found: Millis?) -> Bool {
   (some(guess), some(length)) = (@length, found) else return true
   time == 0 or (time < guess and length <= guess + length_error)
-}
-
-// A note belongs to a stretch of the recording, so it outlasts a change of tolerance or of taps.
-// `past` has the changes to its words, which are made by notes.rewritten.
-pub data Note {
-  span: Span,
-  text: Text = "",
-  is_talked_over: Bool = false,
-  past: History = no_history,
 }
 
 pub data Session {
@@ -357,20 +348,4 @@ pub fn Session.clip(self, moment: Span) -> Span {
 
   (clip, end) = (moment.clip(), @whole().to)
   Span { from: min(clip.from, end), to: min(clip.to, end) }
-}
-
-pub fn Session.note(self, span: Span) -> Note {
-  @notes.first_where(note => note.span == span) else Note { span }
-}
-
-// Keeps the notes in order of time, and leaves out one that says nothing and has no past.
-pub fn Session.set_note(edit self, note: Note) {
-  claim @note(note.span) == note
-  claim every span: Span { span == note.span or @note(span) == old @note(span) }
-  claim identical(self, Session { ..old self, notes: @notes })
-
-  @notes.retain(other => other.span != note.span)
-  if note.text.is_empty() and not note.is_talked_over and note.past == no_history { return }
-  @notes.push(note)
-  @notes.sort_by(other => (other.span.from, other.span.to))
 }

@@ -32,17 +32,6 @@ test "a session is long enough for its recording and for every tap" {
   expect session.length() == 45_000
 }
 
-test "a moment has one note, which goes when it's emptied if it has no past" {
-  (early, late) = (Span { from: 1, to: 2 }, Span { from: 5, to: 5 })
-  var session = session_of([])
-  session.set_note(Note { span: late, text: "Draft" })
-  session.set_note(Note { span: late, text: "Final" })
-  session.set_note(Note { span: early, is_talked_over: true })
-  expect session.notes.map(note => note.text) == ["", "Final"]
-  session.set_note(Note { span: late })
-  expect session.notes == [Note { span: early, is_talked_over: true }]
-}
-
 test "a clip stops where the recording does" {
   var session = session_of([("Ann", "OO")])
   last_tap = Span { from: 20_000, to: 20_000 }

@@ -2,7 +2,8 @@
 import ./agreed { AgreedRecord, agreed_record, review }
 import ./comparison { Comparison }
 import ./habits { balance, count_of, shortest_run }
-import ./session { Note, Session }
+import ./notes { Note }
+import ./session { Session }
 import ./taps { Code, Tap }
 import ./wording { clock }
 

@@ -3,6 +3,7 @@ import icons { Icon }
 import ../rules/agreed { Item, Review, review }
 import ../rules/comparison { Comparison }
 import ../rules/highlights { highlights }
+import ../rules/notes { note_on }
 import ../rules/sample
 import ../rules/session { Session }
 import ../rules/wording { clock }
@@ -19,7 +20,7 @@ pub view HighlightsPanel(session: Session, comparison: Comparison, on.watch: Pla
   live decisions = session.decisions
   live reviewed = review(comparison, @decisions)
   live shown = if @shows_all { @scenes.size } else { min(@scenes.size, short_list) }
-  live talked_over = @scenes.count(scene => session.note(scene.span).is_talked_over)
+  live talked_over = @scenes.count(scene => note_on(session, scene.span).is_talked_over)
 
   // A note's moment may no longer be listed, as after a change of tolerance.
   live noted = session.notes
@@ -90,7 +91,7 @@ view Progress(reviewed: Review) {
 }
 
 fn first_to_discuss(session: Session, scenes: [Scene]) -> Int {
-  scenes.find_where(scene => not session.note(scene.span).is_talked_over) else 0
+  scenes.find_where(scene => not note_on(session, scene.span).is_talked_over) else 0
 }
 
 view SceneList(
@@ -103,7 +104,7 @@ view SceneList(
 ) {
   <ol>
     for i, scene in scenes[..shown] key i {
-      note = session.note(scene.span)
+      note = note_on(session, scene.span)
       time = clock(scene.span.from)
       <li class.talked-over={note.is_talked_over}>
         <button

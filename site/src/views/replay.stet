@@ -5,8 +5,8 @@ import ../rules/comparison { Comparison }
 import ../rules/highlights { Evidence, Highlight, Span, reason_to_watch, span_of_row }
 import ../rules/history { Change }
 import ../rules/lineup { Row }
-import ../rules/notes { rewritten }
-import ../rules/session { Note, Session }
+import ../rules/notes { Note, note_on, rewritten, set_note }
+import ../rules/session { Session }
 import ../rules/wording { clock }
 import ../state/library
 import ../state/player
@@ -122,19 +122,19 @@ pub view Replay(
 view NoteFields(session: Session, scene: Scene) {
   var last_change: Change? = none
 
-  live note = session.note(scene.span)
+  live note = note_on(session, scene.span)
 
   fn write(text: Str) {
     library.change(session.id, (edit it) => {
-      saved = it.note(scene.span)
+      saved = note_on(it, scene.span)
       step = saved.past.next_change(@last_change, Change.random())
-      it.set_note(rewritten(saved, text, step))
+      set_note(edit it, rewritten(saved, text, step))
       @last_change = step
     })
   }
 
   fn mark(is_talked_over: Bool) {
-    library.change(session.id, (edit it) => it.set_note(Note { ..@note, is_talked_over }))
+    library.change(session.id, (edit it) => set_note(edit it, Note { ..@note, is_talked_over }))
   }
 
   <div class="note">

@@ -6,9 +6,10 @@ import widgets/dialog
 import widgets/toasts
 import ../rules/decisions { News, news_since }
 import ../rules/exports { read_session, write_session }
+import ../rules/history { no_history }
 import ../rules/merging { adopt, merge, twin_of }
-import ../rules/notes { count_reworded }
-import ../rules/session { Note, Observer, Session, no_history, no_past }
+import ../rules/notes { Note, count_reworded }
+import ../rules/session { Observer, Session, no_past }
 import ../state/library
 
 // No session comes near this size, so a larger file is most likely the recording.
