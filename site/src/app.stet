@@ -3,6 +3,7 @@ import router
 import site
 import widgets/dialog
 import widgets/toasts
+import ./rules/names { named_observers }
 import ./rules/sample
 import ./rules/session { Session }
 import ./state/library
@@ -45,7 +46,7 @@ view SavedSession(id: Str) {
 }
 
 view OpenSession(session: Session) {
-  live coder = session.named_observers().first_where(observer => observer.id == id_in("observer"))
+  live coder = named_observers(session).first_where(observer => observer.id == id_in("observer"))
 
   if router.query("view") == "compare" {
     <Comparing session={session} first_id={id_in("first")} second_id={id_in("second")}/>

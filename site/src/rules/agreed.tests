@@ -3,6 +3,7 @@ import ./decisions { ways_to_settle }
 import ./exports { write_csv }
 import ./history { Change }
 import ./helpers { Second, crowded, session_of, settle_row, shift, tap }
+import ./pasts { with_pasts }
 import ./places { Gap }
 import ./session { Session }
 import ./sheet { feedback_sheet }
@@ -21,11 +22,11 @@ fn runs(session: Session) -> List<(Int, Int, Int)> {
 fn session_with(ann: [(Second, Code)], bo: [(Second, Code)]) -> Session {
   var session = session_of([("Ann", ""), ("Bo", "")])
   (session.observers[0].record, session.observers[1].record) = (crowded(ann), crowded(bo))
-  session.with_pasts()
+  with_pasts(session)
 }
 
 test "an unsettled disagreement ends a run, and one that isn't counted doesn't" {
-  var session = session_of([("Ann", "OCRCOO"), ("Bo", "OC.COO")]).with_pasts()
+  var session = with_pasts(session_of([("Ann", "OCRCOO"), ("Bo", "OC.COO")]))
   expect runs(session) == [(3, 40, 60)] and agreed(session).unsettled == [30_000]
   settle_row(edit session, 2, :not_counted)
   expect runs(session) == [(5, 10, 60)] and agreed(session).not_counted == 1

@@ -1,6 +1,7 @@
 import ./helpers { record, session_of, shift }
 import ./history { Change }
 import ./merging { merge }
+import ./pasts { with_pasts }
 
 fn chosen(first: Int?, second: Int?) -> Text {
   observers = session_of([("Ann", ""), ("Bo", "O"), ("Cy", "R")]).observers
@@ -30,7 +31,7 @@ test "a record is passed over as a copy only if most of its taps are at the othe
 }
 
 test "a record that's kept twice is still passed over when one copy has been shifted" {
-  var here = session_of([("Ann", "OCRA"), ("Bo", "....O")]).with_pasts()
+  var here = with_pasts(session_of([("Ann", "OCRA"), ("Bo", "....O")]))
   var there = copy here
   here.set_record(1, record("OCRR"), Change("a correction"))
   shift(edit there, 0, -4000)

@@ -1,12 +1,13 @@
 import ./comparison { compare }
 import ./helpers { Device, record, send, session_of, settle_row, tap }
 import ./merging { adopt }
+import ./names { named_observers }
+import ./pasts { Past, with_pasts }
 import ./places { Gap }
-import ./session { Past }
 import ./subjects { subjects }
 import ./taps { Record }
 
-fn ann_and_bo() -> Session { session_of([("Ann", "OCR"), ("Bo", "OO.")]).with_pasts() }
+fn ann_and_bo() -> Session { with_pasts(session_of([("Ann", "OCR"), ("Bo", "OO.")])) }
 
 // The choices that stand for each row, when the observers at these positions are compared.
 fn choices(session: Session, first: Int = 0, second: Int = 1) -> List<List<Choice>> {
@@ -37,7 +38,7 @@ test "choosing what already stands, or taking back nothing, is no change" {
 test "someone who takes a removed observer's id, name and taps doesn't get their decisions" {
   var session = ann_and_bo()
   settle_row(edit session, 2, :not_counted)
-  expect session.remove_observer(session.named_observers()[1])
+  expect session.remove_observer(named_observers(session)[1])
   expect session.add_observer("Bo", Past(Change("another Bo")), record: record("OO.")) == 2
   expect choices(session) == [[], [], []]
 }
@@ -86,7 +87,7 @@ test "decisions reach observers who have other ids here, and come back with one 
   settle_row(edit bo, 2, :not_counted, second: 2)
   expect news_of_sending(bo, edit ann) == News { updated: 1 }
   expect [1, 2, 3].map(second => choices(ann, second: second)[2].size) == [0, 0, 1]
-  expect ann.remove_observer(ann.named_observers()[3])
+  expect ann.remove_observer(named_observers(ann)[3])
   send(before_settling, edit ann)
   expect choices(ann, second: 3)[2] == [:not_counted]
 }
@@ -118,7 +119,7 @@ test "a tap keeps its decision in a copy that came to the same taps another way"
 }
 
 test "if two copies each delete a different one of two like taps, the second's decision survives" {
-  var ann = session_of([("Ann", ""), ("Bo", "")]).with_pasts()
+  var ann = with_pasts(session_of([("Ann", ""), ("Bo", "")]))
   ann.set_record(1, Record.of([tap(10, :open), tap(10, :open)]), Change("coded"))
   settle_row(edit ann, 0, :label(:open))
   settle_row(edit ann, 1, :not_counted)

@@ -10,8 +10,9 @@ import ./lineup { Row }
 import ./matching { Tolerance }
 import ./moves { Move }
 import ./notes { Note }
+import ./pasts { Past, no_past }
 import ./places { Gap }
-import ./session { Observer, Past, Recording, Session, min_tolerance, no_past }
+import ./session { Observer, Recording, Session, min_tolerance }
 import ./taps { Record, Tap }
 
 // What session files have gained since the first format.

@@ -2,10 +2,11 @@ import ./comparison { compare }
 import ./helpers { record, session_of, settle_row, shift }
 import ./history { Change }
 import ./notes { rewritten, set_note }
+import ./pasts { with_pasts }
 import ./sample
 
 fn noted_sample() -> Session {
-  var session = sample.session().with_pasts()
+  var session = with_pasts(sample.session())
   set_note(edit session, Note { span: Span { from: 7, to: 8 }, text: "“Quoted”,\nand \"more\"" })
   settle_row(edit session, 2, :not_counted)
   shift(edit session, 1, -1500)
@@ -109,7 +110,7 @@ test "a file isn't opened with a damaged note left blank" {
 
 // This has no recording, since a good file may lack one. It's measured again when it's next opened.
 test "whichever field's name is damaged, the file is never read as a different session" {
-  var session = session_of([("Ann", "O"), ("Bo", "C")]).with_pasts()
+  var session = with_pasts(session_of([("Ann", "O"), ("Bo", "C")]))
   session.tolerance = 1500
   session.observers[0].gaps = [Gap { at: 10_000, place: 0 }]
   settle_row(edit session, 0, :label(:open))

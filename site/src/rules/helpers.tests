@@ -3,8 +3,9 @@ import ./decisions { Choice, settle }
 import ./exports { read_session, write_session }
 import ./history { Change }
 import ./merging { merge }
+import ./pasts { no_past }
 import ./places { shifted_gaps }
-import ./session { Session, no_past }
+import ./session { Session }
 import ./subjects { subjects }
 import ./taps { Code, Millis, Record, Tap }
 

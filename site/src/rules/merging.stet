@@ -2,8 +2,10 @@
 import ./decisions { pooled }
 import ./history { Change, Winner, has_change, later, union }
 import ./moves { merged_moves }
+import ./names { number_of }
 import ./notes { has_taken_in, merge_notes }
-import ./session { Observer, Session, has_distinct_ids, number_of }
+import ./pasts { with_pasts }
+import ./session { Observer, Session, has_distinct_ids }
 
 // Whether `whole` has this observer's name and begins with all of their taps.
 fn is_kept_in(part: Observer, whole: Observer) -> Bool {
@@ -84,7 +86,7 @@ pub fn merge(edit ours: Session, theirs: Session) -> ignorable List<Int> {
   require ours.observers.all(observer => observer.has_past())
 
   spec before = old ours.observers
-  spec file = theirs.with_pasts().observers
+  spec file = with_pasts(theirs).observers
   spec is_old = any observer in theirs.observers { not observer.has_past() }
 
   // No tap is lost from either copy, unless a later change to that record replaced it.
@@ -166,7 +168,7 @@ pub fn merge(edit ours: Session, theirs: Session) -> ignorable List<Int> {
   claim ours.decisions == pooled(old ours.decisions, theirs.decisions)
 
   is_old_file = not theirs.observers.all(observer => observer.has_past())
-  arrivals = theirs.with_pasts().observers
+  arrivals = with_pasts(theirs).observers
   known = arrivals.map(arrival => if is_old_file { none } else { seen_by(ours.observers, arrival) })
   found = counterparts(ours.observers, arrivals, is_old_file)
   var places = List<Int>()

@@ -1,17 +1,19 @@
 import ./helpers { session_of, tap }
 import ./highlights { Span }
+import ./names { named_observers }
 import ./notes { Note, set_note }
-import ./session { Recording, no_past }
+import ./pasts { no_past }
+import ./session { Recording }
 
 // These files have no pasts. travel.tests has the ones that do.
 fn merged(ours: [(Str, Str)], theirs: [(Str, Str)]) -> List<Text> {
-  var session = session_of(ours).with_pasts()
+  var session = with_pasts(session_of(ours))
   merge(edit session, session_of(theirs))
   listed(session)
 }
 
 fn listed(session: Session) -> List<Text> {
-  session.named_observers().map(observer => {
+  named_observers(session).map(observer => {
     "{observer.name}:{observer.record.taps.map(tap => tap.code.letter).join("")}"
   })
 }
@@ -62,7 +64,7 @@ test "opening a file twice is the same as opening it once" (
   ours: [(Name, Letters)],
   theirs: [(Name, Letters)],
 ) {
-  var once = generated(ours).with_pasts()
+  var once = with_pasts(generated(ours))
   merge(edit once, generated(theirs))
   var twice = copy once
   merge(edit twice, generated(theirs))
@@ -78,7 +80,7 @@ test "a copy that has only been coded further comes back as it is" (
     if is_coded { theirs.observers[i].record.add(tap(100 + i, :reflection)) }
   }
 
-  ours = ours.with_pasts()
+  ours = with_pasts(ours)
   merge(edit ours, theirs)
   expect Session { ..ours, observers: ours.observers.map(it => Observer { ..it, past: no_past }) }
     == theirs
@@ -104,7 +106,7 @@ test "observers in a file that was edited by hand get ids of their own" {
 
 test "namesakes with the same taps aren't swapped when their file is opened again" {
   file = session_of([("Ann", "OC"), ("Ann", "OC")])
-  var once = session_of([("Ann", "A"), ("Ann", "")]).with_pasts()
+  var once = with_pasts(session_of([("Ann", "A"), ("Ann", "")]))
   merge(edit once, file)
   var twice = copy once
   merge(edit twice, file)

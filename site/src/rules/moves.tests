@@ -3,11 +3,12 @@ import ./comparison { compare }
 import ./decisions { Choice }
 import ./helpers { Device, record, send, session_of, settle_row, shift, tap }
 import ./merging { adopt }
+import ./pasts { with_pasts }
 import ./session { Session }
 import ./taps { Record }
 
 test "each version of a record has moved by the shifts that came after it" {
-  var session = session_of([("Ann", "O"), ("Bo", "OC")]).with_pasts()
+  var session = with_pasts(session_of([("Ann", "O"), ("Bo", "OC")]))
   ann = copy session.observers[0]
   var versions: List<List<Change>> = [session.observers[1].past.taps.latest]
   for by in [-4000, 1500] {
@@ -21,7 +22,7 @@ test "each version of a record has moved by the shifts that came after it" {
 }
 
 // Ann has no taps, so each of Bo's is a disagreement.
-fn only_bo(letters: Str) -> Session { session_of([("Ann", ""), ("Bo", letters)]).with_pasts() }
+fn only_bo(letters: Str) -> Session { with_pasts(session_of([("Ann", ""), ("Bo", letters)])) }
 
 fn items(session: Session, position: Int = 1) -> List<Item> {
   comparison = compare(session.observers[0], session.observers[position], session.tolerance)

@@ -1,3 +1,5 @@
+import ./helpers { session_of }
+
 // Spaces, then the zero-width characters that a file's reader calls blank, and then other such.
 const unseen: List<Text> = [
   "", " ", "\t", "\u{a0}", "\u{2003}", "\u{3000}",
@@ -15,4 +17,15 @@ test "a name needs a character that can be seen, and loses only the spaces at it
       }
     }
   }
+}
+
+test "observers who share a name are told apart" {
+  session = session_of([("Ann", ""), ("Bo", ""), ("Ann", "O")])
+  expect named_observers(session).map(observer => observer.name) == ["Ann", "Bo", "Ann (2)"]
+}
+
+test "a number isn't given if someone already has that name" {
+  session = session_of([("Ann", ""), ("Ann (2)", ""), ("Ann", ""), ("Ann (3)", "")])
+  expect named_observers(session).map(observer => observer.name)
+    == ["Ann", "Ann (2)", "Ann (3)", "Ann (3) (2)"]
 }

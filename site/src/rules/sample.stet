@@ -1,6 +1,7 @@
 // Two made-up observers' records of the scripted role play.
+import ./pasts { no_past }
 import ./script
-import ./session { Recording, Session, no_past }
+import ./session { Recording, Session }
 import ./taps { Code, Millis, Record, Tap }
 
 pub const id = "sample"

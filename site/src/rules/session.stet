@@ -1,42 +1,18 @@
 // A session is one role play: who observed it, what they tapped, and what they said about it after.
-import codec
 import json { Json }
-import sha256
 import ./decisions { Decision }
 import ./highlights { Span }
-import ./history { Change, History, no_history, union }
+import ./history { Change }
 import ./matching { Tolerance }
 import ./moves { Distance, Move, has_moved_on, moves_after_shift }
+import ./names { named_observers }
 import ./notes { Note }
+import ./pasts { Past, no_past, with_pasts }
 import ./places { Gap }
 import ./taps { Millis, Record, longest_recording }
 
 pub const usual_tolerance = 3000
 pub const min_tolerance = 500
-
-// What a merge needs to know of an observer's past. Every copy of them has seen the change that
-// added them, which is how they're recognized.
-pub data Past {
-  taps: History,
-  name: History,
-  // Renames from elsewhere that lost to the name here. Only a new rename counts as later than them.
-  rival_names: List<Change>,
-  // Whether they were added by an earlier page, which kept no past.
-  is_partial: Bool,
-}
-
-pub fn Past.new(first: Change, is_partial: Bool = false) -> Past {
-  Past { taps: History(first), name: History(first), rival_names: [], is_partial }
-}
-
-fn Past.retapped(self, change: Change) -> Past { Past { ..copy self, taps: @taps.after(change) } }
-
-fn Past.renamed(self, change: Change) -> Past {
-  name = History { seen: union(@name.seen, @rival_names), latest: copy @name.latest }
-  Past { ..copy self, name: name.after(change), rival_names: [] }
-}
-
-pub const no_past = Past { taps: no_history, name: no_history, rival_names: [], is_partial: true }
 
 pub data Observer {
   key id: Int,
@@ -54,13 +30,6 @@ pub spec fn has_distinct_ids(observers: [Observer]) -> Bool {
   every i in 0..observers.size {
     every earlier in 0..i { observers[earlier].id != observers[i].id }
   }
-}
-
-// Which of the observers with their name this one is, counting from 1.
-pub fn number_of(observers: [Observer], position: Int) -> Int {
-  require 0 <= position < observers.size
-
-  1 + observers[..position].count(other => other.name == observers[position].name)
 }
 
 // The recording itself is never kept. This is enough to ask for it again, and to notice another.
@@ -130,45 +99,10 @@ pub fn Session.add_observer(
   id
 }
 
-// Gives a past to each observer who has none. It starts from their name and taps, so devices that
-// have the same old record give it the same past.
-pub fn Session.with_pasts(self) -> Session {
-  claim identical(result, Session { ..self, observers: result.observers })
-  claim result.observers.size == @observers.size
-  claim every i, observer in @observers {
-    result.observers[i].has_past()
-      and identical(result.observers[i], Observer { ..observer, past: result.observers[i].past })
-      and (not observer.has_past() or identical(result.observers[i], observer))
-  }
-
-  observers = List.filled_by(@observers.size, i => {
-    if @observers[i].has_past() {
-      @observers[i]
-    } else {
-      Observer { ..@observers[i], past: first_past(@observers, i) }
-    }
-  })
-
-  Session { ..self, observers }
-}
-
 // An earlier page's session, as this one uses it. That page may have taken too small a tolerance
 // from a file, and any file that was saved with it would now be refused.
 pub fn Session.upgraded(self) -> Session {
-  Session { ..@with_pasts(), tolerance: max(@tolerance, min_tolerance) }
-}
-
-fn first_past(observers: [Observer], position: Int) -> Past {
-  require 0 <= position < observers.size
-
-  // Only their order tells apart namesakes who have the same taps, or who haven't started.
-  Observer { name, record, .. } = observers[position]
-  lookalikes = observers[..position].count(other => {
-    other.name == name and (record.taps.is_empty() or other.record == record)
-  })
-
-  digest = sha256.sha256("{lookalikes} {json.encode(record)} {name}")
-  Past(Change(codec.hex(digest[..16])), is_partial: true)
+  Session { ..with_pasts(self), tolerance: max(@tolerance, min_tolerance) }
 }
 
 // If the taps have been shifted, `change` has to begin a new sitting.
@@ -213,7 +147,7 @@ pub fn Session.set_record(
 // Removes an observer who's as named_observers gave them. Another tab may have changed them since,
 // or given their id to someone else, and then it returns false.
 pub fn Session.remove_observer(edit self, shown: Observer) -> Bool {
-  claim result == (old self).named_observers().has(shown)
+  claim result == named_observers(old self).has(shown)
 
   // No record goes but the one that was shown.
   claim every observer in old @observers {
@@ -224,7 +158,7 @@ pub fn Session.remove_observer(edit self, shown: Observer) -> Bool {
   claim @observers.size == old @observers.size - if result { 1 } else { 0 }
   claim identical(self, Session { ..old self, observers: @observers })
 
-  position = @named_observers().find(shown) else return false
+  position = named_observers(self).find(shown) else return false
   @observers.remove(position)
   true
 }
@@ -243,35 +177,6 @@ pub fn Session.rename_observer(edit self, shown: Observer, name: Str, change: Ch
       (observer.name, observer.past) = (name, observer.past.renamed(change))
     }
   }
-}
-
-// The observers as the page names them. Those who share a name are numbered, as in "Ann (2)".
-pub fn Session.named_observers(self) -> List<Observer> {
-  // The page compares these, so each has to have its own observer's taps.
-  claim result.size == @observers.size
-  claim every i, observer in @observers {
-    result[i].id == observer.id and result[i].record == observer.record
-  }
-
-  claim every i in 0..result.size {
-    every earlier in 0..i { result[earlier].name != result[i].name }
-  }
-
-  var named = List<Observer>()
-  for i, observer in @observers {
-    var number = number_of(@observers, i)
-    var name = if number == 1 { observer.name } else { "{observer.name} ({number})" }
-
-    // Someone may really have been given a name such as "Ann (2)".
-    while named.any(other => other.name == name) {
-      number += 1
-      name = "{observer.name} ({number})"
-    }
-
-    named.push(Observer { ..observer, name })
-  }
-
-  named
 }
 
 fn Session.has_taps(self) -> Bool {

@@ -1,16 +1,5 @@
 import ./helpers { record, session_of }
 
-test "observers who share a name are told apart" {
-  session = session_of([("Ann", ""), ("Bo", ""), ("Ann", "O")])
-  expect session.named_observers().map(observer => observer.name) == ["Ann", "Bo", "Ann (2)"]
-}
-
-test "a number isn't given if someone already has that name" {
-  session = session_of([("Ann", ""), ("Ann (2)", ""), ("Ann", ""), ("Ann (3)", "")])
-  expect session.named_observers().map(observer => observer.name)
-    == ["Ann", "Ann (2)", "Ann (3)", "Ann (3) (2)"]
-}
-
 test "a new observer doesn't get the id of one who's still there" {
   var session = session_of([("Ann", ""), ("Bo", "")])
   session.observers.remove(0)
@@ -64,18 +53,8 @@ test "a file that doesn't give its length goes by its name, and leaves a known l
   expect session.length() == 60_000
 }
 
-fn pasts(observers: [(Str, Str)]) -> List<Past> {
-  session_of(observers).with_pasts().observers.map(observer => observer.past)
-}
-
-test "an old record gets the same past on every device, and no two of one session get the same" {
-  all = pasts([("Bo", "OC"), ("Bo", "OA"), ("Cy", "OA"), ("Bo", "OA"), ("Bo", ""), ("Bo", "")])
-  expect Set.of(all.map(past => past.taps.seen[0].sitting)).size == 6
-  expect pasts([("Bo", "OA")]) == [all[1]]
-}
-
 test "saving the name that an observer already has isn't a rename" {
-  before = session_of([("Ann", "O")]).with_pasts()
+  before = with_pasts(session_of([("Ann", "O")]))
   var session = copy before
   session.rename_observer(before.observers[0], "Ann", Change("a"))
   expect session == before

@@ -1,13 +1,14 @@
 import ./comparison { compare }
 import ./helpers { session_of, settle_row }
 import ./highlights { Span }
+import ./pasts { with_pasts }
 
 fn text_of(session: Session) -> Text {
   feedback_sheet(session, compare(session.observers[0], session.observers[1], 3000)).plain_text()
 }
 
 test "a sheet reads as plain text" {
-  var session = session_of([("Ann", "OCRCRRAO"), ("Bo", "OO.CRR.O")]).with_pasts()
+  var session = with_pasts(session_of([("Ann", "OCRCRRAO"), ("Bo", "OO.CRR.O")]))
   settle_row(edit session, 1, :label(:closed))
   settle_row(edit session, 2, :not_counted)
   session.notes = [
@@ -64,7 +65,7 @@ test "a note of only a zero-width space has no words, and isn't on the sheet" {
 }
 
 test "a sheet with nothing in it says so, and is no draft" {
-  var session = session_of([("Ann", "O"), ("Bo", "C")]).with_pasts()
+  var session = with_pasts(session_of([("Ann", "O"), ("Bo", "C")]))
   settle_row(edit session, 0, :not_counted)
   lines = text_of(session).lines()
   expect lines[0] == "Feedback on “Week 1”"

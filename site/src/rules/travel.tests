@@ -2,7 +2,9 @@
 import ./helpers { Device, record, session_of, tap, through_a_file }
 import ./history { Change }
 import ./merging { merge }
-import ./session { Past, Session }
+import ./names { named_observers }
+import ./pasts { Past, with_pasts }
+import ./session { Session }
 import ./taps { Record, Tap }
 
 // Three devices that start with one copy of a session, in which only Bo observes.
@@ -15,7 +17,7 @@ data Devices {
 type Pick = Int where 0 <= it <= 5
 
 fn devices(is_from_old_page: Bool) -> Devices {
-  var session = session_of([("Bo", "")]).with_pasts()
+  var session = with_pasts(session_of([("Bo", "")]))
   if not is_from_old_page { session.observers[0].past = Past(Change("added")) }
   Devices { copies: List.filled(3, session) }
 }
@@ -206,9 +208,7 @@ test "a merge loses only taps that someone changed, and no earlier file undoes i
   }
 }
 
-fn names(session: Session) -> List<Text> {
-  session.named_observers().map(observer => observer.name)
-}
+fn names(session: Session) -> List<Text> { named_observers(session).map(observer => observer.name) }
 
 test "a name that was changed in both copies stays in each, until one is changed again" {
   var world = devices(each(false, true))
@@ -258,7 +258,7 @@ test "an observer who was removed comes back with a file, and one whom a file la
 test "old sessions that had drifted apart merge by their taps once, and by their pasts after that" {
   here = each("", "OC", "OCRA", "AA")
   sessions = [session_of([("Bo", here)]), session_of([("Bo", "OCR")])]
-  var world = Devices { copies: sessions.map(session => session.with_pasts()) }
+  var world = Devices { copies: sessions.map(session => with_pasts(session)) }
   first = world.save(1)
   world.open(0, first)
   (ours, theirs) = (record(here).taps, record("OCR").taps)
@@ -275,7 +275,7 @@ test "old sessions that had drifted apart merge by their taps once, and by their
 
 test "an old file can't show that it's the older, so it brings back a last tap" {
   file = session_of([("Bo", "OCR")])
-  var world = Devices { copies: [file.with_pasts()] }
+  var world = Devices { copies: [with_pasts(file)] }
   world.edit_taps(0, 0, [:delete_last])
   world.open(0, file)
   expect all_taps(world.copies[0]) == all_taps(file)

@@ -3,6 +3,7 @@ import router
 import ../rules/agreement { tally }
 import ../rules/comparison { Comparison }
 import ../rules/matching { Tolerance, max_tolerance }
+import ../rules/names { named_observers }
 import ../rules/session { Session, min_tolerance }
 import ../rules/wording { seconds }
 import ../state/library
@@ -48,13 +49,13 @@ view PairChoice(session: Session, first: Int, second: Int) {
 
   <div class="pair">
     <select aria-label="First observer" value={first} on.change={show(value, second)}>
-      for observer in session.named_observers() {
+      for observer in named_observers(session) {
         <option value={observer.id}>{observer.name}</option>
       }
     </select>
     "and"
     <select aria-label="Second observer" value={second} on.change={show(first, value)}>
-      for observer in session.named_observers() {
+      for observer in named_observers(session) {
         <option value={observer.id}>{observer.name}</option>
       }
     </select>

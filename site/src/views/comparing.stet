@@ -1,5 +1,6 @@
 // The screen on which two observers' records are compared.
 import ../rules/comparison { Comparison, choose_pair, compare }
+import ../rules/names { named_observers }
 import ../rules/session { Observer, Session }
 import ./agreement_panel { AgreementPanel }
 import ./alignment { Alignment }
@@ -11,7 +12,7 @@ import ./replay { Playlist, Replay, scene_of_row }
 import ./runs_panel { RunsPanel }
 
 pub view Comparing(session: Session, first_id: Int?, second_id: Int?) {
-  live pair = choose_pair(session.named_observers(), first_id, second_id)
+  live pair = choose_pair(named_observers(session), first_id, second_id)
 
   <Frame session={session} section={:compare(@pair.map(it => (it.0.id, it.1.id)))}>
     if @pair is some((first, second)) {

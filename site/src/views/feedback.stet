@@ -1,12 +1,13 @@
 // The screen with the trainee's feedback sheet.
 import icons { Icon }
 import ../rules/comparison { choose_pair, compare }
+import ../rules/names { named_observers }
 import ../rules/session { Observer, Session }
 import ../rules/sheet { Part, feedback_sheet }
 import ./frame { Frame }
 
 pub view Feedback(session: Session, first_id: Int?, second_id: Int?) {
-  live pair = choose_pair(session.named_observers(), first_id, second_id)
+  live pair = choose_pair(named_observers(session), first_id, second_id)
 
   <Frame session={session} section={:feedback(@pair.map(it => (it.0.id, it.1.id)))}>
     if @pair is some((first, second)) {

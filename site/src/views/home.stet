@@ -4,8 +4,10 @@ import page
 import router
 import ../rules/comparison { compare }
 import ../rules/history { Change }
+import ../rules/names { named_observers }
+import ../rules/pasts { Past }
 import ../rules/sample
-import ../rules/session { Past, Session }
+import ../rules/session { Session }
 import ../state/library
 import ./ladder { Ladder, Legend }
 import ./session_form { Details, SessionForm }
@@ -108,7 +110,7 @@ view SessionCard(session: Session) {
     <a href="?session={session.id}">{session.title}</a>
     <small>
       {
-        session.named_observers()
+        named_observers(session)
           .map(it => "{it.name}: {it.record.taps.size.with_noun("tap", "taps")}")
           .join(" · ")
       }

@@ -3,8 +3,9 @@ import icons { Icon }
 import widgets/dialog
 import widgets/toasts
 import ../rules/history { Change }
-import ../rules/names { as_name }
-import ../rules/session { Observer, Past, Session }
+import ../rules/names { as_name, named_observers }
+import ../rules/pasts { Past }
+import ../rules/session { Observer, Session }
 import ../state/library
 
 pub view Observers(session: Session) {
@@ -24,7 +25,7 @@ pub view Observers(session: Session) {
       </p>
     </hgroup>
     <ul tabindex="-1">
-      for observer in session.named_observers() {
+      for observer in named_observers(session) {
         <ObserverRow session_id={session.id} observer={observer}/>
       }
     </ul>

@@ -8,8 +8,10 @@ import ../rules/decisions { News, news_since }
 import ../rules/exports { read_session, write_session }
 import ../rules/history { no_history }
 import ../rules/merging { adopt, merge, twin_of }
+import ../rules/names { named_observers }
 import ../rules/notes { Note, count_reworded }
-import ../rules/session { Observer, Session, no_past }
+import ../rules/pasts { no_past }
+import ../rules/session { Observer, Session }
 import ../state/library
 
 // No session comes near this size, so a larger file is most likely the recording.
@@ -73,7 +75,7 @@ fn describe_merge(before: Session, after: Session) -> Text {
     return "Everything in that file was here already."
   }
 
-  (old_names, new_names) = (before.named_observers(), after.named_observers())
+  (old_names, new_names) = (named_observers(before), named_observers(after))
   var additions = List<Text>(), news = List<Text>()
 
   // A merge leaves our observers in their places, and adds any others after them.
