@@ -218,13 +218,7 @@ pub fn merge(edit ours: Session, theirs: Session) -> ignorable List<Int> {
       places.push(i)
     } else {
       places.push(ours.observers.size)
-      ours.add_observer(
-        arrival.name,
-        arrival.past,
-        record: arrival.record,
-        gaps: arrival.gaps,
-        moves: arrival.moves,
-      )
+      ours.admit(arrival)
     }
   }
 
@@ -463,15 +457,7 @@ pub fn adopt(theirs: Session) -> Session {
   claim identical(result, Session { ..theirs, observers: result.observers, notes: result.notes })
 
   var adopted = Session { ..theirs, observers: [], notes: [] }
-  for arrival in theirs.observers {
-    adopted.add_observer(
-      arrival.name,
-      arrival.past,
-      record: arrival.record,
-      gaps: arrival.gaps,
-      moves: arrival.moves,
-    )
-  }
+  for arrival in theirs.observers { adopted.admit(arrival) }
 
   merge_notes(edit adopted, theirs.notes)
   adopted

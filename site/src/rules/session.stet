@@ -87,15 +87,22 @@ pub fn Session.add_observer(
   name: Str,
   past: Past,
   record: Record = Record(),
-  gaps: List<Gap> = [],
-  moves: List<Move> = [],
 ) -> ignorable Int {
   claim every observer in old @observers { observer.id != result }
-  claim @observers == old @observers + [Observer { id: result, name, record, past, gaps, moves }]
+  claim @observers == old @observers + [Observer { id: result, name, record, past }]
+  claim identical(self, Session { ..old self, observers: @observers })
+
+  @admit(Observer { id: 0, name, record, past })
+}
+
+// Adds a whole observer, under an id that's free here. Returns that id.
+pub fn Session.admit(edit self, arrival: Observer) -> ignorable Int {
+  claim every observer in old @observers { observer.id != result }
+  claim @observers == old @observers + [Observer { ..arrival, id: result }]
   claim identical(self, Session { ..old self, observers: @observers })
 
   id = (@observers.map(observer => observer.id).max() else 0) + 1
-  @observers.push(Observer { id, name, record, past, gaps, moves })
+  @observers.push(Observer { ..arrival, id })
   id
 }
 
