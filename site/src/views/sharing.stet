@@ -7,10 +7,11 @@ import widgets/toasts
 import ../rules/decisions { News, news_since }
 import ../rules/exports { read_session, write_session }
 import ../rules/history { no_history }
-import ../rules/merging { adopt, merge, twin_of }
+import ../rules/merging { adopt, merge }
 import ../rules/names { named_observers }
 import ../rules/notes { Note, count_reworded }
 import ../rules/pasts { no_past }
+import ../rules/relatives { twin_of }
 import ../rules/session { Observer, Session }
 import ../state/library
 
