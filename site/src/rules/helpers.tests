@@ -2,7 +2,7 @@ import ./comparison { compare }
 import ./decisions { Choice, settle }
 import ./exports { read_session, write_session }
 import ./history { Change }
-import ./merging { merge }
+import ./merging { Outcome, merge }
 import ./pasts { no_past }
 import ./places { shifted_gaps }
 import ./session { Session }
@@ -76,7 +76,7 @@ pub fn through_a_file(session: Session) -> Session {
 }
 
 // Saves one copy's file, and opens it in the other.
-pub fn send(from: Session, edit to: Session) -> ignorable List<Int> {
+pub fn send(from: Session, edit to: Session) -> ignorable List<Outcome> {
   merge(edit to, through_a_file(from))
 }
 

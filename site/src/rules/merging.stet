@@ -6,16 +6,23 @@ import ./namesakes { longer_record, pair_namesakes, survives }
 import ./notes { has_taken_in, merge_notes }
 import ./pasts { with_pasts }
 import ./relatives {
-  are_only_relatives, are_related, has_been_replaced, has_seen, is_ahead, needs_one_record,
-  pair_relatives, seen_by, taps_winner,
+  are_only_relatives, are_related, has_been_replaced, has_seen, is_ahead, nearest_relative,
+  needs_one_record, pair_relatives, seen_by, taps_winner,
 }
 import ./session { Observer, Session, has_distinct_ids }
 
 part proofs/merging
 
-// What becomes of one of a file's observers. They're combined with one of ours, or passed over
-// since one of ours has seen all of their changes, or added.
-type Fate = combined(with_ours: Int, Winner) | seen(by_ours: Int) | added
+// What becomes of one of a file's observers. Each number is the position of one of ours.
+pub type Fate =
+  | combined(Int, Winner)
+  // That one has seen all of their changes already.
+  | seen(Int)
+  // They have a twin if their record was changed in both places.
+  | added(twin: Int?)
+
+// What a merge did with one of the file's observers, and where they now are among ours.
+pub data Outcome { fate: Fate, position: Int }
 
 // Today's rule, which goes by the observers' pasts.
 fn fates_by_pasts(ours: [Observer], theirs: [Observer]) -> List<Fate> {
@@ -42,7 +49,7 @@ fn fates_by_pasts(ours: [Observer], theirs: [Observer]) -> List<Fate> {
     } else if namesakes[k] is some(i) {
       :combined(i, longer_record(ours[i], theirs[k]))
     } else {
-      :added
+      :added(nearest_relative(ours, theirs[k]))
     }
   })
 }
@@ -56,7 +63,7 @@ fn fates_in_old_file(ours: [Observer], theirs: [Observer]) -> List<Fate> {
     if namesakes[k] is some(i) {
       Fate.combined(i, longer_record(ours[i], theirs[k]))
     } else {
-      :added
+      :added(none)
     }
   })
 }
@@ -64,27 +71,28 @@ fn fates_in_old_file(ours: [Observer], theirs: [Observer]) -> List<Fate> {
 fn positions(observers: [Observer]) -> List<Int> { List.filled_by(observers.size, i => i) }
 
 // Each observer's later taps and later name stand. If their taps were changed in both copies,
-// there's no telling which are right, so both are kept. Returns where each of the file's observers
-// now is among ours.
-pub fn merge(edit ours: Session, theirs: Session) -> ignorable List<Int> {
+// there's no telling which are right, so both are kept. Returns the outcome for each of the
+// file's observers.
+pub fn merge(edit ours: Session, theirs: Session) -> ignorable List<Outcome> {
   require ours.observers.all(observer => observer.has_past())
 
   spec before = old ours.observers
   spec file = with_pasts(theirs).observers
+  spec places = result.map(outcome => outcome.position)
   spec is_old = any observer in theirs.observers { not observer.has_past() }
 
   // No tap is lost from either copy, unless a later change to that record replaced it.
-  claim ours.observers.size >= before.size and result.size == file.size
+  claim ours.observers.size >= before.size and places.size == file.size
   claim every i, observer in before {
     ours.observers[i].id == observer.id
-      and (ours.observers[i].record == observer.record or any k in 0..result.size {
-        result[k] == i
+      and (ours.observers[i].record == observer.record or any k in 0..places.size {
+        places[k] == i
           and ours.observers[i].record == file[k].record
           and may_give_way(observer, file[k], is_old)
       })
   }
 
-  claim every k, i in result {
+  claim every k, i in places {
     0 <= i < ours.observers.size
       and (ours.observers[i].record == file[k].record
         or (i < before.size and may_give_way(file[k], before[i], is_old)))
@@ -92,15 +100,15 @@ pub fn merge(edit ours: Session, theirs: Session) -> ignorable List<Int> {
 
   // A name gives way only to a later one for the same observer.
   claim every i, observer in before {
-    ours.observers[i].name == observer.name or any k in 0..result.size {
-      result[k] == i
+    ours.observers[i].name == observer.name or any k in 0..places.size {
+      places[k] == i
         and ours.observers[i].name == file[k].name
         and is_renamed_since(file[k], observer)
     }
   }
 
   // Where each copy has one record of an observer, the one that alone has changed stands.
-  claim every k, i in result {
+  claim every k, i in places {
     every here, observer in before {
       if not is_old
           and are_only_relatives(before, here, file, k)
@@ -112,24 +120,24 @@ pub fn merge(edit ours: Session, theirs: Session) -> ignorable List<Int> {
 
   // No tap is made up. An observer who's added is one of the file's, with their name and taps.
   claim every i in before.size..ours.observers.size {
-    any k in 0..result.size {
-      result[k] == i
+    any k in 0..places.size {
+      places[k] == i
         and ours.observers[i].record == file[k].record
         and ours.observers[i].name == file[k].name
     }
   }
 
   // Nobody is taken for an observer who was added separately, if their pasts can show that.
-  claim every k, i in result {
+  claim every k, i in places {
     if i < before.size and not is_old and not are_related(before[i], file[k]) {
       before[i].past.is_partial and file[k].past.is_partial
     }
   }
 
   // No two observers become one, unless one of them had been seen here already.
-  claim every k in 0..result.size {
+  claim every k in 0..places.size {
     every earlier in 0..k {
-      result[earlier] != result[k]
+      places[earlier] != places[k]
         or (not is_old and any observer in before {
           has_seen(observer, file[k]) or has_seen(observer, file[earlier])
         })
@@ -158,10 +166,10 @@ pub fn merge(edit ours: Session, theirs: Session) -> ignorable List<Int> {
     fates_in_old_file(ours.observers, arrivals)
   }
 
-  var places = List<Int>()
+  var outcomes = List<Outcome>()
   for k, arrival in arrivals {
-    invariant places.size == k and ours.observers.size >= before.size
-    invariant every done, i in places {
+    invariant outcomes.size == k and ours.observers.size >= before.size
+    invariant every done, i in outcomes.map(it => it.position) {
       0 <= i < ours.observers.size
         and has_seen(ours.observers[i], arrivals[done])
         and match fates[done] {
@@ -169,7 +177,7 @@ pub fn merge(edit ours: Session, theirs: Session) -> ignorable List<Int> {
             and ours.observers[i].record
               == if winner == :theirs { arrivals[done].record } else { before[i].record }
           :seen(here) => i == here
-          :added => i >= before.size and ours.observers[i].record == arrivals[done].record
+          :added(_) => i >= before.size and ours.observers[i].record == arrivals[done].record
         }
     }
 
@@ -184,23 +192,25 @@ pub fn merge(edit ours: Session, theirs: Session) -> ignorable List<Int> {
         and every i, observer in before { ours.observers[i].record == observer.record }
     }
 
-    match fates[k] {
+    position = match fates[k] {
       :combined(i, winner) => {
         ours.observers[i] = combined(ours.observers[i], arrival, winner)
-        places.push(i)
+        i
       }
-      :seen(i) => places.push(i)
-      :added => {
-        places.push(ours.observers.size)
+      :seen(i) => i
+      :added(_) => {
         ours.admit(arrival)
+        ours.observers.size - 1
       }
     }
+
+    outcomes.push(Outcome { fate: fates[k], position })
   }
 
   merge_notes(edit ours, theirs.notes)
   ours.decisions = pooled(ours.decisions, theirs.decisions)
   ours.recording = (ours.recording else theirs.recording)?.corrected_by(theirs.recording)
-  places
+  outcomes
 }
 
 fn combined(ours: Observer, arrival: Observer, winner: Winner) -> Observer {

@@ -149,9 +149,10 @@ test "however shifts and files cross, no tap loses its decision or gets another'
         copies[device].set_record(before.observers[position].id, Record(), Change("{n}"))
       :send(from, _) => {
         file = copy copies[from]
-        for k, i in send(file, edit copies[device]) {
+        for k, outcome in send(file, edit copies[device]) {
           if k > 0 {
-            expect keeps_choices(choices(file, position: k), choices(copies[device], position: i))
+            merged = choices(copies[device], position: outcome.position)
+            expect keeps_choices(choices(file, position: k), merged)
           }
         }
 

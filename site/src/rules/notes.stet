@@ -156,3 +156,10 @@ pub fn count_reworded(before: Session, after: Session) -> Int {
     note.text != earlier and not (note.text.is_blank() and earlier.is_blank())
   })
 }
+
+// The notes as a person sees them. A file can add to a past without changing any of that.
+pub fn shown_notes(session: Session) -> List<Note> {
+  session.notes
+    .filter(note => note.is_talked_over or not note.text.is_empty())
+    .map(note => Note { ..note, past: no_history })
+}

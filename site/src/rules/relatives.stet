@@ -159,8 +159,6 @@ fn remoteness(ours: Observer, arrival: Observer) -> Remoteness {
   }
 }
 
-// If a merge added this record because it was changed in both places, gives where the other is.
-pub fn twin_of(added: Observer, ours: [Observer]) -> Int? {
-  if seen_by(ours, added) is not none { return none }
-  possible_pairs(ours, [added]).map(((_, i)) => i).min_by(i => remoteness(ours[i], added))
+pub fn nearest_relative(ours: [Observer], arrival: Observer) -> Int? {
+  possible_pairs(ours, [arrival]).map(((_, i)) => i).min_by(i => remoteness(ours[i], arrival))
 }

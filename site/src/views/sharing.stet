@@ -4,15 +4,9 @@ import router
 import uploads { FileButton }
 import widgets/dialog
 import widgets/toasts
-import ../rules/decisions { News, news_since }
 import ../rules/exports { read_session, write_session }
-import ../rules/history { no_history }
-import ../rules/merging { adopt, merge }
-import ../rules/names { named_observers }
-import ../rules/notes { Note, count_reworded }
-import ../rules/pasts { no_past }
-import ../rules/relatives { twin_of }
-import ../rules/session { Observer, Session }
+import ../rules/receiving { take_in }
+import ../rules/session { Session }
 import ../state/library
 
 // No session comes near this size, so a larger file is most likely the recording.
@@ -49,92 +43,10 @@ action open(file: File) {
     if not is_sure { return }
   }
 
-  toasts.show(take_in(theirs))
+  received = take_in(library.find(theirs.id), theirs)
+  library.save(received.session)
+  toasts.show(received.message)
   router.push("?session={theirs.id}")
-}
-
-// Returns what to tell the person.
-fn take_in(theirs: Session) -> Text {
-  ours = library.find(theirs.id) else {
-    adopted = adopt(theirs)
-    library.save(adopted)
-    sentences = ["Opened “{theirs.title}”."]
-      + describe_decisions(news_since([], theirs))
-      + describe_notes(count_reworded(Session { ..theirs, notes: [] }, adopted))
-    return sentences.join(" ")
-  }
-
-  var merged = copy ours
-  merge(edit merged, theirs)
-  library.save(merged)
-  describe_merge(ours, merged)
-}
-
-fn describe_merge(before: Session, after: Session) -> Text {
-  decided = describe_decisions(news_since(before.decisions, after))
-  if as_shown(before) == as_shown(after) and decided.is_empty() {
-    return "Everything in that file was here already."
-  }
-
-  (old_names, new_names) = (named_observers(before), named_observers(after))
-  var additions = List<Text>(), news = List<Text>()
-
-  // A merge leaves our observers in their places, and adds any others after them.
-  for i, observer in new_names {
-    (name, taps) = (observer.name, observer.record.taps)
-    if i >= old_names.size and twin_of(observer, before.observers) is some(twin) {
-      first = new_names[twin].name
-      news.push(
-        "{first}’s record was changed in both places, so it’s kept twice, as “{first}” and “{name}”."
-      )
-      continue
-    }
-
-    earlier = old_names.get(i)?.record.taps else []
-    if taps.size < earlier.size or taps[..earlier.size] != earlier {
-      news.push("Updated {name}’s taps.")
-    } else if taps.size > earlier.size {
-      additions.push("{(taps.size - earlier.size).with_noun("tap", "taps")} for {name}")
-    }
-
-    if i < old_names.size and before.observers[i].name != after.observers[i].name {
-      news.push("{old_names[i].name} is now called {name}.")
-    }
-  }
-
-  if not additions.is_empty() { news.insert(0, "Added {additions.join(" and ")}.") }
-  news.extend(decided + describe_notes(count_reworded(before, after)))
-  if news.is_empty() { "Merged the file, which had no new taps." } else { news.join(" ") }
-}
-
-fn describe_decisions(news: News) -> List<Text> {
-  var sentences = List<Text>()
-  if news.updated > 0 {
-    sentences.push("{news.updated.with_noun("decision was", "decisions were")} updated.")
-  }
-
-  if news.clashing > 0 {
-    clash = news.clashing.with_noun("decision clashes, and needs", "decisions clash, and need")
-    sentences.push("{clash} settling again.")
-  }
-
-  sentences
-}
-
-fn describe_notes(updated: Int) -> List<Text> {
-  if updated == 0 { [] } else { ["{updated.with_noun("note was", "notes were")} updated."] }
-}
-
-// A file may add to a past, or to the decisions, without changing anything that a person sees.
-fn as_shown(session: Session) -> Session {
-  Session {
-    ..session,
-    observers: session.observers.map(it => Observer { ..it, past: no_past, moves: [] }),
-    notes: session.notes
-      .filter(it => it.is_talked_over or not it.text.is_empty())
-      .map(it => Note { ..it, past: no_history }),
-    decisions: [],
-  }
 }
 
 pub view Sharing(session: Session) {

@@ -35,7 +35,7 @@ spec fn is_fair(fate: Fate, ours: [Observer], arrival: Observer, is_old_file: Bo
       and 0 <= i < ours.size
       and has_seen(ours[i], arrival)
       and are_related(ours[i], arrival)
-    :added => is_old_file or every observer in ours { not has_seen(observer, arrival) }
+    :added(_) => is_old_file or every observer in ours { not has_seen(observer, arrival) }
   }
 }
 
