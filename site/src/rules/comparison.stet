@@ -4,6 +4,7 @@ import ./highlights { Span, highlights, span_of_row, span_of_run }
 import ./lineup { Row, line_up, taps_at, times_of }
 import ./matching { Lag, Pair, Tolerance, is_matching, median_lag, pair_up }
 import ./moves { lead_over }
+import ./recording { clip_of }
 import ./session { Observer, Session }
 import ./taps { Record, Tap }
 
@@ -95,9 +96,9 @@ spec fn is_from(session: Session, observer: Observer) -> Bool {
 // Whether a row is picked from the list of every tap or from the moments, its clip has its taps.
 pub proof fn rows_are_played_whole(session: Session, comparison: Comparison) {
   require is_from(session, comparison.first) and is_from(session, comparison.second)
-  claim every row in comparison.rows { session.clip(span_of_row(row)).covers_row(row) }
+  claim every row in comparison.rows { clip_of(session, span_of_row(row)).covers_row(row) }
   claim every moment in highlights(comparison.rows) {
-    if moment.evidence is :row(row) { session.clip(moment.span).covers_row(row) }
+    if moment.evidence is :row(row) { clip_of(session, moment.span).covers_row(row) }
   }
 }
 
@@ -108,19 +109,19 @@ pub proof fn runs_are_played_whole(session: Session, comparison: Comparison, obs
 
   spec taps = observer.record.taps
   claim every run in question_runs(taps) {
-    session.clip(span_of_run(taps, run)).covers_run(taps, run)
+    clip_of(session, span_of_run(taps, run)).covers_run(taps, run)
   }
 
   claim every run in question_runs(taps) {
     any moment in highlights(comparison.rows) {
-      moment.reason == :run_of_questions and session.clip(moment.span).covers_run(taps, run)
+      moment.reason == :run_of_questions and clip_of(session, moment.span).covers_run(taps, run)
     }
   }
 
   prove every run in question_runs(taps) {
     every span: Span {
       if span.from <= taps[run.start].at and taps[run.end - 1].at <= span.to {
-        session.clip(span).covers_run(taps, run)
+        clip_of(session, span).covers_run(taps, run)
       }
     }
   } by {
@@ -135,7 +136,7 @@ proof fn clips_keep_run(session: Session, observer: Observer, run: Run) {
 
   claim every span: Span {
     if span.from <= taps[run.start].at and taps[run.end - 1].at <= span.to {
-      session.clip(span).covers_run(taps, run)
+      clip_of(session, span).covers_run(taps, run)
     }
   }
 

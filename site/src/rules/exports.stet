@@ -12,7 +12,8 @@ import ./moves { Move }
 import ./notes { Note }
 import ./pasts { Past, no_past }
 import ./places { Gap }
-import ./session { Observer, Recording, Session, min_tolerance }
+import ./recording { Recording }
+import ./session { Observer, Session, min_tolerance }
 import ./taps { Record, Tap }
 
 // What session files have gained since the first format.

@@ -5,6 +5,7 @@ import ./moves { merged_moves }
 import ./namesakes { longer_record, pair_namesakes, survives }
 import ./notes { has_taken_in, merge_notes }
 import ./pasts { with_pasts }
+import ./recording { merged_recording }
 import ./relatives {
   are_only_relatives, are_related, has_been_replaced, has_seen, is_ahead, nearest_relative,
   needs_one_record, pair_relatives, seen_by, taps_winner,
@@ -209,7 +210,7 @@ pub fn merge(edit ours: Session, theirs: Session) -> ignorable List<Outcome> {
 
   merge_notes(edit ours, theirs.notes)
   ours.decisions = pooled(ours.decisions, theirs.decisions)
-  ours.recording = (ours.recording else theirs.recording)?.corrected_by(theirs.recording)
+  ours.recording = merged_recording(ours.recording, theirs.recording)
   outcomes
 }
 

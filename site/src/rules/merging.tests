@@ -3,7 +3,7 @@ import ./highlights { Span }
 import ./names { named_observers }
 import ./notes { Note, set_note }
 import ./pasts { no_past }
-import ./session { Recording }
+import ./recording { Recording }
 
 // These files have no pasts. travel.tests has the ones that do.
 fn merged(ours: [(Str, Str)], theirs: [(Str, Str)]) -> List<Text> {

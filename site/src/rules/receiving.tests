@@ -5,7 +5,7 @@ import ./history { Change }
 import ./notes { Note, note_on, rewritten, set_note }
 import ./pasts { Past, with_pasts }
 import ./places { Gap }
-import ./session { Recording }
+import ./recording { Recording }
 
 const moment = Span { from: 5, to: 6 }
 

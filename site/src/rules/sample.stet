@@ -1,7 +1,8 @@
 // Two made-up observers' records of the scripted role play.
 import ./pasts { no_past }
+import ./recording { Recording }
 import ./script
-import ./session { Recording, Session }
+import ./session { Session }
 import ./taps { Code, Millis, Record, Tap }
 
 pub const id = "sample"

@@ -5,6 +5,7 @@ import ../rules/moves { Distance }
 import ../rules/places { Gap, gap_left_by, shifted_gaps }
 import ../rules/taps { Code, Record, Tap }
 import ./library
+import ./recordings
 
 // `shift` is the sum of this editor's shifts, from which Undo and Redo know how far they move the
 // taps.
@@ -30,6 +31,7 @@ pub helper editor(session_id: Str, observer_id: Int) {
     var changed = copy @version
     changed.record.add(tap)
     save_step(changed)
+    recordings.note_tap(session_id)
   }
 
   pub fn relabel(position: Int, code: Code) {

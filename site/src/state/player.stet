@@ -2,7 +2,7 @@
 // there's one on the page, and from the clock otherwise.
 import browser
 import router
-import ../rules/highlights { Span }
+import ../rules/recording { Stretch }
 import ../rules/taps { Millis, longest_recording }
 
 pub table Speed | label: Str | percent: Int {
@@ -38,23 +38,6 @@ pub fn attach(element: HTMLMediaElement, address: ObjectUrl) {
   if @is_playing { start(element) }
 }
 
-// The browser reports no error for a file that has a header and nothing to play, so this tries it
-// out of sight. It's played slowly, so that a short file doesn't end before the page looks.
-pub fn ends_at_once(address: ObjectUrl) -> Bool {
-  trial = document.create_element("video")
-  trial.src = address
-  trial.muted = true
-  trial.playback_rate = 0.25
-  await trial.play() catch _ { return false }
-  if not trial.ended { _ = await trial.next_timeupdate() }
-  has_ended = trial.ended
-
-  // This stops it, and lets go of the file.
-  trial.remove_attribute("src")
-  trial.load()
-  has_ended
-}
-
 fn media() -> HTMLMediaElement? {
   element = try @attached
   if element.is_connected { element } else { none }
@@ -70,16 +53,15 @@ pub fn now() -> Millis {
   min(@began_from + played, @stop_at)
 }
 
-// Plays on from where it is, if that's inside the span, or else from the span's start. It stops at
-// the span's end, unless a file `plays_through` to its own, which may be later than the browser
-// says.
-pub fn play(span: Span, plays_through: Bool = false) {
+// Plays on from where it is, if that's inside the stretch, or else from the stretch's start.
+pub fn play(stretch: Stretch) {
+  span = stretch.span
   restart_clock(now())
 
   // A video that has ended would start again from its very top.
   if not span.from <= @position < span.to or media()?.ended == true { seek(span.from) }
   @start_at = span.from
-  @stop_at = if plays_through and media() is not none { longest_recording } else { span.to }
+  @stop_at = stretch.stop_at(media() is not none)
   @is_playing = true
   if media() is some(element) { start(element) }
 }

@@ -2,6 +2,7 @@
 import icons { Icon }
 import widgets/shortcuts { Command, KeyCaps }
 import widgets/toasts
+import ../rules/recording { stretch_to_code }
 import ../rules/session { Observer, Session }
 import ../rules/taps { Code, Tap, max_taps }
 import ../state/editor { editor }
@@ -41,11 +42,7 @@ pub view Coding(session: Session, observer: Observer) {
   var is_shifting = false
 
   live record = editor(session.id, observer.id)
-  live whole = if recordings.open_files.get(session.id) is some(open) {
-    session.whole_with(open.measured(session).length)
-  } else {
-    session.whole()
-  }
+  live whole = stretch_to_code(session, recordings.file_for(session.id))
 
   task resume {
     // A speed from another screen would mistime every tap that's made by the clock.
@@ -66,7 +63,6 @@ pub view Coding(session: Session, observer: Observer) {
       )
     }
 
-    recordings.note_tap(session)
     (@latest, @presses) = (code, @presses + 1)
   }
 
@@ -78,11 +74,11 @@ pub view Coding(session: Session, observer: Observer) {
   fn press(event: KeyEvent) {
     key = @listener.press(event, commands) else return
     match key {
-      :back => skip(@whole, -skip_time)
-      :forward => skip(@whole, skip_time)
+      :back => skip(@whole.span, -skip_time)
+      :forward => skip(@whole.span, skip_time)
       _ if event.repeat => {}  // A key that's held down is still just one remark.
       :tap(code) => tap(code)
-      :play => play_or_pause(@whole, plays_through: true)
+      :play => play_or_pause(@whole)
       :undo => @record.undo()
       :redo => @record.redo()
     }
@@ -92,9 +88,9 @@ pub view Coding(session: Session, observer: Observer) {
     <div class="coding">
       <section class="panel" aria-label="Recording">
         <Stage session={session}/>
-        <Transport span={@whole} known_length={session.length()} plays_through={true}/>
+        <Transport stretch={@whole} known_length={session.length()}/>
         <Tape taps={observer.record.taps}/>
-        if player.position >= @whole.to and not player.is_playing {
+        if player.position >= @whole.span.to and not player.is_playing {
           <Finished session={session} observer_id={observer.id}/>
         } else {
           <KeyHints/>

@@ -6,6 +6,7 @@ import ../rules/highlights { Evidence, Highlight, Span, reason_to_watch, span_of
 import ../rules/history { Change }
 import ../rules/lineup { Row }
 import ../rules/notes { Note, note_on, rewritten, set_note }
+import ../rules/recording { clip_of, playable }
 import ../rules/session { Session }
 import ../rules/wording { clock }
 import ../state/library
@@ -53,23 +54,19 @@ pub view Replay(
   on.close,
 ) {
   live scene = playlist.scenes[playlist.current]
-  live clip = session.clip(@scene.span)
-  live open = recordings.open_files.get(session.id)
-  live length = @open?.measured(session).length
-  live in_file = @clip.part_within(@length)
-  live can_be_found = @open?.first.can_start_at(@clip.from, @length) else true
-  live playable = if @can_be_found { @in_file } else { none }
+  live clip = clip_of(session, @scene.span)
+  live found = playable(@clip, session, recordings.file_for(session.id))
 
   task play_scene {
     restart on playlist.current
 
     player.seek(@clip.from)
-    if @playable is some(part) { player.play(part) }
+    if @found is :part(stretch) { player.play(stretch) }
   }
 
   // A file may give its length only after the moment has begun to play.
   task stay_silent {
-    run while @playable is none
+    run while @found is not :part(_)
 
     player.pause()
   }
@@ -87,15 +84,13 @@ pub view Replay(
       }
     </header>
     <Stage session={session}/>
-    if @playable is some(part) {
-      <Transport span={part} takes_focus={true}/>
-    } else if @in_file is not none {
-      <p class="alert" role="status">
+    match @found {
+      :part(stretch) => <Transport stretch={stretch} takes_focus={true}/>
+      :out_of_reach => <p class="alert" role="status">
         "This browser can’t find this moment, since it had to guess the file’s length. "
         "A copy in MP4 or WAV would work."
       </p>
-    } else {
-      <p class="alert" role="status">"The recording ends before this moment."</p>
+      :past_the_end => <p class="alert" role="status">"The recording ends before this moment."</p>
     }
     if not @scene.prompt.is_empty() { <p class="prompt">{@scene.prompt}</p> }
     if @scene.position is some(position) {
