@@ -42,6 +42,14 @@ fn fates_by_pasts(ours: [Observer], theirs: [Observer]) -> List<Fate> {
       .filter(k => theirs[k].past.is_partial and relatives[k] is none and known[k] is none),
   )
 
+  prove every k, i in known {
+    if i is some(here) { are_related(ours[here], theirs[k]) }
+  }
+
+  prove every k, i in namesakes {
+    if i is some(here) { not are_related(ours[here], theirs[k]) }
+  }
+
   List.filled_by(theirs.size, k => {
     if relatives[k] is some(i) and taps_winner(ours[i], theirs[k]) is some(winner) {
       Fate.combined(i, winner)

@@ -44,18 +44,27 @@ pub fn pair_namesakes(
   }
 
   our_numbers = List.filled_by(ours.size, i => number_of(ours, i))
+  var free: List<Int> = candidates
   var found: List<Int?> = List.filled(theirs.size, none)
 
   // The longest records choose first, since a short one is the start of many.
   for k in waiting.sorted_by(k => -theirs[k].record.taps.size) {
+    invariant every i in free { candidates.has(i) }
+    invariant every namesake in found {
+      if namesake is some(i) { candidates.has(i) and not free.has(i) }
+    }
+
     (arrival, number) = (theirs[k], number_of(theirs, k))
-    found[k] = candidates
-      .filter(i => not found.has(some(i)))
+    nearest = free
       .filter(i => could_be_same(ours[i], arrival, our_numbers[i] == number))
       .min_by(i => {
         missing = max(0, arrival.record.taps.size - ours[i].record.taps.size)
         (missing, not ours[i].past.taps.includes(arrival.past.taps), our_numbers[i] != number)
       })
+
+    chosen = nearest else continue
+    found[k] = chosen
+    free.retain(i => i != chosen)
   }
 
   found
