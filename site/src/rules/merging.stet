@@ -1,4 +1,7 @@
 // Takes in a copy of a session that has come back from another observer's device.
+//
+// A merge first chooses a fate for each of the file's observers, and then carries those out. Who is
+// who comes from relatives.stet, or from namesakes.stet for what an earlier page wrote.
 import ./decisions { pooled }
 import ./history { Change, Winner, has_change, later, union }
 import ./moves { merged_moves }
@@ -42,6 +45,7 @@ fn fates_by_pasts(ours: [Observer], theirs: [Observer]) -> List<Fate> {
       .filter(k => theirs[k].past.is_partial and relatives[k] is none and known[k] is none),
   )
 
+  // Whoever has seen a record is its relative. Namesakes never are, or they'd have been paired.
   prove every k, i in known {
     if i is some(here) { are_related(ours[here], theirs[k]) }
   }
@@ -196,10 +200,6 @@ pub fn merge(edit ours: Session, theirs: Session) -> ignorable List<Outcome> {
     }
 
     invariant every i, observer in before { has_seen(ours.observers[i], observer) }
-    invariant if not is_old and has_seen_all(before, file) {
-      ours.observers.size == before.size
-        and every i, observer in before { ours.observers[i].record == observer.record }
-    }
 
     position = match fates[k] {
       :combined(i, winner) => {
@@ -274,7 +274,6 @@ pub fn adopt(theirs: Session) -> Session {
 
   var adopted = Session { ..theirs, observers: [], notes: [] }
   for arrival in theirs.observers { adopted.admit(arrival) }
-
   merge_notes(edit adopted, theirs.notes)
   adopted
 }

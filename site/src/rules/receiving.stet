@@ -13,10 +13,9 @@ pub fn take_in(saved: Session?, theirs: Session) -> Received {
 
   ours = saved else {
     adopted = adopt(theirs)
-    unmarked = Session { ..theirs, notes: [], decisions: [] }
-    sentences = ["Opened “{theirs.title}”."]
-      + about_decisions(unmarked, adopted)
-      + about_notes(unmarked, adopted)
+    bare = Session { ..theirs, notes: [], decisions: [] }
+    sentences =
+      ["Opened “{theirs.title}”."] + about_decisions(bare, adopted) + about_notes(bare, adopted)
     return Received { session: adopted, message: sentences.join(" ") }
   }
 
