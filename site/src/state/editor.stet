@@ -30,8 +30,8 @@ pub helper editor(session_id: Str, observer_id: Int) {
   pub fn add(tap: Tap) {
     var changed = copy @version
     changed.record.add(tap)
-    save_step(changed)
     recordings.note_tap(session_id)
+    save_step(changed)
   }
 
   pub fn relabel(position: Int, code: Code) {
