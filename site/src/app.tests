@@ -11,7 +11,10 @@ test "the example in README.md gives just what the page shows" {
     == ["Same label 14", "Different labels 3", "Only Dana tapped 2", "Only Marcus tapped 2"]
   expect tab.texts(css(".kappa > *")) == ["κ 0.75", "substantial"]
   expect progress(tab) == "0 of 7 disagreements settled."
-  for button in ["Watch together", "Reflection", "Close"] { tab.click(button) }
+  tab.click("Watch together")
+  expect tab.texts(css("dialog header"))
+    == ["1:27 · Listening or advising? Dana Advice Marcus Reflection"]
+  for button in ["Reflection", "Close"] { tab.click(button) }
   expect progress(tab) == "1 of 7 disagreements settled."
   expect sheet(tab, ".draft").size == 1
 }

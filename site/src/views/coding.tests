@@ -1,5 +1,5 @@
 import test_tabs { BrowserTab, css, open_tab, wait }
-import ./steps { new_session }
+import ./steps { listed_taps, new_session }
 
 with test_tabs
 
@@ -84,12 +84,6 @@ test "two tabs can code one session at once, and each sees only its own taps" {
   expect counts(ann) == "3 0 0 0" and counts(bo) == "0 0 0 3"
 }
 
-fn listed(tab: BrowserTab) -> List<Text> {
-  labels = tab.texts(css(`.choice [aria-pressed="true"]`))
-  times = tab.texts(css(".taps button.link"))
-  List.filled_by(times.size, i => "{times[i]} {labels[i]}")
-}
-
 // Taps Open at 5 s, Closed at 10 s and Reflection at 15 s.
 fn with_three_taps() -> BrowserTab {
   tab = coding_as_ann()
@@ -106,21 +100,21 @@ test "a tap has the recording's time, at any speed and after going back" {
   tab.press("left")
   wait(2s)
   tab.press("o")
-  expect listed(tab) == ["0:10.0 A", "0:07.5 O"]
+  expect listed_taps(tab) == ["0:10.0 A", "0:07.5 O"]
 }
 
 test "a tap can be relabeled or deleted, and each change undone and redone" {
   tab = with_three_taps()
   tab.click("Advice at 0:05.0")
   tab.click("Delete the tap at 0:10.0")
-  expect listed(tab) == ["0:15.0 R", "0:05.0 A"]
+  expect listed_taps(tab) == ["0:15.0 R", "0:05.0 A"]
   tab.click("Undo")
-  expect listed(tab) == ["0:15.0 R", "0:10.0 C", "0:05.0 A"]
+  expect listed_taps(tab) == ["0:15.0 R", "0:10.0 C", "0:05.0 A"]
   tab.press("backspace")
   tab.press("backspace")
-  expect listed(tab) == ["0:10.0 C", "0:05.0 O"]
+  expect listed_taps(tab) == ["0:10.0 C", "0:05.0 O"]
   tab.click("Redo")
-  expect listed(tab) == ["0:15.0 R", "0:10.0 C", "0:05.0 O"]
+  expect listed_taps(tab) == ["0:15.0 R", "0:10.0 C", "0:05.0 O"]
 }
 
 test "Undo never takes back another tab's taps" {
@@ -130,7 +124,7 @@ test "Undo never takes back another tab's taps" {
   other.press("a")
   expect tab.is_disabled("Undo")
   for key in ["backspace", "c", "backspace", "backspace"] { tab.press(key) }
-  expect listed(tab) == ["0:20.0 A", "0:15.0 R", "0:10.0 C", "0:05.0 O"]
+  expect listed_taps(tab) == ["0:20.0 A", "0:15.0 R", "0:10.0 C", "0:05.0 O"]
 }
 
 test "coding resumes at the last tap, and a tap's time goes back to its remark" {

@@ -1,8 +1,8 @@
 import test_tabs { BrowserTab, css, open_tab }
 import ../rules/helpers { nothing_new }
 import ./steps {
-  counts_and_kappa, device_with, download, progress, receive, receive_and_compare, remarks, save,
-  second_format_file, settle_at, settle_fully, sheet,
+  counts_and_kappa, device_with, download, listed_taps, progress, receive, receive_and_compare,
+  remarks, save, second_format_file, settle_at, settle_fully, sheet,
 }
 
 with test_tabs
@@ -18,11 +18,7 @@ fn code_as(tab: BrowserTab, name: Str) {
   tab.click("Code as {name}")
 }
 
-fn listed(tab: BrowserTab) -> Text {
-  labels = tab.texts(css(`.choice [aria-pressed="true"]`))
-  times = tab.texts(css(".taps button.link"))
-  List.filled_by(times.size, i => "{times[i]} {labels[i]}").reversed().join(", ")
-}
+fn listed(tab: BrowserTab) -> Text { listed_taps(tab).reversed().join(", ") }
 
 fn ask_for(tab: BrowserTab, seconds: Str, direction: Str) {
   tab.click("Shift taps…")

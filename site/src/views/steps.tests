@@ -38,6 +38,13 @@ pub fn compare_letters(ann: Str, bo: Str) -> BrowserTab {
   tab
 }
 
+// The time and letter of each tap on the coding screen, with the latest first.
+pub fn listed_taps(tab: BrowserTab) -> List<Text> {
+  labels = tab.texts(css(`.choice [aria-pressed="true"]`))
+  times = tab.texts(css(".taps button.link"))
+  List.filled_by(times.size, i => "{times[i]} {labels[i]}")
+}
+
 // Each of these helpers starts and ends on the session's first screen.
 pub fn correct(tab: BrowserTab, name: Str, buttons: [Str]) {
   tab.click("Code as {name}")
